@@ -1,0 +1,31 @@
+// Who is calling, and what they may change. Everyone who is signed in may read everything.
+import codec
+import error
+import keys
+import server/auth
+import server/http
+import server/saved_state { Tx }
+import ./state { admin_id, database }
+
+// The library's ranks aren't used. A person's role is looked up inside each change.
+const rank = 0
+
+pub fn sign_in(admin_token: keys.Key, request: http.SignInRequest) -> auth.SignIn<Text> {
+  admin = auth.verify_key("{admin_id}", request.bearer(), admin_token) catch e {
+    return auth.key_unavailable(e)
+  }
+
+  if admin is not none { return auth.by_proof(admin, rank) }
+
+  auth.by_hash(request.bearer(), hash => {
+    (name, _) =
+      database.state().people.find(it => it.token_hash, codec.hex(hash)) else return :unknown
+    :found(name, rank)
+  })
+}
+
+pub fn require_admin(tx: Tx) {
+  if tx.user_id != admin_id {
+    fail error.forbidden("only the admin may do this", code: "wrong_role")
+  }
+}

@@ -1,0 +1,35 @@
+import server/scenarios { anonymous, count_writes_containing, kill, start }
+import ./scenes { admin, hire, is_refused, with_server, with_token }
+
+const sam = `{"name":"sam","role":"supervisor"}`
+
+test "only the admin adds people, and a token outlasts a crash" with scenarios {
+  with_server(() => {
+    cora = hire("cora", "coordinator")
+    kill()
+    start([])
+    expect is_refused(cora.post("/people", sam), 403, "wrong_role")
+    expect anonymous().post("/people", sam).status() == 401
+    expect with_token("eve", "a-token-that-was-never-issued").post("/people", sam).status() == 401
+    expect admin().post("/people", sam).status() == 201
+    expect is_refused(admin().post("/people", sam), 409, "name_taken")
+  })
+}
+
+test "nobody can be added as an admin, or under the admin's id" with scenarios {
+  with_server(() => {
+    expect admin().post("/people", `{"name":"sam","role":"admin"}`).status() == 400
+    expect admin().post("/people", `{"name":"ADMIN","role":"animator"}`).status() == 400
+    expect hire("admin", "animator").post("/people", sam).status() == 403
+  })
+}
+
+test "a token isn't written to the disk, even for a request that may be repeated" with scenarios {
+  with_server(() => {
+    client = admin().with_header("idempotency-key", "k")
+    token = client.post("/people", sam).text_at("token")
+    expect is_refused(client.post("/people", sam), 409, "already_done")
+    expect count_writes_containing("supervisor") > 0
+    expect count_writes_containing(token) == 0
+  })
+}

@@ -1,0 +1,49 @@
+// The stored data, and the rules that every change to it has to follow.
+import error
+import json { Json }
+import server/saved_state { Tx }
+import server/store
+import ./tags { Tag }
+
+// The admin isn't stored. This id isn't a Tag, so no person can have it.
+pub const admin_id: Literal = "ADMIN"
+
+pub type Role = coordinator | animator | supervisor
+pub Role is Json
+
+pub data Person { role: Role, token_hash: Text? }
+
+pub data PersonIndexes { token_hash: store.Index<Text> }
+
+pub PersonIndexes is store.Indexes<Tag, Person> {
+  fn add_keys(edit self, _name: Tag, person: Person) {
+    if person.token_hash is some(hash) { @token_hash.add_unique(hash) }
+  }
+}
+
+pub type State {
+  pub people: store.Table<Tag, Person, store.InMemory, PersonIndexes> = store.Table(),
+}
+
+pub State is store.Tables
+
+pub const database = saved_state.Database<State>.new()
+
+pub State is saved_state.Stored {
+  // A token can be revoked while a request that used it waits for its turn.
+  fn check_caller(self, user: saved_state.AppUser, _now: Moment) {
+    hash = user.key_hash else return
+    if @people.find(it => it.token_hash, hash) is none {
+      fail error.new(401, code: "token_revoked")
+    }
+  }
+
+  // This runs after every change, whichever route made it. If a rule is broken, nothing is saved.
+  fn rules(before: State, after: State, edit tx: Tx) {
+    // A new table won't compile until it's listed here.
+    State { people } = after
+
+    by_admin = people.all_changes(before.people, (_, _, _) => tx.user_id == admin_id)
+    tx.guard_rule("only the admin hands out tokens", by_admin)
+  }
+}

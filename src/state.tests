@@ -1,0 +1,28 @@
+// These tests break each rule in `State.rules` on purpose. The routes never do, so nothing else
+// would notice if a rule were weakened or removed.
+
+fn studio() -> State {
+  var state = State {}
+  state.people.insert("cora", Person { role: :coordinator, token_hash: "1" })
+  state.people.insert("ani", Person { role: :animator, token_hash: "2" })
+  state.people.insert("sue", Person { role: :supervisor, token_hash: "3" })
+  state
+}
+
+// Returns the name of the rule that this edit breaks, or "" if it's allowed.
+fn broken_rule(before: State, user_id: Str, make_edit: fn(edit State)) -> Text {
+  var after = copy before, tx = saved_state.fake_tx(user_id, Moment.epoch())
+  make_edit(edit after)
+  saved_state.run_rules(before, after, edit tx)
+  if tx.broken_rule is some(broken) { "{broken.text()}" } else { "" }
+}
+
+test "only the admin hands out tokens" {
+  person = Person { role: :supervisor, token_hash: "4" }
+  expect broken_rule(studio(), admin_id, state => state.people.insert("sam", person)) == ""
+  expect broken_rule(
+    studio(),
+    each("cora", "ani", "sue", ""),
+    state => state.people.insert("sam", person),
+  ) == "only the admin hands out tokens"
+}
