@@ -33,3 +33,31 @@ test "a token isn't written to the disk, even for a request that may be repeated
     expect count_writes_containing(token) == 0
   })
 }
+
+test "a token stops working once it's replaced or revoked" with scenarios {
+  with_server(() => {
+    first = hire("ani", "animator")
+    expect first.post("/people/ani/token", "").status() == 403
+    expect first.delete("/people/ani/token").status() == 403
+
+    second = with_token("ani", admin().post("/people/ani/token", "").text_at("token"))
+    expect first.get("/people").status() == 401
+    expect second.get("/people").status() == 200
+
+    expect admin().delete("/people/ani/token").status() == 204
+    expect second.get("/people").status() == 401
+    expect admin().get("/people").json_at("results")
+      == `[{"name":"ani","role":"animator","has_token":false}]`
+    expect admin().delete("/people/nobody/token").status() == 404
+  })
+}
+
+test "people are listed a page at a time" with scenarios {
+  with_server(() => {
+    for name in ["c", "a", "b"] { _ = hire(name, "animator") }
+    first = admin().get("/people?limit=2")
+    expect first.int_at("results.size") == 2 and first.text_at("results.0.name") == "a"
+    second = admin().get("/people?limit=2&cursor={first.text_at("next")}")
+    expect second.text_at("results.0.name") == "c" and second.json_at("next") == "null"
+  })
+}
