@@ -5,7 +5,7 @@ import keys
 import server/auth
 import server/http
 import server/saved_state { Tx }
-import ./state { admin_id, database }
+import ./state { admin_id, database, Role, State }
 
 // The library's ranks aren't used. A person's role is looked up inside each change.
 const rank = 0
@@ -27,5 +27,18 @@ pub fn sign_in(admin_token: keys.Key, request: http.SignInRequest) -> auth.SignI
 pub fn require_admin(tx: Tx) {
   if tx.user_id != admin_id {
     fail error.forbidden("only the admin may do this", code: "wrong_role")
+  }
+}
+
+pub type Action = schedule
+
+table may(role: Role, action: Action) -> Bool {
+  :coordinator | :schedule => true
+  _            | _         => false
+}
+
+pub fn permit(state: State, tx: Tx, action: Action) {
+  if not (state.role_of(tx.user_id) is some(role) and may(role, action)) {
+    fail error.forbidden("your role may not do this", code: "wrong_role")
   }
 }

@@ -10,9 +10,11 @@ import server/saved_state
 import ./access
 import ./people
 import ./state { database }
+import ./stock
 
 fn add_routes(edit router: http.Router<Text>) {
   people.add_routes(edit router)
+  stock.add_routes(edit router)
   router.health("/healthz", () => true)
 }
 

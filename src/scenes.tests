@@ -23,3 +23,24 @@ pub fn hire(name: Str, role: Str) -> TestClient {
 pub fn is_refused(reply: Reply, status: Int, code: Str) -> Bool {
   reply.status() == status and reply.text_at("error") == code
 }
+
+pub data Crew { cora: TestClient, ani: TestClient, sue: TestClient }
+
+// Hires a coordinator, an animator and a supervisor, and stocks two sets, two look-alike foxes and
+// an owl.
+pub fn open_studio() -> Crew {
+  cora = hire("cora", "coordinator")
+  stock = [
+    `{"tag":"forest","kind":"set"}`,
+    `{"tag":"barn","kind":"set"}`,
+    `{"tag":"fox-1","kind":"puppet","character":"fox"}`,
+    `{"tag":"fox-2","kind":"puppet","character":"fox"}`,
+    `{"tag":"fox-smile","kind":"face","character":"fox"}`,
+    `{"tag":"fox-frown","kind":"face","character":"fox"}`,
+    `{"tag":"owl-1","kind":"puppet","character":"owl"}`,
+    `{"tag":"owl-blink","kind":"face","character":"owl"}`,
+  ]
+
+  for item in stock { expect cora.post("/items", item).status() == 201 }
+  Crew { cora, ani: hire("ani", "animator"), sue: hire("sue", "supervisor") }
+}

@@ -21,13 +21,22 @@ pub PersonIndexes is store.Indexes<Tag, Person> {
   }
 }
 
+pub type Kind = puppet | set | face
+pub Kind is Json
+
+// One physical object. Look-alike puppets are separate items of the same character.
+pub data Item { kind: Kind, character: Tag? } where (kind is :set) == (character is none)
+
 pub type State {
   pub people: store.Table<Tag, Person, store.InMemory, PersonIndexes> = store.Table(),
+  pub items: store.Table<Tag, Item> = store.Table(),
 }
 
 pub State is store.Tables
 
 pub const database = saved_state.Database<State>.new()
+
+pub fn State.role_of(self, user_id: Str) -> Role? { @people.get(try Tag.of(user_id))?.role }
 
 pub State is saved_state.Stored {
   // A token can be revoked while a request that used it waits for its turn.
@@ -41,9 +50,13 @@ pub State is saved_state.Stored {
   // This runs after every change, whichever route made it. If a rule is broken, nothing is saved.
   fn rules(before: State, after: State, edit tx: Tx) {
     // A new table won't compile until it's listed here.
-    State { people } = after
+    State { people, items } = after
+    role = before.role_of(tx.user_id)
 
     by_admin = people.all_changes(before.people, (_, _, _) => tx.user_id == admin_id)
     tx.guard_rule("only the admin hands out tokens", by_admin)
+
+    by_coordinator = items.all_changes(before.items, (_, _, _) => role == :coordinator)
+    tx.guard_rule("only a coordinator changes the stock", by_coordinator)
   }
 }

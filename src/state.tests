@@ -26,3 +26,13 @@ test "only the admin hands out tokens" {
     state => state.people.insert("sam", person),
   ) == "only the admin hands out tokens"
 }
+
+test "only a coordinator changes the stock" {
+  barn = Item { kind: :set, character: none }
+  expect broken_rule(studio(), "cora", state => state.items.insert("barn", barn)) == ""
+  expect broken_rule(
+    studio(),
+    each("ani", "sue", admin_id),
+    state => state.items.insert("barn", barn),
+  ) == "only a coordinator changes the stock"
+}

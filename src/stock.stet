@@ -1,0 +1,45 @@
+// The routes for the studio's puppets, sets and faces.
+import error
+import json { Json }
+import server/http { Request, Response, SignedIn }
+import server/verbs { Verbs }
+import ./access
+import ./pages { Page, PageSize }
+import ./state { database, Item, Kind }
+import ./tags { Tag }
+
+pub fn add_routes(edit router: http.Router<Text>) {
+  router.read("GET /items", list)
+  router.write("POST /items", add)
+}
+
+data TaggedItem is Json { tag: Tag, kind: Kind, character: Tag? }
+
+data Search is http.Query { kind: Kind?, character: Tag?, cursor: Text = "", limit: PageSize = 50 }
+
+fn Search.finds(self, item: Item) -> Bool {
+  (@kind is none or @kind == item.kind) and (@character is none or @character == item.character)
+}
+
+fn list(_: SignedIn<Text>, request: Request, search: Search) -> Page<TaggedItem> {
+  database.read(request, state => {
+    Page(state.items.all().page(search.cursor, search.limit, (tag, item) => {
+      if not search.finds(item) { return none }
+      TaggedItem { tag, kind: item.kind, character: item.character }
+    }))
+  })
+}
+
+fn add(caller: SignedIn<Text>, request: Request, new: TaggedItem) -> Response {
+  database.write(request, caller, (state, tx) => {
+    access.permit(state, tx, :schedule)
+    error.check(
+      (new.kind is :set) == (new.character is none),
+      "a puppet or a face needs a character, and a set has none",
+    )
+
+    if state.items.has(new.tag) { fail error.conflict("that tag is taken", code: "tag_taken") }
+    state.items.insert(new.tag, Item { kind: new.kind, character: new.character })
+    http.json_of(201, new)
+  })
+}

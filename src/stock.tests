@@ -1,0 +1,23 @@
+import server/scenarios
+import ./scenes { Crew, is_refused, open_studio, with_server }
+
+test "a character's look-alike puppets are separate items" with scenarios {
+  with_server(() => {
+    Crew { ani, .. } = open_studio()
+    expect ani.get("/items").int_at("results.size") == 8
+    expect ani.get("/items?kind=puppet&character=fox").json_at("results")
+      == `[{"tag":"fox-1","kind":"puppet","character":"fox"},`
+        + `{"tag":"fox-2","kind":"puppet","character":"fox"}]`
+  })
+}
+
+test "only a coordinator adds an item, and only under a new tag" with scenarios {
+  with_server(() => {
+    Crew { cora, ani, .. } = open_studio()
+    expect is_refused(ani.post("/items", `{"tag":"cave","kind":"set"}`), 403, "wrong_role")
+    expect is_refused(cora.post("/items", `{"tag":"fox-1","kind":"set"}`), 409, "tag_taken")
+    expect cora.post("/items", `{"tag":"Fox-1","kind":"puppet","character":"fox"}`).status() == 400
+    expect cora.post("/items", `{"tag":"fox-3","kind":"puppet"}`).status() == 400
+    expect cora.post("/items", `{"tag":"cave","kind":"set","character":"fox"}`).status() == 400
+  })
+}
