@@ -9,12 +9,14 @@ import server/http
 import server/saved_state
 import ./access
 import ./people
+import ./shots
 import ./state { database }
 import ./stock
 
 fn add_routes(edit router: http.Router<Text>) {
   people.add_routes(edit router)
   stock.add_routes(edit router)
+  shots.add_routes(edit router)
   router.health("/healthz", () => true)
 }
 

@@ -44,3 +44,18 @@ pub fn open_studio() -> Crew {
   for item in stock { expect cora.post("/items", item).status() == 201 }
   Crew { cora, ani: hire("ani", "animator"), sue: hire("sue", "supervisor") }
 }
+
+// A scene begins on 1 March 2027.
+pub fn march(first: Int, last: Int) -> Text {
+  json.object()
+    .put("first", "2027-03-{first.zero_pad(2)}")
+    .put("last", "2027-03-{last.zero_pad(2)}")
+    .finish()
+}
+
+pub fn add_shot(client: TestClient, name: Str, dates: Str, items: [Text]) -> Reply {
+  client.post(
+    "/shots",
+    `{"name":"` + name + `","dates":` + dates + `,"items":` + json.encode(copy items) + "}",
+  )
+}

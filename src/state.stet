@@ -3,6 +3,7 @@ import error
 import json { Json }
 import server/saved_state { Tx }
 import server/store
+import ./schedule { Shots }
 import ./tags { Tag }
 
 // The admin isn't stored. This id isn't a Tag, so no person can have it.
@@ -30,6 +31,7 @@ pub data Item { kind: Kind, character: Tag? } where (kind is :set) == (character
 pub type State {
   pub people: store.Table<Tag, Person, store.InMemory, PersonIndexes> = store.Table(),
   pub items: store.Table<Tag, Item> = store.Table(),
+  pub shots: Shots = store.Table(),
 }
 
 pub State is store.Tables
@@ -50,13 +52,20 @@ pub State is saved_state.Stored {
   // This runs after every change, whichever route made it. If a rule is broken, nothing is saved.
   fn rules(before: State, after: State, edit tx: Tx) {
     // A new table won't compile until it's listed here.
-    State { people, items } = after
+    State { people, items, shots } = after
     role = before.role_of(tx.user_id)
 
     by_admin = people.all_changes(before.people, (_, _, _) => tx.user_id == admin_id)
     tx.guard_rule("only the admin hands out tokens", by_admin)
 
     by_coordinator = items.all_changes(before.items, (_, _, _) => role == :coordinator)
-    tx.guard_rule("only a coordinator changes the stock", by_coordinator)
+      and shots.all_changes(before.shots, (_, _, _) => role == :coordinator)
+    tx.guard_rule("only a coordinator changes the stock or a shot", by_coordinator)
+
+    no_clashes = shots.all_changes(before.shots, (name, _, new_shot) => {
+      if new_shot is some(shot) { schedule.clashes(shots, name, shot).is_empty() } else { true }
+    })
+
+    tx.guard_rule("no item is in two shots at once", no_clashes)
   }
 }

@@ -1,11 +1,20 @@
 // These tests break each rule in `State.rules` on purpose. The routes never do, so nothing else
 // would notice if a rule were weakened or removed.
+import time { Date }
+import ./schedule { Dates, Shot }
+
+fn march(day: Int) -> Date { Date.of(2027, 3, day) else panic("March has no such day") }
+
+fn shot(first: Int, last: Int, items: [Tag]) -> Shot {
+  Shot { dates: Dates { first: march(first), last: march(last) }, items: Set.of(items) }
+}
 
 fn studio() -> State {
   var state = State {}
   state.people.insert("cora", Person { role: :coordinator, token_hash: "1" })
   state.people.insert("ani", Person { role: :animator, token_hash: "2" })
   state.people.insert("sue", Person { role: :supervisor, token_hash: "3" })
+  state.shots.insert("chase", shot(1, 3, ["forest", "fox-1", "fox-2", "fox-smile"]))
   state
 }
 
@@ -27,12 +36,25 @@ test "only the admin hands out tokens" {
   ) == "only the admin hands out tokens"
 }
 
-test "only a coordinator changes the stock" {
+test "only a coordinator changes the stock or a shot" {
   barn = Item { kind: :set, character: none }
   expect broken_rule(studio(), "cora", state => state.items.insert("barn", barn)) == ""
   expect broken_rule(
     studio(),
     each("ani", "sue", admin_id),
     state => state.items.insert("barn", barn),
-  ) == "only a coordinator changes the stock"
+  ) == "only a coordinator changes the stock or a shot"
+  expect broken_rule(studio(), "ani", state => state.shots.put("chase", shot(1, 9, [])))
+    == "only a coordinator changes the stock or a shot"
+}
+
+test "no item is in two shots at once" {
+  rule = "no item is in two shots at once"
+  expect broken_rule(studio(), "cora", state => state.shots.put("nap", shot(4, 5, ["fox-1"]))) == ""
+  expect broken_rule(studio(), "cora", state => state.shots.put("nap", shot(3, 5, ["fox-1"])))
+    == rule
+  expect broken_rule(studio(), "cora", state => {
+    state.shots.put("nap", shot(7, 7, ["fox-1"]))
+    state.shots.put("dream", shot(7, 7, ["fox-1"]))
+  }) == rule
 }

@@ -1,0 +1,96 @@
+// The routes for shots, and for reserving their items.
+import error
+import json { Json }
+import time { Date }
+import server/http { Request, Response, SignedIn }
+import server/verbs { Verbs }
+import ./access
+import ./pages { Page, PageSize }
+import ./schedule { Clash, Dates, Shot }
+import ./state { database, State }
+import ./tags { Tag }
+
+pub fn add_routes(edit router: http.Router<Text>) {
+  router.read("GET /shots", list)
+  router.read("GET /shots/:name", show)
+  router.write("POST /shots", add)
+  router.write("POST /shots/:name/items", reserve)
+}
+
+data ShotReply is Json { name: Tag, dates: Dates, items: List<Tag> }
+
+fn reply_for(name: Tag, shot: Shot) -> ShotReply {
+  ShotReply { name, dates: shot.dates, items: shot.items.keys().sorted() }
+}
+
+data Search is http.Query { item: Tag?, day: Date?, cursor: Text = "", limit: PageSize = 50 }
+
+fn Search.finds(self, shot: Shot) -> Bool {
+  if @item is some(item) and not shot.items.has(item) { return false }
+  if @day is some(day) { shot.dates.has(day) } else { true }
+}
+
+fn list(_: SignedIn<Text>, request: Request, search: Search) -> Page<ShotReply> {
+  database.read(request, state => {
+    Page(state.shots.all().page(search.cursor, search.limit, (name, shot) => {
+      if search.finds(shot) { reply_for(name, shot) } else { none }
+    }))
+  })
+}
+
+fn show(_: SignedIn<Text>, request: Request, name: Tag) -> ShotReply {
+  database.read(request, state => reply_for(name, error.found(state.shots.get(name))))
+}
+
+data NewShot is Json { name: Tag, dates: Dates, items: List<Tag> = [] }
+
+fn add(caller: SignedIn<Text>, request: Request, new: NewShot) -> Response {
+  database.write(request, caller, (state, tx) => {
+    access.permit(state, tx, :schedule)
+    if state.shots.has(new.name) {
+      fail error.conflict("that name is taken", code: "name_taken")
+    }
+
+    book(edit state, new.name, Shot { dates: new.dates, items: Set.of(new.items) }, 201)
+  })
+}
+
+data MoreItems is Json { items: List<Tag> }
+
+fn reserve(caller: SignedIn<Text>, request: Request, name: Tag, more: MoreItems) -> Response {
+  database.write(request, caller, (state, tx) => {
+    access.permit(state, tx, :schedule)
+    var shot = error.found(state.shots.get(name))
+    shot.items.extend(more.items)
+    book(edit state, name, shot, 200)
+  })
+}
+
+data UnknownItems is Json {
+  error: Text = "unknown_items",
+  message: Text = "these items aren't in the stock",
+  items: List<Tag>,
+}
+
+data AlreadyReserved is Json {
+  error: Text = "already_reserved",
+  message: Text = "other shots have these items on some of those days",
+  clashes: List<Clash>,
+}
+
+// Saves the shot if it can have all of its items for all of its dates, and otherwise says why not.
+// Changes run one at a time, so nobody can take an item between the test and the save.
+fn book(edit state: State, name: Tag, shot: Shot, status: http.Success) -> Response {
+  unknown = shot.items.filter(item => not state.items.has(item)).keys()
+  if not unknown.is_empty() {
+    return http.json(422, json.encode(UnknownItems { items: unknown }))
+  }
+
+  clashes = schedule.clashes(state.shots, name, shot)
+  if not clashes.is_empty() {
+    return http.json(409, json.encode(AlreadyReserved { clashes }))
+  }
+
+  state.shots.put(name, shot)
+  http.json_of(status, reply_for(name, shot))
+}

@@ -1,0 +1,70 @@
+import tasks
+import server/scenarios
+import ./scenes { add_shot, Crew, hire, is_refused, march, open_studio, with_server }
+
+test "an item can't be in two shots on one day, and the refusal says who has it" with scenarios {
+  with_server(() => {
+    Crew { cora, .. } = open_studio()
+    expect add_shot(cora, "chase", march(3, 5), ["fox-1", "forest"]).status() == 201
+
+    for dates in [march(1, 3), march(5, 9), march(4, 4), march(1, 9)] {
+      refusal = add_shot(cora, "nap", dates, ["barn", "fox-1"])
+      expect is_refused(refusal, 409, "already_reserved")
+      expect refusal.json_at("clashes")
+        == `[{"item":"fox-1","shot":"chase","dates":` + march(3, 5) + "}]"
+    }
+
+    expect cora.get("/shots/nap").status() == 404
+    expect add_shot(cora, "before", march(1, 2), ["fox-1"]).status() == 201
+    expect add_shot(cora, "after", march(6, 6), ["fox-1"]).status() == 201
+    expect add_shot(cora, "nap", march(3, 5), ["fox-2", "barn"]).status() == 201
+    expect cora.get("/shots?item=fox-1").int_at("results.size") == 3
+    holders = cora.get("/shots?item=fox-1&day=2027-03-05")
+    expect holders.int_at("results.size") == 1 and holders.text_at("results.0.name") == "chase"
+  })
+}
+
+test "more items are reserved all together or not at all" with scenarios {
+  with_server(() => {
+    Crew { cora, ani, .. } = open_studio()
+    _ = add_shot(cora, "chase", march(3, 5), ["fox-1"])
+    _ = add_shot(cora, "nap", march(5, 6), ["barn"])
+    taken = cora.post("/shots/nap/items", `{"items":["owl-1","fox-1"]}`)
+    expect is_refused(taken, 409, "already_reserved")
+    unknown = cora.post("/shots/nap/items", `{"items":["owl-1","fox-9"]}`)
+    expect is_refused(unknown, 422, "unknown_items") and unknown.json_at("items") == `["fox-9"]`
+    expect is_refused(ani.post("/shots/nap/items", `{"items":["owl-1"]}`), 403, "wrong_role")
+
+    expect cora.post("/shots/nap/items", `{"items":["fox-2","barn","fox-2"]}`).status() == 200
+    expect ani.get("/shots/nap").json_at("items") == `["barn","fox-2"]`
+  })
+}
+
+test "a shot needs a new name, and dates that are in order" with scenarios {
+  with_server(() => {
+    Crew { cora, .. } = open_studio()
+    expect add_shot(cora, "chase", march(5, 4), []).status() == 400
+    expect add_shot(cora, "chase", march(5, 32), []).status() == 400
+    always = `{"first":"0001-01-01","last":"9999-12-31"}`
+    expect add_shot(cora, "chase", always, ["barn"]).status() == 201
+    expect is_refused(add_shot(cora, "chase", march(1, 1), []), 409, "name_taken")
+    expect is_refused(add_shot(cora, "nap", march(1, 1), ["barn"]), 409, "already_reserved")
+  })
+}
+
+test "when coordinators ask for an item at the same moment, exactly one gets it" with scenarios {
+  with_server(() => {
+    Crew { cora, .. } = open_studio()
+    (carl, cleo) = (hire("carl", "coordinator"), hire("cleo", "coordinator"))
+    _ = add_shot(cleo, "dream", march(2, 3), [])
+    statuses = simulate(only: [], () => tasks.map_index(3, i => match i {
+      0 => add_shot(cora, "chase", march(1, 3), ["forest", "fox-1"]).status()
+      1 => add_shot(carl, "nap", march(3, 5), ["fox-1", "barn"]).status()
+      else => cleo.post("/shots/dream/items", `{"items":["fox-1"]}`).status()
+    }))
+
+    expect statuses.count(status => status == 409) == 2
+    expect statuses.count(status => status is 200 | 201) == 1
+    expect cora.get("/shots?item=fox-1").int_at("results.size") == 1
+  })
+}
