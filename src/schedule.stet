@@ -13,7 +13,8 @@ pub fn Dates.has(self, day: Date) -> Bool { @first <= day <= @last }
 fn Dates.overlaps(self, other: Dates) -> Bool { @first <= other.last and other.first <= @last }
 
 // A shot has each of its items for all of its dates.
-pub data Shot { dates: Dates, items: Set<Tag> }
+pub data Shot { dates: Dates, items: Set<Tag>, is_canceled: Bool = false }
+  where not is_canceled or items.is_empty()
 
 pub type Shots = store.Table<Tag, Shot>
 

@@ -15,12 +15,20 @@ pub fn add_routes(edit router: http.Router<Text>) {
   router.read("GET /shots/:name", show)
   router.write("POST /shots", add)
   router.write("POST /shots/:name/items", reserve)
+  router.write("DELETE /shots/:name/items/:item", release)
+  router.write("PUT /shots/:name/dates", reschedule)
+  router.write("POST /shots/:name/cancel", cancel)
 }
 
-data ShotReply is Json { name: Tag, dates: Dates, items: List<Tag> }
+data ShotReply is Json { name: Tag, dates: Dates, items: List<Tag>, is_canceled: Bool }
 
 fn reply_for(name: Tag, shot: Shot) -> ShotReply {
-  ShotReply { name, dates: shot.dates, items: shot.items.keys().sorted() }
+  ShotReply {
+    name,
+    dates: shot.dates,
+    items: shot.items.keys().sorted(),
+    is_canceled: shot.is_canceled,
+  }
 }
 
 data Search is http.Query { item: Tag?, day: Date?, cursor: Text = "", limit: PageSize = 50 }
@@ -60,9 +68,33 @@ data MoreItems is Json { items: List<Tag> }
 fn reserve(caller: SignedIn<Text>, request: Request, name: Tag, more: MoreItems) -> Response {
   database.write(request, caller, (state, tx) => {
     access.permit(state, tx, :schedule)
-    var shot = error.found(state.shots.get(name))
+    var shot = state.active_shot(name)
     shot.items.extend(more.items)
     book(edit state, name, shot, 200)
+  })
+}
+
+fn release(caller: SignedIn<Text>, request: Request, name: Tag, item: Tag) -> Response {
+  database.write(request, caller, (state, tx) => {
+    access.permit(state, tx, :schedule)
+    var shot = state.active_shot(name)
+    if not shot.items.swap_remove(item) { fail error.not_found("the shot doesn't have that item") }
+    book(edit state, name, shot, 200)
+  })
+}
+
+fn reschedule(caller: SignedIn<Text>, request: Request, name: Tag, dates: Dates) -> Response {
+  database.write(request, caller, (state, tx) => {
+    access.permit(state, tx, :schedule)
+    book(edit state, name, Shot { ..state.active_shot(name), dates }, 200)
+  })
+}
+
+fn cancel(caller: SignedIn<Text>, request: Request, name: Tag) -> Response {
+  database.write(request, caller, (state, tx) => {
+    access.permit(state, tx, :schedule)
+    canceled = Shot { dates: state.active_shot(name).dates, items: Set(), is_canceled: true }
+    book(edit state, name, canceled, 200)
   })
 }
 

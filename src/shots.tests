@@ -68,3 +68,33 @@ test "when coordinators ask for an item at the same moment, exactly one gets it"
     expect cora.get("/shots?item=fox-1").int_at("results.size") == 1
   })
 }
+
+test "a shot moves with all of its items, or stays where it was" with scenarios {
+  with_server(() => {
+    Crew { cora, .. } = open_studio()
+    _ = add_shot(cora, "chase", march(1, 3), ["forest", "fox-1"])
+    _ = add_shot(cora, "nap", march(6, 7), ["fox-1"])
+    expect is_refused(cora.put("/shots/chase/dates", march(1, 6)), 409, "already_reserved")
+    expect cora.get("/shots/chase").json_at("dates") == march(1, 3)
+
+    expect cora.put("/shots/chase/dates", march(3, 5)).status() == 200
+    expect add_shot(cora, "dawn", march(1, 2), ["forest", "fox-1"]).status() == 201
+    expect add_shot(cora, "dusk", march(5, 5), ["forest"]).status() == 409
+  })
+}
+
+test "releasing an item frees just that one, and canceling frees them all for good" with scenarios {
+  with_server(() => {
+    Crew { cora, .. } = open_studio()
+    _ = add_shot(cora, "chase", march(1, 3), ["forest", "fox-1"])
+    expect cora.delete("/shots/chase/items/fox-1").json_at("items") == `["forest"]`
+    expect cora.delete("/shots/chase/items/fox-1").status() == 404
+    expect add_shot(cora, "nap", march(1, 3), ["fox-1"]).status() == 201
+    expect cora.post("/shots/nap/items", `{"items":["forest"]}`).status() == 409
+
+    expect cora.post("/shots/chase/cancel", "").json_at("is_canceled") == "true"
+    expect cora.post("/shots/nap/items", `{"items":["forest"]}`).status() == 200
+    expect is_refused(cora.post("/shots/chase/items", `{"items":["barn"]}`), 409, "shot_canceled")
+    expect is_refused(cora.put("/shots/chase/dates", march(8, 9)), 409, "shot_canceled")
+  })
+}

@@ -3,7 +3,7 @@ import error
 import json { Json }
 import server/saved_state { Tx }
 import server/store
-import ./schedule { Shots }
+import ./schedule { Shot, Shots }
 import ./tags { Tag }
 
 // The admin isn't stored. This id isn't a Tag, so no person can have it.
@@ -39,6 +39,16 @@ pub State is store.Tables
 pub const database = saved_state.Database<State>.new()
 
 pub fn State.role_of(self, user_id: Str) -> Role? { @people.get(try Tag.of(user_id))?.role }
+
+// Fails unless there's such a shot, and it hasn't been canceled.
+pub fn State.active_shot(self, name: Tag) -> Shot {
+  shot = error.found(@shots.get(name))
+  if shot.is_canceled {
+    fail error.conflict("the shot has been canceled", code: "shot_canceled")
+  }
+
+  shot
+}
 
 pub State is saved_state.Stored {
   // A token can be revoked while a request that used it waits for its turn.

@@ -11,6 +11,7 @@ import ./tags { Tag }
 pub fn add_routes(edit router: http.Router<Text>) {
   router.read("GET /items", list)
   router.write("POST /items", add)
+  router.write("DELETE /items/:tag", remove)
 }
 
 data TaggedItem is Json { tag: Tag, kind: Kind, character: Tag? }
@@ -41,5 +42,19 @@ fn add(caller: SignedIn<Text>, request: Request, new: TaggedItem) -> Response {
     if state.items.has(new.tag) { fail error.conflict("that tag is taken", code: "tag_taken") }
     state.items.insert(new.tag, Item { kind: new.kind, character: new.character })
     http.json_of(201, new)
+  })
+}
+
+// This is how to correct an item that was entered wrongly, without giving it a second tag.
+fn remove(caller: SignedIn<Text>, request: Request, tag: Tag) -> Response {
+  database.write(request, caller, (state, tx) => {
+    access.permit(state, tx, :schedule)
+    if not state.items.has(tag) { fail error.not_found() }
+    if state.shots.all().any(row => row.read(shot => shot.items.has(tag))) {
+      fail error.conflict("release it from its shots first", code: "item_reserved")
+    }
+
+    state.items.remove(tag)
+    http.empty(204)
   })
 }

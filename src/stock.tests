@@ -1,5 +1,5 @@
 import server/scenarios
-import ./scenes { Crew, is_refused, open_studio, with_server }
+import ./scenes { add_shot, Crew, is_refused, march, open_studio, with_server }
 
 test "a character's look-alike puppets are separate items" with scenarios {
   with_server(() => {
@@ -19,5 +19,17 @@ test "only a coordinator adds an item, and only under a new tag" with scenarios 
     expect cora.post("/items", `{"tag":"Fox-1","kind":"puppet","character":"fox"}`).status() == 400
     expect cora.post("/items", `{"tag":"fox-3","kind":"puppet"}`).status() == 400
     expect cora.post("/items", `{"tag":"cave","kind":"set","character":"fox"}`).status() == 400
+  })
+}
+
+test "an item can be removed once no shot has it" with scenarios {
+  with_server(() => {
+    Crew { cora, ani, .. } = open_studio()
+    _ = add_shot(cora, "chase", march(1, 2), ["fox-1"])
+    expect is_refused(cora.delete("/items/fox-1"), 409, "item_reserved")
+    _ = cora.delete("/shots/chase/items/fox-1")
+    expect is_refused(ani.delete("/items/fox-1"), 403, "wrong_role")
+    expect cora.delete("/items/fox-1").status() == 204
+    expect cora.delete("/items/fox-1").status() == 404
   })
 }
