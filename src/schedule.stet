@@ -18,21 +18,78 @@ pub data Shot { dates: Dates, items: Set<Tag>, is_canceled: Bool = false }
 
 pub type Shots = store.Table<Tag, Shot>
 
+spec fn Shot.holds(self, item: Tag, day: Date) -> Bool {
+  @items.has(item) and @dates.first <= day <= @dates.last
+}
+
+// The harm that reserving has to prevent. It's stated day by day, and doesn't rely on `overlaps`.
+pub spec fn has_no_double_booking(shots: Shots) -> Bool {
+  every one: Tag, other: Tag, item: Tag, day: Date {
+    if shots.row(one) is some(a) and shots.row(other) is some(b) {
+      if a.holds(item, day) and b.holds(item, day) { one == other }
+    }
+  }
+}
+
 // An item that's wanted, and the shot that already has it.
 pub data Clash is Json { item: Tag, shot: Tag, dates: Dates }
 
 // Returns what stands in the way of saving `shot` under `name`.
 pub fn clashes(shots: Shots, name: Tag, shot: Shot) -> List<Clash> {
-  var found = List<Clash>()
-  for row in shots.all() {
-    if row.key() == name or not row.read(other => other.dates.overlaps(shot.dates)) { continue }
-    other = row.value()
-    for item in other.items {
-      if shot.items.has(item) {
-        found.push(Clash { item, shot: row.key(), dates: other.dates })
+  // Every item that another shot has on one of these days is reported.
+  claim every holder: Tag, item: Tag, day: Date {
+    if holder != name and shots.row(holder) is some(other) {
+      if other.holds(item, day) and shot.holds(item, day) {
+        result.has(Clash { item, shot: holder, dates: other.dates })
       }
     }
   }
 
+  // Nothing else is, so an item that's free can always be reserved.
+  claim every clash in result {
+    spec day = max(clash.dates.first, shot.dates.first)
+    clash.shot != name
+      and shots.row(clash.shot) is some(other)
+      and other.dates == clash.dates
+      and other.holds(clash.item, day)
+      and shot.holds(clash.item, day)
+  }
+
+  var found = List<Clash>()
+  for row in shots.all() {
+    invariant every holder: Tag, item: Tag {
+      if holder != name
+          and shots.row(holder) is some(other)
+          and _rest.rows_left().get(holder) is none {
+        if other.dates.overlaps(shot.dates) and other.items.has(item) and shot.items.has(item) {
+          found.has(Clash { item, shot: holder, dates: other.dates })
+        }
+      }
+    }
+
+    if row.key() != name {
+      found += row.read(other => clashes_with(row.key(), other, shot))
+    }
+  }
+
   found
+}
+
+fn clashes_with(holder: Tag, other: Shot, shot: Shot) -> List<Clash> {
+  claim every item: Tag {
+    if other.dates.overlaps(shot.dates) and other.items.has(item) and shot.items.has(item) {
+      result.has(Clash { item, shot: holder, dates: other.dates })
+    }
+  }
+
+  claim every clash in result {
+    clash.shot == holder
+      and clash.dates == other.dates
+      and other.dates.overlaps(shot.dates)
+      and other.items.has(clash.item)
+      and shot.items.has(clash.item)
+  }
+
+  if not other.dates.overlaps(shot.dates) { return [] }
+  other.items.intersection(shot.items).map(item => Clash { item, shot: holder, dates: other.dates })
 }

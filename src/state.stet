@@ -3,7 +3,7 @@ import error
 import json { Json }
 import server/saved_state { Tx }
 import server/store
-import ./schedule { Shot, Shots }
+import ./schedule { has_no_double_booking, Shot, Shots }
 import ./tags { Tag }
 
 // The admin isn't stored. This id isn't a Tag, so no person can have it.
@@ -36,6 +36,8 @@ pub type State {
 
 pub State is store.Tables
 
+pub proof fn new_studio_has_no_double_booking() { claim has_no_double_booking(State {}.shots) }
+
 pub const database = saved_state.Database<State>.new()
 
 pub fn State.role_of(self, user_id: Str) -> Role? { @people.get(try Tag.of(user_id))?.role }
@@ -66,16 +68,22 @@ pub State is saved_state.Stored {
     role = before.role_of(tx.user_id)
 
     by_admin = people.all_changes(before.people, (_, _, _) => tx.user_id == admin_id)
-    tx.guard_rule("only the admin hands out tokens", by_admin)
+    kept_by_admin = tx.keeps_rule("only the admin hands out tokens", by_admin)
+    proved require kept_by_admin
 
     by_coordinator = items.all_changes(before.items, (_, _, _) => role == :coordinator)
       and shots.all_changes(before.shots, (_, _, _) => role == :coordinator)
-    tx.guard_rule("only a coordinator changes the stock or a shot", by_coordinator)
+    kept_by_coordinator =
+      tx.keeps_rule("only a coordinator changes the stock or a shot", by_coordinator)
+    proved require kept_by_coordinator
 
     no_clashes = shots.all_changes(before.shots, (name, _, new_shot) => {
       if new_shot is some(shot) { schedule.clashes(shots, name, shot).is_empty() } else { true }
     })
 
     tx.guard_rule("no item is in two shots at once", no_clashes)
+    if not tx.skips_proof {
+      proved require if has_no_double_booking(before.shots) { has_no_double_booking(shots) }
+    }
   }
 }
