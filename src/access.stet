@@ -30,11 +30,12 @@ pub fn require_admin(tx: Tx) {
   }
 }
 
-pub type Action = schedule
+pub type Action = schedule | log_frames
 
 table may(role: Role, action: Action) -> Bool {
-  :coordinator | :schedule => true
-  _            | _         => false
+  :coordinator | :schedule   => true
+  :animator    | :log_frames => true
+  _            | _           => false
 }
 
 pub fn permit(state: State, tx: Tx, action: Action) {

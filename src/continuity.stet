@@ -2,7 +2,7 @@
 import json { Json }
 import ./tags { Tag }
 
-type Hundredths = Decimal(2)
+pub type Hundredths = Decimal(2)
 pub type Millimeters = Hundredths where -100_000 <= it <= 100_000
 pub type Degrees = Hundredths where -360 <= it <= 360
 

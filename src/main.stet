@@ -4,10 +4,13 @@ import cores
 import keys { Keys }
 import settings
 import system
+import tzdata
+import zone { Zone }
 import server/config
 import server/http
 import server/saved_state
 import ./access
+import ./frames
 import ./people
 import ./shots
 import ./state { database }
@@ -17,6 +20,7 @@ fn add_routes(edit router: http.Router<Text>) {
   people.add_routes(edit router)
   stock.add_routes(edit router)
   shots.add_routes(edit router)
+  frames.add_routes(edit router)
   router.health("/healthz", () => true)
 }
 
@@ -34,11 +38,16 @@ fn main() {
   host = settings.host("HOST") else "127.0.0.1"
   port = settings.port("PORT") else 8080
   admin_token = read_admin_token()
+  studio_zone = settings.parsed(
+    "TIME_ZONE",
+    name => tzdata.load(name),
+    "a zone such as Europe/London",
+  ) else Zone.new_utc()
   http_config = http.Config { max_body: 65_536 }
 
   // Check the settings first, since opening the data may upgrade it, and that can't be undone.
   http_config.validate(host)
-  with saved_state.Store = database.open() {
+  with saved_state.Store = database.open(), settings.Given = settings.give(studio_zone) {
     cores.each(config.core_count(port), _ => {
       http.serve(
         host,

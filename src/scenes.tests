@@ -59,3 +59,25 @@ pub fn add_shot(client: TestClient, name: Str, dates: Str, items: [Text]) -> Rep
     `{"name":"` + name + `","dates":` + dates + `,"items":` + json.encode(copy items) + "}",
   )
 }
+
+// A frame's body, in which the fox stands in the forest with its head at this angle.
+pub fn frame(number: Int, head: Int = 0) -> Text {
+  fox = `{"puppet":"fox-1","face":"fox-smile","position":{"x":100.00,"y":-40.50,"z":0.00},`
+    + `"facing":90.00,"pose":{"head":`
+    + "{head}"
+    + `.00,"tail":-45.00}}`
+  `{"number":` + "{number}" + `,"setup":{"set":"forest","characters":{"fox":` + fox + "}}}"
+}
+
+// Opens the studio, and schedules the shot "chase" for 1 to 3 March. In each of its frames, the
+// fox's head is at ten times the frame's number.
+pub fn film_chase(frame_count: Int) -> Crew {
+  crew = open_studio()
+  items: List<Text> = ["forest", "fox-1", "fox-2", "fox-smile", "fox-frown"]
+  expect add_shot(crew.cora, "chase", march(1, 3), items).status() == 201
+  for number in 1..=frame_count {
+    expect crew.ani.post("/shots/chase/frames", frame(number, number * 10)).status() == 201
+  }
+
+  crew
+}

@@ -6,7 +6,8 @@ import server/http { Request, Response, SignedIn }
 import server/verbs { Verbs }
 import ./access
 import ./pages { Page, PageSize }
-import ./schedule { Clash, Dates, Shot }
+import ./refusals
+import ./schedule { Dates, Shot }
 import ./state { database, State }
 import ./tags { Tag }
 
@@ -98,30 +99,14 @@ fn cancel(caller: SignedIn<Text>, request: Request, name: Tag) -> Response {
   })
 }
 
-data UnknownItems is Json {
-  error: Text = "unknown_items",
-  message: Text = "these items aren't in the stock",
-  items: List<Tag>,
-}
-
-data AlreadyReserved is Json {
-  error: Text = "already_reserved",
-  message: Text = "other shots have these items on some of those days",
-  clashes: List<Clash>,
-}
-
 // Saves the shot if it can have all of its items for all of its dates, and otherwise says why not.
 // Changes run one at a time, so nobody can take an item between the test and the save.
 fn book(edit state: State, name: Tag, shot: Shot, status: http.Success) -> Response {
   unknown = shot.items.filter(item => not state.items.has(item)).keys()
-  if not unknown.is_empty() {
-    return http.json(422, json.encode(UnknownItems { items: unknown }))
-  }
+  if not unknown.is_empty() { return refusals.unknown_items(unknown) }
 
   clashes = schedule.clashes(state.shots, name, shot)
-  if not clashes.is_empty() {
-    return http.json(409, json.encode(AlreadyReserved { clashes }))
-  }
+  if not clashes.is_empty() { return refusals.already_reserved(clashes) }
 
   state.shots.put(name, shot)
   http.json_of(status, reply_for(name, shot))

@@ -3,6 +3,7 @@ import error
 import json { Json }
 import server/saved_state { Tx }
 import server/store
+import ./film { Frame, FrameNumber }
 import ./schedule { has_no_double_booking, Shot, Shots }
 import ./tags { Tag }
 
@@ -32,6 +33,7 @@ pub type State {
   pub people: store.Table<Tag, Person, store.InMemory, PersonIndexes> = store.Table(),
   pub items: store.Table<Tag, Item> = store.Table(),
   pub shots: Shots = store.Table(),
+  pub frames: store.Table<(Tag, FrameNumber), Frame> = store.Table(),  // by shot and number
 }
 
 pub State is store.Tables
@@ -64,7 +66,7 @@ pub State is saved_state.Stored {
   // This runs after every change, whichever route made it. If a rule is broken, nothing is saved.
   fn rules(before: State, after: State, edit tx: Tx) {
     // A new table won't compile until it's listed here.
-    State { people, items, shots } = after
+    State { people, items, shots, frames } = after
     role = before.role_of(tx.user_id)
 
     by_admin = people.all_changes(before.people, (_, _, _) => tx.user_id == admin_id)
@@ -85,5 +87,29 @@ pub State is saved_state.Stored {
     if not tx.skips_proof {
       proved require if has_no_double_booking(before.shots) { has_no_double_booking(shots) }
     }
+
+    by_animator = frames.all_new_values(
+      before.frames,
+      frame => frame.animator,
+      name => { name == tx.user_id and role == :animator },
+    )
+    kept_by_animator =
+      tx.keeps_rule("only an animator logs a frame, under their own name", by_animator)
+    proved require kept_by_animator
+
+    frames_stay = frames.all_old_rows(before.frames, _ => false)
+    kept_frames_stay = tx.keeps_rule("a logged frame never changes", frames_stay)
+    proved require kept_frames_stay
+
+    items_reserved = frames.all_changes(before.frames, ((name, _), _, new_frame) => {
+      frame = new_frame else return true
+      shot = shots.get(name) else return false
+      shot.dates.first <= frame.day <= shot.dates.last
+        and film.unreserved_items(shot, frame.setup).is_empty()
+    })
+
+    kept_items_reserved =
+      tx.keeps_rule("a frame uses only what its shot has reserved for that day", items_reserved)
+    proved require kept_items_reserved
   }
 }

@@ -1,6 +1,7 @@
 // These tests break each rule in `State.rules` on purpose. The routes never do, so nothing else
 // would notice if a rule were weakened or removed.
 import time { Date }
+import ./continuity { Setup }
 import ./schedule { Dates, Shot }
 
 fn march(day: Int) -> Date { Date.of(2027, 3, day) else panic("March has no such day") }
@@ -9,12 +10,22 @@ fn shot(first: Int, last: Int, items: [Tag]) -> Shot {
   Shot { dates: Dates { first: march(first), last: march(last) }, items: Set.of(items) }
 }
 
+fn frame(set: Tag = "forest", day: Int = 1) -> Frame {
+  Frame {
+    setup: Setup { set, characters: Map() },
+    animator: "ani",
+    logged_at: Moment.epoch(),
+    day: march(day),
+  }
+}
+
 fn studio() -> State {
   var state = State {}
   state.people.insert("cora", Person { role: :coordinator, token_hash: "1" })
   state.people.insert("ani", Person { role: :animator, token_hash: "2" })
   state.people.insert("sue", Person { role: :supervisor, token_hash: "3" })
   state.shots.insert("chase", shot(1, 3, ["forest", "fox-1", "fox-2", "fox-smile"]))
+  state.frames.insert(("chase", 1), frame())
   state
 }
 
@@ -57,4 +68,30 @@ test "no item is in two shots at once" {
     state.shots.put("nap", shot(7, 7, ["fox-1"]))
     state.shots.put("dream", shot(7, 7, ["fox-1"]))
   }) == rule
+}
+
+// Returns the rule that's broken by logging this as the second frame.
+fn log_frame(user_id: Str, new: Frame) -> Text {
+  broken_rule(studio(), user_id, state => state.frames.insert(("chase", 2), new))
+}
+
+test "only an animator logs a frame, under their own name" {
+  rule = "only an animator logs a frame, under their own name"
+  expect log_frame("ani", frame()) == ""
+  expect log_frame("sue", Frame { ..frame(), animator: "sue" }) == rule
+  expect log_frame("ani", Frame { ..frame(), animator: "sue" }) == rule
+}
+
+test "a logged frame never changes" {
+  rule = "a logged frame never changes"
+  expect broken_rule(studio(), "ani", state => state.frames.put(("chase", 1), frame(day: 2)))
+    == rule
+  expect broken_rule(studio(), "ani", state => state.frames.remove(("chase", 1))) == rule
+}
+
+test "a frame uses only what its shot has reserved for that day" {
+  rule = "a frame uses only what its shot has reserved for that day"
+  expect log_frame("ani", frame(day: 3)) == ""
+  expect log_frame("ani", frame(day: 4)) == rule
+  expect log_frame("ani", frame(set: "cave")) == rule
 }

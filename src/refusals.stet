@@ -1,0 +1,29 @@
+// Refusals that say more than a code and a message. Each has the same `error` and `message` as the
+// server's other errors. A change that returns one saves nothing.
+import json { Json }
+import server/http { Response }
+import ./schedule { Clash }
+import ./tags { Tag }
+
+data ItemsRefusal is Json { error: Text, message: Text, items: List<Tag> }
+data ClashRefusal is Json { error: Text, message: Text, clashes: List<Clash> }
+
+pub fn unknown_items(items: List<Tag>) -> Response {
+  message = "these items aren't in the stock"
+  http.json(422, json.encode(ItemsRefusal { error: "unknown_items", message, items }))
+}
+
+pub fn already_reserved(clashes: List<Clash>) -> Response {
+  message = "other shots have these items on some of those days"
+  http.json(409, json.encode(ClashRefusal { error: "already_reserved", message, clashes }))
+}
+
+pub fn wrong_items(items: List<Tag>) -> Response {
+  message = "these aren't in the stock as a set, or as that character's puppet or face"
+  http.json(422, json.encode(ItemsRefusal { error: "wrong_items", message, items }))
+}
+
+pub fn not_reserved(items: List<Tag>) -> Response {
+  message = "the shot hasn't reserved these items"
+  http.json(409, json.encode(ItemsRefusal { error: "not_reserved", message, items }))
+}
