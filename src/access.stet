@@ -30,11 +30,12 @@ pub fn require_admin(tx: Tx) {
   }
 }
 
-pub type Action = schedule | log_frames
+pub type Action = schedule | log_frames | approve
 
 table may(role: Role, action: Action) -> Bool {
   :coordinator | :schedule   => true
   :animator    | :log_frames => true
+  :supervisor  | :approve    => true
   _            | _           => false
 }
 

@@ -1,5 +1,7 @@
 // What's been filmed for a shot.
+import json { Json }
 import time { Date }
+import server/store
 import ./continuity { Setup }
 import ./schedule { Shot }
 import ./tags { Tag }
@@ -7,8 +9,44 @@ import ./tags { Tag }
 // At 24 frames a second, this allows a shot of about seven minutes.
 pub type FrameNumber = Int where 1 <= it <= 10_000
 
+// A run of frames, including both ends.
+pub data Span { first: FrameNumber, last: FrameNumber }
+  where first <= last, "can't end before it begins"
+
+pub Span is Json
+
+pub fn Span.has(self, number: Int) -> Bool { @first <= number <= @last }
+
 // `day` is the date in the studio when the frame was logged.
 pub data Frame { setup: Setup, animator: Text, logged_at: Moment, day: Date }
+
+pub data Approval { supervisor: Text, approved_at: Moment }
+
+// By shot and frame number.
+pub type Approvals = store.Table<(Tag, FrameNumber), Approval>
+
+// A frame that's already approved keeps the approval that it has.
+pub fn approve(edit approvals: Approvals, shot: Tag, span: Span, approval: Approval) {
+  claim every key: (Tag, FrameNumber) {
+    spec was = (old approvals).row(key)
+    approvals.row(key)
+      == if key.0 == shot and span.has(key.1) and was is none { some(approval) } else { was }
+  }
+
+  for number in span.first..span.last + 1 {
+    invariant every key: (Tag, FrameNumber) {
+      spec was = (old approvals).row(key)
+      approvals.row(key)
+        == if key.0 == shot and span.first <= key.1 < number and was is none {
+          some(approval)
+        } else {
+          was
+        }
+    }
+
+    if not approvals.has((shot, number)) { approvals.put((shot, number), approval) }
+  }
+}
 
 pub fn unreserved_items(shot: Shot, setup: Setup) -> List<Tag> {
   claim result.is_empty()

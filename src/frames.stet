@@ -1,4 +1,4 @@
-// The routes for logging a shot's frames.
+// The routes for logging and approving a shot's frames.
 import error
 import json { Json }
 import settings
@@ -7,7 +7,7 @@ import server/http { Request, Response, SignedIn }
 import server/verbs { Verbs }
 import ./access
 import ./continuity { Setup }
-import ./film { Frame, FrameNumber }
+import ./film { Approval, Frame, FrameNumber, Span }
 import ./pages { Page, Wanted }
 import ./refusals
 import ./state { database, Item, State }
@@ -17,24 +17,41 @@ pub fn add_routes(edit router: http.Router<Text>) {
   router.read("GET /shots/:name/frames", list)
   router.read("GET /shots/:name/frames/:number", show)
   router.write("POST /shots/:name/frames", log)
+  router.write("POST /shots/:name/approve", approve)
 }
 
-data FrameReply is Json { number: FrameNumber, setup: Setup, animator: Text, logged_at: Moment }
+data FrameReply is Json {
+  number: FrameNumber,
+  setup: Setup,
+  animator: Text,
+  logged_at: Moment,
+  approved_by: Text?,
+  approved_at: Moment?,
+}
 
-fn reply_for(number: FrameNumber, frame: Frame) -> FrameReply {
-  FrameReply { number, setup: frame.setup, animator: frame.animator, logged_at: frame.logged_at }
+fn reply_for(state: State, name: Tag, number: FrameNumber) -> FrameReply {
+  Frame { setup, animator, logged_at, .. } = error.found(state.frames.get((name, number)))
+  approval = state.approvals.get((name, number))
+  FrameReply {
+    number,
+    setup,
+    animator,
+    logged_at,
+    approved_by: approval?.supervisor,
+    approved_at: approval?.approved_at,
+  }
 }
 
 fn list(_: SignedIn<Text>, request: Request, name: Tag, wanted: Wanted) -> Page<FrameReply> {
   database.read(request, state => {
     if not state.shots.has(name) { fail error.not_found() }
     rows = state.frames.all().under(name)
-    Page(rows.page(wanted.cursor, wanted.limit, ((_, number), frame) => reply_for(number, frame)))
+    Page(rows.page(wanted.cursor, wanted.limit, ((_, number), _) => reply_for(state, name, number)))
   })
 }
 
 fn show(_: SignedIn<Text>, request: Request, name: Tag, number: FrameNumber) -> FrameReply {
-  database.read(request, state => reply_for(number, error.found(state.frames.get((name, number)))))
+  database.read(request, state => reply_for(state, name, number))
 }
 
 // The animator gives the number, so that a frame that's sent twice or skipped is noticed.
@@ -63,7 +80,7 @@ fn log(caller: SignedIn<Text>, request: Request, name: Tag, new: NewFrame) -> Re
 
     frame = Frame { setup: new.setup, animator: tx.user_id, logged_at: tx.now, day }
     state.frames.insert((name, new.number), frame)
-    http.json_of(201, reply_for(new.number, frame))
+    http.json_of(201, reply_for(state, name, new.number))
   })
 }
 
@@ -77,4 +94,18 @@ fn wrong_items(state: State, setup: Setup) -> List<Tag> {
   }
 
   uses.filter(((tag, item)) => state.items.get(tag) != item).map(((tag, _)) => tag)
+}
+
+fn approve(caller: SignedIn<Text>, request: Request, name: Tag, span: Span) -> Response {
+  database.write(request, caller, (state, tx) => {
+    access.permit(state, tx, :approve)
+    _ = state.active_shot(name)
+    state.require_logged(name, span)
+    film.approve(edit state.approvals, name, span, Approval {
+      supervisor: tx.user_id,
+      approved_at: tx.now,
+    })
+
+    http.empty(204)
+  })
 }

@@ -81,3 +81,7 @@ pub fn film_chase(frame_count: Int) -> Crew {
 
   crew
 }
+
+pub fn span(first: Int, last: Int) -> Text {
+  json.object().put("first", first).put("last", last).finish()
+}

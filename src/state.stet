@@ -3,7 +3,7 @@ import error
 import json { Json }
 import server/saved_state { Tx }
 import server/store
-import ./film { Frame, FrameNumber }
+import ./film { Approvals, Frame, FrameNumber, Span }
 import ./schedule { has_no_double_booking, Shot, Shots }
 import ./tags { Tag }
 
@@ -34,6 +34,7 @@ pub type State {
   pub items: store.Table<Tag, Item> = store.Table(),
   pub shots: Shots = store.Table(),
   pub frames: store.Table<(Tag, FrameNumber), Frame> = store.Table(),  // by shot and number
+  pub approvals: Approvals = store.Table(),
 }
 
 pub State is store.Tables
@@ -54,6 +55,20 @@ pub fn State.active_shot(self, name: Tag) -> Shot {
   shot
 }
 
+pub fn State.require_logged(self, name: Tag, span: Span) {
+  claim if succeeds {
+    every number: FrameNumber {
+      if span.has(number) { @frames.row((name, number)) is not none }
+    }
+  }
+
+  for number in span.first..span.last + 1 {
+    if not @frames.has((name, number)) {
+      fail error.conflict("frame {number} hasn't been logged", code: "not_logged")
+    }
+  }
+}
+
 pub State is saved_state.Stored {
   // A token can be revoked while a request that used it waits for its turn.
   fn check_caller(self, user: saved_state.AppUser, _now: Moment) {
@@ -66,7 +81,7 @@ pub State is saved_state.Stored {
   // This runs after every change, whichever route made it. If a rule is broken, nothing is saved.
   fn rules(before: State, after: State, edit tx: Tx) {
     // A new table won't compile until it's listed here.
-    State { people, items, shots, frames } = after
+    State { people, items, shots, frames, approvals } = after
     role = before.role_of(tx.user_id)
 
     by_admin = people.all_changes(before.people, (_, _, _) => tx.user_id == admin_id)
@@ -111,5 +126,15 @@ pub State is saved_state.Stored {
     kept_items_reserved =
       tx.keeps_rule("a frame uses only what its shot has reserved for that day", items_reserved)
     proved require kept_items_reserved
+
+    by_supervisor = approvals.all_changes(before.approvals, (key, _, approval) => {
+      role == :supervisor and approval?.supervisor == tx.user_id and frames.has(key)
+    })
+
+    kept_by_supervisor = tx.keeps_rule(
+      "only a supervisor approves, and only a frame that's been logged",
+      by_supervisor,
+    )
+    proved require kept_by_supervisor
   }
 }

@@ -2,6 +2,7 @@
 // would notice if a rule were weakened or removed.
 import time { Date }
 import ./continuity { Setup }
+import ./film { Approval }
 import ./schedule { Dates, Shot }
 
 fn march(day: Int) -> Date { Date.of(2027, 3, day) else panic("March has no such day") }
@@ -94,4 +95,18 @@ test "a frame uses only what its shot has reserved for that day" {
   expect log_frame("ani", frame(day: 3)) == ""
   expect log_frame("ani", frame(day: 4)) == rule
   expect log_frame("ani", frame(set: "cave")) == rule
+}
+
+// Returns the rule that's broken by approving this frame in the name of `supervisor`.
+fn approve(user_id: Str, supervisor: Str, number: FrameNumber) -> Text {
+  approval = Approval { supervisor, approved_at: Moment.epoch() }
+  broken_rule(studio(), user_id, state => state.approvals.put(("chase", number), approval))
+}
+
+test "only a supervisor approves, and only a frame that's been logged" {
+  rule = "only a supervisor approves, and only a frame that's been logged"
+  expect approve("sue", "sue", 1) == ""
+  expect approve("ani", "ani", 1) == rule
+  expect approve("sue", "sam", 1) == rule
+  expect approve("sue", "sue", 2) == rule
 }
