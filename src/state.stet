@@ -1,4 +1,6 @@
 // The stored data, and the rules that every change to it has to follow.
+part rules
+
 import error
 import json { Json }
 import server/saved_state { Tx }
@@ -81,59 +83,45 @@ pub State is saved_state.Stored {
   // This runs after every change, whichever route made it. If a rule is broken, nothing is saved.
   fn rules(before: State, after: State, edit tx: Tx) {
     // A new table won't compile until it's listed here.
-    State { people, items, shots, frames, approvals } = after
-    role = before.role_of(tx.user_id)
+    State { people: _, items: _, shots, frames, approvals: _ } = after
+    user_id = copy tx.user_id
 
-    by_admin = people.all_changes(before.people, (_, _, _) => tx.user_id == admin_id)
-    kept_by_admin = tx.keeps_rule("only the admin hands out tokens", by_admin)
+    kept_by_admin = tx.keeps_rule(
+      "only the admin hands out tokens",
+      only_admin_changes_people(before, after, user_id),
+    )
     proved require kept_by_admin
 
-    by_coordinator = items.all_changes(before.items, (_, _, _) => role == :coordinator)
-      and shots.all_changes(before.shots, (_, _, _) => role == :coordinator)
-    kept_by_coordinator =
-      tx.keeps_rule("only a coordinator changes the stock or a shot", by_coordinator)
+    kept_by_coordinator = tx.keeps_rule(
+      "only a coordinator changes the stock or a shot",
+      only_coordinators_schedule(before, after, user_id),
+    )
     proved require kept_by_coordinator
 
-    no_clashes = shots.all_changes(before.shots, (name, _, new_shot) => {
-      if new_shot is some(shot) { schedule.clashes(shots, name, shot).is_empty() } else { true }
-    })
-
-    tx.guard_rule("no item is in two shots at once", no_clashes)
+    tx.guard_rule("no item is in two shots at once", no_shots_clash(before, after))
     if not tx.skips_proof {
       proved require if has_no_double_booking(before.shots) { has_no_double_booking(shots) }
     }
 
-    by_animator = frames.all_new_values(
-      before.frames,
-      frame => frame.animator,
-      name => { name == tx.user_id and role == :animator },
+    kept_by_animator = tx.keeps_rule(
+      "only an animator logs a frame, under their own name",
+      only_animators_log(before, after, user_id),
     )
-    kept_by_animator =
-      tx.keeps_rule("only an animator logs a frame, under their own name", by_animator)
     proved require kept_by_animator
 
-    frames_stay = frames.all_old_rows(before.frames, _ => false)
-    kept_frames_stay = tx.keeps_rule("a logged frame never changes", frames_stay)
-    proved require kept_frames_stay
+    kept_frames =
+      tx.keeps_rule("a logged frame never changes", frames.all_old_rows(before.frames, _ => false))
+    proved require kept_frames
 
-    items_reserved = frames.all_changes(before.frames, ((name, _), _, new_frame) => {
-      frame = new_frame else return true
-      shot = shots.get(name) else return false
-      shot.dates.first <= frame.day <= shot.dates.last
-        and film.unreserved_items(shot, frame.setup).is_empty()
-    })
-
-    kept_items_reserved =
-      tx.keeps_rule("a frame uses only what its shot has reserved for that day", items_reserved)
-    proved require kept_items_reserved
-
-    by_supervisor = approvals.all_changes(before.approvals, (key, _, approval) => {
-      role == :supervisor and approval?.supervisor == tx.user_id and frames.has(key)
-    })
+    kept_reserved = tx.keeps_rule(
+      "a frame uses only what its shot has reserved for that day",
+      frames_use_reserved_items(before, after),
+    )
+    proved require kept_reserved
 
     kept_by_supervisor = tx.keeps_rule(
       "only a supervisor approves, and only a frame that's been logged",
-      by_supervisor,
+      only_supervisors_approve(before, after, user_id),
     )
     proved require kept_by_supervisor
   }

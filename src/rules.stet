@@ -1,0 +1,44 @@
+// What each of the rules in `State.rules` means. Each looks only at the rows that a change edited.
+part of state
+
+fn only_admin_changes_people(before: State, after: State, user_id: Str) -> Bool {
+  after.people.all_changes(before.people, (_, _, _) => user_id == admin_id)
+}
+
+fn only_coordinators_schedule(before: State, after: State, user_id: Str) -> Bool {
+  is_coordinator = before.role_of(user_id) == :coordinator
+  after.items.all_changes(before.items, (_, _, _) => is_coordinator)
+    and after.shots.all_changes(before.shots, (_, _, _) => is_coordinator)
+}
+
+fn no_shots_clash(before: State, after: State) -> Bool {
+  after.shots.all_changes(before.shots, (name, _, new_shot) => {
+    shot = new_shot else return true
+    schedule.clashes(after.shots, name, shot).is_empty()
+  })
+}
+
+fn only_animators_log(before: State, after: State, user_id: Str) -> Bool {
+  is_animator = before.role_of(user_id) == :animator
+  after.frames.all_new_values(
+    before.frames,
+    frame => frame.animator,
+    name => is_animator and name == user_id,
+  )
+}
+
+fn frames_use_reserved_items(before: State, after: State) -> Bool {
+  after.frames.all_changes(before.frames, ((name, _), _, new_frame) => {
+    frame = new_frame else return true
+    shot = after.shots.get(name) else return false
+    shot.dates.first <= frame.day <= shot.dates.last
+      and film.unreserved_items(shot, frame.setup).is_empty()
+  })
+}
+
+fn only_supervisors_approve(before: State, after: State, user_id: Str) -> Bool {
+  is_supervisor = before.role_of(user_id) == :supervisor
+  after.approvals.all_changes(before.approvals, (key, _, approval) => {
+    is_supervisor and approval?.supervisor == user_id and after.frames.has(key)
+  })
+}
