@@ -30,13 +30,14 @@ pub fn require_admin(tx: Tx) {
   }
 }
 
-pub type Action = schedule | log_frames | approve
+pub type Action = schedule | log_frames | plan_retakes | approve
 
 table may(role: Role, action: Action) -> Bool {
-  :coordinator | :schedule   => true
-  :animator    | :log_frames => true
-  :supervisor  | :approve    => true
-  _            | _           => false
+  :coordinator             | :schedule     => true
+  :animator                | :log_frames   => true
+  :supervisor              | :approve      => true
+  :animator or :supervisor | :plan_retakes => true
+  _                        | _             => false
 }
 
 pub fn permit(state: State, tx: Tx, action: Action) {

@@ -7,7 +7,9 @@ import ./schedule { Shot }
 import ./tags { Tag }
 
 // At 24 frames a second, this allows a shot of about seven minutes.
-pub type FrameNumber = Int where 1 <= it <= 10_000
+const max_frames = 10_000
+
+pub type FrameNumber = Int where 1 <= it <= max_frames
 
 // A run of frames, including both ends.
 pub data Span { first: FrameNumber, last: FrameNumber }
@@ -15,7 +17,22 @@ pub data Span { first: FrameNumber, last: FrameNumber }
 
 pub Span is Json
 
+pub const longest_shot = Span { first: 1, last: max_frames }
+
 pub fn Span.has(self, number: Int) -> Bool { @first <= number <= @last }
+
+pub fn Span.overlaps(self, other: Span) -> Bool { @first <= other.last and other.first <= @last }
+
+// A shot's frames are first filmed as its original take. Its retakes are numbered from 1.
+pub type TakeNumber = Int where 0 <= it
+pub type RetakeNumber = TakeNumber where 1 <= it
+pub const original: TakeNumber = 0
+
+pub type Status = open | canceled
+pub Status is Json
+
+// A retake films the frames in `span` again, one for one and under the same numbers.
+pub data Retake { span: Span, status: Status }
 
 // `day` is the date in the studio when the frame was logged.
 pub data Frame { setup: Setup, animator: Text, logged_at: Moment, day: Date }

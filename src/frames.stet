@@ -7,7 +7,7 @@ import server/http { Request, Response, SignedIn }
 import server/verbs { Verbs }
 import ./access
 import ./continuity { Setup }
-import ./film { Approval, Frame, FrameNumber, Span }
+import ./film { Approval, Frame, FrameNumber, original, RetakeNumber, Span, TakeNumber }
 import ./pages { Page, Wanted }
 import ./refusals
 import ./state { database, Item, State }
@@ -16,12 +16,15 @@ import ./tags { Tag }
 pub fn add_routes(edit router: http.Router<Text>) {
   router.read("GET /shots/:name/frames", list)
   router.read("GET /shots/:name/frames/:number", show)
-  router.write("POST /shots/:name/frames", log)
+  router.write("POST /shots/:name/frames", log_original)
+  router.read("GET /shots/:name/retakes/:retake/frames", list_retake)
+  router.write("POST /shots/:name/retakes/:retake/frames", log_retake)
   router.write("POST /shots/:name/approve", approve)
 }
 
 data FrameReply is Json {
   number: FrameNumber,
+  retake: RetakeNumber?,
   setup: Setup,
   animator: Text,
   logged_at: Moment,
@@ -29,11 +32,13 @@ data FrameReply is Json {
   approved_at: Moment?,
 }
 
-fn reply_for(state: State, name: Tag, number: FrameNumber) -> FrameReply {
-  Frame { setup, animator, logged_at, .. } = error.found(state.frames.get((name, number)))
-  approval = state.approvals.get((name, number))
+fn reply_for(state: State, name: Tag, take_number: TakeNumber, number: FrameNumber) -> FrameReply {
+  Frame { setup, animator, logged_at, .. } =
+    error.found(state.frames.get((name, take_number, number)))
+  approval = if take_number == original { state.approvals.get((name, number)) } else { none }
   FrameReply {
     number,
+    retake: RetakeNumber.of(take_number),
     setup,
     animator,
     logged_at,
@@ -42,27 +47,75 @@ fn reply_for(state: State, name: Tag, number: FrameNumber) -> FrameReply {
   }
 }
 
+fn page_of_take(
+  state: State,
+  name: Tag,
+  take_number: TakeNumber,
+  wanted: Wanted,
+) -> Page<FrameReply> {
+  rows = state.frames.all().under((name, take_number))
+  Page(
+    rows.page(
+      wanted.cursor,
+      wanted.limit,
+      ((_, _, number), _) => reply_for(state, name, take_number, number),
+    )
+  )
+}
+
 fn list(_: SignedIn<Text>, request: Request, name: Tag, wanted: Wanted) -> Page<FrameReply> {
   database.read(request, state => {
     if not state.shots.has(name) { fail error.not_found() }
-    rows = state.frames.all().under(name)
-    Page(rows.page(wanted.cursor, wanted.limit, ((_, number), _) => reply_for(state, name, number)))
+    page_of_take(state, name, original, wanted)
+  })
+}
+
+fn list_retake(
+  _: SignedIn<Text>,
+  request: Request,
+  name: Tag,
+  retake: RetakeNumber,
+  wanted: Wanted,
+) -> Page<FrameReply> {
+  database.read(request, state => {
+    if not state.retakes.has((name, retake)) { fail error.not_found() }
+    page_of_take(state, name, retake, wanted)
   })
 }
 
 fn show(_: SignedIn<Text>, request: Request, name: Tag, number: FrameNumber) -> FrameReply {
-  database.read(request, state => reply_for(state, name, number))
+  database.read(request, state => reply_for(state, name, original, number))
 }
 
 // The animator gives the number, so that a frame that's sent twice or skipped is noticed.
 data NewFrame is Json { number: FrameNumber, setup: Setup }
 
-fn log(caller: SignedIn<Text>, request: Request, name: Tag, new: NewFrame) -> Response {
+fn log_original(caller: SignedIn<Text>, request: Request, name: Tag, new: NewFrame) -> Response {
+  log(caller, request, name, original, new)
+}
+
+fn log_retake(
+  caller: SignedIn<Text>,
+  request: Request,
+  name: Tag,
+  retake: RetakeNumber,
+  new: NewFrame,
+) -> Response {
+  log(caller, request, name, retake, new)
+}
+
+fn log(
+  caller: SignedIn<Text>,
+  request: Request,
+  name: Tag,
+  take_number: TakeNumber,
+  new: NewFrame,
+) -> Response {
   studio_zone = settings.Given<Zone>.get()
   database.write(request, caller, (state, tx) => {
     access.permit(state, tx, :log_frames)
     shot = state.active_shot(name)
-    next = state.frames.count_under(name) + 1
+    next = next_frame(state, name, take_number)
     if new.number != next {
       fail error.conflict("the next frame is {next}", code: "wrong_frame")
     }
@@ -79,9 +132,25 @@ fn log(caller: SignedIn<Text>, request: Request, name: Tag, new: NewFrame) -> Re
     if not unreserved.is_empty() { return refusals.not_reserved(unreserved) }
 
     frame = Frame { setup: new.setup, animator: tx.user_id, logged_at: tx.now, day }
-    state.frames.insert((name, new.number), frame)
-    http.json_of(201, reply_for(state, name, new.number))
+    state.frames.insert((name, take_number, new.number), frame)
+    http.json_of(201, reply_for(state, name, take_number, new.number))
   })
+}
+
+// Fails if no more frames can be added to this take.
+fn next_frame(state: State, name: Tag, take_number: TakeNumber) -> FrameNumber {
+  span = if RetakeNumber.of(take_number) is some(retake) {
+    state.span_of_open_retake(name, retake)
+  } else {
+    film.longest_shot
+  }
+
+  next = span.first + state.frames.count_under((name, take_number))
+  if next > span.last {
+    fail error.conflict("frame {span.last} was the last", code: "no_more_frames")
+  }
+
+  next
 }
 
 // Returns the tags that aren't what the setup uses them as, such as an owl's face on a fox. This
@@ -101,6 +170,7 @@ fn approve(caller: SignedIn<Text>, request: Request, name: Tag, span: Span) -> R
     access.permit(state, tx, :approve)
     _ = state.active_shot(name)
     state.require_logged(name, span)
+    state.require_no_open_retake(name, span)
     film.approve(edit state.approvals, name, span, Approval {
       supervisor: tx.user_id,
       approved_at: tx.now,

@@ -12,6 +12,7 @@ import server/saved_state
 import ./access
 import ./frames
 import ./people
+import ./retakes
 import ./shots
 import ./state { database }
 import ./stock
@@ -21,6 +22,7 @@ fn add_routes(edit router: http.Router<Text>) {
   stock.add_routes(edit router)
   shots.add_routes(edit router)
   frames.add_routes(edit router)
+  retakes.add_routes(edit router)
   router.health("/healthz", () => true)
 }
 

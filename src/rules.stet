@@ -28,7 +28,7 @@ fn only_animators_log(before: State, after: State, user_id: Str) -> Bool {
 }
 
 fn frames_use_reserved_items(before: State, after: State) -> Bool {
-  after.frames.all_changes(before.frames, ((name, _), _, new_frame) => {
+  after.frames.all_changes(before.frames, ((name, _, _), _, new_frame) => {
     frame = new_frame else return true
     shot = after.shots.get(name) else return false
     shot.dates.first <= frame.day <= shot.dates.last
@@ -38,7 +38,14 @@ fn frames_use_reserved_items(before: State, after: State) -> Bool {
 
 fn only_supervisors_approve(before: State, after: State, user_id: Str) -> Bool {
   is_supervisor = before.role_of(user_id) == :supervisor
-  after.approvals.all_changes(before.approvals, (key, _, approval) => {
-    is_supervisor and approval?.supervisor == user_id and after.frames.has(key)
+  after.approvals.all_changes(before.approvals, ((name, number), _, approval) => {
+    is_supervisor and approval?.supervisor == user_id and after.frames.has((name, original, number))
+  })
+}
+
+fn retakes_stay(before: State, after: State) -> Bool {
+  after.retakes.all_changes(before.retakes, (_, old_retake, new_retake) => {
+    was = old_retake else return true
+    was.status is :open and new_retake?.span == was.span
   })
 }

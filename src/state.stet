@@ -5,7 +5,7 @@ import error
 import json { Json }
 import server/saved_state { Tx }
 import server/store
-import ./film { Approvals, Frame, FrameNumber, Span }
+import ./film { Approvals, Frame, FrameNumber, original, Retake, RetakeNumber, Span, TakeNumber }
 import ./schedule { has_no_double_booking, Shot, Shots }
 import ./tags { Tag }
 
@@ -35,7 +35,8 @@ pub type State {
   pub people: store.Table<Tag, Person, store.InMemory, PersonIndexes> = store.Table(),
   pub items: store.Table<Tag, Item> = store.Table(),
   pub shots: Shots = store.Table(),
-  pub frames: store.Table<(Tag, FrameNumber), Frame> = store.Table(),  // by shot and number
+  pub frames: store.Table<(Tag, TakeNumber, FrameNumber), Frame> = store.Table(),
+  pub retakes: store.Table<(Tag, RetakeNumber), Retake> = store.Table(),
   pub approvals: Approvals = store.Table(),
 }
 
@@ -60,15 +61,39 @@ pub fn State.active_shot(self, name: Tag) -> Shot {
 pub fn State.require_logged(self, name: Tag, span: Span) {
   claim if succeeds {
     every number: FrameNumber {
-      if span.has(number) { @frames.row((name, number)) is not none }
+      if span.has(number) { @frames.row((name, original, number)) is not none }
     }
   }
 
   for number in span.first..span.last + 1 {
-    if not @frames.has((name, number)) {
+    if not @frames.has((name, original, number)) {
       fail error.conflict("frame {number} hasn't been logged", code: "not_logged")
     }
   }
+}
+
+// No two open retakes share a frame, so the frame that a retake has to match can't be replaced
+// while it's being filmed.
+pub fn State.require_no_open_retake(self, name: Tag, span: Span) {
+  for row in @retakes.all().under(name) {
+    retake = row.value()
+    if retake.status is :open and retake.span.overlaps(span) {
+      fail error.conflict(
+        "retake {row.key().1} is open on some of those frames",
+        code: "retake_open",
+      )
+    }
+  }
+}
+
+pub fn State.span_of_open_retake(self, name: Tag, retake: RetakeNumber) -> Span {
+  _ = @active_shot(name)
+  Retake { span, status } = error.found(@retakes.get((name, retake)))
+  if status is not :open {
+    fail error.conflict("the retake has been {status}", code: "retake_closed")
+  }
+
+  span
 }
 
 pub State is saved_state.Stored {
@@ -83,7 +108,7 @@ pub State is saved_state.Stored {
   // This runs after every change, whichever route made it. If a rule is broken, nothing is saved.
   fn rules(before: State, after: State, edit tx: Tx) {
     // A new table won't compile until it's listed here.
-    State { people: _, items: _, shots, frames, approvals: _ } = after
+    State { people: _, items: _, shots, frames, retakes: _, approvals: _ } = after
     user_id = copy tx.user_id
 
     kept_by_admin = tx.keeps_rule(
@@ -124,5 +149,11 @@ pub State is saved_state.Stored {
       only_supervisors_approve(before, after, user_id),
     )
     proved require kept_by_supervisor
+
+    kept_retakes = tx.keeps_rule(
+      "a retake keeps its frames, and is closed only once",
+      retakes_stay(before, after),
+    )
+    proved require kept_retakes
   }
 }

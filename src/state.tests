@@ -20,13 +20,17 @@ fn frame(set: Tag = "forest", day: Int = 1) -> Frame {
   }
 }
 
+const first_frame = Span { first: 1, last: 1 }
+
 fn studio() -> State {
   var state = State {}
   state.people.insert("cora", Person { role: :coordinator, token_hash: "1" })
   state.people.insert("ani", Person { role: :animator, token_hash: "2" })
   state.people.insert("sue", Person { role: :supervisor, token_hash: "3" })
   state.shots.insert("chase", shot(1, 3, ["forest", "fox-1", "fox-2", "fox-smile"]))
-  state.frames.insert(("chase", 1), frame())
+  state.frames.insert(("chase", original, 1), frame())
+  state.retakes.insert(("chase", 1), Retake { span: first_frame, status: :canceled })
+  state.retakes.insert(("chase", 2), Retake { span: first_frame, status: :open })
   state
 }
 
@@ -73,7 +77,7 @@ test "no item is in two shots at once" {
 
 // Returns the rule that's broken by logging this as the second frame.
 fn log_frame(user_id: Str, new: Frame) -> Text {
-  broken_rule(studio(), user_id, state => state.frames.insert(("chase", 2), new))
+  broken_rule(studio(), user_id, state => state.frames.insert(("chase", original, 2), new))
 }
 
 test "only an animator logs a frame, under their own name" {
@@ -85,9 +89,12 @@ test "only an animator logs a frame, under their own name" {
 
 test "a logged frame never changes" {
   rule = "a logged frame never changes"
-  expect broken_rule(studio(), "ani", state => state.frames.put(("chase", 1), frame(day: 2)))
-    == rule
-  expect broken_rule(studio(), "ani", state => state.frames.remove(("chase", 1))) == rule
+  expect broken_rule(
+    studio(),
+    "ani",
+    state => state.frames.put(("chase", original, 1), frame(day: 2)),
+  ) == rule
+  expect broken_rule(studio(), "ani", state => state.frames.remove(("chase", original, 1))) == rule
 }
 
 test "a frame uses only what its shot has reserved for that day" {
@@ -109,4 +116,17 @@ test "only a supervisor approves, and only a frame that's been logged" {
   expect approve("ani", "ani", 1) == rule
   expect approve("sue", "sam", 1) == rule
   expect approve("sue", "sue", 2) == rule
+}
+
+test "a retake keeps its frames, and is closed only once" {
+  rule = "a retake keeps its frames, and is closed only once"
+  canceled = Retake { span: first_frame, status: :canceled }
+  longer = Retake { span: Span { first: 1, last: 2 }, status: :open }
+  expect broken_rule(studio(), "sue", state => state.retakes.put(("chase", 2), canceled)) == ""
+  expect broken_rule(studio(), "sue", state => state.retakes.put(("chase", 2), longer)) == rule
+  expect broken_rule(studio(), "sue", state => state.retakes.remove(("chase", 2))) == rule
+  expect broken_rule(studio(), "sue", state => state.retakes.put(("chase", 1), Retake {
+    ..canceled,
+    status: :open,
+  })) == rule
 }
