@@ -28,7 +28,7 @@ pub type TakeNumber = Int where 0 <= it
 pub type RetakeNumber = TakeNumber where 1 <= it
 pub const original: TakeNumber = 0
 
-pub type Status = open | canceled
+pub type Status = open | approved | canceled
 pub Status is Json
 
 // A retake films the frames in `span` again, one for one and under the same numbers.
@@ -37,31 +37,40 @@ pub data Retake { span: Span, status: Status }
 // `day` is the date in the studio when the frame was logged.
 pub data Frame { setup: Setup, animator: Text, logged_at: Moment, day: Date }
 
-pub data Approval { supervisor: Text, approved_at: Moment }
+// Says which take of a frame the shot uses. Until it has one, a frame is the original.
+pub data Approval { take_number: TakeNumber, supervisor: Text, approved_at: Moment }
 
 // By shot and frame number.
 pub type Approvals = store.Table<(Tag, FrameNumber), Approval>
 
-// A frame that's already approved keeps the approval that it has.
+// A retake replaces the frames in its span. Approving the originals leaves alone any frame that's
+// already approved, so it can't undo a retake.
 pub fn approve(edit approvals: Approvals, shot: Tag, span: Span, approval: Approval) {
   claim every key: (Tag, FrameNumber) {
     spec was = (old approvals).row(key)
     approvals.row(key)
-      == if key.0 == shot and span.has(key.1) and was is none { some(approval) } else { was }
+      == if key.0 == shot
+          and span.has(key.1)
+          and (approval.take_number != original or was is none) {
+            some(approval)
+          } else {
+            was
+          }
   }
 
+  is_retake = approval.take_number != original
   for number in span.first..span.last + 1 {
     invariant every key: (Tag, FrameNumber) {
       spec was = (old approvals).row(key)
       approvals.row(key)
-        == if key.0 == shot and span.first <= key.1 < number and was is none {
+        == if key.0 == shot and span.first <= key.1 < number and (is_retake or was is none) {
           some(approval)
         } else {
           was
         }
     }
 
-    if not approvals.has((shot, number)) { approvals.put((shot, number), approval) }
+    if is_retake or not approvals.has((shot, number)) { approvals.put((shot, number), approval) }
   }
 }
 

@@ -15,6 +15,7 @@ import ./tags { Tag }
 
 pub fn add_routes(edit router: http.Router<Text>) {
   router.read("GET /shots/:name/frames", list)
+  router.read("GET /shots/:name/original-frames", list_original)
   router.read("GET /shots/:name/frames/:number", show)
   router.write("POST /shots/:name/frames", log_original)
   router.read("GET /shots/:name/retakes/:retake/frames", list_retake)
@@ -35,7 +36,12 @@ data FrameReply is Json {
 fn reply_for(state: State, name: Tag, take_number: TakeNumber, number: FrameNumber) -> FrameReply {
   Frame { setup, animator, logged_at, .. } =
     error.found(state.frames.get((name, take_number, number)))
-  approval = if take_number == original { state.approvals.get((name, number)) } else { none }
+  approval = if take_number == state.take_in_use(name, number) {
+    state.approvals.get((name, number))
+  } else {
+    none
+  }
+
   FrameReply {
     number,
     retake: RetakeNumber.of(take_number),
@@ -63,7 +69,23 @@ fn page_of_take(
   )
 }
 
+// Lists the shot as it now stands.
 fn list(_: SignedIn<Text>, request: Request, name: Tag, wanted: Wanted) -> Page<FrameReply> {
+  database.read(request, state => {
+    if not state.shots.has(name) { fail error.not_found() }
+    rows = state.frames.all().under((name, original))
+    Page(rows.page(wanted.cursor, wanted.limit, ((_, _, number), _) => {
+      reply_for(state, name, state.take_in_use(name, number), number)
+    }))
+  })
+}
+
+fn list_original(
+  _: SignedIn<Text>,
+  request: Request,
+  name: Tag,
+  wanted: Wanted,
+) -> Page<FrameReply> {
   database.read(request, state => {
     if not state.shots.has(name) { fail error.not_found() }
     page_of_take(state, name, original, wanted)
@@ -84,7 +106,7 @@ fn list_retake(
 }
 
 fn show(_: SignedIn<Text>, request: Request, name: Tag, number: FrameNumber) -> FrameReply {
-  database.read(request, state => reply_for(state, name, original, number))
+  database.read(request, state => reply_for(state, name, state.take_in_use(name, number), number))
 }
 
 // The animator gives the number, so that a frame that's sent twice or skipped is noticed.
@@ -169,9 +191,10 @@ fn approve(caller: SignedIn<Text>, request: Request, name: Tag, span: Span) -> R
   database.write(request, caller, (state, tx) => {
     access.permit(state, tx, :approve)
     _ = state.active_shot(name)
-    state.require_logged(name, span)
+    state.require_logged(name, original, span)
     state.require_no_open_retake(name, span)
     film.approve(edit state.approvals, name, span, Approval {
+      take_number: original,
       supervisor: tx.user_id,
       approved_at: tx.now,
     })

@@ -2,11 +2,20 @@
 // server's other errors. A change that returns one saves nothing.
 import json { Json }
 import server/http { Response }
+import ./continuity { Difference }
+import ./film { FrameNumber }
 import ./schedule { Clash }
 import ./tags { Tag }
 
 data ItemsRefusal is Json { error: Text, message: Text, items: List<Tag> }
 data ClashRefusal is Json { error: Text, message: Text, clashes: List<Clash> }
+
+data MismatchRefusal is Json {
+  error: Text,
+  message: Text,
+  frame: FrameNumber,
+  differences: List<Difference>,
+}
 
 pub fn unknown_items(items: List<Tag>) -> Response {
   message = "these items aren't in the stock"
@@ -26,4 +35,14 @@ pub fn wrong_items(items: List<Tag>) -> Response {
 pub fn not_reserved(items: List<Tag>) -> Response {
   message = "the shot hasn't reserved these items"
   http.json(409, json.encode(ItemsRefusal { error: "not_reserved", message, items }))
+}
+
+pub fn continuity_mismatch(frame: FrameNumber, differences: List<Difference>) -> Response {
+  message = "the retake doesn't begin as frame {frame} did, so put the setup right and restart it"
+  http.json(409, json.encode(MismatchRefusal {
+    error: "continuity_mismatch",
+    message,
+    frame,
+    differences,
+  }))
 }

@@ -4,8 +4,10 @@ import json { Json }
 import server/http { Request, Response, SignedIn }
 import server/verbs { Verbs }
 import ./access
-import ./film { Retake, RetakeNumber, Span, Status }
+import ./continuity { Difference, Setup }
+import ./film { Approval, original, Retake, RetakeNumber, Span, Status }
 import ./pages { Page, Wanted }
+import ./refusals
 import ./state { database, State }
 import ./tags { Tag }
 
@@ -13,11 +15,19 @@ pub fn add_routes(edit router: http.Router<Text>) {
   router.read("GET /shots/:name/retakes", list)
   router.read("GET /shots/:name/retakes/:retake", show)
   router.write("POST /shots/:name/retakes", open)
+  router.write("POST /shots/:name/retakes/:retake/approve", approve)
   router.write("POST /shots/:name/retakes/:retake/restart", restart)
   router.write("POST /shots/:name/retakes/:retake/cancel", cancel)
 }
 
-data RetakeReply is Json { retake: RetakeNumber, frames: Span, status: Status, frames_logged: Int }
+data RetakeReply is Json {
+  retake: RetakeNumber,
+  frames: Span,
+  status: Status,
+  frames_logged: Int,
+  must_match: Setup?,              // while it's open
+  differences: List<Difference>?,  // while it's open, once it has a frame
+}
 
 fn reply_for(state: State, name: Tag, retake: RetakeNumber) -> RetakeReply {
   Retake { span, status } = error.found(state.retakes.get((name, retake)))
@@ -26,7 +36,30 @@ fn reply_for(state: State, name: Tag, retake: RetakeNumber) -> RetakeReply {
     frames: span,
     status,
     frames_logged: state.frames.count_under((name, retake)),
+    must_match: if status is :open { recorded_setup(state, name, span) } else { none },
+    differences: if status is :open {
+      differences_at_start(state, name, retake, span)
+    } else {
+      none
+    },
   }
+}
+
+// The continuity that's recorded where a retake of this span begins.
+fn recorded_setup(state: State, name: Tag, span: Span) -> Setup {
+  state.frames.get((name, state.take_in_use(name, span.first), span.first))?.setup
+    else panic("a retake is only opened on frames that have been logged")
+}
+
+// Returns none until the retake's first frame has been logged.
+fn differences_at_start(
+  state: State,
+  name: Tag,
+  retake: RetakeNumber,
+  span: Span,
+) -> List<Difference>? {
+  first = try state.frames.get((name, retake, span.first))
+  continuity.differences(recorded_setup(state, name, span), first.setup)
 }
 
 fn list(_: SignedIn<Text>, request: Request, name: Tag, wanted: Wanted) -> Page<RetakeReply> {
@@ -46,6 +79,24 @@ fn open(caller: SignedIn<Text>, request: Request, name: Tag, span: Span) -> Resp
     access.permit(state, tx, :plan_retakes)
     _ = state.active_shot(name)
     add_retake(edit state, name, span)
+  })
+}
+
+fn approve(caller: SignedIn<Text>, request: Request, name: Tag, retake: RetakeNumber) -> Response {
+  database.write(request, caller, (state, tx) => {
+    access.permit(state, tx, :approve)
+    span = state.span_of_open_retake(name, retake)
+
+    // A mismatch is reported before any missing frames, since filming those wouldn't mend it.
+    if differences_at_start(state, name, retake, span) is some(found) and not found.is_empty() {
+      return refusals.continuity_mismatch(span.first, found)
+    }
+
+    state.require_logged(name, retake, span)
+    state.retakes.put((name, retake), Retake { span, status: :approved })
+    approval = Approval { take_number: retake, supervisor: tx.user_id, approved_at: tx.now }
+    film.approve(edit state.approvals, name, span, approval)
+    http.json_of(200, reply_for(state, name, retake))
   })
 }
 
@@ -70,7 +121,7 @@ fn cancel(caller: SignedIn<Text>, request: Request, name: Tag, retake: RetakeNum
 }
 
 fn add_retake(edit state: State, name: Tag, span: Span) -> Response {
-  state.require_logged(name, span)
+  state.require_logged(name, original, span)
   state.require_no_open_retake(name, span)
   retake = state.retakes.count_under(name) + 1
   state.retakes.insert((name, retake), Retake { span, status: :open })

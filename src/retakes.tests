@@ -1,4 +1,5 @@
-import server/scenarios
+import tasks
+import server/scenarios { TestClient }
 import ./scenes { Crew, film_chase, frame, is_refused, span, with_server }
 
 const retakes = "/shots/chase/retakes"
@@ -8,7 +9,9 @@ test "a retake films its frames in order, and leaves the shot as it was" with sc
     Crew { ani, sue, .. } = film_chase(4)
     before = copy sue.get("/shots/chase/frames").body
     expect sue.post(retakes, span(2, 3)).body
-      == `{"retake":1,"frames":{"first":2,"last":3},"status":"open","frames_logged":0}`
+      == `{"retake":1,"frames":{"first":2,"last":3},"status":"open","frames_logged":0,"must_match":`
+        + sue.get("/shots/chase/frames/2").json_at("setup")
+        + "}"
 
     expect is_refused(ani.post("{retakes}/1/frames", frame(3)), 409, "wrong_frame")
     for number in [2, 3] {
@@ -55,5 +58,84 @@ test "a restart begins a new retake of the same frames, and keeps the old one's"
     expect is_refused(ani.post("{retakes}/1/restart", ""), 409, "retake_closed")
     expect ani.get("{retakes}/1/frames").int_at("results.size") == 1
     expect ani.post("{retakes}/2/frames", frame(2)).status() == 201
+  })
+}
+
+// Returns the angle of the fox's head in each frame of a list.
+fn heads(client: TestClient, path: Str) -> List<Text> {
+  list = client.get(path)
+  List.filled_by(
+    list.int_at("results.size"),
+    i => list.json_at("results.{i}.setup.characters.fox.pose.head"),
+  )
+}
+
+test "a retake isn't approved until it matches, and the refusal says what differs" with scenarios {
+  with_server(() => {
+    Crew { ani, sue, .. } = film_chase(4)
+    _ = sue.post(retakes, span(2, 3))
+    _ = ani.post("{retakes}/1/frames", frame(2, 23).replace("fox-1", "fox-2"))
+    differences = `[{"what":"puppet","character":"fox","recorded":"fox-1","logged":"fox-2"},`
+      + `{"what":"joint","character":"fox","joint":"head","recorded":20.00,"logged":23.00}]`
+    expect ani.get("{retakes}/1").json_at("differences") == differences
+
+    _ = ani.post("{retakes}/1/frames", frame(3, 30))
+    refusal = sue.post("{retakes}/1/approve", "")
+    expect is_refused(refusal, 409, "continuity_mismatch")
+    expect refusal.int_at("frame") == 2 and refusal.json_at("differences") == differences
+    expect heads(sue, "/shots/chase/frames") == ["10.00", "20.00", "30.00", "40.00"]
+
+    _ = ani.post("{retakes}/1/restart", "")
+    for (number, head) in [(2, 22), (3, 55)] {
+      expect is_refused(sue.post("{retakes}/2/approve", ""), 409, "not_logged")
+      _ = ani.post("{retakes}/2/frames", frame(number, head))
+    }
+
+    expect is_refused(ani.post("{retakes}/2/approve", ""), 403, "wrong_role")
+    expect sue.post("{retakes}/2/approve", "").text_at("status") == "approved"
+    expect heads(sue, "/shots/chase/frames") == ["10.00", "22.00", "55.00", "40.00"]
+    expect heads(sue, "/shots/chase/original-frames") == ["10.00", "20.00", "30.00", "40.00"]
+    expect ani.get("/shots/chase/frames/3").text_at("approved_by") == "sue"
+    expect not ani.get("/shots/chase/original-frames").contains("approved_by")
+  })
+}
+
+test "a second retake has to match the first, and approving the originals undoes neither"
+    with scenarios {
+  with_server(() => {
+    Crew { ani, sue, .. } = film_chase(3)
+    _ = sue.post(retakes, span(1, 2))
+    for (number, head) in [(1, 10), (2, 55)] {
+      _ = ani.post("{retakes}/1/frames", frame(number, head))
+    }
+
+    expect sue.post("{retakes}/1/approve", "").status() == 200
+    expect sue.post("/shots/chase/approve", span(1, 3)).status() == 204
+
+    _ = sue.post(retakes, span(2, 2))
+    _ = ani.post("{retakes}/2/frames", frame(2, 20))
+    expect sue.post("{retakes}/2/approve", "").json_at("differences.0.recorded") == "55.00"
+    _ = ani.post("{retakes}/2/restart", "")
+    _ = ani.post("{retakes}/3/frames", frame(2, 54))
+    expect sue.post("{retakes}/3/approve", "").status() == 200
+    expect heads(sue, "/shots/chase/frames") == ["10.00", "54.00", "30.00"]
+  })
+}
+
+test "a retake that's approved and restarted at once is only one of the two" with scenarios {
+  with_server(() => {
+    Crew { ani, sue, .. } = film_chase(1)
+    _ = sue.post(retakes, span(1, 1))
+    _ = ani.post("{retakes}/1/frames", frame(1, 11))
+    statuses = simulate(only: [], () => tasks.map_index(2, i => {
+      if i == 0 {
+        sue.post("{retakes}/1/approve", "").status()
+      } else {
+        ani.post("{retakes}/1/restart", "").status()
+      }
+    }))
+
+    expect statuses == [200, 409] or statuses == [409, 201]
+    expect heads(sue, "/shots/chase/frames") == [if statuses[0] == 200 { "11.00" } else { "10.00" }]
   })
 }

@@ -38,14 +38,42 @@ fn frames_use_reserved_items(before: State, after: State) -> Bool {
 
 fn only_supervisors_approve(before: State, after: State, user_id: Str) -> Bool {
   is_supervisor = before.role_of(user_id) == :supervisor
-  after.approvals.all_changes(before.approvals, ((name, number), _, approval) => {
-    is_supervisor and approval?.supervisor == user_id and after.frames.has((name, original, number))
+  after.approvals.all_changes(before.approvals, ((name, number), _, new_approval) => {
+    approval = new_approval else return false
+    is_supervisor
+      and approval.supervisor == user_id
+      and after.frames.has((name, approval.take_number, number))
   })
+    and after.retakes.all_changes(
+      before.retakes,
+      (_, _, retake) => is_supervisor or retake?.status != :approved,
+    )
 }
 
 fn retakes_stay(before: State, after: State) -> Bool {
   after.retakes.all_changes(before.retakes, (_, old_retake, new_retake) => {
     was = old_retake else return true
     was.status is :open and new_retake?.span == was.span
+  })
+}
+
+// This looks the two frames up for itself, so that a slip in the route's lookup isn't in the rule.
+fn approved_retakes_match(before: State, after: State) -> Bool {
+  after.retakes.all_changes(before.retakes, ((name, retake), _, new_retake) => {
+    some(Retake { span, status: :approved }) = new_retake else return true
+    replaced_take = before.approvals.get((name, span.first))?.take_number else original
+    recorded = before.frames.get((name, replaced_take, span.first)) else return false
+    logged = after.frames.get((name, retake, span.first)) else return false
+    continuity.differences(recorded.setup, logged.setup).is_empty()
+  })
+}
+
+fn only_retakes_replace_frames(before: State, after: State) -> Bool {
+  after.approvals.all_changes(before.approvals, ((name, number), old_approval, new_approval) => {
+    approval = new_approval else return false
+    retake = RetakeNumber.of(approval.take_number) else return old_approval is none
+    before.retakes.get((name, retake))?.status == :open
+      and after.retakes.get((name, retake)) is some(Retake { span, status: :approved })
+      and span.first <= number <= span.last
   })
 }

@@ -5,6 +5,7 @@ import error
 import json { Json }
 import server/saved_state { Tx }
 import server/store
+import ./continuity
 import ./film { Approvals, Frame, FrameNumber, original, Retake, RetakeNumber, Span, TakeNumber }
 import ./schedule { has_no_double_booking, Shot, Shots }
 import ./tags { Tag }
@@ -58,15 +59,20 @@ pub fn State.active_shot(self, name: Tag) -> Shot {
   shot
 }
 
-pub fn State.require_logged(self, name: Tag, span: Span) {
+// The take that this frame of the shot comes from, now that any approved retakes are cut in.
+pub fn State.take_in_use(self, name: Tag, number: FrameNumber) -> TakeNumber {
+  @approvals.get((name, number))?.take_number else original
+}
+
+pub fn State.require_logged(self, name: Tag, take_number: TakeNumber, span: Span) {
   claim if succeeds {
     every number: FrameNumber {
-      if span.has(number) { @frames.row((name, original, number)) is not none }
+      if span.has(number) { @frames.row((name, take_number, number)) is not none }
     }
   }
 
   for number in span.first..span.last + 1 {
-    if not @frames.has((name, original, number)) {
+    if not @frames.has((name, take_number, number)) {
       fail error.conflict("frame {number} hasn't been logged", code: "not_logged")
     }
   }
@@ -155,5 +161,17 @@ pub State is saved_state.Stored {
       retakes_stay(before, after),
     )
     proved require kept_retakes
+
+    kept_continuity = tx.keeps_rule(
+      "an approved retake begins as the frame that it replaces did",
+      approved_retakes_match(before, after),
+    )
+    proved require kept_continuity
+
+    kept_cut = tx.keeps_rule(
+      "a frame is replaced only by approving a retake of it",
+      only_retakes_replace_frames(before, after),
+    )
+    proved require kept_cut
   }
 }

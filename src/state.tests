@@ -106,7 +106,7 @@ test "a frame uses only what its shot has reserved for that day" {
 
 // Returns the rule that's broken by approving this frame in the name of `supervisor`.
 fn approve(user_id: Str, supervisor: Str, number: FrameNumber) -> Text {
-  approval = Approval { supervisor, approved_at: Moment.epoch() }
+  approval = Approval { take_number: original, supervisor, approved_at: Moment.epoch() }
   broken_rule(studio(), user_id, state => state.approvals.put(("chase", number), approval))
 }
 
@@ -129,4 +129,45 @@ test "a retake keeps its frames, and is closed only once" {
     ..canceled,
     status: :open,
   })) == rule
+}
+
+// A studio in which the frame for retake 2 has been filmed on this set.
+fn retaken_in(set: Tag) -> State {
+  var state = studio()
+  state.frames.insert(("chase", 2, 1), frame(set))
+  state
+}
+
+fn mark_approved(edit state: State) {
+  state.retakes.put(("chase", 2), Retake { span: first_frame, status: :approved })
+}
+
+fn cut_in(edit state: State, take_number: TakeNumber) {
+  state.approvals.put(("chase", 1), Approval {
+    take_number,
+    supervisor: "sue",
+    approved_at: Moment.epoch(),
+  })
+}
+
+test "an approved retake begins as the frame that it replaces did" {
+  rule = "an approved retake begins as the frame that it replaces did"
+  expect broken_rule(retaken_in("forest"), "sue", mark_approved) == ""
+  expect broken_rule(retaken_in("barn"), "sue", mark_approved) == rule
+  expect broken_rule(studio(), "sue", mark_approved) == rule
+  expect broken_rule(retaken_in("forest"), "ani", mark_approved).starts_with("only a supervisor")
+}
+
+test "a frame is replaced only by approving a retake of it" {
+  rule = "a frame is replaced only by approving a retake of it"
+  var state = retaken_in("forest")
+  expect broken_rule(state, "sue", after => {
+    mark_approved(edit after)
+    cut_in(edit after, 2)
+  }) == ""
+
+  expect broken_rule(state, "sue", after => cut_in(edit after, 2)) == rule
+
+  cut_in(edit state, 2)
+  expect broken_rule(state, "sue", after => cut_in(edit after, original)) == rule
 }
