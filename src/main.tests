@@ -1,0 +1,115 @@
+// Tests of the whole server, which aren't about any one route.
+import json
+import tasks
+import server/access_test { Customer }
+import server/request_search
+import server/scenarios { Reply, anonymous, as_user }
+import ./scenes { add_shot, admin, Crew, film_chase, frame, hire, march, span, with_server }
+
+// This runs many times, with a crash, a power loss, a full disk or a lost reply at each step.
+test "whatever fails, an item goes to one shot, and a shot that was confirmed keeps it"
+    with scenarios {
+  with_server(() => {
+    cora = hire("cora", "coordinator")
+    _ = cora.post("/items", `{"tag":"barn","kind":"set"}`)
+    replies = simulate(() => tasks.map_index(2, i => {
+      add_shot(cora.with_header("idempotency-key", "{i}"), "shot-{i}", march(1, 2), ["barn"])
+    }))
+
+    // A client that got no reply can't tell if it has the item, so it asks again.
+    retries = tasks.map_index(2, i => {
+      add_shot(cora.with_header("idempotency-key", "{i}"), "shot-{i}", march(1, 2), ["barn"])
+        .status()
+    })
+
+    expect retries.sorted() == [201, 409]
+    holders = cora.get("/shots?item=barn")
+    expect holders.int_at("results.size") == 1
+    for i, reply in replies {
+      if reply.end is :status(201) or retries[i] == 201 {
+        expect holders.text_at("results.0.name") == "shot-{i}"
+      }
+    }
+  })
+}
+
+test "whatever fails, a retake is cut in whole or not at all" with scenarios {
+  with_server(() => {
+    Crew { ani, sue, .. } = film_chase(2)
+    _ = sue.post("/shots/chase/retakes", span(1, 2))
+    for number in 1..=2 {
+      _ = ani.post("/shots/chase/retakes/1/frames", frame(number, 10))
+    }
+
+    reply = simulate(() => sue.post("/shots/chase/retakes/1/approve", ""))
+
+    is_approved = sue.get("/shots/chase/retakes/1").text_at("status") == "approved"
+    if reply.end is :status(200) { expect is_approved }
+    expect sue.get("/shots/chase/frames").body.count(`"retake":1`)
+      == if is_approved { 2 } else { 0 }
+  })
+}
+
+// Makes one production's crew, and sends each route a request that works, for the next two tests to
+// start from.
+fn set_up_production(name: Str) -> Customer {
+  cora = hire("{name}-cora", "coordinator")
+  ani = hire("{name}-ani", "animator")
+  sue = hire("{name}-sue", "supervisor")
+
+  (forest, puppet, face) = ("{name}-forest", "{name}-fox", "{name}-smile")
+  _ = cora.post("/items", `{"kind":"set","tag":"` + forest + `"}`)
+  for (tag, kind) in [(puppet, "puppet"), (face, "face"), ("{name}-frown", "face")] {
+    _ = cora.post(
+      "/items",
+      json.object().put("tag", tag).put("kind", kind).put("character", "fox").finish(),
+    )
+  }
+
+  shot = "/shots/{name}-chase"
+  _ = add_shot(cora, "{name}-chase", march(1, 2), [forest, puppet])
+  _ = cora.post("{shot}/items", json.object().put("items", [face]).finish())
+  _ = cora.put("{shot}/dates", march(1, 3))
+  setup = frame(1).replace("forest", forest).replace("fox-1", puppet).replace("fox-smile", face)
+  for number in 1..=3 {
+    expect ani.post("{shot}/frames", setup.replace(`"number":1`, `"number":` + "{number}")).status()
+      == 201
+  }
+
+  _ = sue.post("{shot}/approve", span(1, 2))
+  _ = sue.post("{shot}/retakes", span(1, 1))
+  _ = ani.post("{shot}/retakes/1/restart", "")
+  _ = ani.post("{shot}/retakes/2/cancel", "")
+  for retake in 3..=4 {
+    _ = sue.post("{shot}/retakes", span(1, 1))
+    _ = ani.post("{shot}/retakes/{retake}/frames", setup)
+    if retake == 3 {
+      expect sue.post("{shot}/retakes/3/approve", "").status() == 200
+    }
+  }
+
+  Customer {
+    people: [cora, ani, sue],
+    staff: [admin()],
+    staff_only: ["POST DELETE /people/*"],
+    refused: [
+      (cora, "POST /shots/:name/frames /shots/:name/approve /shots/:name/retakes/*"),
+      (ani, "POST PUT DELETE /* except /shots/:name/frames /shots/:name/retakes/*"),
+      (ani, "POST /shots/:name/retakes/:retake/approve"),
+      (sue, "POST PUT DELETE /* except /shots/:name/approve /shots/:name/retakes/*"),
+      (sue, "POST /shots/:name/retakes/:retake/frames"),
+    ],
+  }
+}
+
+// Everyone in the studio shares its data, so this tests only the roles and signing in.
+test "each route refuses strangers and the wrong roles" with scenarios {
+  set_time_limit(5m)
+  access_test.run(with_server, set_up_production, [:shared("/*")])
+}
+
+// This sends generated requests, and fails if one breaks a rule, causes a panic or gets a 500.
+test "no sequence of requests breaks a rule" (seed: request_search.Seed) with scenarios {
+  set_time_limit(5m)
+  request_search.run(with_server, seed, set_up_production)
+}
