@@ -8,7 +8,7 @@ import ./schedule { Clash }
 import ./tags { Tag }
 
 data ItemsRefusal is Json { error: Text, message: Text, items: List<Tag> }
-data ClashRefusal is Json { error: Text, message: Text, clashes: List<Clash> }
+data ClashRefusal is Json { error: Text, message: Text, clash_count: Int, clashes: List<Clash> }
 
 data MismatchRefusal is Json {
   error: Text,
@@ -22,9 +22,20 @@ pub fn unknown_items(items: List<Tag>) -> Response {
   http.json(422, json.encode(ItemsRefusal { error: "unknown_items", message, items }))
 }
 
-pub fn already_reserved(clashes: List<Clash>) -> Response {
-  message = "other shots have these items on some of those days"
-  http.json(409, json.encode(ClashRefusal { error: "already_reserved", message, clashes }))
+// Thousands of faces over a year of shots can make a list of tens of megabytes.
+const max_clashes_listed = 1_000
+
+pub fn already_reserved(clashes: [Clash]) -> Response {
+  http.json(409, json.encode(clash_refusal(clashes)))
+}
+
+fn clash_refusal(clashes: [Clash]) -> ClashRefusal {
+  ClashRefusal {
+    error: "already_reserved",
+    message: "other shots have these items on some of those days",
+    clash_count: clashes.size,
+    clashes: clashes.first_items(max_clashes_listed),
+  }
 }
 
 pub fn wrong_items(items: List<Tag>) -> Response {
