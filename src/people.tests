@@ -1,4 +1,5 @@
-import server/scenarios { anonymous, count_writes_containing, kill, start }
+import tasks
+import server/scenarios { anonymous, count_writes_containing, kill, start, wait }
 import ./scenes { admin, hire, is_refused, with_server, with_token }
 
 const sam = `{"name":"sam","role":"supervisor"}`
@@ -59,5 +60,24 @@ test "people are listed a page at a time" with scenarios {
     expect first.int_at("results.size") == 2 and first.text_at("results.0.name") == "a"
     second = admin().get("/people?limit=2&cursor={first.text_at("next")}")
     expect second.text_at("results.0.name") == "c" and second.json_at("next") == "null"
+  })
+}
+
+// `check_caller` refuses the quick one. The library turns the slow one away itself, before the
+// handler starts, and tells the client to retry.
+test "a request that's still arriving when its token is revoked saves nothing" with scenarios {
+  (duration, status) = each((400ms, 401), (4s, 503))
+  with_server(() => {
+    cora = hire("cora", "coordinator")
+    (late, _) = tasks.all(
+      () => cora.with_slow_body(duration).post("/items", `{"tag":"barn","kind":"set"}`),
+      () => {
+        wait(duration / 2)
+        admin().delete("/people/cora/token")
+      },
+    )
+
+    expect late.status() == status
+    expect admin().get("/items").int_at("results.size") == 0
   })
 }

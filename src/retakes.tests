@@ -139,3 +139,16 @@ test "a retake that's approved and restarted at once is only one of the two" wit
     expect heads(sue, "/shots/chase/frames") == [if statuses[0] == 200 { "11.00" } else { "10.00" }]
   })
 }
+
+test "a canceled shot keeps its frames, but nothing more is retaken or approved" with scenarios {
+  with_server(() => {
+    Crew { cora, ani, sue } = film_chase(2)
+    _ = sue.post(retakes, span(1, 1))
+    _ = ani.post("{retakes}/1/frames", frame(1, 11))
+    _ = cora.post("/shots/chase/cancel", "")
+    expect is_refused(sue.post("{retakes}/1/approve", ""), 409, "shot_canceled")
+    expect is_refused(sue.post("/shots/chase/approve", span(2, 2)), 409, "shot_canceled")
+    expect is_refused(sue.post(retakes, span(2, 2)), 409, "shot_canceled")
+    expect heads(sue, "/shots/chase/frames") == ["10.00", "20.00"]
+  })
+}
