@@ -1,4 +1,118 @@
 # Puppet Shot Continuity
 
-An HTTP service that reserves a stop-motion studio's puppets, sets and faces for each shot, and
-withholds approval of retakes until they match the recorded continuity.
+An HTTP service for a stop-motion studio. Coordinators reserve puppets, sets and faces for a shot's
+dates, animators log each frame with its continuity, and supervisors approve frames. A retake isn't
+approved until it begins as the frame that it replaces did. NOTES.md has the finer rules.
+
+## Running it
+
+    stet build
+    export ADMIN_TOKEN=$(python3 -c 'import secrets; print(secrets.token_hex(24))')
+    tmp/main &
+
+| Setting | Meaning |
+|-|-|
+| `ADMIN_TOKEN` | Required, and at least 16 bytes. It signs in the admin, who hands out all other tokens |
+| `TIME_ZONE` | The studio's, such as `America/Los_Angeles`. It decides what day it is, and defaults to UTC |
+| `HOST`, `PORT` | Where it listens, by default 127.0.0.1 and 8080 |
+| `DATA` | The folder for its data, by default `data` |
+
+Each change is on the disk before its reply is sent. The data is also all kept in memory, where a
+frame of one puppet with 40 joints takes about 4 KB.
+
+## A retake that's refused
+
+```sh
+post() { curl -s -H "Authorization: Bearer $1" "127.0.0.1:8080$2" --json "${3:-}"; echo; }
+hire() { post "$ADMIN_TOKEN" /people "$1" | sed 's/.*"token":"\([^"]*\)".*/\1/'; }
+CORA=$(hire '{"name": "cora", "role": "coordinator"}')
+ANI=$(hire '{"name": "ani", "role": "animator"}')
+SUE=$(hire '{"name": "sue", "role": "supervisor"}')
+
+post $CORA /items '{"tag": "forest", "kind": "set"}'
+post $CORA /items '{"tag": "fox-1", "kind": "puppet", "character": "fox"}'
+post $CORA /items '{"tag": "fox-2", "kind": "puppet", "character": "fox"}'
+post $CORA /items '{"tag": "fox-smile", "kind": "face", "character": "fox"}'
+post $CORA /shots '{"name": "chase", "dates": {"first": "2027-01-01", "last": "2099-12-31"},
+  "items": ["forest", "fox-1", "fox-2", "fox-smile"]}'
+
+FRAME='{"number": 1, "setup": {"set": "forest", "characters": {"fox": {
+  "puppet": "fox-1", "face": "fox-smile", "position": {"x": 100, "y": -40.5, "z": 0},
+  "facing": 90, "pose": {"head": 10, "tail": -45}}}}}'
+post $ANI /shots/chase/frames "$FRAME"
+
+post $SUE /shots/chase/retakes '{"first": 1, "last": 1}'
+post $ANI /shots/chase/retakes/1/frames "$(echo "$FRAME" | sed s/fox-1/fox-2/)"
+post $SUE /shots/chase/retakes/1/approve
+# 409 {"error":"continuity_mismatch","message":"…","frame":1,
+#      "differences":[{"what":"puppet","character":"fox","recorded":"fox-1","logged":"fox-2"}]}
+
+post $ANI /shots/chase/retakes/1/restart
+post $ANI /shots/chase/retakes/2/frames "$FRAME"
+post $SUE /shots/chase/retakes/2/approve
+```
+
+## Continuity
+
+A frame's setup names the set, and for each character the puppet, the face, a `position` in
+millimeters from the set's origin, the way it's `facing` in degrees, and a `pose` that gives each
+joint's angle in degrees. Numbers have up to two decimal places.
+
+Two setups **match** if they have the same set, characters, puppets, faces and joints, each position
+is within **1 mm** on each axis, and each angle is within **2°**, measured the short way around. A
+difference's `what` is `set`, `character_missing`, `character_added`, `puppet`, `face`, `position`,
+`facing` or `joint`.
+
+## Routes
+
+Send `Authorization: Bearer TOKEN`. Anyone who is signed in may use every GET, and `/healthz` needs
+no token. A list is `{"results", "next"}`, and takes `?limit=` and `?cursor=`, which is the last
+page's `next`. An error is `{"error", "message"}`, with the clashes, items or differences at fault.
+To retry a write safely, send it with an `Idempotency-Key` header.
+
+| Route | Who | What it does |
+|-|-|-|
+| `GET /people` | | |
+| `POST /people` | admin | Adds `{name, role}`, and shows their token once |
+| `POST`, `DELETE /people/:name/token` | admin | Replaces or revokes their token |
+| `GET /items?kind=&character=` | | |
+| `POST /items`, `DELETE /items/:tag` | coordinator | Adds `{tag, kind, character}`, or removes an item that no shot has |
+| `GET /shots?item=&day=`, `GET /shots/:name` | | Shows who has an item, and when |
+| `POST /shots` | coordinator | Adds `{name, dates, items}` |
+| `POST /shots/:name/items` | coordinator | Reserves more `{items}` |
+| `DELETE /shots/:name/items/:item` | coordinator | Releases one |
+| `PUT /shots/:name/dates` | coordinator | Moves the shot and its items to `{first, last}` |
+| `POST /shots/:name/cancel` | coordinator | Ends the shot, and frees its items |
+| `GET /shots/:name/frames`, `…/frames/:number` | | The shot as it stands, with approved retakes cut in |
+| `GET /shots/:name/original-frames` | | The shot as it was first filmed |
+| `POST /shots/:name/frames` | animator | Logs the next `{number, setup}` |
+| `POST /shots/:name/approve` | supervisor | Approves the original frames `{first, last}` |
+| `GET /shots/:name/retakes`, `…/retakes/:retake` | | An open one shows what it `must_match`, and its `differences` |
+| `POST /shots/:name/retakes` | animator, supervisor | Opens a retake of the frames `{first, last}` |
+| `GET …/retakes/:retake/frames` | | |
+| `POST …/retakes/:retake/frames` | animator | Logs the retake's next `{number, setup}` |
+| `POST …/retakes/:retake/approve` | supervisor | Cuts the retake in, or says what differs |
+| `POST …/retakes/:retake/restart` | animator, supervisor | Cancels it, and opens another of the same frames |
+| `POST …/retakes/:retake/cancel` | animator, supervisor | Cancels it |
+
+## What's proved, and what's tested
+
+These are proved for every change that any route can make, and checked again before each is saved.
+The proofs trust the store library, which runs changes one at a time.
+
+- No item is reserved for two shots on the same day.
+- A frame's set, puppets and faces are reserved for its shot on the day that's saved with it. Working
+  out that day from the clock and the time zone is only tested.
+- A retake is approved only if its first frame matches the frame that it replaces, as "match" is
+  defined above.
+- A logged frame is never changed or removed, and only approving a retake puts another in its place.
+- Only the admin changes people and tokens, only coordinators change the stock and shots, only
+  animators log frames, and only supervisors approve. Telling who is calling is only tested.
+
+It's also proved that the search for clashes finds every real one and no others, and that the list of
+differences is empty exactly when two setups match.
+
+The rest is only tested. That includes what each difference says, what the routes reply and that they
+accept fair requests, who may open or cancel a retake, and that a face or a puppet is of the right
+character. The tests also cover simultaneous requests, crashes and disk faults, and test/run.py takes
+the longest shot and the largest setup through the built program.
