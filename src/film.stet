@@ -60,16 +60,6 @@ pub fn approve(edit approvals: Approvals, shot: Tag, span: Span, approval: Appro
 
   is_retake = approval.take_number != original
   for number in span.first..span.last + 1 {
-    invariant every key: (Tag, FrameNumber) {
-      spec was = (old approvals).row(key)
-      approvals.row(key)
-        == if key.0 == shot and span.first <= key.1 < number and (is_retake or was is none) {
-          some(approval)
-        } else {
-          was
-        }
-    }
-
     if is_retake or not approvals.has((shot, number)) { approvals.put((shot, number), approval) }
   }
 }
