@@ -101,8 +101,8 @@ These are proved for every change that any route can make, and checked again bef
 The proofs trust the store library, which runs changes one at a time.
 
 - No item is reserved for two shots on the same day.
-- A frame's set, puppets and faces are reserved for its shot on the day that's saved with it. Working
-  out that day from the clock and the time zone is only tested.
+- When a frame is logged, its shot has its set, puppets and faces reserved for the day that's saved
+  with it. Working out that day from the clock and the time zone is only tested.
 - A retake is approved only if its first frame matches the frame that it replaces, as "match" is
   defined above.
 - A logged frame is never changed or removed, and only approving a retake puts another in its place.

@@ -47,7 +47,14 @@ pub proof fn new_studio_has_no_double_booking() { claim has_no_double_booking(St
 
 pub const database = saved_state.Database<State>.new()
 
-pub fn State.role_of(self, user_id: Str) -> Role? { @people.get(try Tag.of(user_id))?.role }
+pub fn State.role_of(self, user_id: Str) -> Role? {
+  // The rules and the routes both call this, so the rules wouldn't notice a mistake in it.
+  claim if result is some(role) {
+    Tag.of(user_id) is some(name) and @people.row(name)?.role == role
+  }
+
+  @people.get(try Tag.of(user_id))?.role
+}
 
 // Fails unless there's such a shot, and it hasn't been canceled.
 pub fn State.active_shot(self, name: Tag) -> Shot {
