@@ -43,6 +43,7 @@ pub Difference is Json { tag = :member("what") }
 // Lists each way in which `logged` fails to match `recorded`.
 pub fn differences(recorded: Setup, logged: Setup) -> List<Difference> {
   claim result.is_empty() == setups_match(recorded, logged)
+  claim lists_what_differs(result, recorded, logged)
 
   var found = List<Difference>()
   if recorded.set != logged.set {
@@ -50,6 +51,13 @@ pub fn differences(recorded: Setup, logged: Setup) -> List<Difference> {
   }
 
   for character, was in recorded.characters {
+    invariant every difference: Difference {
+      spec is_to_come = character_in(difference) is some(name)
+        and (_rest.has(name) or not recorded.characters.has(name))
+      spec is_real = setups_differ_by(recorded, logged, difference)
+      times_listed(found, difference) == once_if(is_real and not is_to_come)
+    }
+
     match logged.characters.get(character) {
       some(now) => found += figure_differences(character, was, now)
       none => found.push(:character_missing(Character { character }))
@@ -57,6 +65,12 @@ pub fn differences(recorded: Setup, logged: Setup) -> List<Difference> {
   }
 
   for character, _ in logged.characters {
+    invariant every difference: Difference {
+      spec is_to_come = difference is :character_added(added) and _rest.has(added.character)
+      spec is_real = setups_differ_by(recorded, logged, difference)
+      times_listed(found, difference) == once_if(is_real and not is_to_come)
+    }
+
     if not recorded.characters.has(character) {
       found.push(:character_added(Character { character }))
     }
@@ -67,6 +81,10 @@ pub fn differences(recorded: Setup, logged: Setup) -> List<Difference> {
 
 fn figure_differences(character: Tag, was: Figure, now: Figure) -> List<Difference> {
   claim result.is_empty() == figures_match(was, now)
+  claim every difference: Difference {
+    spec is_real = character_in(difference) == character and figures_differ_by(was, now, difference)
+    times_listed(result, difference) == once_if(is_real)
+  }
 
   var found = List<Difference>()
   if was.puppet != now.puppet {
@@ -90,15 +108,33 @@ fn figure_differences(character: Tag, was: Figure, now: Figure) -> List<Differen
 
 fn pose_differences(character: Tag, was: Pose, now: Pose) -> List<Difference> {
   claim result.is_empty() == poses_match(was, now)
+  claim every difference: Difference {
+    spec is_real = character_in(difference) == character and poses_differ_by(was, now, difference)
+    times_listed(result, difference) == once_if(is_real)
+  }
 
   var found = List<Difference>()
   for joint, recorded in was {
+    invariant every difference: Difference {
+      spec is_to_come =
+        difference is :joint(change) and (_rest.has(change.joint) or not was.has(change.joint))
+      spec is_real = character_in(difference) == character and poses_differ_by(was, now, difference)
+      times_listed(found, difference) == once_if(is_real and not is_to_come)
+    }
+
     logged = now.get(joint)
     if logged is some(angle) and not has_turned(recorded, angle) { continue }
     found.push(:joint(JointChange { character, joint, recorded, logged }))
   }
 
   for joint, logged in now {
+    invariant every difference: Difference {
+      spec is_to_come =
+        difference is :joint(change) and _rest.has(change.joint) and not was.has(change.joint)
+      spec is_real = character_in(difference) == character and poses_differ_by(was, now, difference)
+      times_listed(found, difference) == once_if(is_real and not is_to_come)
+    }
+
     if not was.has(joint) {
       found.push(:joint(JointChange { character, joint, recorded: none, logged }))
     }
@@ -136,11 +172,13 @@ pub spec fn setups_match(a: Setup, b: Setup) -> Bool {
 spec fn figures_match(a: Figure, b: Figure) -> Bool {
   a.puppet == b.puppet
     and a.face == b.face
-    and -1 <= a.position.x - b.position.x <= 1
-    and -1 <= a.position.y - b.position.y <= 1
-    and -1 <= a.position.z - b.position.z <= 1
+    and positions_match(a.position, b.position)
     and angles_match(a.facing, b.facing)
     and poses_match(a.pose, b.pose)
+}
+
+spec fn positions_match(a: Position, b: Position) -> Bool {
+  -1 <= a.x - b.x <= 1 and -1 <= a.y - b.y <= 1 and -1 <= a.z - b.z <= 1
 }
 
 spec fn poses_match(a: Pose, b: Pose) -> Bool {
@@ -152,4 +190,71 @@ spec fn poses_match(a: Pose, b: Pose) -> Bool {
 spec fn angles_match(a: Degrees, b: Degrees) -> Bool {
   gap = if a > b { a - b } else { b - a }
   gap <= 2 or 358 <= gap <= 362 or 718 <= gap
+}
+
+// ## What it means to say what differs
+
+// Each real difference is in the list once, and nothing else is in it.
+pub spec fn lists_what_differs(list: [Difference], recorded: Setup, logged: Setup) -> Bool {
+  every difference: Difference {
+    times_listed(list, difference) == once_if(setups_differ_by(recorded, logged, difference))
+  }
+}
+
+spec fn times_listed(list: [Difference], difference: Difference) -> Int {
+  list.count(listed => listed == difference)
+}
+
+spec fn once_if(condition: Bool) -> Int {
+  if condition { 1 } else { 0 }
+}
+
+// A difference is real if it quotes each setup on its own side, and what it quotes doesn't match.
+spec fn setups_differ_by(a: Setup, b: Setup, difference: Difference) -> Bool {
+  if difference is :set(SetChange { recorded, logged }) {
+    return recorded == a.set and logged == b.set and recorded != logged
+  }
+
+  character = character_in(difference) else return false
+  match (a.characters.get(character), b.characters.get(character)) {
+    (some(one), some(other)) => figures_differ_by(one, other, difference)
+    (some(_), none) => difference is :character_missing(_)
+    (none, some(_)) => difference is :character_added(_)
+    (none, none) => false
+  }
+}
+
+spec fn character_in(difference: Difference) -> Tag? {
+  match difference {
+    :set(_) => none
+    :character_missing(named) | :character_added(named) => named.character
+    :puppet(change) | :face(change) => change.character
+    :position(change) => change.character
+    :facing(change) => change.character
+    :joint(change) => change.character
+  }
+}
+
+spec fn figures_differ_by(a: Figure, b: Figure, difference: Difference) -> Bool {
+  match difference {
+    :puppet(Change { recorded, logged, .. }) =>
+      recorded == a.puppet and logged == b.puppet and recorded != logged
+    :face(Change { recorded, logged, .. }) =>
+      recorded == a.face and logged == b.face and recorded != logged
+    :position(Change { recorded, logged, .. }) =>
+      recorded == a.position and logged == b.position and not positions_match(recorded, logged)
+    :facing(Change { recorded, logged, .. }) =>
+      recorded == a.facing and logged == b.facing and not angles_match(recorded, logged)
+    :joint(_) => poses_differ_by(a.pose, b.pose, difference)
+    :set(_) | :character_missing(_) | :character_added(_) => false
+  }
+}
+
+spec fn poses_differ_by(a: Pose, b: Pose, difference: Difference) -> Bool {
+  :joint(JointChange { joint, recorded, logged, .. }) = difference else return false
+  recorded == a.get(joint) and logged == b.get(joint) and match (recorded, logged) {
+    (some(one), some(other)) => not angles_match(one, other)
+    (some(_), none) | (none, some(_)) => true
+    (none, none) => false
+  }
 }

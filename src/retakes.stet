@@ -58,6 +58,14 @@ fn differences_at_start(
   retake: RetakeNumber,
   span: Span,
 ) -> List<Difference>? {
+  // The frame that the shot uses now is quoted as `recorded`, and the retake's as `logged`.
+  claim match state.frames.row((name, retake, span.first)) {
+    some(logged) => state.frame_in_use(name, span.first) is some(recorded)
+      and result is some(found)
+      and continuity.lists_what_differs(found, recorded.setup, logged.setup)
+    none => result is none
+  }
+
   first = try state.frames.get((name, retake, span.first))
   continuity.differences(recorded_setup(state, name, span), first.setup)
 }

@@ -71,6 +71,14 @@ pub fn State.take_in_use(self, name: Tag, number: FrameNumber) -> TakeNumber {
   @approvals.get((name, number))?.take_number else original
 }
 
+// The same for claims, which would share a mistake in `take_in_use` if they called it.
+pub spec fn State.frame_in_use(self, name: Tag, number: FrameNumber) -> Frame? {
+  match @approvals.row((name, number)) {
+    some(approval) => @frames.row((name, approval.take_number, number))
+    none => @frames.row((name, original, number))
+  }
+}
+
 pub fn State.require_logged(self, name: Tag, take_number: TakeNumber, span: Span) {
   claim if succeeds {
     every number: FrameNumber {
