@@ -77,3 +77,35 @@ fn only_retakes_replace_frames(before: State, after: State) -> Bool {
       and span.first <= number <= span.last
   })
 }
+
+fn approved_retakes_are_cut_in(before: State, after: State) -> Bool {
+  after.retakes.all_changes(before.retakes, ((name, retake), _, new_retake) => {
+    some(Retake { span, status: :approved }) = new_retake else return true
+    after.is_cut_in(name, retake, span)
+  })
+}
+
+fn State.is_cut_in(self, name: Tag, retake: RetakeNumber, span: Span) -> Bool {
+  claim result == every number: FrameNumber {
+    if span.first <= number <= span.last {
+      @frames.row((name, retake, number)) is not none
+        and @approvals.row((name, number))?.take_number == retake
+    }
+  }
+
+  for number in span.first..span.last + 1 {
+    if not @frames.has((name, retake, number)) or @take_in_use(name, number) != retake {
+      return false
+    }
+  }
+
+  true
+}
+
+fn frames_fit_their_retakes(before: State, after: State) -> Bool {
+  after.frames.all_changes(before.frames, ((name, take_number, number), _, _) => {
+    retake = RetakeNumber.of(take_number) else return true
+    after.retakes.get((name, retake)) is some(Retake { span, status: :open })
+      and span.first <= number <= span.last
+  })
+}

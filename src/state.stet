@@ -188,5 +188,17 @@ pub State is saved_state.Stored {
       only_retakes_replace_frames(before, after),
     )
     proved require kept_cut
+
+    kept_whole = tx.keeps_rule(
+      "an approved retake is cut in whole",
+      approved_retakes_are_cut_in(before, after),
+    )
+    proved require kept_whole
+
+    kept_in_retake = tx.keeps_rule(
+      "a retake's frame is logged while it's open, and within its span",
+      frames_fit_their_retakes(before, after),
+    )
+    proved require kept_in_retake
   }
 }

@@ -142,18 +142,23 @@ fn mark_approved(edit state: State) {
   state.retakes.put(("chase", 2), Retake { span: first_frame, status: :approved })
 }
 
-fn cut_in(edit state: State, take_number: TakeNumber) {
-  state.approvals.put(("chase", 1), Approval {
+fn cut_in(edit state: State, take_number: TakeNumber, number: FrameNumber = 1) {
+  state.approvals.put(("chase", number), Approval {
     take_number,
     supervisor: "sue",
     approved_at: Moment.epoch(),
   })
 }
 
+fn approve_retake(edit state: State) {
+  mark_approved(edit state)
+  cut_in(edit state, 2)
+}
+
 test "an approved retake begins as the frame that it replaces did" {
   rule = "an approved retake begins as the frame that it replaces did"
-  expect broken_rule(retaken_in("forest"), "sue", mark_approved) == ""
-  expect broken_rule(retaken_in("barn"), "sue", mark_approved) == rule
+  expect broken_rule(retaken_in("forest"), "sue", approve_retake) == ""
+  expect broken_rule(retaken_in("barn"), "sue", approve_retake) == rule
   expect broken_rule(studio(), "sue", mark_approved) == rule
   expect broken_rule(retaken_in("forest"), "ani", mark_approved).starts_with("only a supervisor")
 }
@@ -161,13 +166,61 @@ test "an approved retake begins as the frame that it replaces did" {
 test "a frame is replaced only by approving a retake of it" {
   rule = "a frame is replaced only by approving a retake of it"
   var state = retaken_in("forest")
-  expect broken_rule(state, "sue", after => {
-    mark_approved(edit after)
-    cut_in(edit after, 2)
-  }) == ""
-
+  expect broken_rule(state, "sue", approve_retake) == ""
   expect broken_rule(state, "sue", after => cut_in(edit after, 2)) == rule
 
   cut_in(edit state, 2)
   expect broken_rule(state, "sue", after => cut_in(edit after, original)) == rule
+}
+
+const second_to_fourth = Span { first: 2, last: 4 }
+
+// A studio with five frames, of which the second to the fourth are in the open retake 3. That has
+// these frames so far.
+fn long_retake(numbers: [FrameNumber]) -> State {
+  var state = studio()
+  for number in 2..=5 { state.frames.insert(("chase", original, number), frame()) }
+  state.retakes.insert(("chase", 3), Retake { span: second_to_fourth, status: :open })
+  for number in numbers { state.frames.insert(("chase", 3, number), frame()) }
+  state
+}
+
+// Returns the rule that's broken by approving retake 3, and cutting in just these frames.
+fn approve_with(before: State, numbers: [FrameNumber]) -> Text {
+  broken_rule(before, "sue", state => {
+    state.retakes.put(("chase", 3), Retake { span: second_to_fourth, status: :approved })
+    for number in numbers { cut_in(edit state, 3, number) }
+  })
+}
+
+test "an approved retake is cut in whole" {
+  rule = "an approved retake is cut in whole"
+  filmed = long_retake([2, 3, 4])
+  expect approve_with(filmed, [2, 3, 4]) == ""
+  expect approve_with(filmed, []) == rule
+  expect approve_with(filmed, [3, 4]) == rule
+  expect approve_with(filmed, [2, 4]) == rule
+  expect approve_with(filmed, [2, 3]) == rule
+  expect approve_with(long_retake([2, 3]), [2, 3]) == rule
+
+  // The last frame has an approval, but it's the original's.
+  var approved = copy filmed
+  cut_in(edit approved, original, 4)
+  expect approve_with(approved, [2, 3]) == rule
+}
+
+fn log_in_take(before: State, take_number: TakeNumber, number: FrameNumber) -> Text {
+  broken_rule(before, "ani", state => state.frames.insert(("chase", take_number, number), frame()))
+}
+
+test "a retake's frame is logged while it's open, and within its span" {
+  rule = "a retake's frame is logged while it's open, and within its span"
+  expect log_in_take(long_retake([]), 3, 2) == "" and log_in_take(long_retake([2, 3]), 3, 4) == ""
+  expect log_in_take(long_retake([]), 3, 1) == rule
+  expect log_in_take(long_retake([2, 3, 4]), 3, 5) == rule
+  expect log_in_take(studio(), 9, 1) == rule
+
+  var closed = studio()
+  closed.retakes.put(("chase", 2), Retake { span: first_frame, status: each(:approved, :canceled) })
+  expect log_in_take(closed, 2, 1) == rule
 }
