@@ -109,3 +109,10 @@ fn frames_fit_their_retakes(before: State, after: State) -> Bool {
       and span.first <= number <= span.last
   })
 }
+
+fn no_retakes_overlap(before: State, after: State) -> Bool {
+  after.retakes.all_changes(before.retakes, ((name, retake), _, new_retake) => {
+    some(Retake { span, status: :open }) = new_retake else return true
+    after.open_retakes_on(name, span).all(other => other == retake)
+  })
+}

@@ -1,5 +1,5 @@
 // The stored data, and the rules that every change to it has to follow.
-part rules
+part rules, invariants
 
 import error
 import json { Json }
@@ -93,17 +93,35 @@ pub fn State.require_logged(self, name: Tag, take_number: TakeNumber, span: Span
   }
 }
 
+// Returns the shot's open retakes that have any of these frames, oldest first.
+fn State.open_retakes_on(self, name: Tag, span: Span) -> List<RetakeNumber> {
+  claim every retake: RetakeNumber {
+    result.has(retake)
+      == (@open_span(name, retake) is some(open)
+        and max(open.first, span.first) <= min(open.last, span.last))
+  }
+
+  var found = List<RetakeNumber>()
+  for row in @retakes.all().under(name) {
+    invariant every retake: RetakeNumber {
+      found.has(retake)
+        == (_rest.rows_left().get((name, retake)) is none
+          and @open_span(name, retake) is some(open)
+          and open.overlaps(span))
+    }
+
+    retake = row.value()
+    if retake.status is :open and retake.span.overlaps(span) { found.push(row.key().1) }
+  }
+
+  found
+}
+
 // No two open retakes share a frame, so the frame that a retake has to match can't be replaced
 // while it's being filmed.
 pub fn State.require_no_open_retake(self, name: Tag, span: Span) {
-  for row in @retakes.all().under(name) {
-    retake = row.value()
-    if retake.status is :open and retake.span.overlaps(span) {
-      fail error.conflict(
-        "retake {row.key().1} is open on some of those frames",
-        code: "retake_open",
-      )
-    }
+  if @open_retakes_on(name, span).first() is some(retake) {
+    fail error.conflict("retake {retake} is open on some of those frames", code: "retake_open")
   }
 }
 
@@ -200,5 +218,14 @@ pub State is saved_state.Stored {
       frames_fit_their_retakes(before, after),
     )
     proved require kept_in_retake
+
+    kept_apart =
+      tx.keeps_rule("no two open retakes share a frame", no_retakes_overlap(before, after))
+    proved require kept_apart
+
+    if not tx.skips_proof {
+      proved require if before.is_valid() { after.is_valid() }
+      proved require if before.is_valid() { frames_being_retaken_stay(before, after) }
+    }
   }
 }

@@ -224,3 +224,29 @@ test "a retake's frame is logged while it's open, and within its span" {
   closed.retakes.put(("chase", 2), Retake { span: first_frame, status: each(:approved, :canceled) })
   expect log_in_take(closed, 2, 1) == rule
 }
+
+// Returns the rule that's broken by opening a retake of these frames.
+fn open_retake(before: State, user_id: Str, first: FrameNumber, last: FrameNumber) -> Text {
+  retake = Retake { span: Span { first, last }, status: :open }
+  broken_rule(before, user_id, state => state.retakes.insert(("chase", 4), retake))
+}
+
+test "no two open retakes share a frame" {
+  rule = "no two open retakes share a frame"
+  var state = long_retake([])
+  expect open_retake(state, "sue", 5, 5) == ""
+  expect open_retake(state, "sue", 4, 5) == rule
+  expect open_retake(state, "sue", 3, 3) == rule
+
+  state.retakes.put(("chase", 2), Retake { span: first_frame, status: :canceled })
+  expect open_retake(state, "sue", 1, 1) == ""
+  expect open_retake(state, "sue", 1, 2) == rule
+  expect open_retake(state, "sue", 1, 5) == rule
+
+  // Neither of these was there before the change.
+  expect broken_rule(state, "sue", after => {
+    for retake in 4..=5 {
+      after.retakes.insert(("chase", retake), Retake { span: first_frame, status: :open })
+    }
+  }) == rule
+}

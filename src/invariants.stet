@@ -1,0 +1,36 @@
+// What's true of all the stored data, and not only of the rows that a change edited. None of this
+// runs. A new studio starts out valid, and `State.rules` has it proved that every change keeps it
+// so.
+part of state
+
+spec fn State.is_valid(self) -> Bool { @has_no_frame_in_two_retakes() }
+
+pub proof fn new_studio_is_valid() { claim State {}.is_valid() }
+
+// The frames that this retake is of, if it's open.
+spec fn State.open_span(self, name: Tag, retake: RetakeNumber) -> Span? {
+  if @retakes.row((name, retake)) is some(Retake { span, status: :open }) { span } else { none }
+}
+
+spec fn State.is_retaking(self, name: Tag, retake: RetakeNumber, number: FrameNumber) -> Bool {
+  @open_span(name, retake) is some(span) and span.first <= number <= span.last
+}
+
+spec fn State.has_no_frame_in_two_retakes(self) -> Bool {
+  every name: Tag, one: RetakeNumber, other: RetakeNumber, number: FrameNumber {
+    if @is_retaking(name, one, number) and @is_retaking(name, other, number) { one == other }
+  }
+}
+
+// The harm that keeping retakes apart has to prevent: an animator sets up to match a frame, and
+// it's replaced before the retake is judged.
+spec fn frames_being_retaken_stay(before: State, after: State) -> Bool {
+  every name: Tag, retake: RetakeNumber, number: FrameNumber {
+    if before.is_retaking(name, retake, number) and after.is_retaking(name, retake, number) {
+      after.approvals.row((name, number)) == before.approvals.row((name, number))
+        and if before.frame_in_use(name, number) is some(frame) {
+          identical(after.frame_in_use(name, number), some(frame))
+        }
+    }
+  }
+}
