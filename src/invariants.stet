@@ -3,9 +3,22 @@
 // so.
 part of state
 
-spec fn State.is_valid(self) -> Bool { @has_no_frame_in_two_retakes() }
+spec fn State.is_valid(self) -> Bool { @has_no_stray_frame() and @has_no_frame_in_two_retakes() }
 
 pub proof fn new_studio_is_valid() { claim State {}.is_valid() }
+
+// Frames are read through their shot or their retake, so one that had neither would be lost.
+spec fn State.has_no_stray_frame(self) -> Bool {
+  every name: Tag, take_number: TakeNumber, number: FrameNumber {
+    if @frames.row((name, take_number, number)) is not none {
+      @shots.row(name) is not none
+        and if RetakeNumber.of(take_number) is some(retake) {
+          @retakes.row((name, retake)) is some(Retake { span, .. })
+            and span.first <= number <= span.last
+        }
+    }
+  }
+}
 
 // The frames that this retake is of, if it's open.
 spec fn State.open_span(self, name: Tag, retake: RetakeNumber) -> Span? {

@@ -116,3 +116,20 @@ fn no_retakes_overlap(before: State, after: State) -> Bool {
     after.open_retakes_on(name, span).all(other => other == retake)
   })
 }
+
+fn only_active_shots_are_filmed(before: State, after: State) -> Bool {
+  after.frames.all_changes(before.frames, ((name, _, _), _, _) => after.is_active(name))
+    and after.retakes.all_changes(before.retakes, ((name, _), _, _) => after.is_active(name))
+    and after.approvals.all_changes(before.approvals, ((name, _), _, _) => after.is_active(name))
+}
+
+// `get` would copy the shot's items, for each of the thousands of frames that are approved at once.
+fn State.is_active(self, name: Tag) -> Bool {
+  @shots.read(name, shot => not shot.is_canceled) else false
+}
+
+fn filmed_shots_stay(before: State, after: State) -> Bool {
+  after.shots.all_changes(before.shots, (name, _, new_shot) => {
+    new_shot is not none or after.frames.count_under(name) == 0
+  })
+}

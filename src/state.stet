@@ -223,6 +223,22 @@ pub State is saved_state.Stored {
       tx.keeps_rule("no two open retakes share a frame", no_retakes_overlap(before, after))
     proved require kept_apart
 
+    kept_canceled = tx.keeps_rule(
+      "canceling a shot is final",
+      shots.all_old_rows(before.shots, shot => not shot.is_canceled),
+    )
+    proved require kept_canceled
+
+    kept_active = tx.keeps_rule(
+      "nothing is logged, retaken or approved in a canceled shot",
+      only_active_shots_are_filmed(before, after),
+    )
+    proved require kept_active
+
+    kept_shots =
+      tx.keeps_rule("a shot that has frames is never removed", filmed_shots_stay(before, after))
+    proved require kept_shots
+
     if not tx.skips_proof {
       proved require if before.is_valid() { after.is_valid() }
       proved require if before.is_valid() { frames_being_retaken_stay(before, after) }

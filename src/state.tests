@@ -250,3 +250,43 @@ test "no two open retakes share a frame" {
     }
   }) == rule
 }
+
+fn cancel_chase(edit state: State) {
+  state.shots.put("chase", Shot { ..shot(1, 3, []), is_canceled: true })
+}
+
+test "canceling a shot is final" {
+  rule = "canceling a shot is final"
+  expect broken_rule(studio(), "cora", cancel_chase) == ""
+
+  var canceled = studio()
+  cancel_chase(edit canceled)
+  moved = Shot { ..shot(4, 5, []), is_canceled: true }
+  expect broken_rule(canceled, "cora", state => state.shots.put("chase", shot(1, 3, []))) == rule
+  expect broken_rule(canceled, "cora", state => state.shots.put("chase", moved)) == rule
+  expect broken_rule(canceled, "cora", state => state.shots.remove("chase")) == rule
+}
+
+test "nothing is logged, retaken or approved in a canceled shot" {
+  rule = "nothing is logged, retaken or approved in a canceled shot"
+  var canceled = long_retake([2, 3, 4])
+  cancel_chase(edit canceled)
+  expect approve_with(canceled, [2, 3, 4]) == rule
+  expect broken_rule(canceled, "sue", state => cut_in(edit state, original, 5)) == rule
+  expect open_retake(canceled, "sue", 5, 5) == rule
+  expect broken_rule(canceled, "sue", state => state.retakes.put(("chase", 2), Retake {
+    span: first_frame,
+    status: :canceled,
+  })) == rule
+
+  // An earlier rule already stops a frame, since a canceled shot has no set.
+  expect log_in_take(canceled, original, 6).starts_with("a frame uses only")
+}
+
+test "a shot that has frames is never removed" {
+  var state = studio()
+  state.shots.insert("chase-2", shot(4, 5, []))
+  expect broken_rule(state, "cora", after => after.shots.remove("chase-2")) == ""
+  expect broken_rule(state, "cora", after => after.shots.remove("chase"))
+    == "a shot that has frames is never removed"
+}
