@@ -3,9 +3,17 @@
 // so.
 part of state
 
-spec fn State.is_valid(self) -> Bool { @has_no_stray_frame() and @has_no_frame_in_two_retakes() }
+spec fn State.is_valid(self) -> Bool {
+  @stocks_every_reserved_item() and @has_no_stray_frame() and @has_no_frame_in_two_retakes()
+}
 
 pub proof fn new_studio_is_valid() { claim State {}.is_valid() }
+
+spec fn State.stocks_every_reserved_item(self) -> Bool {
+  every name: Tag, tag: Tag {
+    if @shots.row(name) is some(shot) and shot.items.has(tag) { @items.row(tag) is not none }
+  }
+}
 
 // Frames are read through their shot or their retake, so one that had neither would be lost.
 spec fn State.has_no_stray_frame(self) -> Bool {

@@ -5,6 +5,13 @@ fn only_admin_changes_people(before: State, after: State, user_id: Str) -> Bool 
   after.people.all_changes(before.people, (_, _, _) => user_id == admin_id)
 }
 
+fn people_stay(before: State, after: State) -> Bool {
+  after.people.all_changes(before.people, (_, old_person, new_person) => {
+    was = old_person else return true
+    new_person?.role == was.role
+  })
+}
+
 fn only_coordinators_schedule(before: State, after: State, user_id: Str) -> Bool {
   is_coordinator = before.role_of(user_id) == :coordinator
   after.items.all_changes(before.items, (_, _, _) => is_coordinator)
@@ -16,6 +23,18 @@ fn no_shots_clash(before: State, after: State) -> Bool {
     shot = new_shot else return true
     schedule.clashes(after.shots, name, shot).is_empty()
   })
+}
+
+// This can be broken from either side, by saving a shot or by editing the stock.
+fn reserved_items_stay(before: State, after: State) -> Bool {
+  after.shots.all_changes(before.shots, (_, _, new_shot) => {
+    shot = new_shot else return true
+    shot.items.all(tag => after.items.has(tag))
+  })
+    and after.items.all_changes(
+      before.items,
+      (tag, old_item, _) => old_item is none or not after.is_reserved(tag),
+    )
 }
 
 fn only_animators_log(before: State, after: State, user_id: Str) -> Bool {

@@ -56,6 +56,12 @@ pub fn State.role_of(self, user_id: Str) -> Role? {
   @people.get(try Tag.of(user_id))?.role
 }
 
+pub fn State.is_reserved(self, tag: Tag) -> Bool {
+  claim result == any name: Tag { @shots.row(name) is some(shot) and shot.items.has(tag) }
+
+  @shots.all().any(row => row.read(shot => shot.items.has(tag)))
+}
+
 // Fails unless there's such a shot, and it hasn't been canceled.
 pub fn State.active_shot(self, name: Tag) -> Shot {
   shot = error.found(@shots.get(name))
@@ -156,6 +162,9 @@ pub State is saved_state.Stored {
     )
     proved require kept_by_admin
 
+    kept_people = tx.keeps_rule("a person keeps their name and role", people_stay(before, after))
+    proved require kept_people
+
     kept_by_coordinator = tx.keeps_rule(
       "only a coordinator changes the stock or a shot",
       only_coordinators_schedule(before, after, user_id),
@@ -166,6 +175,12 @@ pub State is saved_state.Stored {
     if not tx.skips_proof {
       proved require if has_no_double_booking(before.shots) { has_no_double_booking(shots) }
     }
+
+    kept_in_stock = tx.keeps_rule(
+      "a reserved item is in the stock, and stays as it is",
+      reserved_items_stay(before, after),
+    )
+    proved require kept_in_stock
 
     kept_by_animator = tx.keeps_rule(
       "only an animator logs a frame, under their own name",

@@ -27,6 +27,15 @@ fn studio() -> State {
   state.people.insert("cora", Person { role: :coordinator, token_hash: "1" })
   state.people.insert("ani", Person { role: :animator, token_hash: "2" })
   state.people.insert("sue", Person { role: :supervisor, token_hash: "3" })
+  for tag in ["forest", "cave"] {
+    state.items.insert(tag, Item { kind: :set, character: none })
+  }
+
+  for tag in ["fox-1", "fox-2"] {
+    state.items.insert(tag, Item { kind: :puppet, character: "fox" })
+  }
+
+  state.items.insert("fox-smile", Item { kind: :face, character: "fox" })
   state.shots.insert("chase", shot(1, 3, ["forest", "fox-1", "fox-2", "fox-smile"]))
   state.frames.insert(("chase", original, 1), frame())
   state.retakes.insert(("chase", 1), Retake { span: first_frame, status: :canceled })
@@ -52,6 +61,15 @@ test "only the admin hands out tokens" {
   ) == "only the admin hands out tokens"
 }
 
+test "a person keeps their name and role" {
+  rule = "a person keeps their name and role"
+  revoked = Person { role: :animator, token_hash: none }
+  promoted = Person { role: :supervisor, token_hash: "2" }
+  expect broken_rule(studio(), admin_id, state => state.people.put("ani", revoked)) == ""
+  expect broken_rule(studio(), admin_id, state => state.people.put("ani", promoted)) == rule
+  expect broken_rule(studio(), admin_id, state => state.people.remove("ani")) == rule
+}
+
 test "only a coordinator changes the stock or a shot" {
   barn = Item { kind: :set, character: none }
   expect broken_rule(studio(), "cora", state => state.items.insert("barn", barn)) == ""
@@ -73,6 +91,19 @@ test "no item is in two shots at once" {
     state.shots.put("nap", shot(7, 7, ["fox-1"]))
     state.shots.put("dream", shot(7, 7, ["fox-1"]))
   }) == rule
+}
+
+test "a reserved item is in the stock, and stays as it is" {
+  rule = "a reserved item is in the stock, and stays as it is"
+  expect broken_rule(studio(), "cora", state => state.shots.put("nap", shot(4, 5, ["cave"]))) == ""
+  expect broken_rule(studio(), "cora", state => state.shots.put("nap", shot(4, 5, [
+    "cave", "moon",
+  ]))) == rule
+
+  owl = Item { kind: :puppet, character: "owl" }
+  expect broken_rule(studio(), "cora", state => state.items.remove("cave")) == ""
+  expect broken_rule(studio(), "cora", state => state.items.remove("fox-2")) == rule
+  expect broken_rule(studio(), "cora", state => state.items.put("fox-2", owl)) == rule
 }
 
 // Returns the rule that's broken by logging this as the second frame.

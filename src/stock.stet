@@ -50,7 +50,7 @@ fn remove(caller: SignedIn<Text>, request: Request, tag: Tag) -> Response {
   database.write(request, caller, (state, tx) => {
     access.permit(state, tx, :schedule)
     if not state.items.has(tag) { fail error.not_found() }
-    if state.shots.all().any(row => row.read(shot => shot.items.has(tag))) {
+    if state.is_reserved(tag) {
       fail error.conflict("release it from its shots first", code: "item_reserved")
     }
 
