@@ -10,7 +10,7 @@ import ./continuity { Setup }
 import ./film { Approval, Frame, FrameNumber, original, RetakeNumber, Span, TakeNumber }
 import ./pages { Page, Wanted }
 import ./refusals
-import ./state { database, Item, State }
+import ./state { database, State }
 import ./tags { Tag }
 
 pub fn add_routes(edit router: http.Router<Text>) {
@@ -147,7 +147,7 @@ fn log(
       fail error.conflict("the shot isn't scheduled for today", code: "not_scheduled")
     }
 
-    wrong = wrong_items(state, new.setup)
+    wrong = state.wrong_items(new.setup)
     if not wrong.is_empty() { return refusals.wrong_items(wrong) }
 
     unreserved = film.unreserved_items(shot, new.setup)
@@ -173,18 +173,6 @@ fn next_frame(state: State, name: Tag, take_number: TakeNumber) -> FrameNumber {
   }
 
   next
-}
-
-// Returns the tags that aren't what the setup uses them as, such as an owl's face on a fox. This
-// also keeps one item from being in two places in a frame.
-fn wrong_items(state: State, setup: Setup) -> List<Tag> {
-  var uses: List<(Tag, Item)> = [(setup.set, Item { kind: :set, character: none })]
-  for character, figure in setup.characters {
-    uses.push((figure.puppet, Item { kind: :puppet, character }))
-    uses.push((figure.face, Item { kind: :face, character }))
-  }
-
-  uses.filter(((tag, item)) => state.items.get(tag) != item).map(((tag, _)) => tag)
 }
 
 fn approve(caller: SignedIn<Text>, request: Request, name: Tag, span: Span) -> Response {

@@ -55,6 +55,13 @@ fn frames_use_reserved_items(before: State, after: State) -> Bool {
   })
 }
 
+fn frames_use_right_items(before: State, after: State) -> Bool {
+  after.frames.all_changes(before.frames, (_, _, new_frame) => {
+    frame = new_frame else return true
+    after.wrong_items(frame.setup).is_empty()
+  })
+}
+
 fn only_supervisors_approve(before: State, after: State, user_id: Str) -> Bool {
   is_supervisor = before.role_of(user_id) == :supervisor
   after.approvals.all_changes(before.approvals, ((name, number), _, new_approval) => {

@@ -5,7 +5,7 @@ import error
 import json { Json }
 import server/saved_state { Tx }
 import server/store
-import ./continuity
+import ./continuity { Setup }
 import ./film { Approvals, Frame, FrameNumber, original, Retake, RetakeNumber, Span, TakeNumber }
 import ./schedule { has_no_double_booking, Shot, Shots }
 import ./tags { Tag }
@@ -60,6 +60,27 @@ pub fn State.is_reserved(self, tag: Tag) -> Bool {
   claim result == any name: Tag { @shots.row(name) is some(shot) and shot.items.has(tag) }
 
   @shots.all().any(row => row.read(shot => shot.items.has(tag)))
+}
+
+// Returns the tags that aren't what the setup uses them as, such as an owl's face on a fox. This
+// also keeps one item from being in two places in a frame.
+pub fn State.wrong_items(self, setup: Setup) -> List<Tag> {
+  claim result.is_empty()
+    == (@stocks(setup.set, :set, none) and every character, figure in setup.characters {
+      @stocks(figure.puppet, :puppet, character) and @stocks(figure.face, :face, character)
+    })
+
+  var uses: List<(Tag, Item)> = [(setup.set, Item { kind: :set, character: none })]
+  for character, figure in setup.characters {
+    uses.push((figure.puppet, Item { kind: :puppet, character }))
+    uses.push((figure.face, Item { kind: :face, character }))
+  }
+
+  uses.filter(((tag, item)) => @items.get(tag) != item).map(((tag, _)) => tag)
+}
+
+spec fn State.stocks(self, tag: Tag, kind: Kind, character: Tag?) -> Bool {
+  @items.row(tag) is some(item) and item.kind == kind and item.character == character
 }
 
 // Fails unless there's such a shot, and it hasn't been canceled.
@@ -197,6 +218,10 @@ pub State is saved_state.Stored {
       frames_use_reserved_items(before, after),
     )
     proved require kept_reserved
+
+    kept_kinds =
+      tx.keeps_rule("a frame uses each item as what it is", frames_use_right_items(before, after))
+    proved require kept_kinds
 
     kept_by_supervisor = tx.keeps_rule(
       "only a supervisor approves, and only a frame that's been logged",

@@ -1,7 +1,7 @@
 // These tests break each rule in `State.rules` on purpose. The routes never do, so nothing else
 // would notice if a rule were weakened or removed.
 import time { Date }
-import ./continuity { Setup }
+import ./continuity { Figure, Position }
 import ./film { Approval }
 import ./schedule { Dates, Shot }
 
@@ -133,6 +133,25 @@ test "a frame uses only what its shot has reserved for that day" {
   expect log_frame("ani", frame(day: 3)) == ""
   expect log_frame("ani", frame(day: 4)) == rule
   expect log_frame("ani", frame(set: "cave")) == rule
+}
+
+// A frame in the forest, with just this character.
+fn frame_of(character: Tag, puppet: Tag, face: Tag) -> Frame {
+  position = Position { x: 0, y: 0, z: 0 }
+  figure = Figure { puppet, face, position, facing: 0, pose: Map.of_pairs([("head", 0)]) }
+  Frame {
+    ..frame(),
+    setup: Setup { set: "forest", characters: Map.of_pairs([(character, figure)]) },
+  }
+}
+
+test "a frame uses each item as what it is" {
+  rule = "a frame uses each item as what it is"
+  expect log_frame("ani", frame_of("fox", "fox-2", "fox-smile")) == ""
+  expect log_frame("ani", frame_of("owl", "fox-2", "fox-smile")) == rule
+  expect log_frame("ani", frame_of("fox", "fox-smile", "fox-smile")) == rule
+  expect log_frame("ani", frame_of("fox", "fox-1", "fox-2")) == rule
+  expect log_frame("ani", frame(set: "fox-1")) == rule
 }
 
 // Returns the rule that's broken by approving this frame in the name of `supervisor`.
