@@ -4,7 +4,10 @@
 part of state
 
 spec fn State.is_valid(self) -> Bool {
-  @stocks_every_reserved_item() and @has_no_stray_frame() and @has_no_frame_in_two_retakes()
+  @stocks_every_reserved_item()
+    and @has_no_stray_frame()
+    and @has_every_frame_it_refers_to()
+    and @has_no_frame_in_two_retakes()
 }
 
 pub proof fn new_studio_is_valid() { claim State {}.is_valid() }
@@ -26,6 +29,21 @@ spec fn State.has_no_stray_frame(self) -> Bool {
         }
     }
   }
+}
+
+// A shot is listed by walking its originals, and looking up the take that each approval names.
+spec fn State.has_every_frame_it_refers_to(self) -> Bool {
+  (every name: Tag, retake: RetakeNumber {
+    if @retakes.row((name, retake)) is some(Retake { span, .. }) {
+      @has_logged(name, original, span)
+    }
+  })
+    and (every name: Tag, number: FrameNumber {
+      if @approvals.row((name, number)) is not none {
+        @frames.row((name, original, number)) is not none
+          and @frame_in_use(name, number) is not none
+      }
+    })
 }
 
 // The frames that this retake is of, if it's open.

@@ -76,6 +76,18 @@ fn only_supervisors_approve(before: State, after: State, user_id: Str) -> Bool {
     )
 }
 
+fn only_crew_plans_retakes(before: State, after: State, user_id: Str) -> Bool {
+  is_crew = before.role_of(user_id) is some(:animator | :supervisor)
+  after.retakes.all_changes(before.retakes, (_, _, _) => is_crew)
+}
+
+fn retakes_are_of_logged_frames(before: State, after: State) -> Bool {
+  after.retakes.all_changes(before.retakes, ((name, _), old_retake, new_retake) => {
+    (none, some(retake)) = (old_retake, new_retake) else return true
+    after.first_unlogged(name, original, retake.span) is none
+  })
+}
+
 fn retakes_stay(before: State, after: State) -> Bool {
   after.retakes.all_changes(before.retakes, (_, old_retake, new_retake) => {
     was = old_retake else return true

@@ -106,17 +106,31 @@ pub spec fn State.frame_in_use(self, name: Tag, number: FrameNumber) -> Frame? {
   }
 }
 
-pub fn State.require_logged(self, name: Tag, take_number: TakeNumber, span: Span) {
-  claim if succeeds {
-    every number: FrameNumber {
-      if span.has(number) { @frames.row((name, take_number, number)) is not none }
-    }
+// Returns the first of these frames that the take doesn't have.
+fn State.first_unlogged(self, name: Tag, take_number: TakeNumber, span: Span) -> FrameNumber? {
+  claim match result {
+    some(number) => span.has(number) and @frames.row((name, take_number, number)) is none
+    none => @has_logged(name, take_number, span)
   }
 
   for number in span.first..span.last + 1 {
-    if not @frames.has((name, take_number, number)) {
-      fail error.conflict("frame {number} hasn't been logged", code: "not_logged")
-    }
+    if not @frames.has((name, take_number, number)) { return number }
+  }
+
+  none
+}
+
+pub spec fn State.has_logged(self, name: Tag, take_number: TakeNumber, span: Span) -> Bool {
+  every number: FrameNumber {
+    if span.first <= number <= span.last { @frames.row((name, take_number, number)) is not none }
+  }
+}
+
+pub fn State.require_logged(self, name: Tag, take_number: TakeNumber, span: Span) {
+  claim succeeds == @has_logged(name, take_number, span)
+
+  if @first_unlogged(name, take_number, span) is some(number) {
+    fail error.conflict("frame {number} hasn't been logged", code: "not_logged")
   }
 }
 
@@ -228,6 +242,18 @@ pub State is saved_state.Stored {
       only_supervisors_approve(before, after, user_id),
     )
     proved require kept_by_supervisor
+
+    kept_by_crew = tx.keeps_rule(
+      "only an animator or a supervisor opens or cancels a retake",
+      only_crew_plans_retakes(before, after, user_id),
+    )
+    proved require kept_by_crew
+
+    kept_logged = tx.keeps_rule(
+      "a retake is of frames that have been logged",
+      retakes_are_of_logged_frames(before, after),
+    )
+    proved require kept_logged
 
     kept_retakes = tx.keeps_rule(
       "a retake keeps its frames, and is closed only once",

@@ -275,10 +275,29 @@ test "a retake's frame is logged while it's open, and within its span" {
   expect log_in_take(closed, 2, 1) == rule
 }
 
+fn cancel_retake(edit state: State) {
+  state.retakes.put(("chase", 2), Retake { span: first_frame, status: :canceled })
+}
+
 // Returns the rule that's broken by opening a retake of these frames.
 fn open_retake(before: State, user_id: Str, first: FrameNumber, last: FrameNumber) -> Text {
   retake = Retake { span: Span { first, last }, status: :open }
   broken_rule(before, user_id, state => state.retakes.insert(("chase", 4), retake))
+}
+
+test "only an animator or a supervisor opens or cancels a retake" {
+  rule = "only an animator or a supervisor opens or cancels a retake"
+  for user_id in ["ani", "sue"] { expect open_retake(long_retake([]), user_id, 5, 5) == "" }
+  for user_id in ["cora", admin_id, ""] {
+    expect open_retake(long_retake([]), user_id, 5, 5) == rule
+    expect broken_rule(studio(), user_id, cancel_retake) == rule
+  }
+}
+
+test "a retake is of frames that have been logged" {
+  rule = "a retake is of frames that have been logged"
+  expect open_retake(long_retake([]), "sue", 5, 6) == rule
+  expect open_retake(long_retake([]), "sue", 6, 6) == rule
 }
 
 test "no two open retakes share a frame" {
@@ -288,7 +307,7 @@ test "no two open retakes share a frame" {
   expect open_retake(state, "sue", 4, 5) == rule
   expect open_retake(state, "sue", 3, 3) == rule
 
-  state.retakes.put(("chase", 2), Retake { span: first_frame, status: :canceled })
+  cancel_retake(edit state)
   expect open_retake(state, "sue", 1, 1) == ""
   expect open_retake(state, "sue", 1, 2) == rule
   expect open_retake(state, "sue", 1, 5) == rule
@@ -324,10 +343,7 @@ test "nothing is logged, retaken or approved in a canceled shot" {
   expect approve_with(canceled, [2, 3, 4]) == rule
   expect broken_rule(canceled, "sue", state => cut_in(edit state, original, 5)) == rule
   expect open_retake(canceled, "sue", 5, 5) == rule
-  expect broken_rule(canceled, "sue", state => state.retakes.put(("chase", 2), Retake {
-    span: first_frame,
-    status: :canceled,
-  })) == rule
+  expect broken_rule(canceled, "sue", cancel_retake) == rule
 
   // An earlier rule already stops a frame, since a canceled shot has no set.
   expect log_in_take(canceled, original, 6).starts_with("a frame uses only")
