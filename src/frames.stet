@@ -167,8 +167,9 @@ fn next_frame(state: State, name: Tag, take_number: TakeNumber) -> FrameNumber {
     film.longest_shot
   }
 
-  next = span.first + state.frames.count_under((name, take_number))
-  if next > span.last {
+  latest = state.frames.all().under((name, take_number)).reversed().limit(1).keys()
+  next = if latest.first() is some((_, _, number)) { number + 1 } else { span.first }
+  if not span.has(next) {
     fail error.conflict("frame {span.last} was the last", code: "no_more_frames")
   }
 

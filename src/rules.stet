@@ -148,6 +148,15 @@ fn frames_fit_their_retakes(before: State, after: State) -> Bool {
   })
 }
 
+fn frames_are_in_order(before: State, after: State) -> Bool {
+  after.frames.all_changes(before.frames, ((name, take_number, number), _, _) => {
+    previous = FrameNumber.of(number - 1) else return true
+    after.frames.has((name, take_number, previous))
+      or (RetakeNumber.of(take_number) is some(retake)
+        and after.retakes.get((name, retake))?.span.first == number)
+  })
+}
+
 fn no_retakes_overlap(before: State, after: State) -> Bool {
   after.retakes.all_changes(before.retakes, ((name, retake), _, new_retake) => {
     some(Retake { span, status: :open }) = new_retake else return true

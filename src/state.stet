@@ -285,6 +285,10 @@ pub State is saved_state.Stored {
     )
     proved require kept_in_retake
 
+    kept_order =
+      tx.keeps_rule("a take's frames are logged in order", frames_are_in_order(before, after))
+    proved require kept_order
+
     kept_apart =
       tx.keeps_rule("no two open retakes share a frame", no_retakes_overlap(before, after))
     proved require kept_apart

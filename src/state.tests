@@ -275,6 +275,14 @@ test "a retake's frame is logged while it's open, and within its span" {
   expect log_in_take(closed, 2, 1) == rule
 }
 
+test "a take's frames are logged in order" {
+  rule = "a take's frames are logged in order"
+  expect log_in_take(studio(), original, 2) == "" and log_in_take(long_retake([2]), 3, 3) == ""
+  expect log_in_take(studio(), original, 3) == rule
+  expect log_in_take(long_retake([]), 3, 3) == rule
+  expect log_in_take(long_retake([2]), 3, 4) == rule
+}
+
 fn cancel_retake(edit state: State) {
   state.retakes.put(("chase", 2), Retake { span: first_frame, status: :canceled })
 }
