@@ -31,6 +31,15 @@ pub spec fn has_no_double_booking(shots: Shots) -> Bool {
   }
 }
 
+// No other shot has any of this one's items on any of its days.
+pub spec fn is_free(shots: Shots, name: Tag, shot: Shot) -> Bool {
+  every holder: Tag, item: Tag, day: Date {
+    if holder != name and shots.row(holder) is some(other) {
+      not (other.holds(item, day) and shot.holds(item, day))
+    }
+  }
+}
+
 // An item that's wanted, and the shot that already has it.
 pub data Clash is Json { item: Tag, shot: Tag, dates: Dates }
 
@@ -54,6 +63,8 @@ pub fn clashes(shots: Shots, name: Tag, shot: Shot) -> List<Clash> {
       and other.holds(clash.item, day)
       and shot.holds(clash.item, day)
   }
+
+  claim result.is_empty() == is_free(shots, name, shot)
 
   var found = List<Clash>()
   for row in shots.all() {

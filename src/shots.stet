@@ -102,6 +102,17 @@ fn cancel(caller: SignedIn<Text>, request: Request, name: Tag) -> Response {
 // Saves the shot if it can have all of its items for all of its dates, and otherwise says why not.
 // Changes run one at a time, so nobody can take an item between the test and the save.
 fn book(edit state: State, name: Tag, shot: Shot, status: http.Success) -> Response {
+  // The rules on the data would allow a server that refused everything, or saved something else.
+  spec is_in_stock = every item in shot.items { (old state).items.row(item) is not none }
+  claim succeeds
+  claim if is_in_stock and schedule.is_free((old state).shots, name, shot) {
+    result.status == status
+      and identical(state.shots.row(name), some(shot))
+      and state.shots.differs_only_at((old state).shots, name)
+  } else {
+    result.status is 409 | 422 and identical(state, old state)
+  }
+
   unknown = shot.items.filter(item => not state.items.has(item)).keys()
   if not unknown.is_empty() { return refusals.unknown_items(unknown) }
 
