@@ -47,7 +47,7 @@ spec fn State.has_every_frame_it_refers_to(self) -> Bool {
 }
 
 // The frames that this retake is of, if it's open.
-spec fn State.open_span(self, name: Tag, retake: RetakeNumber) -> Span? {
+pub spec fn State.open_span(self, name: Tag, retake: RetakeNumber) -> Span? {
   if @retakes.row((name, retake)) is some(Retake { span, status: :open }) { span } else { none }
 }
 

@@ -93,19 +93,45 @@ fn open(caller: SignedIn<Text>, request: Request, name: Tag, span: Span) -> Resp
 fn approve(caller: SignedIn<Text>, request: Request, name: Tag, retake: RetakeNumber) -> Response {
   database.write(request, caller, (state, tx) => {
     access.permit(state, tx, :approve)
-    span = state.span_of_open_retake(name, retake)
-
-    // A mismatch is reported before any missing frames, since filming those wouldn't mend it.
-    if differences_at_start(state, name, retake, span) is some(found) and not found.is_empty() {
-      return refusals.continuity_mismatch(span.first, found)
-    }
-
-    state.require_logged(name, retake, span)
-    state.retakes.put((name, retake), Retake { span, status: :approved })
-    approval = Approval { take_number: retake, supervisor: tx.user_id, approved_at: tx.now }
-    film.approve(edit state.approvals, name, span, approval)
-    http.json_of(200, reply_for(state, name, retake))
+    approve_if_matching(edit state, name, retake, tx.user_id, tx.now)
   })
+}
+
+fn approve_if_matching(
+  edit state: State,
+  name: Tag,
+  retake: RetakeNumber,
+  supervisor: Text,
+  now: Moment,
+) -> Response {
+  // An open retake that's complete and matches is always approved. One that doesn't match is
+  // refused with the differences, and nothing changes.
+  claim if (old state).shots.row(name)?.is_canceled == false
+      and (old state).open_span(name, retake) is some(span)
+      and (old state).frame_in_use(name, span.first) is some(recorded)
+      and (old state).frames.row((name, retake, span.first)) is some(logged) {
+    if not continuity.setups_match(recorded.setup, logged.setup) {
+      spec found = continuity.differences(recorded.setup, logged.setup)
+      succeeds
+        and identical(result, refusals.continuity_mismatch(span.first, found))
+        and identical(state, old state)
+    } else if (old state).has_logged(name, retake, span) {
+      succeeds and result.status == 200 and state.retakes.row((name, retake))?.status == :approved
+    }
+  }
+
+  span = state.span_of_open_retake(name, retake)
+
+  // A mismatch is reported before any missing frames, since filming those wouldn't mend it.
+  if differences_at_start(state, name, retake, span) is some(found) and not found.is_empty() {
+    return refusals.continuity_mismatch(span.first, found)
+  }
+
+  state.require_logged(name, retake, span)
+  state.retakes.put((name, retake), Retake { span, status: :approved })
+  approval = Approval { take_number: retake, supervisor, approved_at: now }
+  film.approve(edit state.approvals, name, span, approval)
+  http.json_of(200, reply_for(state, name, retake))
 }
 
 // Logged frames never change, so a retake that began badly is canceled, and another takes its
