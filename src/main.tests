@@ -4,6 +4,7 @@ import tasks
 import server/access_test { Customer }
 import server/request_search
 import server/scenarios { Reply, anonymous, as_user }
+import server/two_worlds
 import ./scenes { add_shot, admin, Crew, film_chase, frame, hire, march, span, with_server }
 
 // This runs many times, with a crash, a power loss, a full disk or a lost reply at each step.
@@ -50,8 +51,8 @@ test "whatever fails, a retake is cut in whole or not at all" with scenarios {
   })
 }
 
-// Makes one production's crew, and sends each route a request that works, for the next two tests to
-// start from.
+// Makes one production's crew, and sends each route a request that works, for the next three tests
+// to start from.
 fn set_up_production(name: Str) -> Customer {
   cora = hire("{name}-cora", "coordinator")
   ani = hire("{name}-ani", "animator")
@@ -112,4 +113,18 @@ test "each route refuses strangers and the wrong roles" with scenarios {
 test "no sequence of requests breaks a rule" (seed: request_search.Seed) with scenarios {
   set_time_limit(5m)
   request_search.run(with_server, seed, set_up_production)
+}
+
+// The animator has a token in both worlds, but not the same one. Only she can tell, as her old one
+// stops working.
+test "no reply to anyone else depends on a person's token" with scenarios {
+  set_time_limit(5m)
+  two_worlds.run(with_server, worlds => {
+    [cora, ani, sue] = set_up_production("a").people else panic("a crew is three people")
+    _ = worlds.secretly(
+      owner: ani,
+      outsiders: [cora, sue, anonymous()],
+      () => admin().post("/people/a-ani/token", ""),
+    )
+  })
 }

@@ -24,6 +24,11 @@ fn reply_for(name: Tag, person: Person) -> PersonReply {
   PersonReply { name, role: person.role, has_token: person.token_hash is not none }
 }
 
+pub proof fn reply_keeps_token_secret(name: Tag, role: Role, one: Text, other: Text) {
+  claim reply_for(name, Person { role, token_hash: one })
+    == reply_for(name, Person { role, token_hash: other })
+}
+
 fn list(_: SignedIn<Text>, request: Request, wanted: Wanted) -> Page<PersonReply> {
   database.read(request, state => {
     Page(
