@@ -7,6 +7,15 @@ import server/scenarios { Reply, anonymous, as_user }
 import server/two_worlds
 import ./scenes { add_shot, admin, Crew, film_chase, frame, hire, march, span, with_server }
 
+test "the server won't start without an admin token that's hard to guess" with scenarios {
+  (settings, reason): (List<Str>, Str) =
+    each(([], "is required"), (["ADMIN_TOKEN=fifteen-letters"], "must have at least 16 bytes"))
+  scenarios.run(main, autostart: false, settings: settings, () => {
+    outcome = scenarios.run_command("")
+    expect outcome.exit_code == 2 and outcome.stderr.contains(reason)
+  })
+}
+
 // This runs many times, with a crash, a power loss, a full disk or a lost reply at each step.
 test "whatever fails, an item goes to one shot, and a shot that was confirmed keeps it"
     with scenarios {
@@ -89,11 +98,15 @@ fn set_up_production(name: Str) -> Customer {
     }
   }
 
+  gone = hire("{name}-gone", "supervisor")
+  expect admin().delete("/people/{name}-gone/token").status() == 204
+
   Customer {
     people: [cora, ani, sue],
     staff: [admin()],
     staff_only: ["POST DELETE /people/*"],
     refused: [
+      (gone, "/* except /healthz"),
       (cora, "POST /shots/:name/frames /shots/:name/approve /shots/:name/retakes/*"),
       (ani, "POST PUT DELETE /* except /shots/:name/frames /shots/:name/retakes/*"),
       (ani, "POST /shots/:name/retakes/:retake/approve"),
@@ -104,7 +117,7 @@ fn set_up_production(name: Str) -> Customer {
 }
 
 // Everyone in the studio shares its data, so this tests only the roles and signing in.
-test "each route refuses strangers and the wrong roles" with scenarios {
+test "each route refuses strangers, revoked tokens and the wrong roles" with scenarios {
   set_time_limit(5m)
   access_test.run(with_server, set_up_production, [:shared("/*")])
 }
