@@ -133,6 +133,14 @@ test "a frame uses only what its shot has reserved for that day" {
   expect log_frame("ani", frame(day: 3)) == ""
   expect log_frame("ani", frame(day: 4)) == rule
   expect log_frame("ani", frame(set: "cave")) == rule
+  expect log_frame("ani", frame_of("fox", "fox-3", "fox-smile")) == rule
+  expect log_frame("ani", frame_of("fox", "fox-1", "fox-frown")) == rule
+  expect broken_rule(studio(), "ani", state => state.frames.insert(("nap", original, 1), frame()))
+    == rule
+
+  var postponed = studio()
+  postponed.shots.put("chase", shot(2, 3, ["forest"]))
+  expect log_in_take(postponed, original, 2) == rule
 }
 
 // A frame in the forest, with just this character.
@@ -166,6 +174,11 @@ test "only a supervisor approves, and only a frame that's been logged" {
   expect approve("ani", "ani", 1) == rule
   expect approve("sue", "sam", 1) == rule
   expect approve("sue", "sue", 2) == rule
+
+  // Nor can anyone take an approval back, which would put the original in a retake's place.
+  var approved = retaken_in("forest")
+  approve_retake(edit approved)
+  expect broken_rule(approved, "sue", state => state.approvals.remove(("chase", 1))) == rule
 }
 
 test "a retake keeps its frames, and is closed only once" {
@@ -213,6 +226,19 @@ test "an approved retake begins as the frame that it replaces did" {
   expect broken_rule(retaken_in("forest"), "ani", mark_approved).starts_with("only a supervisor")
 }
 
+test "a retake is compared with the take that's in use, and not with the original" {
+  for (set, rule) in [
+    ("cave", ""),
+    ("forest", "an approved retake begins as the frame that it replaces did"),
+  ] {
+    var state = retaken_in(Tag(set))
+    state.frames.insert(("chase", 1, 1), frame("cave"))
+    state.retakes.put(("chase", 1), Retake { span: first_frame, status: :approved })
+    cut_in(edit state, 1)
+    expect broken_rule(state, "sue", approve_retake) == rule
+  }
+}
+
 test "a frame is replaced only by approving a retake of it" {
   rule = "a frame is replaced only by approving a retake of it"
   var state = retaken_in("forest")
@@ -257,6 +283,16 @@ test "an approved retake is cut in whole" {
   var approved = copy filmed
   cut_in(edit approved, original, 4)
   expect approve_with(approved, [2, 3]) == rule
+}
+
+test "a retake replaces no frame outside its span, and none once it's closed" {
+  rule = "a frame is replaced only by approving a retake of it"
+  expect approve_with(long_retake([1, 2, 3, 4]), [1, 2, 3, 4]) == rule
+  expect approve_with(long_retake([2, 3, 4, 5]), [2, 3, 4, 5]) == rule
+
+  var closed = retaken_in("forest")
+  mark_approved(edit closed)
+  expect broken_rule(closed, "sue", state => cut_in(edit state, 2)) == rule
 }
 
 fn log_in_take(before: State, take_number: TakeNumber, number: FrameNumber) -> Text {
