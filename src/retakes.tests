@@ -140,6 +140,42 @@ test "a retake that's approved and restarted at once is only one of the two" wit
   })
 }
 
+test "when retakes that share a frame are opened at the same moment, exactly one is"
+    with scenarios {
+  with_server(() => {
+    Crew { ani, sue, .. } = film_chase(3)
+    statuses = simulate(only: [], () => tasks.map_index(3, i => match i {
+      0 => ani.post(retakes, span(1, 2)).status()
+      1 => sue.post(retakes, span(2, 3)).status()
+      else => sue.post(retakes, span(2, 2)).status()
+    }))
+
+    expect statuses.sorted() == [201, 409, 409]
+    expect sue.get(retakes).int_at("results.size") == 1
+  })
+}
+
+test "a retake that's approved as its shot is canceled is cut in only if that's the reply"
+    with scenarios {
+  with_server(() => {
+    Crew { cora, ani, sue } = film_chase(1)
+    _ = sue.post(retakes, span(1, 1))
+    _ = ani.post("{retakes}/1/frames", frame(1, 11))
+    (approved, canceled) = simulate(
+      only: [],
+      () => tasks.all(
+        () => sue.post("{retakes}/1/approve", ""),
+        () => cora.post("/shots/chase/cancel", ""),
+      ),
+    )
+
+    expect canceled.status() == 200
+    is_approved = approved.status() == 200
+    expect is_approved or is_refused(approved, 409, "shot_canceled")
+    expect heads(sue, "/shots/chase/frames") == [if is_approved { "11.00" } else { "10.00" }]
+  })
+}
+
 test "a canceled shot keeps its frames, but nothing more is retaken or approved" with scenarios {
   with_server(() => {
     Crew { cora, ani, sue } = film_chase(2)

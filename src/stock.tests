@@ -1,5 +1,6 @@
+import tasks
 import server/scenarios
-import ./scenes { add_shot, Crew, is_refused, march, open_studio, with_server }
+import ./scenes { add_shot, Crew, hire, is_refused, march, open_studio, with_server }
 
 test "a character's look-alike puppets are separate items" with scenarios {
   with_server(() => {
@@ -31,5 +32,24 @@ test "an item can be removed once no shot has it" with scenarios {
     expect is_refused(ani.delete("/items/fox-1"), 403, "wrong_role")
     expect cora.delete("/items/fox-1").status() == 204
     expect cora.delete("/items/fox-1").status() == 404
+  })
+}
+
+test "an item that's reserved and removed at once is only one of the two" with scenarios {
+  with_server(() => {
+    Crew { cora, .. } = open_studio()
+    carl = hire("carl", "coordinator")
+    statuses = simulate(
+      only: [],
+      () => tasks.all(
+        () => add_shot(cora, "chase", march(1, 2), ["barn"]).status(),
+        () => carl.delete("/items/barn").status(),
+      ),
+    )
+
+    expect statuses == (201, 409) or statuses == (422, 204)
+    is_reserved = statuses.0 == 201
+    expect cora.get("/items").contains("barn") == is_reserved
+    expect cora.get("/shots").contains("barn") == is_reserved
   })
 }
