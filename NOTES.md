@@ -11,6 +11,9 @@
   now, so a frame that's retaken many times can creep by up to the tolerance each time.
 - **May a supervisor overrule a mismatch,** as when a puppet is broken for good? The spec gives no
   exception, so there is none. Such a shot is filmed again as a new shot.
+- **May a tag be used again?** An item that no shot has can be removed, even if logged frames name
+  it, and its tag can then go to another object. Frames are compared by tag, so that object would
+  pass for the first in a retake.
 - **Who hands out tokens?** The spec doesn't say. An admin does, whose own token is a setting.
 
 ## What must always hold
@@ -23,11 +26,19 @@
 4. A frame that has been logged is never changed or lost, and only an approved retake replaces it.
 5. Only coordinators reserve, only animators log frames and only supervisors approve. Someone
    without a current token can do nothing.
+6. A retake only gains frames while it's open, and within its span. It's approved and cut in as a
+   whole, once all of its frames are logged.
+7. Frames that an open retake covers can't be in another retake, and their originals can't be
+   approved.
+8. Canceling a shot is final. Its name stays taken and its frames can be read, but nothing more is
+   logged or approved, and its retakes stay as they were.
+9. A reserved item is in the stock, and a frame uses each item as what it is.
+10. A person keeps their name and their one role, and nobody but the admin is shown their token.
 
 ## Other rules
 
 - Names of people, items, characters, joints and shots are 1 to 40 lower-case letters, digits,
-  hyphens or underscores. A person has one role, which doesn't change.
+  hyphens or underscores.
 - A shot has each of its items for all of its dates, which are whole days and include both ends.
   They may be in the past. A request for several items, or a move, works in full or not at all.
 - Releasing an item or canceling a shot frees it at once, even partway through a day. The first shot
@@ -35,12 +46,9 @@
 - A refusal lists the first 1,000 clashes, and its `clash_count` counts them all.
 - A retake after the shot's dates needs the coordinator to move or extend them first. Approving
   needs no reservation.
-- Canceling a shot is final. Its name stays taken and its frames can be read, but nothing more is
-  logged or approved, and its retakes stay as they were.
 - Frames are logged in order from 1, up to 10,000 in a shot. A request's body has up to 64 KiB.
 - A character is in a frame at most once, with a puppet and a face of that character, and at least
   one joint. A position is within 100 m of the origin on each axis, and an angle is from -360° to 360°.
 - Any logged frames can be retaken, whether or not they've been approved. A retake replaces them one
-  for one, and is approved as a whole once all of its frames are logged.
-- Frames that an open retake covers can't be in another retake, and their originals can't be approved.
+  for one.
 - Approving a frame again changes nothing. A frame that's been replaced no longer shows an approval.

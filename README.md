@@ -97,22 +97,54 @@ To retry a write safely, send it with an `Idempotency-Key` header.
 
 ## What's proved, and what's tested
 
-These are proved for every change that any route can make, and checked again before each is saved.
-The proofs trust the store library, which runs changes one at a time.
+### Proved for every change that any route can make
+
+The proofs trust the store library, which runs changes one at a time. These rules are also checked
+before each change is saved.
 
 - No item is reserved for two shots on the same day.
+- A reserved item is in the stock, and can't be edited or removed while a shot has it.
 - When a frame is logged, its shot has its set, puppets and faces reserved for the day that's saved
-  with it. Working out that day from the clock and the time zone is only tested.
+  with it, and each is in the stock as a set, or as that character's puppet or face. Working out that
+  day from the clock and the time zone is only tested.
+- Frames are logged in order. A retake only gains frames while it's open, and within its span.
+- A retake is of frames that have been logged, and no two open retakes share a frame.
 - A retake is approved only if its first frame matches the frame that it replaces, as "match" is
-  defined above.
-- A logged frame is never changed or removed, and only approving a retake puts another in its place.
+  defined above. All of its frames are then cut in, and it's never reopened.
+- A logged frame is never changed or removed, nor is its shot removed, and only approving a retake
+  puts another frame in its place.
+- Canceling a shot is final, and nothing more is logged, retaken or approved in it.
+- A person keeps their name and role.
 - Only the admin changes people and tokens, only coordinators change the stock and shots, only
-  animators log frames, and only supervisors approve. Telling who is calling is only tested.
+  animators log frames, only supervisors approve, and only animators and supervisors open or cancel
+  retakes. Telling who is calling is only tested.
 
-It's also proved that the search for clashes finds every real one and no others, and that the list of
-differences is empty exactly when two setups match.
+These are proved of a studio that began empty and was only changed by this program. Nothing checks
+them as it runs.
 
-The rest is only tested. That includes what each difference says, what the routes reply and that they
-accept fair requests, who may open or cancel a retake, and that a face or a puppet is of the right
-character. The tests also cover simultaneous requests, crashes and disk faults, and test/run.py takes
-the longest shot and the largest setup through the built program.
+- While a retake is open, the frames that it covers aren't replaced or approved, so what it
+  `must_match` stays the same.
+- Every frame still has its shot, and its retake if it's from one. Every approval has its frame.
+
+### Proved of single functions
+
+- **Reserving.** A shot is saved as given if its items are in the stock and free on its days.
+  Otherwise it's refused, and nothing changes. The search for clashes finds every real one and no
+  others. Making that shot from the request, and writing the clashes into the refusal, are only tested.
+- **Approving a retake.** In a shot that isn't canceled, an open retake that has all of its frames and
+  matches is approved. If its first frame doesn't match, it's refused with the differences, and
+  nothing changes. The route's check of the caller comes first, and that it lets a supervisor through
+  is only tested.
+- **What differs.** The list has each real difference once, and nothing else. `recorded` is from the
+  frame that the shot uses now, and `logged` is from the retake's first frame. The list's order, and
+  writing it as JSON, are only tested.
+- **Tokens.** What's shown of a person doesn't depend on which token they have. That no other reply
+  gives a token away is only tested.
+
+### Only tested
+
+That's everything else, including signing in, what the routes read and reply, and that the other fair
+requests are accepted. The server is compared with plain models of reserving, of filming with several
+retakes under way, and of what a refusal lists. The tests also cover simultaneous requests, crashes
+and disk faults, and test/run.py takes the longest shot and the largest setup through the built
+program.
