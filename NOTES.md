@@ -33,7 +33,7 @@
 8. Canceling a shot is final. Its name stays taken and its frames can be read, but nothing more is
    logged or approved, and its retakes stay as they were.
 9. A reserved item is in the stock, and a frame uses each item as what it is.
-10. A person keeps their name and their one role, and nobody but the admin is shown their token.
+10. A person keeps their name and their one role. A token is shown only to the admin who issues it.
 
 ## Other rules
 
