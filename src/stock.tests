@@ -1,6 +1,6 @@
 import tasks
 import server/scenarios
-import ./scenes { add_shot, Crew, hire, is_refused, march, open_studio, with_server }
+import ./scenes { add_shot, Crew, film_chase, hire, is_refused, march, open_studio, with_server }
 
 test "a character's look-alike puppets are separate items" with scenarios {
   with_server(() => {
@@ -32,6 +32,21 @@ test "an item can be removed once no shot has it" with scenarios {
     expect is_refused(ani.delete("/items/fox-1"), 403, "wrong_role")
     expect cora.delete("/items/fox-1").status() == 204
     expect cora.delete("/items/fox-1").status() == 404
+  })
+}
+
+test "an item that a frame uses stays in the stock, so nothing else can take its tag"
+    with scenarios {
+  with_server(() => {
+    Crew { cora, .. } = film_chase(1)
+    _ = cora.post("/shots/chase/cancel", "")
+    for tag in ["forest", "fox-1", "fox-smile"] {
+      expect is_refused(cora.delete("/items/{tag}"), 409, "item_filmed")
+      expect is_refused(cora.post("/items", `{"kind":"set","tag":"` + tag + `"}`), 409, "tag_taken")
+    }
+
+    // The shot had these too, but never filmed them.
+    for tag in ["fox-2", "fox-frown"] { expect cora.delete("/items/{tag}").status() == 204 }
   })
 }
 
