@@ -37,6 +37,11 @@ pub data Retake { span: Span, status: Status }
 // `day` is the date in the studio when the frame was logged.
 pub data Frame { setup: Setup, animator: Text, logged_at: Moment, day: Date }
 
+pub spec fn Frame.shows(self, item: Tag) -> Bool {
+  @setup.set == item
+    or any _, figure in @setup.characters { figure.puppet == item or figure.face == item }
+}
+
 // Says which take of a frame the shot uses. Until it has one, a frame is the original.
 pub data Approval { take_number: TakeNumber, supervisor: Text, approved_at: Moment }
 
