@@ -11,9 +11,8 @@
   now, so a frame that's retaken many times can creep by up to the tolerance each time.
 - **May a supervisor overrule a mismatch,** as when a puppet is broken for good? The spec gives no
   exception, so there is none. Such a shot is filmed again as a new shot.
-- **May a tag be used again?** An item that no shot has can be removed, even if logged frames name
-  it, and its tag can then go to another object. Frames are compared by tag, so that object would
-  pass for the first in a retake.
+- **How is a broken or lost item retired?** Once it's been filmed it stays in the stock, so that no
+  other object can take its tag. So it's still listed, and can still be reserved.
 - **Who hands out tokens?** The spec doesn't say. An admin does, whose own token is a setting.
 
 ## What must always hold
@@ -32,7 +31,8 @@
    approved.
 8. Canceling a shot is final. Its name stays taken and its frames can be read, but nothing more is
    logged or approved, and its retakes stay as they were.
-9. A reserved item is in the stock, and a frame uses each item as what it is.
+9. A reserved item is in the stock, and a frame uses each item as what it is. An item that's in any
+   logged frame stays in the stock for good, so its tag never passes to another object.
 10. A person keeps their name and their one role. A token is shown only to the admin who issues it.
 
 ## Other rules
@@ -43,6 +43,8 @@
   They may be in the past. A request for several items, or a move, works in full or not at all.
 - Releasing an item or canceling a shot frees it at once, even partway through a day. The first shot
   can then log no more frames with it.
+- If stored frames name a tag that isn't in the stock, it can be added, and is taken to be the
+  object that they used.
 - A refusal lists the first 1,000 clashes, and its `clash_count` counts them all.
 - A retake after the shot's dates needs the coordinator to move or extend them first. Approving
   needs no reservation.

@@ -76,7 +76,7 @@ To retry a write safely, send it with an `Idempotency-Key` header.
 | `POST /people` | admin | Adds `{name, role}`, and shows their token once |
 | `POST`, `DELETE /people/:name/token` | admin | Replaces or revokes their token |
 | `GET /items?kind=&character=` | | |
-| `POST /items`, `DELETE /items/:tag` | coordinator | Adds `{tag, kind, character}`, or removes an item that no shot has |
+| `POST /items`, `DELETE /items/:tag` | coordinator | Adds `{tag, kind, character}`, or removes an item that no shot has and no frame uses |
 | `GET /shots?item=&day=`, `GET /shots/:name` | | Shows who has an item, and when |
 | `POST /shots` | coordinator | Adds `{name, dates, items}` |
 | `POST /shots/:name/items` | coordinator | Reserves more `{items}` |
@@ -104,6 +104,7 @@ before each change is saved.
 
 - No item is reserved for two shots on the same day.
 - A reserved item is in the stock, and can't be edited or removed while a shot has it.
+- An item that's in a logged frame is never edited or removed, so its tag can't be given out again.
 - When a frame is logged, its shot has its set, puppets and faces reserved for the day that's saved
   with it, and each is in the stock as a set, or as that character's puppet or face. Working out that
   day from the clock and the time zone is only tested.

@@ -77,7 +77,7 @@ spec fn frames_being_retaken_stay(before: State, after: State) -> Bool {
 // Frames are compared by their tags, so a tag that's been filmed has to go on meaning the same
 // object. If it were ever freed, a look-alike could be given it, and would pass in a retake.
 spec fn filmed_tags_keep_their_objects(before: State, after: State) -> Bool {
-  every key: (Tag, TakeNumber, FrameNumber), tag: Tag {
+  every key: FrameKey, tag: Tag {
     if before.frames.row(key) is some(frame) and frame.shows(tag) {
       if before.items.row(tag) is some(item) { after.items.row(tag) == item }
     }

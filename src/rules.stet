@@ -37,6 +37,13 @@ fn reserved_items_stay(before: State, after: State) -> Bool {
     )
 }
 
+fn filmed_items_stay(before: State, after: State) -> Bool {
+  after.items.all_changes(
+    before.items,
+    (tag, old_item, _) => old_item is none or not after.is_filmed(tag),
+  )
+}
+
 fn only_animators_log(before: State, after: State, user_id: Str) -> Bool {
   is_animator = before.role_of(user_id) == :animator
   after.frames.all_new_values(

@@ -32,11 +32,35 @@ pub Kind is Json
 // One physical object. Look-alike puppets are separate items of the same character.
 pub data Item { kind: Kind, character: Tag? } where (kind is :set) == (character is none)
 
+pub type FrameKey = (Tag, TakeNumber, FrameNumber)
+
+pub data FrameIndexes { item: store.Index<Tag> }
+
+pub FrameIndexes is store.Indexes<FrameKey, Frame> {
+  fn add_keys(edit self, _key: FrameKey, frame: Frame) {
+    claim every tag: Tag { @item.has(tag) == ((old @item).has(tag) or frame.shows(tag)) }
+
+    @item.add(frame.setup.set)
+    for _, figure in frame.setup.characters {
+      invariant every tag: Tag {
+        spec is_added = frame.setup.set == tag or any character, done in frame.setup.characters {
+          not _rest.has(character) and (done.puppet == tag or done.face == tag)
+        }
+
+        @item.has(tag) == ((old @item).has(tag) or is_added)
+      }
+
+      @item.add(figure.puppet)
+      @item.add(figure.face)
+    }
+  }
+}
+
 pub type State {
   pub people: store.Table<Tag, Person, store.InMemory, PersonIndexes> = store.Table(),
   pub items: store.Table<Tag, Item> = store.Table(),
   pub shots: Shots = store.Table(),
-  pub frames: store.Table<(Tag, TakeNumber, FrameNumber), Frame> = store.Table(),
+  pub frames: store.Table<FrameKey, Frame, store.InMemory, FrameIndexes> = store.Table(),
   pub retakes: store.Table<(Tag, RetakeNumber), Retake> = store.Table(),
   pub approvals: Approvals = store.Table(),
 }
@@ -60,6 +84,13 @@ pub fn State.is_reserved(self, tag: Tag) -> Bool {
   claim result == any name: Tag { @shots.row(name) is some(shot) and shot.items.has(tag) }
 
   @shots.all().any(row => row.read(shot => shot.items.has(tag)))
+}
+
+// Frames of every take count, even those that were replaced or canceled.
+pub fn State.is_filmed(self, tag: Tag) -> Bool {
+  claim result == any key: FrameKey { @frames.row(key) is some(frame) and frame.shows(tag) }
+
+  @frames.count_by(it => it.item, tag) > 0
 }
 
 // Returns the tags that aren't what the setup uses them as, such as an owl's face on a fox. This
@@ -216,6 +247,12 @@ pub State is saved_state.Stored {
       reserved_items_stay(before, after),
     )
     proved require kept_in_stock
+
+    kept_filmed = tx.keeps_rule(
+      "an item that's been filmed stays in the stock as it is",
+      filmed_items_stay(before, after),
+    )
+    proved require kept_filmed
 
     kept_by_animator = tx.keeps_rule(
       "only an animator logs a frame, under their own name",

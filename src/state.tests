@@ -168,6 +168,20 @@ fn approve(user_id: Str, supervisor: Str, number: FrameNumber) -> Text {
   broken_rule(studio(), user_id, state => state.approvals.put(("chase", number), approval))
 }
 
+test "an item that's been filmed stays in the stock as it is" {
+  rule = "an item that's been filmed stays in the stock as it is"
+  var filmed = studio()
+  take_number: TakeNumber = each(1, 2)  // One retake is canceled, and the other is open.
+  filmed.frames.insert(("chase", take_number, 1), frame_of("fox", "fox-1", "fox-smile"))
+  filmed.shots.put("chase", shot(1, 3, []))
+  expect broken_rule(filmed, "cora", state => state.items.remove("fox-2")) == ""
+
+  tag: Tag = each("forest", "fox-1", "fox-smile")
+  owl = Item { kind: :puppet, character: "owl" }
+  expect broken_rule(filmed, "cora", state => state.items.remove(tag)) == rule
+  expect broken_rule(filmed, "cora", state => state.items.put(tag, owl)) == rule
+}
+
 test "only a supervisor approves, and only a frame that's been logged" {
   rule = "only a supervisor approves, and only a frame that's been logged"
   expect approve("sue", "sue", 1) == ""

@@ -45,11 +45,15 @@ fn add(caller: SignedIn<Text>, request: Request, new: TaggedItem) -> Response {
   })
 }
 
-// This is how to correct an item that was entered wrongly, without giving it a second tag.
+// This is how to correct an item that was entered wrongly, up until it's filmed.
 fn remove(caller: SignedIn<Text>, request: Request, tag: Tag) -> Response {
   database.write(request, caller, (state, tx) => {
     access.permit(state, tx, :schedule)
     if not state.items.has(tag) { fail error.not_found() }
+    if state.is_filmed(tag) {
+      fail error.conflict("logged frames use it, so it has to stay", code: "item_filmed")
+    }
+
     if state.is_reserved(tag) {
       fail error.conflict("release it from its shots first", code: "item_reserved")
     }

@@ -1,6 +1,8 @@
 import tasks
-import server/scenarios
-import ./scenes { add_shot, Crew, film_chase, hire, is_refused, march, open_studio, with_server }
+import server/scenarios { kill, start }
+import ./scenes {
+  add_shot, Crew, film_chase, frame, hire, is_refused, march, open_studio, with_server,
+}
 
 test "a character's look-alike puppets are separate items" with scenarios {
   with_server(() => {
@@ -40,6 +42,8 @@ test "an item that a frame uses stays in the stock, so nothing else can take its
   with_server(() => {
     Crew { cora, .. } = film_chase(1)
     _ = cora.post("/shots/chase/cancel", "")
+    kill()
+    start([])
     for tag in ["forest", "fox-1", "fox-smile"] {
       expect is_refused(cora.delete("/items/{tag}"), 409, "item_filmed")
       expect is_refused(cora.post("/items", `{"kind":"set","tag":"` + tag + `"}`), 409, "tag_taken")
@@ -47,6 +51,25 @@ test "an item that a frame uses stays in the stock, so nothing else can take its
 
     // The shot had these too, but never filmed them.
     for tag in ["fox-2", "fox-frown"] { expect cora.delete("/items/{tag}").status() == 204 }
+  })
+}
+
+test "an item that's filmed, released and removed at once is never both filmed and removed"
+    with scenarios {
+  with_server(() => {
+    Crew { cora, ani, .. } = film_chase(0)
+    statuses = simulate(
+      only: [],
+      () => tasks.all(
+        () => ani.post("/shots/chase/frames", frame(1)).status(),
+        () => {
+          _ = cora.delete("/shots/chase/items/fox-1")
+          cora.delete("/items/fox-1").status()
+        },
+      ),
+    )
+
+    expect [(201, 409), (409, 204), (422, 204)].has(statuses)
   })
 }
 
