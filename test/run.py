@@ -3,6 +3,7 @@
 
 This runs in an empty folder, with the program's path in PROGRAM and a free port in PORT.
 """
+import datetime
 import http.client
 import json
 import os
@@ -86,6 +87,27 @@ def refuse_the_largest_setup(ani, sue):
     assert len(refusal["differences"]) == len(pose) + 1
 
 
+def refuse_millions_of_clashes(cora):
+    """Two years of one-day shots each have all of a character's faces, and a year is mistyped."""
+    faces = [f"owl-{i:04}" for i in range(5_000)]
+    for tag in faces:
+        cora.expect(201, "POST", "/items", {"tag": tag, "kind": "face", "character": "owl"})
+    for i in range(730):
+        day = str(datetime.date(2027, 1, 1) + datetime.timedelta(i))
+        shot = {"name": f"day-{i}", "dates": {"first": day, "last": day}, "items": faces}
+        cora.expect(201, "POST", "/shots", shot)
+
+    mistyped = {"first": "2027-01-01", "last": "2072-01-01"}
+    cora.expect(201, "POST", "/shots", {"name": "empty", "dates": mistyped})
+    for method, path, body, rivals in [
+        ("POST", "/shots", {"name": "new", "dates": mistyped, "items": faces}, 730),
+        ("POST", "/shots/empty/items", {"items": faces}, 730),
+        ("PUT", "/shots/day-0/dates", mistyped, 729),
+    ]:
+        refusal = cora.expect(409, method, path, body)
+        assert (len(refusal["clashes"]), refusal["clash_count"]) == (1_000, rivals * len(faces))
+
+
 def count_retaken_frames(client):
     count, cursor = 0, ""
     while cursor is not None:
@@ -106,6 +128,7 @@ try:
     cora.expect(201, "POST", "/shots", {"name": "chase", "dates": ALWAYS, "items": ["forest", "fox-1", "fox-smile"]})
     retake_the_longest_shot(ani, sue)
     refuse_the_largest_setup(ani, sue)
+    refuse_millions_of_clashes(cora)
 
     # It's all really on the disk.
     server.kill()
