@@ -4,7 +4,7 @@ import json { Json }
 import server/http { Response }
 import ./continuity { Difference }
 import ./film { FrameNumber }
-import ./schedule { Clash }
+import ./schedule { Clash, max_clashes_listed }
 import ./tags { Tag }
 
 data ItemsRefusal is Json { error: Text, message: Text, items: List<Tag> }
@@ -21,9 +21,6 @@ pub fn unknown_items(items: List<Tag>) -> Response {
   message = "these items aren't in the stock"
   http.json(422, json.encode(ItemsRefusal { error: "unknown_items", message, items }))
 }
-
-// Thousands of faces over a year of shots can make a list of tens of megabytes.
-const max_clashes_listed = 1_000
 
 pub fn already_reserved(clashes: [Clash]) -> Response {
   http.json(409, json.encode(clash_refusal(clashes)))

@@ -43,8 +43,13 @@ pub spec fn is_free(shots: Shots, name: Tag, shot: Shot) -> Bool {
 // An item that's wanted, and the shot that already has it.
 pub data Clash is Json { item: Tag, shot: Tag, dates: Dates }
 
+// Thousands of faces over a year of shots can make millions of clashes.
+pub const max_clashes_listed = 1_000
+
 // Returns what stands in the way of saving `shot` under `name`.
 pub fn clashes(shots: Shots, name: Tag, shot: Shot) -> List<Clash> {
+  claim result.size <= max_clashes_listed
+
   // Every item that another shot has on one of these days is reported.
   claim every holder: Tag, item: Tag, day: Date {
     if holder != name and shots.row(holder) is some(other) {

@@ -1,0 +1,26 @@
+import tasks
+
+fn nth_day(n: Int) -> Date {
+  Date.of(2027, 1, 1)?.plus_days(n) else panic("that's a date")
+}
+
+fn numbered_sets(count: Int) -> Set<Tag> { Set.of(List.filled_by(count, i => Tag("set-{i}"))) }
+
+test "the search for clashes takes little memory, however many there are" {
+  (rivals, shared) =
+    each((3_000, 30), (300, 300), (30, 3_000), (1, 1), (1, 1_001), (27, 37), (25, 40), (77, 13))
+
+  // Each rival has one set that isn't wanted, and the last is a day too late to clash.
+  var shots: Shots = store.Table()
+  items = numbered_sets(shared + 1)
+  for i in 0..=rivals {
+    dates = Dates { first: nth_day(i), last: nth_day(i) }
+    shots.insert(Tag("rival-{i}"), Shot { dates, items })
+  }
+
+  dates = Dates { first: nth_day(0), last: nth_day(rivals - 1) }
+  wanted = Shot { dates, items: numbered_sets(shared) }
+  little = tasks.Limits { memory: 1 << 20 }
+  expect tasks.isolated(limits: little, () => clashes(shots, "wanted", wanted).size)
+    == min(rivals * shared, 1_000)
+}
