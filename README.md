@@ -130,8 +130,9 @@ them as it runs.
 ### Proved of single functions
 
 - **Reserving.** A shot is saved as given if its items are in the stock and free on its days.
-  Otherwise it's refused, and nothing changes. The search for clashes finds every real one and no
-  others. Making that shot from the request, and writing the clashes into the refusal, are only tested.
+  Otherwise it's refused, and nothing changes. The search for clashes finds only real ones, and
+  finds them all unless it reaches 1,000. Making that shot from the request, counting the clashes and
+  writing them into the refusal are only tested.
 - **Approving a retake.** In a shot that isn't canceled, an open retake that has all of its frames and
   matches is approved. If its first frame doesn't match, it's refused with the differences, and
   nothing changes. The route's check of the caller comes first, and that it lets a supervisor through
@@ -147,5 +148,5 @@ them as it runs.
 That's everything else, including signing in, what the routes read and reply, and that the other fair
 requests are accepted. The server is compared with plain models of reserving, of filming with several
 retakes under way, and of what a refusal lists. The tests also cover simultaneous requests, crashes
-and disk faults, and test/run.py takes the longest shot and the largest setup through the built
-program.
+and disk faults, and test/run.py takes the longest shot, the largest setup and millions of clashes
+through the built program.

@@ -4,7 +4,7 @@ import json { Json }
 import server/http { Response }
 import ./continuity { Difference }
 import ./film { FrameNumber }
-import ./schedule { Clash, max_clashes_listed }
+import ./schedule { Clash }
 import ./tags { Tag }
 
 data ItemsRefusal is Json { error: Text, message: Text, items: List<Tag> }
@@ -22,17 +22,14 @@ pub fn unknown_items(items: List<Tag>) -> Response {
   http.json(422, json.encode(ItemsRefusal { error: "unknown_items", message, items }))
 }
 
-pub fn already_reserved(clashes: [Clash]) -> Response {
-  http.json(409, json.encode(clash_refusal(clashes)))
-}
-
-fn clash_refusal(clashes: [Clash]) -> ClashRefusal {
-  ClashRefusal {
+pub fn already_reserved(clashes: List<Clash>, clash_count: Int) -> Response {
+  message = "other shots have these items on some of those days"
+  http.json(409, json.encode(ClashRefusal {
     error: "already_reserved",
-    message: "other shots have these items on some of those days",
-    clash_count: clashes.size,
-    clashes: clashes.first_items(max_clashes_listed),
-  }
+    message,
+    clash_count,
+    clashes,
+  }))
 }
 
 pub fn wrong_items(items: List<Tag>) -> Response {

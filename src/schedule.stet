@@ -44,15 +44,15 @@ pub spec fn is_free(shots: Shots, name: Tag, shot: Shot) -> Bool {
 pub data Clash is Json { item: Tag, shot: Tag, dates: Dates }
 
 // Thousands of faces over a year of shots can make millions of clashes.
-pub const max_clashes_listed = 1_000
+const max_clashes_listed = 1_000
 
-// Returns what stands in the way of saving `shot` under `name`.
+// Returns what stands in the way of saving `shot` under `name`, up to `max_clashes_listed`.
 pub fn clashes(shots: Shots, name: Tag, shot: Shot) -> List<Clash> {
   claim result.size <= max_clashes_listed
 
-  // Every item that another shot has on one of these days is reported.
+  // Unless the list is full, every item that another shot has on one of these days is reported.
   claim every holder: Tag, item: Tag, day: Date {
-    if holder != name and shots.row(holder) is some(other) {
+    if result.size < max_clashes_listed and holder != name and shots.row(holder) is some(other) {
       if other.holds(item, day) and shot.holds(item, day) {
         result.has(Clash { item, shot: holder, dates: other.dates })
       }
@@ -83,9 +83,11 @@ pub fn clashes(shots: Shots, name: Tag, shot: Shot) -> List<Clash> {
       }
     }
 
-    if row.key() != name {
-      found += row.read(other => clashes_with(row.key(), other, shot))
-    }
+    if row.key() == name { continue }
+    more = row.read(other => clashes_with(row.key(), other, shot))
+    room = max_clashes_listed - found.size
+    if more.size >= room { return found + more[..room] }
+    found += more
   }
 
   found
@@ -108,4 +110,22 @@ fn clashes_with(holder: Tag, other: Shot, shot: Shot) -> List<Clash> {
 
   if not other.dates.overlaps(shot.dates) { return [] }
   other.items.intersection(shot.items).map(item => Clash { item, shot: holder, dates: other.dates })
+}
+
+// Counts the clashes without making them, including those that there's no room to list.
+pub fn count_clashes(shots: Shots, name: Tag, shot: Shot) -> Int {
+  var count = 0
+  for row in shots.all() {
+    if row.key() == name { continue }
+    count += row.read(other => {
+      if other.dates.overlaps(shot.dates) { count_shared(other.items, shot.items) } else { 0 }
+    })
+  }
+
+  count
+}
+
+// Visits only the smaller set.
+fn count_shared(a: Set<Tag>, b: Set<Tag>) -> Int {
+  if a.size <= b.size { a.count(item => b.has(item)) } else { b.count(item => a.has(item)) }
 }

@@ -23,4 +23,9 @@ test "the search for clashes takes little memory, however many there are" {
   little = tasks.Limits { memory: 1 << 20 }
   expect tasks.isolated(limits: little, () => clashes(shots, "wanted", wanted).size)
     == min(rivals * shared, 1_000)
+  expect tasks.isolated(limits: little, () => count_clashes(shots, "wanted", wanted))
+    == rivals * shared
+
+  // A shot that's being changed doesn't clash with what it was.
+  expect count_clashes(shots, "rival-0", wanted) == (rivals - 1) * shared
 }

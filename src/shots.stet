@@ -117,7 +117,9 @@ fn book(edit state: State, name: Tag, shot: Shot, status: http.Success) -> Respo
   if not unknown.is_empty() { return refusals.unknown_items(unknown) }
 
   clashes = schedule.clashes(state.shots, name, shot)
-  if not clashes.is_empty() { return refusals.already_reserved(clashes) }
+  if not clashes.is_empty() {
+    return refusals.already_reserved(clashes, schedule.count_clashes(state.shots, name, shot))
+  }
 
   state.shots.put(name, shot)
   http.json_of(status, reply_for(name, shot))
