@@ -113,6 +113,7 @@ fn approve_if_matching(
     if not continuity.setups_match(recorded.setup, logged.setup) {
       spec found = continuity.differences(recorded.setup, logged.setup)
       succeeds
+        and result.status == 409
         and identical(result, refusals.continuity_mismatch(span.first, found))
         and identical(state, old state)
     } else if (old state).has_logged(name, retake, span) {
