@@ -102,7 +102,8 @@ To retry a write safely, send it with an `Idempotency-Key` header.
 The proofs trust the store library, which runs changes one at a time. These rules are also checked
 before each change is saved.
 
-- No item is reserved for two shots on the same day.
+- No item is reserved for two shots on the same day. One that's freed partway through a day can go
+  to another shot, so both may have frames of it from that day.
 - A reserved item is in the stock, and can't be edited or removed while a shot has it.
 - An item that's in a logged frame is never edited or removed, so its tag can't be given out again.
 - When a frame is logged, its shot has its set, puppets and faces reserved for the day that's saved
@@ -111,7 +112,8 @@ before each change is saved.
 - Frames are logged in order. A retake only gains frames while it's open, and within its span.
 - A retake is of frames that have been logged, and no two open retakes share a frame.
 - A retake is approved only if its first frame matches the frame that it replaces, as "match" is
-  defined above. All of its frames are then cut in, and it's never reopened.
+  defined above. Its later frames aren't compared. All of its frames are then cut in, and it's
+  never reopened.
 - A logged frame is never changed or removed, nor is its shot removed, and only approving a retake
   puts another frame in its place.
 - Canceling a shot is final, and nothing more is logged, retaken or approved in it.
