@@ -80,6 +80,12 @@ fn set_up_production(name: Str) -> Customer {
   _ = add_shot(cora, "{name}-chase", march(1, 2), [forest, puppet])
   _ = cora.post("{shot}/items", json.object().put("items", [face]).finish())
   _ = cora.put("{shot}/dates", march(1, 3))
+
+  // What's filmed can't be removed, so the search needs this example of an item that can.
+  spare = "{name}-spare"
+  _ = cora.post("/items", `{"kind":"set","tag":"` + spare + `"}`)
+  expect cora.delete("/items/{spare}").status() == 204
+
   setup = frame(1).replace("forest", forest).replace("fox-1", puppet).replace("fox-smile", face)
   for number in 1..=3 {
     expect ani.post("{shot}/frames", setup.replace(`"number":1`, `"number":` + "{number}")).status()
