@@ -2,26 +2,14 @@
 
 ## Open questions about the spec
 
-- **Which frame is "where the retake begins"?** It's taken to be the first frame that the retake
-  replaces. A retake of frames 10 to 20 has to open as frame 10 did, and not as frame 9 did, since
-  a puppet rightly moves between two frames.
 - **Should a retake also match where it ends?** The spec names only its beginning, so only its first
   frame is compared. The later frames and the join at the end are for the supervisor to judge. So a
   retake that swaps in a look-alike at its second frame can be approved, with no difference listed.
 - **Should a retake of a retake match the original?** It has to match the frame that the shot uses
   now, so a frame that's retaken many times can creep by up to the tolerance each time,
   without limit.
-- **May a supervisor overrule a mismatch,** as when a puppet is broken for good? The spec gives no
-  exception, so there is none. Such a shot is filmed again as a new shot.
 - **How is a broken or lost item retired?** Once it's been filmed it stays in the stock, so that no
   other object can take its tag. So it's still listed, and can still be reserved.
-- **May an item pass between shots within a day?** It may, if the first shot releases it, is moved
-  or is canceled. Both shots can then have frames of it from that day, and only the second still
-  shows the reservation. The alternative is to hold it until the day ends.
-- **Is 64 KiB enough for a frame?** That's roughly 80 characters of 40 joints. Replies give every
-  number two decimal places, so a setup that only just fitted can be too large to send back as
-  `must_match` shows it, until those zeros are dropped.
-- **Who hands out tokens?** The spec doesn't say. An admin does, whose own token is a setting.
 
 ## What must always hold
 
@@ -29,7 +17,7 @@
    once.
 2. A frame is only logged with items that its shot has reserved for that day.
 3. A retake isn't approved unless it begins as the frame that it replaces did, and a refusal says
-   what differs.
+   what differs. Nobody may overrule a mismatch.
 4. A frame that has been logged is never changed or lost, and only an approved retake replaces it.
 5. Only coordinators reserve, only animators log frames and only supervisors approve. Someone
    without a current token can do nothing.
@@ -41,7 +29,8 @@
    logged or approved, and its retakes stay as they were.
 9. A reserved item is in the stock, and a frame uses each item as what it is. An item that's in any
    logged frame stays in the stock for good, so its tag never passes to another object.
-10. A person keeps their name and their one role. A token is shown only to the admin who issues it.
+10. A person keeps their name and their one role. The admin hands out tokens, and a token is shown
+    only to the admin who issues it.
 
 ## Other rules
 
@@ -50,10 +39,12 @@
 - A shot has each of its items for all of its dates, which are whole days and include both ends.
   They may be in the past. A request for several items, or a move, works in full or not at all.
 - Releasing an item, or moving or canceling its shot, frees it at once, even partway through a day.
-  The first shot can then log no more frames with it that day, unless it's reserved again.
+  It may go to another shot that same day, and the first can then log no more frames with it.
 - If stored frames name a tag that isn't in the stock, it can be added, and is taken to be the
   object that they used.
 - A refusal lists the first 1,000 clashes, and its `clash_count` counts them all.
+- A retake begins at the first frame that it replaces, so one of frames 10 to 20 is compared with
+  frame 10, and not frame 9. How it joins the frame after its last is for the supervisor to judge.
 - A retake after the shot's dates needs the coordinator to move or extend them first. Approving
   needs no reservation.
 - Frames are logged in order from 1, up to 10,000 in a shot. A request's body has up to 64 KiB.

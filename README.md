@@ -95,6 +95,19 @@ To retry a write safely, send it with an `Idempotency-Key` header.
 | `POST …/retakes/:retake/restart` | animator, supervisor | Cancels it, and opens another of the same frames |
 | `POST …/retakes/:retake/cancel` | animator, supervisor | Cancels it |
 
+## Limits
+
+- A retake begins at the first frame that it replaces. Nothing compares its last frame with the one
+  that follows, so the supervisor has to judge that join.
+- Nobody may overrule a mismatch. If a puppet is broken for good, its shot is filmed again as a new
+  shot.
+- A freed item may go to another shot on the same day. Both can then have frames of it from that day,
+  and only the second still shows the reservation.
+- A request's body has 64 KiB at most, which is roughly 80 characters of 40 joints, and a larger one
+  gets 413. Replies give every number two decimal places, so a setup that only just fitted may need
+  those zeros dropped before its `must_match` is sent back.
+- The admin hands out all tokens. Nobody can sign up, or replace their own.
+
 ## What's proved, and what's tested
 
 ### Proved for every change that any route can make
