@@ -1,6 +1,6 @@
 import tasks
 import server/scenarios { TestClient }
-import ./scenes { Crew, film_chase, frame, is_refused, span, with_server }
+import ./scenes { Crew, film_chase, film_still_chase, frame, is_refused, span, with_server }
 
 const retakes = "/shots/chase/retakes"
 
@@ -97,6 +97,62 @@ test "a retake isn't approved until it matches, and the refusal says what differ
     expect heads(sue, "/shots/chase/original-frames") == ["10.00", "20.00", "30.00", "40.00"]
     expect ani.get("/shots/chase/frames/3").text_at("approved_by") == "sue"
     expect not ani.get("/shots/chase/original-frames").contains("approved_by")
+  })
+}
+
+fn log_frames(animator: TestClient, retake: Int, frames: [Text]) {
+  for body in frames {
+    expect animator.post("{retakes}/{retake}/frames", body).status() == 201
+  }
+}
+
+// The open retake shows these differences, and approving it is refused with the same.
+fn expect_mismatch(supervisor: TestClient, retake: Int, number: Int, differences: Str) {
+  refusal = supervisor.post("{retakes}/{retake}/approve", "")
+  expect is_refused(refusal, 409, "continuity_mismatch")
+  expect refusal.int_at("frame") == number and refusal.json_at("differences") == differences
+
+  shown = supervisor.get("{retakes}/{retake}")
+  expect shown.int_at("differs_at") == number and shown.json_at("differences") == differences
+}
+
+test "a look-alike or another set in a later frame is refused, at the earliest such frame"
+    with scenarios {
+  with_server(() => {
+    Crew { ani, sue, .. } = film_still_chase()
+    _ = sue.post(retakes, span(2, 4))
+    look_alike = frame(3).replace("fox-1", "fox-2").replace("fox-smile", "fox-frown")
+    log_frames(ani, 1, [frame(2), look_alike])
+    puppet = `[{"what":"puppet","character":"fox","recorded":"fox-1","logged":"fox-2"}]`
+    expect_mismatch(sue, 1, 3, puppet)
+
+    in_barn = frame(4).replace("forest", "barn")
+    log_frames(ani, 1, [in_barn])
+    expect_mismatch(sue, 1, 3, puppet)
+
+    _ = ani.post("{retakes}/1/restart", "")
+    log_frames(ani, 2, [frame(2), frame(3), in_barn])
+    expect_mismatch(sue, 2, 4, `[{"what":"set","recorded":"forest","logged":"barn"}]`)
+  })
+}
+
+test "faces, positions, poses and who is present are free after a retake's first frame"
+    with scenarios {
+  with_server(() => {
+    Crew { ani, sue, .. } = film_still_chase()
+    owl = `"owl":{"puppet":"owl-1","face":"owl-blink","position":{"x":0,"y":0,"z":0},`
+      + `"facing":0,"pose":{"head":0}}`
+    with_owl = frame(3, 90)
+      .replace("fox-smile", "fox-frown")
+      .replace("100.00", "500.00")
+      .replace(`"characters":{`, `"characters":{` + owl + ",")
+    owl_alone = `{"number":4,"setup":{"set":"forest","characters":{` + owl + "}}}"
+
+    _ = sue.post(retakes, span(2, 4))
+    log_frames(ani, 1, [frame(2), with_owl, owl_alone])
+    shown = sue.get("{retakes}/1")
+    expect shown.json_at("differences") == "[]" and not shown.contains("differs_at")
+    expect sue.post("{retakes}/1/approve", "").status() == 200
   })
 }
 

@@ -82,6 +82,20 @@ pub fn film_chase(frame_count: Int) -> Crew {
   crew
 }
 
+// Opens the studio, and gives "chase" the whole stock for today. Its five frames are all alike.
+pub fn film_still_chase() -> Crew {
+  crew = open_studio()
+  items: List<Text> = [
+    "forest", "barn", "fox-1", "fox-2", "fox-smile", "fox-frown", "owl-1", "owl-blink",
+  ]
+  expect add_shot(crew.cora, "chase", march(1, 1), items).status() == 201
+  for number in 1..=5 {
+    expect crew.ani.post("/shots/chase/frames", frame(number)).status() == 201
+  }
+
+  crew
+}
+
 pub fn span(first: Int, last: Int) -> Text {
   json.object().put("first", first).put("last", last).finish()
 }
