@@ -192,6 +192,13 @@ spec fn angles_match(a: Degrees, b: Degrees) -> Bool {
   gap <= 2 or 358 <= gap <= 362 or 718 <= gap
 }
 
+// The set is the same, and so is the puppet of each character who is in both.
+pub spec fn has_same_set_and_puppets(a: Setup, b: Setup) -> Bool {
+  a.set == b.set and every character, one in a.characters {
+    if b.characters.get(character) is some(other) { one.puppet == other.puppet }
+  }
+}
+
 // ## What it means to say what differs
 
 // Each real difference is in the list once, and nothing else is in it.

@@ -74,6 +74,17 @@ spec fn frames_being_retaken_stay(before: State, after: State) -> Bool {
   }
 }
 
+// The harm that comparing a retake has to prevent: a frame of the film comes to show another set,
+// or a look-alike in a character's place.
+spec fn frames_keep_their_sets_and_puppets(before: State, after: State) -> Bool {
+  every name: Tag, number: FrameNumber {
+    if before.frame_in_use(name, number) is some(was)
+        and after.frame_in_use(name, number) is some(now) {
+      continuity.has_same_set_and_puppets(was.setup, now.setup)
+    }
+  }
+}
+
 // Frames are compared by their tags, so a tag that's been filmed has to go on meaning the same
 // object. If it were ever freed, a look-alike could be given it, and would pass in a retake.
 spec fn filmed_tags_keep_their_objects(before: State, after: State) -> Bool {

@@ -349,6 +349,7 @@ pub State is saved_state.Stored {
     if not tx.skips_proof {
       proved require if before.is_valid() { after.is_valid() }
       proved require if before.is_valid() { frames_being_retaken_stay(before, after) }
+      proved require if before.is_valid() { frames_keep_their_sets_and_puppets(before, after) }
       proved require filmed_tags_keep_their_objects(before, after)
     }
   }
