@@ -2,9 +2,10 @@
 
 ## Open questions about the spec
 
-- **Should a retake also match where it ends?** The spec names only its beginning, so only its first
-  frame is compared. The later frames and the join at the end are for the supervisor to judge. So a
-  retake that swaps in a look-alike at its second frame can be approved, with no difference listed.
+- **Should a look-alike be refused where its character wasn't before?** A later frame's puppets are
+  only compared for characters who are in both it and the frame that it replaces. So a retake may
+  bring a character into a frame with any of its puppets, and two retakes can swap one: the first
+  takes the fox out of a frame, and the second puts it back as `fox-2`.
 - **Should a retake of a retake match the original?** It has to match the frame that the shot uses
   now, so a frame that's retaken many times can creep by up to the tolerance each time,
   without limit.
@@ -31,6 +32,8 @@
    logged frame stays in the stock for good, so its tag never passes to another object.
 10. A person keeps their name and their one role. The admin hands out tokens, and a token is shown
     only to the admin who issues it.
+11. No retake is approved that changes a frame's set, or the puppet playing a character who stays in
+    it.
 
 ## Other rules
 

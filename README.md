@@ -2,7 +2,8 @@
 
 An HTTP service for a stop-motion studio. Coordinators reserve puppets, sets and faces for a shot's
 dates, animators log each frame with its continuity, and supervisors approve frames. A retake isn't
-approved until it begins as the frame that it replaces did. NOTES.md has the finer rules.
+approved until it begins as the frame that it replaces did, and keeps each frame's set and puppets.
+NOTES.md has the finer rules.
 
 ## Running it
 
@@ -63,6 +64,14 @@ is within **1 mm** on each axis, and each angle is within **2°**, measured the 
 difference's `what` is `set`, `character_missing`, `character_added`, `puppet`, `face`, `position`,
 `facing` or `joint`.
 
+A retake's **first frame** has to match the frame that it replaces. Each **later frame** has to have
+the same set as the frame that it replaces, and the same puppet for every character who is in both.
+Faces, positions, facing, poses and who is present are free there.
+
+A frame that's at fault can still be logged. Approving then gets 409 `continuity_mismatch`, even if
+frames are still missing, with the earliest such `frame` and just that frame's `differences`. An open
+retake shows the same `differences`, and that frame as `differs_at`.
+
 ## Routes
 
 Send `Authorization: Bearer TOKEN`. Anyone who is signed in may use every GET, and `/healthz` needs
@@ -87,7 +96,7 @@ To retry a write safely, send it with an `Idempotency-Key` header.
 | `GET /shots/:name/original-frames` | | The shot as it was first filmed |
 | `POST /shots/:name/frames` | animator | Logs the next `{number, setup}` |
 | `POST /shots/:name/approve` | supervisor | Approves the original frames `{first, last}` |
-| `GET /shots/:name/retakes`, `…/retakes/:retake` | | An open one shows what it `must_match`, and its `differences` |
+| `GET /shots/:name/retakes`, `…/retakes/:retake` | | An open one shows what it `must_match`, and any `differences`, with `differs_at` |
 | `POST /shots/:name/retakes` | animator, supervisor | Opens a retake of the frames `{first, last}` |
 | `GET …/retakes/:retake/frames` | | |
 | `POST …/retakes/:retake/frames` | animator | Logs the retake's next `{number, setup}` |
@@ -125,8 +134,8 @@ before each change is saved.
 - Frames are logged in order. A retake only gains frames while it's open, and within its span.
 - A retake is of frames that have been logged, and no two open retakes share a frame.
 - A retake is approved only if its first frame matches the frame that it replaces, as "match" is
-  defined above. Its later frames aren't compared. All of its frames are then cut in, and it's
-  never reopened.
+  defined above. All of its frames are then cut in, and it's never reopened.
+- A frame that's replaced keeps its set, and the puppet of each character who stays in it.
 - A logged frame is never changed or removed, nor is its shot removed, and only approving a retake
   puts another frame in its place.
 - Canceling a shot is final, and nothing more is logged, retaken or approved in it.
@@ -148,13 +157,14 @@ them as it runs.
   Otherwise it's refused, and nothing changes. The search for clashes finds only real ones, and
   finds them all unless it reaches 1,000. Making that shot from the request, counting the clashes and
   writing them into the refusal are only tested.
-- **Approving a retake.** In a shot that isn't canceled, an open retake that has all of its frames and
-  matches is approved. If its first frame doesn't match, it's refused with the differences, and
-  nothing changes. The route's check of the caller comes first, and that it lets a supervisor through
-  is only tested.
-- **What differs.** The list has each real difference once, and nothing else. `recorded` is from the
-  frame that the shot uses now, and `logged` is from the retake's first frame. The list's order, and
-  writing it as JSON, are only tested.
+- **Approving a retake.** In a shot that isn't canceled, an open retake that has all of its frames,
+  with none at fault, is approved. If any is at fault, it's refused with the earliest and that frame's
+  differences, and nothing changes. The route's check of the caller comes first, and that it lets a
+  supervisor through is only tested.
+- **What differs.** The list has each real difference once, and nothing else. For a later frame, those
+  are just the set and the puppets. `recorded` is from the frame that the retake's is compared with,
+  and `logged` is from the retake's. The list's order, writing it as JSON and showing it in an open
+  retake are only tested.
 - **Tokens.** What's shown of a person doesn't depend on which token they have. That no other reply
   gives a token away is only tested.
 

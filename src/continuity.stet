@@ -79,6 +79,32 @@ pub fn differences(recorded: Setup, logged: Setup) -> List<Difference> {
   found
 }
 
+// Lists just the differences that can't be part of the action: another set, or another puppet for a
+// character who is in both.
+pub fn swaps(recorded: Setup, logged: Setup) -> List<Difference> {
+  claim result.is_empty() == has_same_set_and_puppets(recorded, logged)
+  claim lists_what_is_swapped(result, recorded, logged)
+
+  var found = List<Difference>()
+  if recorded.set != logged.set {
+    found.push(:set(SetChange { recorded: recorded.set, logged: logged.set }))
+  }
+
+  for character, was in recorded.characters {
+    invariant every difference: Difference {
+      spec is_to_come = difference is :puppet(change) and _rest.has(change.character)
+      spec is_real = is_swap(recorded, logged, difference)
+      times_listed(found, difference) == once_if(is_real and not is_to_come)
+    }
+
+    if logged.characters.get(character) is some(now) and was.puppet != now.puppet {
+      found.push(:puppet(Change { character, recorded: was.puppet, logged: now.puppet }))
+    }
+  }
+
+  found
+}
+
 fn figure_differences(character: Tag, was: Figure, now: Figure) -> List<Difference> {
   claim result.is_empty() == figures_match(was, now)
   claim every difference: Difference {
@@ -206,6 +232,17 @@ pub spec fn lists_what_differs(list: [Difference], recorded: Setup, logged: Setu
   every difference: Difference {
     times_listed(list, difference) == once_if(setups_differ_by(recorded, logged, difference))
   }
+}
+
+// The same, for just the differences of set or puppet.
+pub spec fn lists_what_is_swapped(list: [Difference], recorded: Setup, logged: Setup) -> Bool {
+  every difference: Difference {
+    times_listed(list, difference) == once_if(is_swap(recorded, logged, difference))
+  }
+}
+
+spec fn is_swap(a: Setup, b: Setup, difference: Difference) -> Bool {
+  difference is :set(_) | :puppet(_) and setups_differ_by(a, b, difference)
 }
 
 spec fn times_listed(list: [Difference], difference: Difference) -> Int {

@@ -254,3 +254,60 @@ test "a refusal lists many differences of several characters at once" with scena
     ],
   )
 }
+
+// ## A retake's later frames
+
+// Only the set counts here, and the puppet of whoever is in both.
+fn expected_swaps(was: ModelSetup, now: ModelSetup) -> List<Text> {
+  expected_differences(was, now)
+    .filter(it => it.starts_with(`{"what":"set"`) or it.starts_with(`{"what":"puppet"`))
+}
+
+fn frame_json(number: Int, setup: ModelSetup) -> Text {
+  object([("number", "{number}"), ("setup", setup.json())])
+}
+
+// The slips in a shot's second and third frames.
+type LaterSlips = [Slips; 2]
+type LaterAttempts = List<LaterSlips> where it.size <= 6
+
+test "a retake's later frames keep the set and the puppets of those that they replace" (
+  first: LaterSlips,
+  attempts: LaterAttempts,
+) with scenarios {
+  set_time_limit(2m)
+  with_server(() => {
+    Crew { ani, sue, .. } = schedule_duet()
+    var cut = [ModelSetup {}, ModelSetup {}.after(first[0]), ModelSetup {}.after(first[1])]
+    for i, setup in cut {
+      expect ani.post("/shots/duet/frames", frame_json(i + 1, setup)).status() == 201
+    }
+
+    for slips in attempts {
+      retaken = [cut[0], cut[1].after(slips[0]), cut[2].after(slips[1])]
+      path = "/shots/duet/retakes/{sue.post("/shots/duet/retakes", span(1, 3)).int_at("retake")}"
+      var differs_at: Int? = none, expected = List<Text>()
+      for i, setup in retaken {
+        expect ani.post("{path}/frames", frame_json(i + 1, setup)).status() == 201
+        if differs_at is none {
+          expected = expected_swaps(cut[i], setup)
+          if not expected.is_empty() { differs_at = i + 1 }
+        }
+
+        shown = json.parse(ani.get(path).body)
+        expect shown.at("differs_at").opt_int() == differs_at
+        expect shown.at("differences").list(f: it => Text(it.json())).sorted() == expected
+      }
+
+      reply = sue.post("{path}/approve", "")
+      if differs_at is some(number) {
+        expect is_refused(reply, 409, "continuity_mismatch") and reply.int_at("frame") == number
+        expect reply.json_at("differences") == sue.get(path).json_at("differences")
+        expect sue.post("{path}/cancel", "").status() == 200
+      } else {
+        expect reply.status() == 200
+        cut = retaken
+      }
+    }
+  })
+}

@@ -43,7 +43,7 @@ pub fn not_reserved(items: List<Tag>) -> Response {
 }
 
 pub fn continuity_mismatch(frame: FrameNumber, differences: List<Difference>) -> Response {
-  message = "the retake doesn't begin as frame {frame} did, so put the setup right and restart it"
+  message = "the retake breaks continuity at frame {frame}, so put the setup right and restart it"
   http.json(409, json.encode(MismatchRefusal {
     error: "continuity_mismatch",
     message,

@@ -5,7 +5,7 @@ import server/http { Request, Response, SignedIn }
 import server/verbs { Verbs }
 import ./access
 import ./continuity { Difference, Setup }
-import ./film { Approval, original, Retake, RetakeNumber, Span, Status }
+import ./film { Approval, FrameNumber, original, Retake, RetakeNumber, Span, Status }
 import ./pages { Page, Wanted }
 import ./refusals
 import ./state { database, State }
@@ -26,22 +26,23 @@ data RetakeReply is Json {
   status: Status,
   frames_logged: Int,
   must_match: Setup?,              // while it's open
+  differs_at: FrameNumber?,        // while it's open, if there are differences
   differences: List<Difference>?,  // while it's open, once it has a frame
 }
 
 fn reply_for(state: State, name: Tag, retake: RetakeNumber) -> RetakeReply {
   Retake { span, status } = error.found(state.retakes.get((name, retake)))
+  frames_logged = state.frames.count_under((name, retake))
+  is_compared = status is :open and frames_logged > 0
+  mismatch = if is_compared { first_mismatch(state, name, retake, span) } else { none }
   RetakeReply {
     retake,
     frames: span,
     status,
-    frames_logged: state.frames.count_under((name, retake)),
+    frames_logged,
     must_match: if status is :open { recorded_setup(state, name, span) } else { none },
-    differences: if status is :open {
-      differences_at_start(state, name, retake, span)
-    } else {
-      none
-    },
+    differs_at: mismatch?.frame,
+    differences: if is_compared { some(mismatch?.differences else []) } else { none },
   }
 }
 
@@ -51,23 +52,45 @@ fn recorded_setup(state: State, name: Tag, span: Span) -> Setup {
     else panic("a retake is only opened on frames that have been logged")
 }
 
-// Returns none until the retake's first frame has been logged.
-fn differences_at_start(
+data Mismatch { frame: FrameNumber, differences: List<Difference> }
+
+// Returns the earliest of the retake's frames that's at fault, with what differs in that one.
+fn first_mismatch(state: State, name: Tag, retake: RetakeNumber, span: Span) -> Mismatch? {
+  claim match result {
+    some(Mismatch { frame, differences }) => is_first_fault(state, name, retake, span, frame)
+      and lists_faults(differences, state, name, retake, span, frame)
+    none => has_no_fault(state, name, retake, span)
+  }
+
+  for number in span.first..span.last + 1 {
+    differences = differences_at(state, name, retake, span, number)
+    if not differences.is_empty() { return Mismatch { frame: number, differences } }
+  }
+
+  none
+}
+
+// A frame that hasn't been logged yet has none. `get` would copy thousands of setups.
+fn differences_at(
   state: State,
   name: Tag,
   retake: RetakeNumber,
   span: Span,
-) -> List<Difference>? {
-  // The frame that the shot uses now is quoted as `recorded`, and the retake's as `logged`.
-  claim match state.frames.row((name, retake, span.first)) {
-    some(logged) => state.frame_in_use(name, span.first) is some(recorded)
-      and result is some(found)
-      and continuity.lists_what_differs(found, recorded.setup, logged.setup)
-    none => result is none
-  }
+  number: FrameNumber,
+) -> List<Difference> {
+  claim result.is_empty() == not is_at_fault(state, name, retake, span, number)
+  claim result.is_empty() or lists_faults(result, state, name, retake, span, number)
 
-  first = try state.frames.get((name, retake, span.first))
-  continuity.differences(recorded_setup(state, name, span), first.setup)
+  state.frames.read((name, retake, number), logged => {
+    if number == span.first {
+      return continuity.differences(recorded_setup(state, name, span), logged.setup)
+    }
+
+    state.frames.read(
+      (name, state.take_in_use(name, number), number),
+      replaced => continuity.swaps(replaced.setup, logged.setup),
+    ) else panic("a retake is only opened on frames that have been logged")
+  }) else []
 }
 
 fn list(_: SignedIn<Text>, request: Request, name: Tag, wanted: Wanted) -> Page<RetakeReply> {
@@ -104,17 +127,15 @@ fn approve_if_matching(
   supervisor: Text,
   now: Moment,
 ) -> Response {
-  // An open retake that's complete and matches is always approved. One that doesn't match is
-  // refused with the differences, and nothing changes.
+  // An open retake that's complete and has no frame at fault is always approved. One that has such
+  // a frame is refused with the earliest, and nothing changes.
   claim if (old state).shots.row(name)?.is_canceled == false
-      and (old state).open_span(name, retake) is some(span)
-      and (old state).frame_in_use(name, span.first) is some(recorded)
-      and (old state).frames.row((name, retake, span.first)) is some(logged) {
-    if not continuity.setups_match(recorded.setup, logged.setup) {
-      spec found = continuity.differences(recorded.setup, logged.setup)
+      and (old state).open_span(name, retake) is some(span) {
+    if not has_no_fault(old state, name, retake, span) {
       succeeds
         and result.status == 409
-        and identical(result, refusals.continuity_mismatch(span.first, found))
+        and first_mismatch(old state, name, retake, span) is some(Mismatch { frame, differences })
+        and identical(result, refusals.continuity_mismatch(frame, differences))
         and identical(state, old state)
     } else if (old state).has_logged(name, retake, span) {
       succeeds and result.status == 200 and state.retakes.row((name, retake))?.status == :approved
@@ -124,8 +145,8 @@ fn approve_if_matching(
   span = state.span_of_open_retake(name, retake)
 
   // A mismatch is reported before any missing frames, since filming those wouldn't mend it.
-  if differences_at_start(state, name, retake, span) is some(found) and not found.is_empty() {
-    return refusals.continuity_mismatch(span.first, found)
+  if first_mismatch(state, name, retake, span) is some(Mismatch { frame, differences }) {
+    return refusals.continuity_mismatch(frame, differences)
   }
 
   state.require_logged(name, retake, span)
@@ -161,4 +182,61 @@ fn add_retake(edit state: State, name: Tag, span: Span) -> Response {
   retake = state.retakes.count_under(name) + 1
   state.retakes.insert((name, retake), Retake { span, status: :open })
   http.json_of(201, reply_for(state, name, retake))
+}
+
+// ## What it means for a retake's frame to be at fault
+
+// The first frame has to match in full. A later one only has to keep the set and the puppets.
+spec fn is_at_fault(
+  state: State,
+  name: Tag,
+  retake: RetakeNumber,
+  span: Span,
+  number: FrameNumber,
+) -> Bool {
+  logged = state.frames.row((name, retake, number)) else return false
+  recorded = state.frame_in_use(name, number) else return true
+  if number == span.first {
+    not continuity.setups_match(recorded.setup, logged.setup)
+  } else {
+    not continuity.has_same_set_and_puppets(recorded.setup, logged.setup)
+  }
+}
+
+spec fn has_no_fault(state: State, name: Tag, retake: RetakeNumber, span: Span) -> Bool {
+  every number: FrameNumber {
+    if span.first <= number <= span.last { not is_at_fault(state, name, retake, span, number) }
+  }
+}
+
+spec fn is_first_fault(
+  state: State,
+  name: Tag,
+  retake: RetakeNumber,
+  span: Span,
+  number: FrameNumber,
+) -> Bool {
+  span.first <= number <= span.last
+    and is_at_fault(state, name, retake, span, number)
+    and every earlier: FrameNumber {
+      if span.first <= earlier < number { not is_at_fault(state, name, retake, span, earlier) }
+    }
+}
+
+// The frame that it's compared with is quoted as `recorded`, and the retake's as `logged`.
+spec fn lists_faults(
+  list: [Difference],
+  state: State,
+  name: Tag,
+  retake: RetakeNumber,
+  span: Span,
+  number: FrameNumber,
+) -> Bool {
+  logged = state.frames.row((name, retake, number)) else return false
+  recorded = state.frame_in_use(name, number) else return false
+  if number == span.first {
+    continuity.lists_what_differs(list, recorded.setup, logged.setup)
+  } else {
+    continuity.lists_what_is_swapped(list, recorded.setup, logged.setup)
+  }
 }

@@ -147,6 +147,20 @@ fn State.is_cut_in(self, name: Tag, retake: RetakeNumber, span: Span) -> Bool {
   true
 }
 
+fn replacements_keep_sets_and_puppets(before: State, after: State) -> Bool {
+  after.approvals.all_changes(before.approvals, ((name, number), old_approval, new_approval) => {
+    approval = new_approval else return false
+    replaced_take = old_approval?.take_number else original
+    if approval.take_number == replaced_take { return true }
+    before.frames.read((name, replaced_take, number), was => {
+      after.frames.read(
+        (name, approval.take_number, number),
+        now => continuity.swaps(was.setup, now.setup).is_empty(),
+      ) else false
+    }) else false
+  })
+}
+
 fn frames_fit_their_retakes(before: State, after: State) -> Bool {
   after.frames.all_changes(before.frames, ((name, take_number, number), _, _) => {
     retake = RetakeNumber.of(take_number) else return true

@@ -316,6 +316,12 @@ pub State is saved_state.Stored {
     )
     proved require kept_whole
 
+    kept_puppets = tx.keeps_rule(
+      "a frame that's replaced keeps its set and its puppets",
+      replacements_keep_sets_and_puppets(before, after),
+    )
+    proved require kept_puppets
+
     kept_in_retake = tx.keeps_rule(
       "a retake's frame is logged while it's open, and within its span",
       frames_fit_their_retakes(before, after),

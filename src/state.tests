@@ -299,6 +299,22 @@ test "an approved retake is cut in whole" {
   expect approve_with(approved, [2, 3]) == rule
 }
 
+test "a frame that's replaced keeps its set and its puppets" {
+  rule = "a frame that's replaced keeps its set and its puppets"
+  number: FrameNumber = each(3, 4)
+  for (retaken, broken) in [
+    (frame_of("fox", "fox-1", "fox-frown"), ""),
+    (frame_of("owl", "owl-1", "owl-blink"), ""),
+    (frame_of("fox", "fox-2", "fox-smile"), rule),
+    (frame("cave"), rule),
+  ] {
+    var state = long_retake([2, 3, 4])
+    state.frames.put(("chase", original, number), frame_of("fox", "fox-1", "fox-smile"))
+    state.frames.put(("chase", 3, number), retaken)
+    expect approve_with(state, [2, 3, 4]) == broken
+  }
+}
+
 test "a retake replaces no frame outside its span, and none once it's closed" {
   rule = "a frame is replaced only by approving a retake of it"
   expect approve_with(long_retake([1, 2, 3, 4]), [1, 2, 3, 4]) == rule
