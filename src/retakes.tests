@@ -1,5 +1,5 @@
 import tasks
-import server/scenarios { TestClient }
+import server/scenarios { kill, start, TestClient }
 import ./scenes { Crew, film_chase, film_still_chase, frame, is_refused, span, with_server }
 
 const retakes = "/shots/chase/retakes"
@@ -153,6 +153,55 @@ test "faces, positions, poses and who is present are free after a retake's first
     shown = sue.get("{retakes}/1")
     expect shown.json_at("differences") == "[]" and not shown.contains("differs_at")
     expect sue.post("{retakes}/1/approve", "").status() == 200
+  })
+}
+
+fn head_to_match(client: TestClient, retake: Int) -> Text {
+  client.get("{retakes}/{retake}").json_at("must_match.characters.fox.pose.head")
+}
+
+fn head_differs(recorded: Int, logged: Int) -> Text {
+  `[{"what":"joint","character":"fox","joint":"head","recorded":`
+    + "{recorded}.00,\"logged\":{logged}.00}]"
+}
+
+test "a retake's first frame sets no new continuity, so retakes can't creep" with scenarios {
+  with_server(() => {
+    Crew { ani, sue, .. } = film_still_chase()
+    _ = sue.post(retakes, span(2, 2))
+    log_frames(ani, 1, [frame(2, 2)])
+    expect sue.post("{retakes}/1/approve", "").status() == 200
+
+    _ = sue.post(retakes, span(2, 2))
+    expect head_to_match(ani, 2) == "0.00"
+    log_frames(ani, 2, [frame(2, 4)])
+    expect_mismatch(sue, 2, 2, head_differs(0, 4))
+
+    _ = ani.post("{retakes}/2/restart", "")
+    log_frames(ani, 3, [frame(2, -2)])
+    expect sue.post("{retakes}/3/approve", "").status() == 200
+  })
+}
+
+test "an approved retake's later frames set the continuity for the next" with scenarios {
+  with_server(() => {
+    Crew { ani, sue, .. } = film_still_chase()
+    _ = sue.post(retakes, span(2, 4))
+    log_frames(ani, 1, [frame(2, 0), frame(3, 30), frame(4, 60)])
+    expect sue.post("{retakes}/1/approve", "").status() == 200
+    _ = sue.post(retakes, span(3, 3))
+    log_frames(ani, 2, [frame(3, 32)])
+    expect sue.post("{retakes}/2/approve", "").status() == 200
+
+    _ = sue.post(retakes, span(3, 4))
+    log_frames(ani, 3, [frame(3, 0), frame(4, 0)])
+    expect_mismatch(sue, 3, 3, head_differs(30, 0))
+    expect sue.post("{retakes}/3/cancel", "").status() == 200
+
+    kill()
+    start([])
+    _ = sue.post(retakes, span(3, 3))
+    expect head_to_match(ani, 4) == "30.00"
   })
 }
 
