@@ -85,6 +85,21 @@ spec fn frames_keep_their_sets_and_puppets(before: State, after: State) -> Bool 
   }
 }
 
+// The harm that a tolerance invites: retakes of a frame each stray a little from the one before. So
+// the frame that a retake begins with matches what was recorded, and that's still what's recorded.
+spec fn retakes_never_creep(before: State, after: State) -> Bool {
+  every name: Tag, retake: RetakeNumber, take_number: TakeNumber {
+    if before.open_span(name, retake) is some(span)
+        and after.retakes.row((name, retake))?.status == :approved
+        and before.is_recorded_take(name, take_number, span.first) {
+      after.is_recorded_take(name, take_number, span.first)
+        and before.frames.row((name, take_number, span.first)) is some(recorded)
+        and after.frame_in_use(name, span.first) is some(now)
+        and continuity.setups_match(recorded.setup, now.setup)
+    }
+  }
+}
+
 // Frames are compared by their tags, so a tag that's been filmed has to go on meaning the same
 // object. If it were ever freed, a look-alike could be given it, and would pass in a retake.
 spec fn filmed_tags_keep_their_objects(before: State, after: State) -> Bool {

@@ -137,6 +137,30 @@ pub spec fn State.frame_in_use(self, name: Tag, number: FrameNumber) -> Frame? {
   }
 }
 
+// The originals set a frame's continuity, and so does an approved retake that began before it.
+spec fn State.sets_continuity(
+  self,
+  name: Tag,
+  take_number: TakeNumber,
+  number: FrameNumber,
+) -> Bool {
+  retake = RetakeNumber.of(take_number) else return true
+  @retakes.row((name, retake)) is some(Retake { span, status: :approved })
+    and span.first < number <= span.last
+}
+
+// This is the newest take to have set the frame's continuity.
+pub spec fn State.is_recorded_take(
+  self,
+  name: Tag,
+  take_number: TakeNumber,
+  number: FrameNumber,
+) -> Bool {
+  @sets_continuity(name, take_number, number) and every newer: RetakeNumber {
+    if newer > take_number { not @sets_continuity(name, newer, number) }
+  }
+}
+
 // Returns the first of these frames that the take doesn't have.
 fn State.first_unlogged(self, name: Tag, take_number: TakeNumber, span: Span) -> FrameNumber? {
   claim match result {
@@ -356,6 +380,7 @@ pub State is saved_state.Stored {
       proved require if before.is_valid() { after.is_valid() }
       proved require if before.is_valid() { frames_being_retaken_stay(before, after) }
       proved require if before.is_valid() { frames_keep_their_sets_and_puppets(before, after) }
+      proved require if before.is_valid() { retakes_never_creep(before, after) }
       proved require filmed_tags_keep_their_objects(before, after)
     }
   }
