@@ -6,9 +6,6 @@
   only compared for characters who are in both it and the frame that it replaces. So a retake may
   bring a character into a frame with any of its puppets, and two retakes can swap one: the first
   takes the fox out of a frame, and the second puts it back as `fox-2`.
-- **Should a retake of a retake match the original?** It has to match the frame that the shot uses
-  now, so a frame that's retaken many times can creep by up to the tolerance each time,
-  without limit.
 - **How is a broken or lost item retired?** Once it's been filmed it stays in the stock, so that no
   other object can take its tag. So it's still listed, and can still be reserved.
 
@@ -17,7 +14,7 @@
 1. No puppet, set or face is reserved for two shots on the same day, even if two coordinators ask at
    once.
 2. A frame is only logged with items that its shot has reserved for that day.
-3. A retake isn't approved unless it begins as the frame that it replaces did, and a refusal says
+3. A retake isn't approved unless its first frame matches the recorded continuity, and a refusal says
    what differs. Nobody may overrule a mismatch.
 4. A frame that has been logged is never changed or lost, and only an approved retake replaces it.
 5. Only coordinators reserve, only animators log frames and only supervisors approve. Someone
@@ -34,6 +31,9 @@
     only to the admin who issues it.
 11. No retake is approved that changes a frame's set, or the puppet playing a character who stays in
     it.
+12. However often a retake begins at the same frame, it stays within one tolerance of the same
+    recorded continuity. That's the newest version of the frame that's either the original or a later
+    frame of an approved retake.
 
 ## Other rules
 
@@ -48,6 +48,8 @@
 - A refusal lists the first 1,000 clashes, and its `clash_count` counts them all.
 - A retake begins at the first frame that it replaces, so one of frames 10 to 20 is compared with
   frame 10, and not frame 9. How it joins the frame after its last is for the supervisor to judge.
+- A retake that was approved under an earlier rule stays approved, and counts like any other. One
+  that's still open is judged by today's rules.
 - A retake after the shot's dates needs the coordinator to move or extend them first. Approving
   needs no reservation.
 - Frames are logged in order from 1, up to 10,000 in a shot. A request's body has up to 64 KiB.

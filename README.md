@@ -2,7 +2,7 @@
 
 An HTTP service for a stop-motion studio. Coordinators reserve puppets, sets and faces for a shot's
 dates, animators log each frame with its continuity, and supervisors approve frames. A retake isn't
-approved until it begins as the frame that it replaces did, and keeps each frame's set and puppets.
+approved until it begins with the recorded continuity, and keeps each frame's set and puppets.
 NOTES.md has the finer rules.
 
 ## Running it
@@ -64,9 +64,12 @@ is within **1 mm** on each axis, and each angle is within **2°**, measured the 
 difference's `what` is `set`, `character_missing`, `character_added`, `puppet`, `face`, `position`,
 `facing` or `joint`.
 
-A retake's **first frame** has to match the frame that it replaces. Each **later frame** has to have
-the same set as the frame that it replaces, and the same puppet for every character who is in both.
-Faces, positions, facing, poses and who is present are free there.
+A retake's **first frame** has to match the **recorded continuity**, which `must_match` shows. That's
+the newest version of the frame that's either the original or a later frame of an approved retake. A
+first frame sets no new continuity, so retakes of retakes can't creep.
+
+Each **later frame** has to have the same set as the frame that it replaces, and the same puppet for
+every character who is in both. Faces, positions, facing, poses and who is present are free there.
 
 A frame that's at fault can still be logged. Approving then gets 409 `continuity_mismatch`, even if
 frames are still missing, with the earliest such `frame` and just that frame's `differences`. An open
@@ -133,9 +136,8 @@ before each change is saved.
   day from the clock and the time zone is only tested.
 - Frames are logged in order. A retake only gains frames while it's open, and within its span.
 - A retake is of frames that have been logged, and no two open retakes share a frame.
-- A retake is approved only if its first frame matches the frame that it replaces, as "match" is
-  defined above. All of its frames are then cut in, and it's never reopened.
-- A frame that's replaced keeps its set, and the puppet of each character who stays in it.
+- A retake is approved only if its first frame matches the recorded continuity, as both are defined
+  above. All of its frames are then cut in, and it's never reopened.
 - A logged frame is never changed or removed, nor is its shot removed, and only approving a retake
   puts another frame in its place.
 - Canceling a shot is final, and nothing more is logged, retaken or approved in it.
@@ -144,10 +146,13 @@ before each change is saved.
   animators log frames, only supervisors approve, and only animators and supervisors open or cancel
   retakes. Telling who is calling is only tested.
 
-These are proved of a studio that began empty and was only changed by this program. Nothing checks
-them as it runs.
+These are proved of a studio that began empty and was only changed by this program. Only the first
+is also checked as it runs.
 
-- While a retake is open, the frames that it covers aren't replaced or approved, so what it
+- A frame that's replaced keeps its set, and the puppet of each character who stays in it.
+- Approving a retake leaves the recorded continuity where it begins as it was, and makes its later
+  frames the recorded continuity at theirs.
+- While a retake is open, the frames that it covers aren't replaced or approved, and what it
   `must_match` stays the same.
 - Every frame still has its shot, and its retake if it's from one. Every approval has its frame.
 

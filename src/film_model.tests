@@ -34,6 +34,7 @@ data ModelFrame { head: Int, retake: Int? = none, is_approved: Bool = false }
 
 data ModelShot {
   originals: List<Int> = [],
+  recorded: List<Int> = [],  // What a retake that begins at each frame has to match.
   cut: List<ModelFrame> = [],
   retakes: List<ModelRetake> = [],
   is_canceled: Bool = false,
@@ -42,6 +43,7 @@ data ModelShot {
 fn ModelShot.log_original(edit self, head: Int) -> Text {
   if @is_canceled { return "shot_canceled" }
   @originals.push(head)
+  @recorded.push(head)
   @cut.push(ModelFrame { head })
   ""
 }
@@ -87,13 +89,14 @@ fn ModelShot.log_retake(edit self, retake: Int, head: Int) -> Text {
 fn ModelShot.approve_retake(edit self, retake: Int) -> Text {
   if @retake_refusal(retake) is some(code) { return code }
   ModelRetake { first, last, heads, .. } = @retakes[retake - 1]
-  if heads.first() is some(head) and (head - @cut[first - 1].head).abs() > 2 {
+  if heads.first() is some(head) and (head - @recorded[first - 1]).abs() > 2 {
     return "continuity_mismatch"
   }
 
   if first + heads.size <= last { return "not_logged" }
   for i, head in heads {
     @cut[first - 1 + i] = ModelFrame { head, retake, is_approved: true }
+    if i > 0 { @recorded[first - 1 + i] = head }
   }
 
   @retakes[retake - 1].status = "approved"
@@ -211,7 +214,7 @@ fn expect_same(client: TestClient, shot: ShotName, model: ModelShot) {
     expect shown.at("frames").json() == span(retake.first, retake.last)
     expect frames_at(client, "{path}/retakes/{i + 1}/frames").map(it => it.head) == retake.heads
     if retake.status == "open" {
-      expect head_in(shown.at("must_match")) == model.cut[retake.first - 1].head
+      expect head_in(shown.at("must_match")) == model.recorded[retake.first - 1]
     }
   }
 }

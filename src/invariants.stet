@@ -3,11 +3,13 @@
 // so.
 part of state
 
-spec fn State.is_valid(self) -> Bool {
+pub spec fn State.is_valid(self) -> Bool {
   @stocks_every_reserved_item()
     and @has_no_stray_frame()
     and @has_every_frame_it_refers_to()
     and @has_no_frame_in_two_retakes()
+    and @numbers_retakes_in_order()
+    and @uses_the_recorded_sets_and_puppets()
 }
 
 pub proof fn new_studio_is_valid() { claim State {}.is_valid() }
@@ -61,12 +63,37 @@ spec fn State.has_no_frame_in_two_retakes(self) -> Bool {
   }
 }
 
+// Of two retakes that share a frame, the lower numbered was closed before the other was opened. So
+// the newest version of a frame is the one with the highest number.
+spec fn State.numbers_retakes_in_order(self) -> Bool {
+  (every name: Tag, retake: RetakeNumber {
+    if @retakes.row((name, retake)) is not none { retake <= @retakes.count_in(:under(name)) }
+  })
+    and (every name: Tag, one: RetakeNumber, other: RetakeNumber, number: FrameNumber {
+      if @is_retaking(name, one, number) and @sets_continuity(name, other, number) { other < one }
+    })
+}
+
+// So a retake's first frame, in matching the recorded one, also keeps the set and puppets in use.
+spec fn State.uses_the_recorded_sets_and_puppets(self) -> Bool {
+  every name: Tag, take_number: TakeNumber, number: FrameNumber {
+    if @is_recorded_take(name, take_number, number) and @frame_in_use(name, number) is some(used) {
+      @frames.row((name, take_number, number)) is some(recorded)
+        and continuity.has_same_set_and_puppets(used.setup, recorded.setup)
+    }
+  }
+}
+
 // The harm that keeping retakes apart has to prevent: an animator sets up to match a frame, and
 // it's replaced before the retake is judged.
 spec fn frames_being_retaken_stay(before: State, after: State) -> Bool {
   every name: Tag, retake: RetakeNumber, number: FrameNumber {
     if before.is_retaking(name, retake, number) and after.is_retaking(name, retake, number) {
       after.approvals.row((name, number)) == before.approvals.row((name, number))
+        and (every take_number: TakeNumber {
+          after.sets_continuity(name, take_number, number)
+            == before.sets_continuity(name, take_number, number)
+        })
         and if before.frame_in_use(name, number) is some(frame) {
           identical(after.frame_in_use(name, number), some(frame))
         }
@@ -100,6 +127,15 @@ spec fn retakes_never_creep(before: State, after: State) -> Bool {
   }
 }
 
+// Once a retake is approved, it's each of its later frames that the next retake there has to match.
+spec fn later_frames_become_the_record(before: State, after: State) -> Bool {
+  every name: Tag, retake: RetakeNumber, number: FrameNumber {
+    if before.is_retaking(name, retake, number) and after.sets_continuity(name, retake, number) {
+      after.is_recorded_take(name, retake, number)
+    }
+  }
+}
+
 // Frames are compared by their tags, so a tag that's been filmed has to go on meaning the same
 // object. If it were ever freed, a look-alike could be given it, and would pass in a retake.
 spec fn filmed_tags_keep_their_objects(before: State, after: State) -> Bool {
@@ -107,5 +143,99 @@ spec fn filmed_tags_keep_their_objects(before: State, after: State) -> Bool {
     if before.frames.row(key) is some(frame) and frame.shows(tag) {
       if before.items.row(tag) is some(item) { after.items.row(tag) == item }
     }
+  }
+}
+
+// ## Why approving a retake keeps continuity
+
+// The only change is that this open retake is approved, and its frames are now the ones in use.
+spec fn cuts_in(before: State, after: State, name: Tag, retake: RetakeNumber, span: Span) -> Bool {
+  before.open_span(name, retake) == span
+    and before.has_logged(name, retake, span)
+    and identical(after.frames, before.frames)
+    and after.retakes.differs_only_at(before.retakes, (name, retake))
+    and after.retakes.row((name, retake)) == Retake { span, status: :approved }
+    and every shot: Tag, number: FrameNumber {
+      if shot == name and span.first <= number <= span.last {
+        after.approvals.row((shot, number))?.take_number == retake
+      } else {
+        after.approvals.row((shot, number)) == before.approvals.row((shot, number))
+      }
+    }
+}
+
+proof fn record_after_cut(
+  before: State,
+  after: State,
+  name: Tag,
+  retake: RetakeNumber,
+  span: Span,
+) {
+  require before.numbers_retakes_in_order(), cuts_in(before, after, name, retake, span)
+  claim every shot: Tag, take_number: TakeNumber, number: FrameNumber {
+    after.is_recorded_take(shot, take_number, number)
+      == if shot == name and span.first < number <= span.last {
+        take_number == retake
+      } else {
+        before.is_recorded_take(shot, take_number, number)
+      }
+  }
+}
+
+pub spec fn keeps_continuity(before: State, after: State) -> Bool {
+  after.uses_the_recorded_sets_and_puppets()
+    and frames_keep_their_sets_and_puppets(before, after)
+    and retakes_never_creep(before, after)
+}
+
+pub proof fn cut_keeps_continuity(
+  before: State,
+  after: State,
+  name: Tag,
+  retake: RetakeNumber,
+  span: Span,
+) {
+  require before.is_valid(), cuts_in(before, after, name, retake, span)
+  require any take_number: TakeNumber {
+    before.is_recorded_take(name, take_number, span.first)
+      and before.frames.row((name, take_number, span.first)) is some(recorded)
+      and before.frames.row((name, retake, span.first)) is some(logged)
+      and continuity.setups_match(recorded.setup, logged.setup)
+  }
+
+  require every number: FrameNumber {
+    if span.first < number <= span.last
+        and before.frame_in_use(name, number) is some(replaced)
+        and before.frames.row((name, retake, number)) is some(logged) {
+      continuity.has_same_set_and_puppets(replaced.setup, logged.setup)
+    }
+  }
+
+  claim after.uses_the_recorded_sets_and_puppets()
+  claim frames_keep_their_sets_and_puppets(before, after)
+  claim retakes_never_creep(before, after)
+
+  record_after_cut(before, after, name, retake, span)
+  prove every one: TakeNumber, other: TakeNumber {
+    if before.is_recorded_take(name, one, span.first)
+        and before.is_recorded_take(name, other, span.first) {
+      one == other
+    }
+  }
+}
+
+// Opening or canceling a retake changes no record.
+pub proof fn record_stays(before: State, after: State) {
+  require identical(after.frames, before.frames), identical(after.approvals, before.approvals)
+  require every name: Tag, take_number: TakeNumber, number: FrameNumber {
+    after.sets_continuity(name, take_number, number)
+      == before.sets_continuity(name, take_number, number)
+  }
+
+  claim after.uses_the_recorded_sets_and_puppets() == before.uses_the_recorded_sets_and_puppets()
+
+  prove every name: Tag, take_number: TakeNumber, number: FrameNumber {
+    after.is_recorded_take(name, take_number, number)
+      == before.is_recorded_take(name, take_number, number)
   }
 }

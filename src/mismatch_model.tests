@@ -194,7 +194,7 @@ fn schedule_duet() -> Crew {
 fn check_retakes(first: [Slip], attempts: [Slips]) {
   with_server(() => {
     Crew { ani, sue, .. } = schedule_duet()
-    var recorded = ModelSetup {}.after(first)
+    recorded = ModelSetup {}.after(first)
     expect ani.post("/shots/duet/frames", object([("number", "1"), ("setup", recorded.json())]))
         .status()
       == 201
@@ -216,7 +216,6 @@ fn check_retakes(first: [Slip], attempts: [Slips]) {
       reply = sue.post("{path}/approve", "")
       if expected.is_empty() {
         expect reply.status() == 200
-        recorded = logged
       } else {
         expect is_refused(reply, 409, "continuity_mismatch")
         expect reply.json_at("differences") == shown.json_at("differences")

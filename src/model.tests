@@ -98,7 +98,7 @@ test "retakes agree with a plain list of frames" (steps: FilmSteps) with scenari
   set_time_limit(2m)
   with_server(() => {
     Crew { ani, sue, .. } = film_chase(4)
-    var heads: List<Int> = [10, 20, 30, 40]
+    var heads: List<Int> = [10, 20, 30, 40], recorded = copy heads
     for step in steps {
       if step is :retake(attempt) {
         last = min(attempt.first + attempt.length - 1, 4)
@@ -114,10 +114,14 @@ test "retakes agree with a plain list of frames" (steps: FilmSteps) with scenari
             == 201
         }
 
-        is_good = attempt.is_finished and not attempt.uses_look_alike and attempt.off_by.abs() <= 2
+        strays_by = heads[attempt.first - 1] + attempt.off_by - recorded[attempt.first - 1]
+        is_good = attempt.is_finished and not attempt.uses_look_alike and strays_by.abs() <= 2
         expect sue.post("{path}/approve", "").status() == if is_good { 200 } else { 409 }
         expect sue.post("{path}/cancel", "").status() == if is_good { 409 } else { 200 }
-        if is_good { heads = retaken }
+        if is_good {
+          heads = retaken
+          for at in attempt.first + 1..=last { recorded[at - 1] = heads[at - 1] }
+        }
       } else {
         expect sue.post("/shots/chase/approve", span(1, 4)).status() == 204
       }

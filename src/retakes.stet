@@ -5,10 +5,12 @@ import server/http { Request, Response, SignedIn }
 import server/verbs { Verbs }
 import ./access
 import ./continuity { Difference, Setup }
-import ./film { Approval, FrameNumber, original, Retake, RetakeNumber, Span, Status }
+import ./film {
+  Approval, Frame, FrameNumber, TakeNumber, original, Retake, RetakeNumber, Span, Status,
+}
 import ./pages { Page, Wanted }
 import ./refusals
-import ./state { database, State }
+import ./state { cut_keeps_continuity, database, keeps_continuity, record_stays, State }
 import ./tags { Tag }
 
 pub fn add_routes(edit router: http.Router<Text>) {
@@ -48,7 +50,7 @@ fn reply_for(state: State, name: Tag, retake: RetakeNumber) -> RetakeReply {
 
 // The continuity that's recorded where a retake of this span begins.
 fn recorded_setup(state: State, name: Tag, span: Span) -> Setup {
-  state.frames.get((name, state.take_in_use(name, span.first), span.first))?.setup
+  state.frames.get((name, state.recorded_take(name, span.first), span.first))?.setup
     else panic("a retake is only opened on frames that have been logged")
 }
 
@@ -142,6 +144,8 @@ fn approve_if_matching(
     }
   }
 
+  claim if (old state).is_valid() { keeps_continuity(old state, state) }
+
   span = state.span_of_open_retake(name, retake)
 
   // A mismatch is reported before any missing frames, since filming those wouldn't mend it.
@@ -153,6 +157,10 @@ fn approve_if_matching(
   state.retakes.put((name, retake), Retake { span, status: :approved })
   approval = Approval { take_number: retake, supervisor, approved_at: now }
   film.approve(edit state.approvals, name, span, approval)
+  prove if (old state).is_valid() { keeps_continuity(old state, state) } by {
+    cut_keeps_continuity(old state, state, name, retake, span)
+  }
+
   http.json_of(200, reply_for(state, name, retake))
 }
 
@@ -162,7 +170,7 @@ fn restart(caller: SignedIn<Text>, request: Request, name: Tag, retake: RetakeNu
   database.write(request, caller, (state, tx) => {
     access.permit(state, tx, :plan_retakes)
     span = state.span_of_open_retake(name, retake)
-    state.retakes.put((name, retake), Retake { span, status: :canceled })
+    mark_canceled(edit state, name, retake, span)
     add_retake(edit state, name, span)
   })
 }
@@ -171,20 +179,45 @@ fn cancel(caller: SignedIn<Text>, request: Request, name: Tag, retake: RetakeNum
   database.write(request, caller, (state, tx) => {
     access.permit(state, tx, :plan_retakes)
     span = state.span_of_open_retake(name, retake)
-    state.retakes.put((name, retake), Retake { span, status: :canceled })
+    mark_canceled(edit state, name, retake, span)
     http.json_of(200, reply_for(state, name, retake))
   })
 }
 
+fn mark_canceled(edit state: State, name: Tag, retake: RetakeNumber, span: Span) {
+  proved require state.open_span(name, retake) == span
+  claim if (old state).is_valid() { state.is_valid() }
+
+  state.retakes.put((name, retake), Retake { span, status: :canceled })
+  proof record_stays(old state, state)
+}
+
 fn add_retake(edit state: State, name: Tag, span: Span) -> Response {
+  claim if (old state).is_valid() { state.is_valid() }
+
   state.require_logged(name, original, span)
   state.require_no_open_retake(name, span)
   retake = state.retakes.count_under(name) + 1
   state.retakes.insert((name, retake), Retake { span, status: :open })
+  proof record_stays(old state, state)
   http.json_of(201, reply_for(state, name, retake))
 }
 
 // ## What it means for a retake's frame to be at fault
+
+spec fn is_compared_with(
+  state: State,
+  name: Tag,
+  span: Span,
+  number: FrameNumber,
+  take_number: TakeNumber,
+) -> Bool {
+  if number == span.first {
+    state.is_recorded_take(name, take_number, number)
+  } else {
+    take_number == (state.approvals.row((name, number))?.take_number else original)
+  }
+}
 
 // The first frame has to match in full. A later one only has to keep the set and the puppets.
 spec fn is_at_fault(
@@ -195,11 +228,14 @@ spec fn is_at_fault(
   number: FrameNumber,
 ) -> Bool {
   logged = state.frames.row((name, retake, number)) else return false
-  recorded = state.frame_in_use(name, number) else return true
-  if number == span.first {
-    not continuity.setups_match(recorded.setup, logged.setup)
-  } else {
-    not continuity.has_same_set_and_puppets(recorded.setup, logged.setup)
+  not any take_number: TakeNumber {
+    is_compared_with(state, name, span, number, take_number)
+      and state.frames.row((name, take_number, number)) is some(recorded)
+      and if number == span.first {
+        continuity.setups_match(recorded.setup, logged.setup)
+      } else {
+        continuity.has_same_set_and_puppets(recorded.setup, logged.setup)
+      }
   }
 }
 
@@ -233,10 +269,13 @@ spec fn lists_faults(
   number: FrameNumber,
 ) -> Bool {
   logged = state.frames.row((name, retake, number)) else return false
-  recorded = state.frame_in_use(name, number) else return false
-  if number == span.first {
-    continuity.lists_what_differs(list, recorded.setup, logged.setup)
-  } else {
-    continuity.lists_what_is_swapped(list, recorded.setup, logged.setup)
+  any take_number: TakeNumber {
+    is_compared_with(state, name, span, number, take_number)
+      and state.frames.row((name, take_number, number)) is some(recorded)
+      and if number == span.first {
+        continuity.lists_what_differs(list, recorded.setup, logged.setup)
+      } else {
+        continuity.lists_what_is_swapped(list, recorded.setup, logged.setup)
+      }
   }
 }

@@ -102,12 +102,11 @@ fn retakes_stay(before: State, after: State) -> Bool {
   })
 }
 
-// This looks the two frames up for itself, so that a slip in the route's lookup isn't in the rule.
 fn approved_retakes_match(before: State, after: State) -> Bool {
   after.retakes.all_changes(before.retakes, ((name, retake), _, new_retake) => {
     some(Retake { span, status: :approved }) = new_retake else return true
-    replaced_take = before.approvals.get((name, span.first))?.take_number else original
-    recorded = before.frames.get((name, replaced_take, span.first)) else return false
+    recorded_take = before.recorded_take(name, span.first)
+    recorded = before.frames.get((name, recorded_take, span.first)) else return false
     logged = after.frames.get((name, retake, span.first)) else return false
     continuity.differences(recorded.setup, logged.setup).is_empty()
   })

@@ -137,6 +137,18 @@ pub spec fn State.frame_in_use(self, name: Tag, number: FrameNumber) -> Frame? {
   }
 }
 
+// The take whose version of this frame a retake has to match, if it begins there.
+pub fn State.recorded_take(self, name: Tag, number: FrameNumber) -> TakeNumber {
+  claim @is_recorded_take(name, result, number)
+
+  for row in @retakes.all().under(name).reversed() {
+    Retake { span, status } = row.value()
+    if status is :approved and span.first < number <= span.last { return row.key().1 }
+  }
+
+  original
+}
+
 // The originals set a frame's continuity, and so does an approved retake that began before it.
 spec fn State.sets_continuity(
   self,
@@ -323,7 +335,7 @@ pub State is saved_state.Stored {
     proved require kept_retakes
 
     kept_continuity = tx.keeps_rule(
-      "an approved retake begins as the frame that it replaces did",
+      "an approved retake begins with the recorded continuity",
       approved_retakes_match(before, after),
     )
     proved require kept_continuity
@@ -340,11 +352,10 @@ pub State is saved_state.Stored {
     )
     proved require kept_whole
 
-    kept_puppets = tx.keeps_rule(
-      "a frame that's replaced keeps its set and its puppets",
-      replacements_keep_sets_and_puppets(before, after),
-    )
-    proved require kept_puppets
+    // A retake's first frame isn't compared with the one that it replaces, so this needs
+    // `is_valid`.
+    keeps_puppets = replacements_keep_sets_and_puppets(before, after)
+    tx.guard_rule("a frame that's replaced keeps its set and its puppets", keeps_puppets)
 
     kept_in_retake = tx.keeps_rule(
       "a retake's frame is logged while it's open, and within its span",
@@ -378,9 +389,11 @@ pub State is saved_state.Stored {
 
     if not tx.skips_proof {
       proved require if before.is_valid() { after.is_valid() }
+      proved require if before.is_valid() { keeps_puppets }
       proved require if before.is_valid() { frames_being_retaken_stay(before, after) }
       proved require if before.is_valid() { frames_keep_their_sets_and_puppets(before, after) }
       proved require if before.is_valid() { retakes_never_creep(before, after) }
+      proved require if before.is_valid() { later_frames_become_the_record(before, after) }
       proved require filmed_tags_keep_their_objects(before, after)
     }
   }

@@ -232,24 +232,28 @@ fn approve_retake(edit state: State) {
   cut_in(edit state, 2)
 }
 
-test "an approved retake begins as the frame that it replaces did" {
-  rule = "an approved retake begins as the frame that it replaces did"
+test "an approved retake begins with the recorded continuity" {
+  rule = "an approved retake begins with the recorded continuity"
   expect broken_rule(retaken_in("forest"), "sue", approve_retake) == ""
   expect broken_rule(retaken_in("barn"), "sue", approve_retake) == rule
   expect broken_rule(studio(), "sue", mark_approved) == rule
   expect broken_rule(retaken_in("forest"), "ani", mark_approved).starts_with("only a supervisor")
 }
 
-test "a retake is compared with the take that's in use, and not with the original" {
-  for (set, rule) in [
-    ("cave", ""),
-    ("forest", "an approved retake begins as the frame that it replaces did"),
-  ] {
-    var state = retaken_in(Tag(set))
-    state.frames.insert(("chase", 1, 1), frame("cave"))
-    state.retakes.put(("chase", 1), Retake { span: first_frame, status: :approved })
-    cut_in(edit state, 1)
-    expect broken_rule(state, "sue", approve_retake) == rule
+test "a retake is compared with an earlier one's later frame, and never with its first" {
+  rule = "an approved retake begins with the recorded continuity"
+  (smile, frown) = (frame_of("fox", "fox-1", "fox-smile"), frame_of("fox", "fox-1", "fox-frown"))
+
+  // The fox smiled in frame 2, and frowns there in retake 1, which began at `first`.
+  (first, recorded, other) = each((FrameNumber(1), frown, smile), (2, smile, frown))
+  for (retaken, broken) in [(recorded, ""), (other, rule)] {
+    var state = long_retake([3, 4])
+    state.frames.put(("chase", original, 2), smile)
+    state.retakes.put(("chase", 1), Retake { span: Span { first, last: 2 }, status: :approved })
+    state.frames.insert(("chase", 1, 2), frown)
+    cut_in(edit state, 1, 2)
+    state.frames.insert(("chase", 3, 2), retaken)
+    expect approve_with(state, [2, 3, 4]) == broken
   }
 }
 
