@@ -1,0 +1,39 @@
+// Items that have been taken out of use.
+import json
+import server/scenarios { kill, Reply, start }
+import ./scenes { add_shot, Crew, film_still_chase, frame, is_refused, march, span, with_server }
+
+const frames = "/shots/chase/frames"
+const next_year = `{"first":"2028-03-01","last":"2028-03-01"}`
+
+fn refuses_retired(reply: Reply, items: [Text]) -> Bool {
+  is_refused(reply, 409, "item_retired") and reply.json_at("items") == json.encode(copy items)
+}
+
+test "a retired puppet isn't booked, moved or filmed until it's restored" with scenarios {
+  with_server(() => {
+    Crew { cora, ani, sue } = film_still_chase()
+    expect ani.post("/items/fox-1/retire", "").status() == 403
+    for _ in 0..2 {
+      retired = cora.post("/items/fox-1/retire", "")
+      expect retired.status() == 200 and retired.json_at("is_retired") == "true"
+    }
+
+    expect cora.get("/shots/chase").contains("fox-1")
+    expect refuses_retired(ani.post(frames, frame(6)), ["fox-1"])
+    expect refuses_retired(cora.put("/shots/chase/dates", march(2, 2)), ["fox-1"])
+    expect refuses_retired(add_shot(cora, "sequel", next_year, ["fox-1"]), ["fox-1"])
+
+    expect ani.post(frames, frame(6).replace("fox-1", "fox-2")).status() == 201
+    expect sue.post("/shots/chase/approve", span(1, 6)).status() == 204
+    _ = cora.post("/items", `{"tag":"fox-grin","kind":"face","character":"fox"}`)
+    expect cora.post("/shots/chase/items", `{"items":["fox-grin"]}`).status() == 200
+
+    kill()
+    start([])
+    expect cora.get("/items?kind=puppet&character=fox").json_at("results.0.is_retired") == "true"
+    expect refuses_retired(ani.post(frames, frame(7)), ["fox-1"])
+    expect cora.post("/items/fox-1/restore", "").json_at("is_retired") == "false"
+    expect ani.post(frames, frame(7)).status() == 201
+  })
+}
