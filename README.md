@@ -89,6 +89,7 @@ To retry a write safely, send it with an `Idempotency-Key` header.
 | `POST`, `DELETE /people/:name/token` | admin | Replaces or revokes their token |
 | `GET /items?kind=&character=` | | |
 | `POST /items`, `DELETE /items/:tag` | coordinator | Adds `{tag, kind, character}`, or removes an item that no shot has and no frame uses |
+| `POST /items/:tag/retire`, `…/restore` | coordinator | Takes an item out of use, or puts it back. Each item shows `is_retired` |
 | `GET /shots?item=&day=`, `GET /shots/:name` | | Shows who has an item, and when |
 | `POST /shots` | coordinator | Adds `{name, dates, items}` |
 | `POST /shots/:name/items` | coordinator | Reserves more `{items}` |
@@ -129,8 +130,9 @@ before each change is saved.
 
 - No item is reserved for two shots on the same day. One that's freed partway through a day can go
   to another shot, so both may have frames of it from that day.
-- A reserved item is in the stock, and can't be edited or removed while a shot has it.
-- An item that's in a logged frame is never edited or removed, so its tag can't be given out again.
+- A reserved item is in the stock, and keeps its kind and character while a shot has it.
+- An item that's in a logged frame is never removed, and keeps its kind and character, so its tag
+  can't be given out again.
 - When a frame is logged, its shot has its set, puppets and faces reserved for the day that's saved
   with it, and each is in the stock as a set, or as that character's puppet or face. Working out that
   day from the clock and the time zone is only tested.

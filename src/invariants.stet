@@ -141,7 +141,7 @@ spec fn later_frames_become_the_record(before: State, after: State) -> Bool {
 spec fn filmed_tags_keep_their_objects(before: State, after: State) -> Bool {
   every key: FrameKey, tag: Tag {
     if before.frames.row(key) is some(frame) and frame.shows(tag) {
-      if before.items.row(tag) is some(item) { after.items.row(tag) == item }
+      if before.items.row(tag) is some(item) { after.stocks(tag, item.kind, item.character) }
     }
   }
 }

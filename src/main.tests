@@ -81,6 +81,10 @@ fn set_up_production(name: Str) -> Customer {
   _ = cora.post("{shot}/items", json.object().put("items", [face]).finish())
   _ = cora.put("{shot}/dates", march(1, 3))
 
+  for verb in ["retire", "restore"] {
+    expect cora.post("/items/{puppet}/{verb}", "").status() == 200
+  }
+
   // What's filmed can't be removed, so the search needs this example of an item that can.
   spare = "{name}-spare"
   _ = cora.post("/items", `{"kind":"set","tag":"` + spare + `"}`)

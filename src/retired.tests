@@ -1,7 +1,9 @@
 // Items that have been taken out of use.
 import json
 import server/scenarios { kill, Reply, start }
-import ./scenes { add_shot, Crew, film_still_chase, frame, is_refused, march, span, with_server }
+import ./scenes {
+  add_shot, Crew, film_still_chase, frame, hire, is_refused, march, span, with_server,
+}
 
 const frames = "/shots/chase/frames"
 const next_year = `{"first":"2028-03-01","last":"2028-03-01"}`
@@ -35,5 +37,33 @@ test "a retired puppet isn't booked, moved or filmed until it's restored" with s
     expect refuses_retired(ani.post(frames, frame(7)), ["fox-1"])
     expect cora.post("/items/fox-1/restore", "").json_at("is_retired") == "false"
     expect ani.post(frames, frame(7)).status() == 201
+  })
+}
+
+test "retiring and restoring change only the item, and can be repeated" with scenarios {
+  with_server(() => {
+    Crew { cora, ani, sue } = film_still_chase()
+    before = ["/shots", frames].map(path => copy sue.get(path).body)
+    for (verb, is_retired) in [("restore", "false"), ("retire", "true"), ("restore", "false")] {
+      for other in [ani, sue] {
+        expect is_refused(other.post("/items/forest/{verb}", ""), 403, "wrong_role")
+      }
+
+      expect cora.post("/items/moon/{verb}", "").status() == 404
+      forest = `{"tag":"forest","kind":"set","is_retired":` + is_retired + "}"
+      for _ in 0..2 { expect cora.post("/items/forest/{verb}", "").body == forest }
+      expect sue.get("/items?kind=set").json_at("results")
+        == `[{"tag":"barn","kind":"set","is_retired":false},` + forest + "]"
+      expect ["/shots", frames].map(path => copy sue.get(path).body) == before
+      expect is_refused(cora.post("/items", `{"tag":"forest","kind":"set"}`), 409, "tag_taken")
+    }
+  })
+}
+
+test "a new item isn't retired, and can't be sent as retired" with scenarios {
+  with_server(() => {
+    cora = hire("cora", "coordinator")
+    expect cora.post("/items", `{"tag":"cave","kind":"set","is_retired":true}`).status() == 400
+    expect cora.post("/items", `{"tag":"cave","kind":"set"}`).json_at("is_retired") == "false"
   })
 }

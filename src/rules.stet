@@ -31,17 +31,17 @@ fn reserved_items_stay(before: State, after: State) -> Bool {
     shot = new_shot else return true
     shot.items.all(tag => after.items.has(tag))
   })
-    and after.items.all_changes(
-      before.items,
-      (tag, old_item, _) => old_item is none or not after.is_reserved(tag),
-    )
+    and after.items.all_changes(before.items, (tag, old_item, new_item) => {
+      was = old_item else return true
+      was.is_same_object(new_item) or not after.is_reserved(tag)
+    })
 }
 
 fn filmed_items_stay(before: State, after: State) -> Bool {
-  after.items.all_changes(
-    before.items,
-    (tag, old_item, _) => old_item is none or not after.is_filmed(tag),
-  )
+  after.items.all_changes(before.items, (tag, old_item, new_item) => {
+    was = old_item else return true
+    was.is_same_object(new_item) or not after.is_filmed(tag)
+  })
 }
 
 fn only_animators_log(before: State, after: State, user_id: Str) -> Bool {

@@ -30,7 +30,13 @@ pub type Kind = puppet | set | face
 pub Kind is Json
 
 // One physical object. Look-alike puppets are separate items of the same character.
-pub data Item { kind: Kind, character: Tag? } where (kind is :set) == (character is none)
+pub data Item { kind: Kind, character: Tag?, is_retired: Bool = false }
+  where (kind is :set) == (character is none)
+
+// Retiring an item, or restoring it, doesn't make it another object.
+fn Item.is_same_object(self, other: Item?) -> Bool {
+  other is some(item) and Item { ..item, is_retired: @is_retired } == self
+}
 
 pub type FrameKey = (Tag, TakeNumber, FrameNumber)
 
@@ -107,7 +113,7 @@ pub fn State.wrong_items(self, setup: Setup) -> List<Tag> {
     uses.push((figure.face, Item { kind: :face, character }))
   }
 
-  uses.filter(((tag, item)) => @items.get(tag) != item).map(((tag, _)) => tag)
+  uses.filter(((tag, item)) => not item.is_same_object(@items.get(tag))).map(((tag, _)) => tag)
 }
 
 spec fn State.stocks(self, tag: Tag, kind: Kind, character: Tag?) -> Bool {
@@ -279,13 +285,13 @@ pub State is saved_state.Stored {
     }
 
     kept_in_stock = tx.keeps_rule(
-      "a reserved item is in the stock, and stays as it is",
+      "a reserved item is in the stock, and stays the same object",
       reserved_items_stay(before, after),
     )
     proved require kept_in_stock
 
     kept_filmed = tx.keeps_rule(
-      "an item that's been filmed stays in the stock as it is",
+      "an item that's been filmed stays in the stock as the same object",
       filmed_items_stay(before, after),
     )
     proved require kept_filmed

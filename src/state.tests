@@ -93,8 +93,12 @@ test "no item is in two shots at once" {
   }) == rule
 }
 
-test "a reserved item is in the stock, and stays as it is" {
-  rule = "a reserved item is in the stock, and stays as it is"
+fn retire(edit state: State, tag: Tag) {
+  expect state.items.update(tag, item => { item.is_retired = true })
+}
+
+test "a reserved item is in the stock, and stays the same object" {
+  rule = "a reserved item is in the stock, and stays the same object"
   expect broken_rule(studio(), "cora", state => state.shots.put("nap", shot(4, 5, ["cave"]))) == ""
   expect broken_rule(studio(), "cora", state => state.shots.put("nap", shot(4, 5, [
     "cave", "moon",
@@ -104,6 +108,7 @@ test "a reserved item is in the stock, and stays as it is" {
   expect broken_rule(studio(), "cora", state => state.items.remove("cave")) == ""
   expect broken_rule(studio(), "cora", state => state.items.remove("fox-2")) == rule
   expect broken_rule(studio(), "cora", state => state.items.put("fox-2", owl)) == rule
+  expect broken_rule(studio(), "cora", state => retire(edit state, "fox-2")) == ""
 }
 
 // Returns the rule that's broken by logging this as the second frame.
@@ -168,8 +173,8 @@ fn approve(user_id: Str, supervisor: Str, number: FrameNumber) -> Text {
   broken_rule(studio(), user_id, state => state.approvals.put(("chase", number), approval))
 }
 
-test "an item that's been filmed stays in the stock as it is" {
-  rule = "an item that's been filmed stays in the stock as it is"
+test "an item that's been filmed stays in the stock as the same object" {
+  rule = "an item that's been filmed stays in the stock as the same object"
   var filmed = studio()
   take_number: TakeNumber = each(1, 2)  // One retake is canceled, and the other is open.
   filmed.frames.insert(("chase", take_number, 1), frame_of("fox", "fox-1", "fox-smile"))
@@ -180,6 +185,7 @@ test "an item that's been filmed stays in the stock as it is" {
   owl = Item { kind: :puppet, character: "owl" }
   expect broken_rule(filmed, "cora", state => state.items.remove(tag)) == rule
   expect broken_rule(filmed, "cora", state => state.items.put(tag, owl)) == rule
+  expect broken_rule(filmed, "cora", state => retire(edit state, tag)) == ""
 }
 
 test "only a supervisor approves, and only a frame that's been logged" {

@@ -12,9 +12,16 @@ pub fn add_routes(edit router: http.Router<Text>) {
   router.read("GET /items", list)
   router.write("POST /items", add)
   router.write("DELETE /items/:tag", remove)
+  router.write("POST /items/:tag/retire", retire)
+  router.write("POST /items/:tag/restore", restore)
 }
 
-data TaggedItem is Json { tag: Tag, kind: Kind, character: Tag? }
+data NewItem is Json { tag: Tag, kind: Kind, character: Tag? }
+data ItemReply is Json { tag: Tag, kind: Kind, character: Tag?, is_retired: Bool }
+
+fn reply_for(tag: Tag, item: Item) -> ItemReply {
+  ItemReply { tag, kind: item.kind, character: item.character, is_retired: item.is_retired }
+}
 
 data Search is http.Query { kind: Kind?, character: Tag?, cursor: Text = "", limit: PageSize = 50 }
 
@@ -22,16 +29,16 @@ fn Search.finds(self, item: Item) -> Bool {
   (@kind is none or @kind == item.kind) and (@character is none or @character == item.character)
 }
 
-fn list(_: SignedIn<Text>, request: Request, search: Search) -> Page<TaggedItem> {
+fn list(_: SignedIn<Text>, request: Request, search: Search) -> Page<ItemReply> {
   database.read(request, state => {
     Page(state.items.all().page(search.cursor, search.limit, (tag, item) => {
       if not search.finds(item) { return none }
-      TaggedItem { tag, kind: item.kind, character: item.character }
+      reply_for(tag, item)
     }))
   })
 }
 
-fn add(caller: SignedIn<Text>, request: Request, new: TaggedItem) -> Response {
+fn add(caller: SignedIn<Text>, request: Request, new: NewItem) -> Response {
   database.write(request, caller, (state, tx) => {
     access.permit(state, tx, :schedule)
     error.check(
@@ -40,8 +47,9 @@ fn add(caller: SignedIn<Text>, request: Request, new: TaggedItem) -> Response {
     )
 
     if state.items.has(new.tag) { fail error.conflict("that tag is taken", code: "tag_taken") }
-    state.items.insert(new.tag, Item { kind: new.kind, character: new.character })
-    http.json_of(201, new)
+    item = Item { kind: new.kind, character: new.character }
+    state.items.insert(new.tag, item)
+    http.json_of(201, reply_for(new.tag, item))
   })
 }
 
@@ -60,5 +68,22 @@ fn remove(caller: SignedIn<Text>, request: Request, tag: Tag) -> Response {
 
     state.items.remove(tag)
     http.empty(204)
+  })
+}
+
+fn retire(caller: SignedIn<Text>, request: Request, tag: Tag) -> Response {
+  set_retired(caller, request, tag, true)
+}
+
+fn restore(caller: SignedIn<Text>, request: Request, tag: Tag) -> Response {
+  set_retired(caller, request, tag, false)
+}
+
+fn set_retired(caller: SignedIn<Text>, request: Request, tag: Tag, is_retired: Bool) -> Response {
+  database.write(request, caller, (state, tx) => {
+    access.permit(state, tx, :schedule)
+    item = Item { ..error.found(state.items.get(tag)), is_retired }
+    state.items.put(tag, item)
+    http.json_of(200, reply_for(tag, item))
   })
 }

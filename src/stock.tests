@@ -9,8 +9,8 @@ test "a character's look-alike puppets are separate items" with scenarios {
     Crew { ani, .. } = open_studio()
     expect ani.get("/items").int_at("results.size") == 8
     expect ani.get("/items?kind=puppet&character=fox").json_at("results")
-      == `[{"tag":"fox-1","kind":"puppet","character":"fox"},`
-        + `{"tag":"fox-2","kind":"puppet","character":"fox"}]`
+      == `[{"tag":"fox-1","kind":"puppet","character":"fox","is_retired":false},`
+        + `{"tag":"fox-2","kind":"puppet","character":"fox","is_retired":false}]`
   })
 }
 
