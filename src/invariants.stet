@@ -146,6 +146,25 @@ spec fn filmed_tags_keep_their_objects(before: State, after: State) -> Bool {
   }
 }
 
+// The harm that retiring has to prevent: a shot comes to count on a broken item for some day, or
+// it's put in front of the camera.
+spec fn retired_items_get_no_new_use(before: State, after: State) -> Bool {
+  (every tag: Tag, name: Tag, day: Date {
+    if after.items.row(tag)?.is_retired == true
+        and after.shots.row(name) is some(shot)
+        and shot.holds(tag, day) {
+      before.shots.row(name) is some(was) and was.holds(tag, day)
+    }
+  })
+    and (every tag: Tag, key: FrameKey {
+      if after.items.row(tag)?.is_retired == true
+          and after.frames.row(key) is some(frame)
+          and frame.shows(tag) {
+        before.frames.row(key) is not none
+      }
+    })
+}
+
 // ## Why approving a retake keeps continuity
 
 // The only change is that this open retake is approved, and its frames are now the ones in use.

@@ -18,7 +18,7 @@ pub data Shot { dates: Dates, items: Set<Tag>, is_canceled: Bool = false }
 
 pub type Shots = store.Table<Tag, Shot>
 
-spec fn Shot.holds(self, item: Tag, day: Date) -> Bool {
+pub spec fn Shot.holds(self, item: Tag, day: Date) -> Bool {
   @items.has(item) and @dates.first <= day <= @dates.last
 }
 

@@ -3,6 +3,7 @@ part rules, invariants
 
 import error
 import json { Json }
+import time { Date }
 import server/saved_state { Tx }
 import server/store
 import ./continuity { Setup }
@@ -401,6 +402,7 @@ pub State is saved_state.Stored {
       proved require if before.is_valid() { retakes_never_creep(before, after) }
       proved require if before.is_valid() { later_frames_become_the_record(before, after) }
       proved require filmed_tags_keep_their_objects(before, after)
+      proved require retired_items_get_no_new_use(before, after)
     }
   }
 }
