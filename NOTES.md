@@ -6,8 +6,6 @@
   only compared for characters who are in both it and the frame that it replaces. So a retake may
   bring a character into a frame with any of its puppets, and two retakes can swap one: the first
   takes the fox out of a frame, and the second puts it back as `fox-2`.
-- **How is a broken or lost item retired?** Once it's been filmed it stays in the stock, so that no
-  other object can take its tag. So it's still listed, and can still be reserved.
 
 ## What must always hold
 
@@ -34,6 +32,7 @@
 12. However often a retake begins at the same frame, it stays within one tolerance of the same
     recorded continuity. That's the newest version of the frame that's either the original or a later
     frame of an approved retake.
+13. A retired item is never newly reserved or filmed.
 
 ## Other rules
 
@@ -43,6 +42,9 @@
   They may be in the past. A request for several items, or a move, works in full or not at all.
 - Releasing an item, or moving or canceling its shot, frees it at once, even partway through a day.
   It may go to another shot that same day, and the first can then log no more frames with it.
+- Asking for a retired item is refused even if the shot already has it, and so is sending the dates
+  of a shot that has one, even if they're unchanged. The refusal's `items` are sorted.
+- A retired item that no shot has and no frame uses can be removed, like any other.
 - If stored frames name a tag that isn't in the stock, it can be added, and is taken to be the
   object that they used.
 - A refusal lists the first 1,000 clashes, and its `clash_count` counts them all.

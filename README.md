@@ -75,6 +75,13 @@ A frame that's at fault can still be logged. Approving then gets 409 `continuity
 frames are still missing, with the earliest such `frame` and just that frame's `differences`. An open
 retake shows the same `differences`, and that frame as `differs_at`.
 
+## Broken items
+
+A coordinator can retire an item, and restore it later. That changes no shot or frame, and the tag
+stays taken. While it's retired, making a shot with it, asking to reserve it, moving a shot that has
+it and logging a frame that uses it get 409 `item_retired`, with the retired `items`, unless another
+refusal applies. It can still be released, and frames that use it can still be approved.
+
 ## Routes
 
 Send `Authorization: Bearer TOKEN`. Anyone who is signed in may use every GET, and `/healthz` needs
@@ -136,6 +143,7 @@ before each change is saved.
 - When a frame is logged, its shot has its set, puppets and faces reserved for the day that's saved
   with it, and each is in the stock as a set, or as that character's puppet or face. Working out that
   day from the clock and the time zone is only tested.
+- While an item is retired, no shot gains it or is moved with it, and no frame is logged with it.
 - Frames are logged in order. A retake only gains frames while it's open, and within its span.
 - A retake is of frames that have been logged, and no two open retakes share a frame.
 - A retake is approved only if its first frame matches the recorded continuity, as both are defined
@@ -160,8 +168,9 @@ is also checked as it runs.
 
 ### Proved of single functions
 
-- **Reserving.** A shot is saved as given if its items are in the stock and free on its days.
-  Otherwise it's refused, and nothing changes. The search for clashes finds only real ones, and
+- **Reserving.** A shot is saved as given if its items are in the stock and free on its days, and
+  none that's asked for is retired. Otherwise it's refused, and nothing changes.
+  The search for clashes finds only real ones, and
   finds them all unless it reaches 1,000. Making that shot from the request, counting the clashes and
   writing them into the refusal are only tested.
 - **Approving a retake.** In a shot that isn't canceled, an open retake that has all of its frames,

@@ -42,6 +42,25 @@ pub spec fn Frame.shows(self, item: Tag) -> Bool {
     or any _, figure in @setup.characters { figure.puppet == item or figure.face == item }
 }
 
+pub fn Frame.items(self) -> Set<Tag> {
+  claim every item: Tag { result.has(item) == @shows(item) }
+
+  var found = Set.of([@setup.set])
+  for _, figure in @setup.characters {
+    invariant every item: Tag {
+      found.has(item)
+        == (@setup.set == item or any character, done in @setup.characters {
+          not _rest.has(character) and (done.puppet == item or done.face == item)
+        })
+    }
+
+    found.add(figure.puppet)
+    found.add(figure.face)
+  }
+
+  found
+}
+
 // Says which take of a frame the shot uses. Until it has one, a frame is the original.
 pub data Approval { take_number: TakeNumber, supervisor: Text, approved_at: Moment }
 

@@ -154,6 +154,9 @@ fn log(
     if not unreserved.is_empty() { return refusals.not_reserved(unreserved) }
 
     frame = Frame { setup: new.setup, animator: tx.user_id, logged_at: tx.now, day }
+    retired = state.retired_among(frame.items())
+    if not retired.is_empty() { return refusals.item_retired(retired) }
+
     state.frames.insert((name, take_number, new.number), frame)
     http.json_of(201, reply_for(state, name, take_number, new.number))
   })

@@ -15,6 +15,8 @@ type BookingStep =
   | release(ShotName, Thing)
   | move(ShotName, Small, Small)
   | cancel(ShotName)
+  | retire(Thing)
+  | restore(Thing)
   | crash
 
 type BookingSteps = List<BookingStep> where it.size <= 24
@@ -37,12 +39,17 @@ test "reservations agree with a calendar that's checked day by day" (steps: Book
       _ = add_shot(cora, name, dates, [])
     }
 
+    var retired = List<Thing>()
     for step in steps {
       var wanted = copy model
       (name, reply, is_sensible) = match step {
         :reserve(shot, thing) => {
           wanted[Int(shot)].things.push_unique(thing)
-          (shot, cora.post("/shots/{shot}/items", `{"items":["` + thing.name + `"]}`), true)
+          (
+            shot,
+            cora.post("/shots/{shot}/items", `{"items":["` + thing.name + `"]}`),
+            not retired.has(thing),
+          )
         }
         :release(shot, thing) => {
           wanted[Int(shot)].things.retain(other => other != thing)
@@ -50,11 +57,22 @@ test "reservations agree with a calendar that's checked day by day" (steps: Book
         }
         :move(shot, first, last) => {
           wanted[Int(shot)].days = [1, 2, 3, 4].filter(day => first <= day <= last)
-          (shot, cora.put("/shots/{shot}/dates", march(first, last)), first <= last)
+          can_move = first <= last and not model[Int(shot)].things.any(thing => retired.has(thing))
+          (shot, cora.put("/shots/{shot}/dates", march(first, last)), can_move)
         }
         :cancel(shot) => {
           wanted[Int(shot)] = ModelShot { days: model[Int(shot)].days, is_canceled: true }
           (shot, cora.post("/shots/{shot}/cancel", ""), true)
+        }
+        :retire(thing) => {
+          expect cora.post("/items/{thing}/retire", "").status() == 200
+          retired.push_unique(thing)
+          continue
+        }
+        :restore(thing) => {
+          expect cora.post("/items/{thing}/restore", "").status() == 200
+          retired.retain(other => other != thing)
+          continue
         }
         :crash => {
           kill()

@@ -42,6 +42,11 @@ pub fn not_reserved(items: List<Tag>) -> Response {
   http.json(409, json.encode(ItemsRefusal { error: "not_reserved", message, items }))
 }
 
+pub fn item_retired(items: List<Tag>) -> Response {
+  message = "these items have been retired"
+  http.json(409, json.encode(ItemsRefusal { error: "item_retired", message, items }))
+}
+
 pub fn continuity_mismatch(frame: FrameNumber, differences: List<Difference>) -> Response {
   message = "the retake breaks continuity at frame {frame}, so put the setup right and restart it"
   http.json(409, json.encode(MismatchRefusal {

@@ -1,5 +1,6 @@
 // Items that have been taken out of use.
 import json
+import tasks
 import server/scenarios { kill, Reply, start }
 import ./scenes {
   add_shot, Crew, film_still_chase, frame, hire, is_refused, march, span, with_server,
@@ -65,5 +66,77 @@ test "a new item isn't retired, and can't be sent as retired" with scenarios {
     cora = hire("cora", "coordinator")
     expect cora.post("/items", `{"tag":"cave","kind":"set","is_retired":true}`).status() == 400
     expect cora.post("/items", `{"tag":"cave","kind":"set"}`).json_at("is_retired") == "false"
+  })
+}
+
+test "a refusal lists each retired item that was asked for, and no other" with scenarios {
+  with_server(() => {
+    Crew { cora, ani, sue } = film_still_chase()
+    for tag in ["forest", "fox-smile", "owl-1"] { _ = cora.post("/items/{tag}/retire", "") }
+    expect refuses_retired(ani.post(frames, frame(6)), ["forest", "fox-smile"])
+    _ = sue.post("/shots/chase/retakes", span(1, 1))
+    expect refuses_retired(ani.post("/shots/chase/retakes/1/frames", frame(1)), [
+      "forest", "fox-smile",
+    ])
+
+    // The shot already has these items and these dates.
+    again = cora.post("/shots/chase/items", `{"items":["owl-1","barn","forest","owl-1"]}`)
+    expect refuses_retired(again, ["forest", "owl-1"])
+    expect refuses_retired(cora.put("/shots/chase/dates", march(1, 1)), [
+      "forest", "fox-smile", "owl-1",
+    ])
+  })
+}
+
+test "every other refusal comes before that of a retired item" with scenarios {
+  with_server(() => {
+    Crew { cora, ani, .. } = film_still_chase()
+    _ = add_shot(cora, "nap", march(2, 2), ["fox-1"])
+    _ = cora.post("/items/fox-1/retire", "")
+    expect is_refused(add_shot(cora, "nap", next_year, ["fox-1"]), 409, "name_taken")
+    expect is_refused(add_shot(cora, "dream", next_year, ["fox-1", "moon"]), 422, "unknown_items")
+    expect is_refused(add_shot(cora, "dream", march(1, 1), ["fox-1"]), 409, "already_reserved")
+    expect is_refused(cora.put("/shots/chase/dates", march(1, 2)), 409, "already_reserved")
+
+    expect is_refused(ani.post(frames, frame(7)), 409, "wrong_frame")
+    expect is_refused(ani.post("/shots/nap/frames", frame(1)), 409, "not_scheduled")
+    expect is_refused(ani.post(frames, frame(6).replace("forest", "owl-1")), 422, "wrong_items")
+    _ = cora.delete("/shots/chase/items/forest")
+    expect is_refused(ani.post(frames, frame(6)), 409, "not_reserved")
+  })
+}
+
+test "a retired item can still be approved, released and removed as any other can" with scenarios {
+  with_server(() => {
+    Crew { cora, ani, sue } = film_still_chase()
+    _ = sue.post("/shots/chase/retakes", span(1, 1))
+    _ = ani.post("/shots/chase/retakes/1/frames", frame(1))
+    for tag in ["fox-1", "fox-2"] { _ = cora.post("/items/{tag}/retire", "") }
+    expect sue.post("/shots/chase/retakes/1/approve", "").status() == 200
+
+    expect is_refused(cora.delete("/items/fox-2"), 409, "item_reserved")
+    expect cora.delete("/shots/chase/items/fox-2").status() == 200
+    expect cora.delete("/items/fox-2").status() == 204
+    expect cora.post("/shots/chase/cancel", "").status() == 200
+    expect is_refused(cora.delete("/items/fox-1"), 409, "item_filmed")
+  })
+}
+
+test "an item that's retired as it's booked and filmed is used only if that's the reply"
+    with scenarios {
+  with_server(() => {
+    Crew { cora, ani, .. } = film_still_chase()
+    carl = hire("carl", "coordinator")
+    replies = simulate(only: [], () => tasks.map_index(3, i => match i {
+      0 => cora.post("/items/fox-1/retire", "")
+      1 => add_shot(carl, "sequel", next_year, ["fox-1"])
+      else => ani.post(frames, frame(6))
+    }))
+
+    expect replies[0].status() == 200
+    for (reply, path) in [(replies[1], "/shots/sequel"), (replies[2], "{frames}/6")] {
+      is_saved = ani.get(path).status() == 200
+      expect if is_saved { reply.status() == 201 } else { refuses_retired(reply, ["fox-1"]) }
+    }
   })
 }

@@ -69,6 +69,21 @@ fn frames_use_right_items(before: State, after: State) -> Bool {
   })
 }
 
+// A shot may keep a retired item, but only for the dates that it already had it.
+fn retired_items_stay_out_of_use(before: State, after: State) -> Bool {
+  after.shots.all_changes(before.shots, (_, old_shot, new_shot) => {
+    shot = new_shot else return true
+    shot.items.all(tag => {
+      (old_shot is some(was) and was.dates == shot.dates and was.items.has(tag))
+        or not after.is_retired(tag)
+    })
+  })
+    and after.frames.all_changes(before.frames, (_, _, new_frame) => {
+      frame = new_frame else return true
+      after.retired_among(frame.items()).is_empty()
+    })
+}
+
 fn only_supervisors_approve(before: State, after: State, user_id: Str) -> Bool {
   is_supervisor = before.role_of(user_id) == :supervisor
   after.approvals.all_changes(before.approvals, ((name, number), _, new_approval) => {

@@ -60,7 +60,8 @@ fn add(caller: SignedIn<Text>, request: Request, new: NewShot) -> Response {
       fail error.conflict("that name is taken", code: "name_taken")
     }
 
-    book(edit state, new.name, Shot { dates: new.dates, items: Set.of(new.items) }, 201)
+    shot = Shot { dates: new.dates, items: Set.of(new.items) }
+    book(edit state, new.name, shot, shot.items, 201)
   })
 }
 
@@ -71,7 +72,7 @@ fn reserve(caller: SignedIn<Text>, request: Request, name: Tag, more: MoreItems)
     access.permit(state, tx, :schedule)
     var shot = state.active_shot(name)
     shot.items.extend(more.items)
-    book(edit state, name, shot, 200)
+    book(edit state, name, shot, Set.of(more.items), 200)
   })
 }
 
@@ -80,14 +81,15 @@ fn release(caller: SignedIn<Text>, request: Request, name: Tag, item: Tag) -> Re
     access.permit(state, tx, :schedule)
     var shot = state.active_shot(name)
     if not shot.items.swap_remove(item) { fail error.not_found("the shot doesn't have that item") }
-    book(edit state, name, shot, 200)
+    book(edit state, name, shot, Set(), 200)
   })
 }
 
 fn reschedule(caller: SignedIn<Text>, request: Request, name: Tag, dates: Dates) -> Response {
   database.write(request, caller, (state, tx) => {
     access.permit(state, tx, :schedule)
-    book(edit state, name, Shot { ..state.active_shot(name), dates }, 200)
+    shot = Shot { ..state.active_shot(name), dates }
+    book(edit state, name, shot, shot.items, 200)
   })
 }
 
@@ -95,17 +97,25 @@ fn cancel(caller: SignedIn<Text>, request: Request, name: Tag) -> Response {
   database.write(request, caller, (state, tx) => {
     access.permit(state, tx, :schedule)
     canceled = Shot { dates: state.active_shot(name).dates, items: Set(), is_canceled: true }
-    book(edit state, name, canceled, 200)
+    book(edit state, name, canceled, Set(), 200)
   })
 }
 
 // Saves the shot if it can have all of its items for all of its dates, and otherwise says why not.
+// None of `asked_for` may be retired, but the shot can keep other items that are.
 // Changes run one at a time, so nobody can take an item between the test and the save.
-fn book(edit state: State, name: Tag, shot: Shot, status: http.Success) -> Response {
+fn book(
+  edit state: State,
+  name: Tag,
+  shot: Shot,
+  asked_for: Set<Tag>,
+  status: http.Success,
+) -> Response {
   // The rules on the data would allow a server that refused everything, or saved something else.
   spec is_in_stock = every item in shot.items { (old state).items.row(item) is not none }
+  spec is_usable = every item in asked_for { (old state).items.row(item)?.is_retired != true }
   claim succeeds
-  claim if is_in_stock and schedule.is_free((old state).shots, name, shot) {
+  claim if is_in_stock and is_usable and schedule.is_free((old state).shots, name, shot) {
     result.status == status
       and identical(state.shots.row(name), some(shot))
       and state.shots.differs_only_at((old state).shots, name)
@@ -120,6 +130,9 @@ fn book(edit state: State, name: Tag, shot: Shot, status: http.Success) -> Respo
   if not clashes.is_empty() {
     return refusals.already_reserved(clashes, schedule.count_clashes(state.shots, name, shot))
   }
+
+  retired = state.retired_among(asked_for)
+  if not retired.is_empty() { return refusals.item_retired(retired) }
 
   state.shots.put(name, shot)
   http.json_of(status, reply_for(name, shot))

@@ -100,6 +100,15 @@ pub fn State.is_filmed(self, tag: Tag) -> Bool {
   @frames.count_by(it => it.item, tag) > 0
 }
 
+fn State.is_retired(self, tag: Tag) -> Bool { @items.read(tag, item => item.is_retired) else false }
+
+// Returns those of these items that are retired, sorted by tag.
+pub fn State.retired_among(self, tags: Set<Tag>) -> List<Tag> {
+  claim result.is_empty() == every tag in tags { @items.row(tag)?.is_retired != true }
+
+  tags.filter(tag => @is_retired(tag)).keys().sorted()
+}
+
 // Returns the tags that aren't what the setup uses them as, such as an owl's face on a fox. This
 // also keeps one item from being in two places in a frame.
 pub fn State.wrong_items(self, setup: Setup) -> List<Tag> {
@@ -316,6 +325,12 @@ pub State is saved_state.Stored {
     kept_kinds =
       tx.keeps_rule("a frame uses each item as what it is", frames_use_right_items(before, after))
     proved require kept_kinds
+
+    kept_retired = tx.keeps_rule(
+      "a retired item isn't newly reserved or filmed",
+      retired_items_stay_out_of_use(before, after),
+    )
+    proved require kept_retired
 
     kept_by_supervisor = tx.keeps_rule(
       "only a supervisor approves, and only a frame that's been logged",

@@ -167,6 +167,27 @@ test "a frame uses each item as what it is" {
   expect log_frame("ani", frame(set: "fox-1")) == rule
 }
 
+test "a retired item isn't newly reserved or filmed" {
+  rule = "a retired item isn't newly reserved or filmed"
+  tag: Tag = each("forest", "fox-1", "fox-smile")
+  var before = studio()
+  before.shots.insert("nap", shot(7, 7, []))
+  retire(edit before, tag)
+  for (name, saved, broken) in [
+    (Tag("chase"), shot(1, 3, [tag, "cave"]), ""),
+    ("chase", shot(2, 4, ["cave"]), ""),
+    ("chase", shot(1, 4, [tag]), rule),
+    ("nap", shot(7, 7, [tag]), rule),
+    ("dream", shot(9, 9, [tag]), rule),
+  ] {
+    expect broken_rule(before, "cora", state => state.shots.put(name, saved)) == broken
+  }
+
+  key: FrameKey = each(("chase", original, 2), ("chase", 2, 1))
+  filmed = frame_of("fox", "fox-1", "fox-smile")
+  expect broken_rule(before, "ani", state => state.frames.insert(key, filmed)) == rule
+}
+
 // Returns the rule that's broken by approving this frame in the name of `supervisor`.
 fn approve(user_id: Str, supervisor: Str, number: FrameNumber) -> Text {
   approval = Approval { take_number: original, supervisor, approved_at: Moment.epoch() }
