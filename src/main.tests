@@ -5,7 +5,9 @@ import server/access_test { Customer }
 import server/request_search
 import server/scenarios { Reply, anonymous, as_user }
 import server/two_worlds
-import ./scenes { add_shot, admin, Crew, film_chase, frame, hire, march, span, with_server }
+import ./scenes {
+  add_shot, admin, Crew, film_chase, frame, hire, march, span, with_server, with_token,
+}
 
 test "the server won't start without an admin token that's hard to guess" with scenarios {
   (settings, reason): (List<Str>, Str) =
@@ -14,6 +16,30 @@ test "the server won't start without an admin token that's hard to guess" with s
     outcome = scenarios.run_command("")
     expect outcome.exit_code == 2 and outcome.stderr.contains(reason)
   })
+}
+
+fn expect_refused_at_start(token: Str) {
+  scenarios.run(main, autostart: false, settings: ["ADMIN_TOKEN={token}"], () => {
+    outcome = scenarios.run_command("")
+    expect outcome.exit_code == 2 and outcome.stderr.contains("ADMIN_TOKEN")
+    expect not (outcome.stdout + outcome.stderr).contains("0123456789")
+  })
+}
+
+fn expect_admin_signs_in(token: Str) {
+  scenarios.run(main, settings: ["ADMIN_TOKEN={token}"], () => {
+    sam = `{"name":"sam","role":"supervisor"}`
+    expect with_token("admin", token).post("/people", sam).status() == 201
+  })
+}
+
+test "the server won't start with a newline after the admin's token, or a space before it"
+    with scenarios {
+  expect_refused_at_start(each("0123456789abcdef0123\n", " 0123456789abcdef0123"))
+}
+
+test "the admin's token may have spaces inside it" with scenarios {
+  expect_admin_signs_in("correct horse battery staple")
 }
 
 // This runs many times, with a crash, a power loss, a full disk or a lost reply at each step.
