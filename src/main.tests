@@ -42,6 +42,27 @@ test "the admin's token may have spaces inside it" with scenarios {
   expect_admin_signs_in("correct horse battery staple")
 }
 
+// A header can't carry a control character, and loses the white space at its ends.
+test "whatever is in the admin's token, the server refuses to start or lets the admin in"
+    with scenarios {
+  set_time_limit(3m)
+
+  // These are a no-break space, a letter, three wide spaces, the line and paragraph separators,
+  // and an emoji.
+  others: List<Int> = [0xa0, 0xe9, 0x1680, 0x2003, 0x3000, 0x2028, 0x2029, 0x1f98a]
+  code = each(List.filled_by(0x9f, i => i + 1) + others)
+  is_never_allowed = code is 1..=0x1f | 0x7f..=0x9f | 0x2028 | 0x2029
+  is_space = code is 0x20 | 0xa0 | 0x1680 | 0x2003 | 0x3000
+
+  (start, end) = each(("", "0123456789abcdef"), ("0123456789", "abcdef"), ("0123456789abcdef", ""))
+  token = "{start}{Char.of(u32(code)) else panic("that's a character")}{end}"
+  if is_never_allowed or (is_space and (start == "" or end == "")) {
+    expect_refused_at_start(token)
+  } else {
+    expect_admin_signs_in(token)
+  }
+}
+
 // This runs many times, with a crash, a power loss, a full disk or a lost reply at each step.
 test "whatever fails, an item goes to one shot, and a shot that was confirmed keeps it"
     with scenarios {
