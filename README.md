@@ -11,9 +11,9 @@ NOTES.md has the finer rules.
     export ADMIN_TOKEN=$(python3 -c 'import secrets; print(secrets.token_hex(24))')
     tmp/main &
 
-| Setting | Meaning |
+| Environment variable | Meaning |
 |-|-|
-| `ADMIN_TOKEN` | Required, and at least 16 bytes. It signs in the admin, who hands out all other tokens |
+| `ADMIN_TOKEN` | It signs in the admin, who hands out all other tokens. The server won't start unless it has at least 16 bytes, with no white space at either end, and no line break or control character. Spaces inside it are fine |
 | `TIME_ZONE` | The studio's, such as `America/Los_Angeles`. It decides what day it is, and defaults to UTC |
 | `HOST`, `PORT` | Where it listens, by default 127.0.0.1 and 8080 |
 | `DATA` | The folder for its data, by default `data` |

@@ -1,8 +1,8 @@
 // Who is calling, and what they may change. Everyone who is signed in may read everything.
 import codec
 import error
-import keys
 import server/auth
+import server/config
 import server/http
 import server/saved_state { Tx }
 import ./state { admin_id, database, Role, State }
@@ -10,11 +10,8 @@ import ./state { admin_id, database, Role, State }
 // The library's ranks aren't used. A person's role is looked up inside each change.
 const rank = 0
 
-pub fn sign_in(admin_token: keys.Key, request: http.SignInRequest) -> auth.SignIn<Text> {
-  admin = auth.verify_key("{admin_id}", request.bearer(), admin_token) catch e {
-    return auth.key_unavailable(e)
-  }
-
+pub fn sign_in(admin_token: config.Tokens, request: http.SignInRequest) -> auth.SignIn<Text> {
+  admin = auth.verify_token(request.bearer(), admin_token)
   if admin is not none { return auth.by_proof(admin, rank) }
 
   auth.by_hash(request.bearer(), hash => {

@@ -1,10 +1,10 @@
 // Reserves a stop-motion studio's puppets, sets and faces for its shots, and keeps their
 // continuity. NOTES.md lists what must always hold, and `State.rules` in state.stet enforces it.
 import cores
-import keys { Keys }
 import settings
 import system
 import tzdata
+import unicode
 import zone { Zone }
 import server/config
 import server/http
@@ -14,7 +14,7 @@ import ./frames
 import ./people
 import ./retakes
 import ./shots
-import ./state { database }
+import ./state { admin_id, database }
 import ./stock
 
 fn add_routes(edit router: http.Router<Text>) {
@@ -26,13 +26,27 @@ fn add_routes(edit router: http.Router<Text>) {
   router.health("/healthz", () => true)
 }
 
-fn read_admin_token() -> keys.Key {
-  token = Keys.get("ADMIN_TOKEN") else fail settings.invalid("ADMIN_TOKEN", "is required")
-  if not keys.has_min_size(token, 16) {
+// A token that can't be sent in a header, just as it's written, would lock the admin out.
+fn read_admin_token() -> config.Tokens {
+  secret = settings.secret("ADMIN_TOKEN") else fail settings.invalid("ADMIN_TOKEN", "is required")
+  token = secret.expose()
+  if token.size < 16 {
     fail settings.invalid("ADMIN_TOKEN", "must have at least 16 bytes")
   }
 
-  token
+  if unicode.trim(token).size != token.size {
+    fail settings.invalid("ADMIN_TOKEN", "can't begin or end with white space, such as a newline")
+  }
+
+  if token.chars.any(is_control_or_line_break) {
+    fail settings.invalid("ADMIN_TOKEN", "can't hold a line break or a control character")
+  }
+
+  config.token_from_env("ADMIN_TOKEN", "{admin_id}")
+}
+
+fn is_control_or_line_break(char: Char) -> Bool {
+  Int(char) is 0..=0x1f | 0x7f..=0x9f | 0x2028 | 0x2029
 }
 
 fn main() {
