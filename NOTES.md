@@ -47,7 +47,8 @@
 - A retired item that no shot has and no frame uses can be removed, like any other.
 - If stored frames name a tag that isn't in the stock, it can be added, and is taken to be the
   object that they used.
-- A refusal lists the first 1,000 clashes, and its `clash_count` counts them all.
+- A refusal lists the first 1,000 clashes, and its `clash_count` counts them all. A clash is a pair
+  of a wanted item and another shot that has it on a wanted day.
 - A retake begins at the first frame that it replaces, so one of frames 10 to 20 is compared with
   frame 10, and not frame 9. How it joins the frame after its last is for the supervisor to judge.
 - A retake that was approved under an earlier rule stays approved, and counts like any other. One

@@ -169,10 +169,11 @@ is also checked as it runs.
 ### Proved of single functions
 
 - **Reserving.** A shot is saved as given if its items are in the stock and free on its days, and
-  none that's asked for is retired. Otherwise it's refused, and nothing changes.
-  The search for clashes finds only real ones, and
-  finds them all unless it reaches 1,000. Making that shot from the request, counting the clashes and
-  writing them into the refusal are only tested.
+  none that's asked for is retired. Otherwise it's refused, and nothing changes. The search for
+  clashes finds only real ones, and finds them all unless it reaches 1,000. The count of clashes is
+  exactly the number of pairs of a wanted item and another shot that has it on a wanted day. Making
+  that shot from the request, which refusal comes first, and writing the clashes, their count or the
+  retired items into it are only tested.
 - **Approving a retake.** In a shot that isn't canceled, an open retake that has all of its frames,
   with none at fault, is approved. If any is at fault, it's refused with the earliest and that frame's
   differences, and nothing changes. The route's check of the caller comes first, and that it lets a

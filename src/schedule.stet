@@ -114,8 +114,17 @@ fn clashes_with(holder: Tag, other: Shot, shot: Shot) -> List<Clash> {
 
 // Counts the clashes without making them, including those that there's no room to list.
 pub fn count_clashes(shots: Shots, name: Tag, shot: Shot) -> Int {
+  claim result == clashing_pairs(shots.contents(), name, shot)
+
   var count = 0
+  spec var left = shots.contents()
   for row in shots.all() {
+    invariant every holder: Tag { identical(left.get(holder), _rest.rows_left().get(holder)) }
+    invariant count + clashing_pairs(left, name, shot)
+      == clashing_pairs(shots.contents(), name, shot)
+
+    proof pairs_without(left, row.key(), name, shot)
+    spec left = left.without(row.key())
     if row.key() == name { continue }
     count += row.read(other => {
       if other.dates.overlaps(shot.dates) { count_shared(other.items, shot.items) } else { 0 }
@@ -125,7 +134,40 @@ pub fn count_clashes(shots: Shots, name: Tag, shot: Shot) -> Int {
   count
 }
 
+// The number of pairs of an item that `shot` wants, and another shot that has it on a wanted day.
+spec fn clashing_pairs(shots: SpecMap<Tag, Shot>, name: Tag, shot: Shot) -> Int {
+  shots.entry_list().sum(entry => if entry.key == name { 0 } else { items_held(entry.value, shot) })
+}
+
+// If two shots share any day, they share the later of their first days.
+spec fn items_held(other: Shot, shot: Shot) -> Int {
+  day = max(other.dates.first, shot.dates.first)
+  shot.items.keys().count(item => other.holds(item, day) and shot.holds(item, day))
+}
+
+proof fn pairs_without(shots: SpecMap<Tag, Shot>, holder: Tag, name: Tag, shot: Shot) {
+  claim if shots.get(holder) is some(other) {
+    clashing_pairs(shots.without(holder), name, shot)
+      == clashing_pairs(shots, name, shot)
+        - if holder == name { 0 } else { items_held(other, shot) }
+  }
+}
+
 // Visits only the smaller set.
 fn count_shared(a: Set<Tag>, b: Set<Tag>) -> Int {
+  claim result == b.keys().count(item => a.has(item))
+
+  proof shares_no_more(a, b)
+  proof shares_no_more(b, a)
   if a.size <= b.size { a.count(item => b.has(item)) } else { b.count(item => a.has(item)) }
+}
+
+proof fn shares_no_more(a: Set<Tag>, b: Set<Tag>) {
+  claim a.keys().count(item => b.has(item)) <= b.keys().count(item => a.has(item))
+
+  pigeonhole(
+    a.keys().filter(item => b.has(item)),
+    item => item,
+    b.keys().filter(item => a.has(item)),
+  )
 }

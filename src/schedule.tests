@@ -29,3 +29,31 @@ test "the search for clashes takes little memory, however many there are" {
   // A shot that's being changed doesn't clash with what it was.
   expect count_clashes(shots, "rival-0", wanted) == (rivals - 1) * shared
 }
+
+type Day = Int where 0 <= it <= 3
+type SetNumber = Int where 0 <= it <= 4
+data Booking { days: (Day, Day), sets: Set<SetNumber> }
+
+fn Booking.has(self, set: Int, day: Int) -> Bool {
+  @sets.any(it => it == set) and min(@days.0, @days.1) <= day <= max(@days.0, @days.1)
+}
+
+fn Booking.shot(self) -> Shot {
+  dates = Dates { first: nth_day(min(@days.0, @days.1)), last: nth_day(max(@days.0, @days.1)) }
+  Shot { dates, items: Set.of(@sets.map(set => Tag("set-{set}"))) }
+}
+
+test "the count of clashes is that of a calendar that's checked day by day" (
+  wanted: Booking,
+  rivals: List<Booking>,
+) {
+  var shots: Shots = store.Table(), pairs = 0
+  for i, rival in rivals {
+    shots.insert(Tag("rival-{i}"), rival.shot())
+    for set in 0..=4 {
+      if [0, 1, 2, 3].any(day => rival.has(set, day) and wanted.has(set, day)) { pairs += 1 }
+    }
+  }
+
+  expect count_clashes(shots, "wanted", wanted.shot()) == pairs
+}

@@ -24,6 +24,18 @@ test "an item can't be in two shots on one day, and the refusal says who has it"
   })
 }
 
+test "a refusal counts only the items that clash" with scenarios {
+  with_server(() => {
+    Crew { cora, .. } = open_studio()
+    _ = add_shot(cora, "chase", march(1, 1), ["forest", "fox-1", "fox-smile"])
+    refusal = add_shot(cora, "nap", march(1, 1), ["forest", "barn"])
+    expect is_refused(refusal, 409, "already_reserved")
+    expect refusal.json_at("clashes")
+      == `[{"item":"forest","shot":"chase","dates":` + march(1, 1) + "}]"
+    expect refusal.int_at("clash_count") == 1
+  })
+}
+
 test "more items are reserved all together or not at all" with scenarios {
   with_server(() => {
     Crew { cora, ani, .. } = open_studio()
