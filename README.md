@@ -191,4 +191,5 @@ That's everything else, including signing in, what the routes read and reply, an
 requests are accepted. The server is compared with plain models of reserving, of filming with several
 retakes under way, and of what a refusal lists. The tests also cover simultaneous requests, crashes
 and disk faults, and test/run.py takes the longest shot, the largest setup and millions of clashes
-through the built program.
+through the built program. slow/run.py, which is run by hand, adds a look-alike in the longest
+retake's last frame, and thousands of retired items.

@@ -46,9 +46,9 @@ def hire(name, role):
     return Client(Client(ADMIN).expect(201, "POST", "/people", {"name": name, "role": role})["token"])
 
 
-def frame(number, pose):
+def frame(number, pose, puppet="fox-1"):
     position = {"x": 100, "y": -40.5, "z": 0}
-    fox = {"puppet": "fox-1", "face": "fox-smile", "position": position, "facing": 90, "pose": pose}
+    fox = {"puppet": puppet, "face": "fox-smile", "position": position, "facing": 90, "pose": pose}
     return {"number": number, "setup": {"set": "forest", "characters": {"fox": fox}}}
 
 
@@ -63,6 +63,13 @@ def race_for_one_set(cora):
 
     with ThreadPoolExecutor(32) as pool:
         assert sorted(pool.map(ask, range(32))) == [201] + [409] * 31
+
+
+def schedule_chase(cora):
+    cora.expect(201, "POST", "/items", {"tag": "forest", "kind": "set"})
+    cora.expect(201, "POST", "/items", {"tag": "fox-1", "kind": "puppet", "character": "fox"})
+    cora.expect(201, "POST", "/items", {"tag": "fox-smile", "kind": "face", "character": "fox"})
+    cora.expect(201, "POST", "/shots", {"name": "chase", "dates": ALWAYS, "items": ["forest", "fox-1", "fox-smile"]})
 
 
 def retake_the_longest_shot(ani, sue):
@@ -108,6 +115,14 @@ def refuse_millions_of_clashes(cora):
         assert (len(refusal["clashes"]), refusal["clash_count"]) == (1_000, rivals * len(faces))
 
 
+def refuse_to_lock_the_admin_out():
+    for token in [f"{ADMIN}\n".encode(), f" {ADMIN}".encode(), ADMIN.encode() + b"\xff"]:
+        environment = {**os.environb, b"ADMIN_TOKEN": token}
+        ended = subprocess.run([os.environ["PROGRAM"]], env=environment, capture_output=True, timeout=60)
+        assert ended.returncode == 2 and b"ADMIN_TOKEN" in ended.stderr, ended
+        assert ADMIN.encode() not in ended.stdout + ended.stderr
+
+
 def count_retaken_frames(client):
     count, cursor = 0, ""
     while cursor is not None:
@@ -117,26 +132,29 @@ def count_retaken_frames(client):
     return count
 
 
-server = start()
-try:
-    cora, ani, sue = hire("cora", "coordinator"), hire("ani", "animator"), hire("sue", "supervisor")
-    race_for_one_set(cora)
-
-    cora.expect(201, "POST", "/items", {"tag": "forest", "kind": "set"})
-    cora.expect(201, "POST", "/items", {"tag": "fox-1", "kind": "puppet", "character": "fox"})
-    cora.expect(201, "POST", "/items", {"tag": "fox-smile", "kind": "face", "character": "fox"})
-    cora.expect(201, "POST", "/shots", {"name": "chase", "dates": ALWAYS, "items": ["forest", "fox-1", "fox-smile"]})
-    retake_the_longest_shot(ani, sue)
-    refuse_the_largest_setup(ani, sue)
-    refuse_millions_of_clashes(cora)
-
-    # It's all really on the disk.
-    server.kill()
-    server.wait()
+def main():
+    refuse_to_lock_the_admin_out()
     server = start()
-    assert count_retaken_frames(Client(sue.token)) == LONGEST_SHOT
+    try:
+        cora, ani, sue = hire("cora", "coordinator"), hire("ani", "animator"), hire("sue", "supervisor")
+        race_for_one_set(cora)
 
-    server.terminate()
-    assert server.wait(30) == 0
-finally:
-    server.kill()
+        schedule_chase(cora)
+        retake_the_longest_shot(ani, sue)
+        refuse_the_largest_setup(ani, sue)
+        refuse_millions_of_clashes(cora)
+
+        # It's all really on the disk.
+        server.kill()
+        server.wait()
+        server = start()
+        assert count_retaken_frames(Client(sue.token)) == LONGEST_SHOT
+
+        server.terminate()
+        assert server.wait(30) == 0
+    finally:
+        server.kill()
+
+
+if __name__ == "__main__":
+    main()
