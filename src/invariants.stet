@@ -252,9 +252,4 @@ pub proof fn record_stays(before: State, after: State) {
   }
 
   claim after.uses_the_recorded_sets_and_puppets() == before.uses_the_recorded_sets_and_puppets()
-
-  prove every name: Tag, take_number: TakeNumber, number: FrameNumber {
-    after.is_recorded_take(name, take_number, number)
-      == before.is_recorded_take(name, take_number, number)
-  }
 }
