@@ -119,8 +119,8 @@ To retry a write safely, send it with an `Idempotency-Key` header.
 
 - A retake begins at the first frame that it replaces. Nothing compares its last frame with the one
   that follows, so the supervisor has to judge that join.
-- Nobody may overrule a mismatch. If a puppet is broken for good, its shot is filmed again as a new
-  shot.
+- Nobody may overrule a mismatch. If a retake would need a puppet that's broken for good, the shot is
+  filmed again as a new one.
 - A freed item may go to another shot on the same day. Both can then have frames of it from that day,
   and only the second still shows the reservation.
 - A request's body has 64 KiB at most, which is roughly 80 characters of 40 joints, and a larger one

@@ -183,6 +183,7 @@ spec fn cuts_in(before: State, after: State, name: Tag, retake: RetakeNumber, sp
     }
 }
 
+// The retake becomes the record for its later frames, and every other frame's stays as it was.
 proof fn record_after_cut(
   before: State,
   after: State,
@@ -207,6 +208,7 @@ pub spec fn keeps_continuity(before: State, after: State) -> Bool {
     and retakes_never_creep(before, after)
 }
 
+// It's enough that the first frame matches the record, and the others keep their sets and puppets.
 pub proof fn cut_keeps_continuity(
   before: State,
   after: State,

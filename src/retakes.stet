@@ -5,9 +5,7 @@ import server/http { Request, Response, SignedIn }
 import server/verbs { Verbs }
 import ./access
 import ./continuity { Difference, Setup }
-import ./film {
-  Approval, Frame, FrameNumber, TakeNumber, original, Retake, RetakeNumber, Span, Status,
-}
+import ./film { Approval, FrameNumber, original, Retake, RetakeNumber, Span, Status, TakeNumber }
 import ./pages { Page, Wanted }
 import ./refusals
 import ./state { cut_keeps_continuity, database, keeps_continuity, record_stays, State }
@@ -205,6 +203,7 @@ fn add_retake(edit state: State, name: Tag, span: Span) -> Response {
 
 // ## What it means for a retake's frame to be at fault
 
+// The first frame is compared with the recorded continuity, and a later one with the frame in use.
 spec fn is_compared_with(
   state: State,
   name: Tag,
