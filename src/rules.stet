@@ -21,7 +21,7 @@ fn only_coordinators_schedule(before: State, after: State, user_id: Str) -> Bool
 fn no_shots_clash(before: State, after: State) -> Bool {
   after.shots.all_changes(before.shots, (name, _, new_shot) => {
     shot = new_shot else return true
-    schedule.clashes(after.shots, name, shot).is_empty()
+    schedule.clashes(after.shots, name, shot.own_run()).is_empty()
   })
 }
 

@@ -19,7 +19,7 @@ test "the search for clashes takes little memory, however many there are" {
   }
 
   dates = Dates { first: nth_day(0), last: nth_day(rivals - 1) }
-  wanted = Shot { dates, items: numbered_sets(shared) }
+  wanted = Run { dates, items: numbered_sets(shared) }
   little = tasks.Limits { memory: 1 << 20 }
   expect tasks.isolated(limits: little, () => clashes(shots, "wanted", wanted).size)
     == min(rivals * shared, 1_000)
@@ -55,5 +55,5 @@ test "the count of clashes is that of a calendar that's checked day by day" (
     }
   }
 
-  expect count_clashes(shots, "wanted", wanted.shot()) == pairs
+  expect count_clashes(shots, "wanted", wanted.shot().own_run()) == pairs
 }

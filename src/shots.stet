@@ -7,7 +7,7 @@ import server/verbs { Verbs }
 import ./access
 import ./pages { Page, PageSize }
 import ./refusals
-import ./schedule { Dates, Shot }
+import ./schedule { Dates, Run, Shot }
 import ./state { database, State }
 import ./tags { Tag }
 
@@ -61,7 +61,7 @@ fn add(caller: SignedIn<Text>, request: Request, new: NewShot) -> Response {
     }
 
     shot = Shot { dates: new.dates, items: Set.of(new.items) }
-    book(edit state, new.name, shot, shot.items, 201)
+    save(edit state, new.name, shot, shot.items, 201)
   })
 }
 
@@ -72,7 +72,7 @@ fn reserve(caller: SignedIn<Text>, request: Request, name: Tag, more: MoreItems)
     access.permit(state, tx, :schedule)
     var shot = state.active_shot(name)
     shot.items.extend(more.items)
-    book(edit state, name, shot, Set.of(more.items), 200)
+    save(edit state, name, shot, Set.of(more.items), 200)
   })
 }
 
@@ -81,7 +81,7 @@ fn release(caller: SignedIn<Text>, request: Request, name: Tag, item: Tag) -> Re
     access.permit(state, tx, :schedule)
     var shot = state.active_shot(name)
     if not shot.items.swap_remove(item) { fail error.not_found("the shot doesn't have that item") }
-    book(edit state, name, shot, Set(), 200)
+    save(edit state, name, shot, Set(), 200)
   })
 }
 
@@ -89,7 +89,7 @@ fn reschedule(caller: SignedIn<Text>, request: Request, name: Tag, dates: Dates)
   database.write(request, caller, (state, tx) => {
     access.permit(state, tx, :schedule)
     shot = Shot { ..state.active_shot(name), dates }
-    book(edit state, name, shot, shot.items, 200)
+    save(edit state, name, shot, shot.items, 200)
   })
 }
 
@@ -97,14 +97,14 @@ fn cancel(caller: SignedIn<Text>, request: Request, name: Tag) -> Response {
   database.write(request, caller, (state, tx) => {
     access.permit(state, tx, :schedule)
     canceled = Shot { dates: state.active_shot(name).dates, items: Set(), is_canceled: true }
-    book(edit state, name, canceled, Set(), 200)
+    save(edit state, name, canceled, Set(), 200)
   })
 }
 
 // Saves the shot if it can have all of its items for all of its dates, and otherwise says why not.
 // None of `asked_for` may be retired, but the shot can keep other items that are.
 // Changes run one at a time, so nobody can take an item between the test and the save.
-fn book(
+fn save(
   edit state: State,
   name: Tag,
   shot: Shot,
@@ -112,10 +112,8 @@ fn book(
   status: http.Success,
 ) -> Response {
   // The rules on the data would allow a server that refused everything, or saved something else.
-  spec is_in_stock = every item in shot.items { (old state).items.row(item) is not none }
-  spec is_usable = every item in asked_for { (old state).items.row(item)?.is_retired != true }
   claim succeeds
-  claim if is_in_stock and is_usable and schedule.is_free((old state).shots, name, shot) {
+  claim if can_reserve(old state, name, shot.own_run(), asked_for) {
     result.status == status
       and identical(state.shots.row(name), some(shot))
       and state.shots.differs_only_at((old state).shots, name)
@@ -123,17 +121,32 @@ fn book(
     result.status is 409 | 422 and identical(state, old state)
   }
 
-  unknown = shot.items.filter(item => not state.items.has(item)).keys()
+  if refusal_to_reserve(state, name, shot.own_run(), asked_for) is some(refusal) { return refusal }
+  state.shots.put(name, shot)
+  http.json_of(status, reply_for(name, shot))
+}
+
+// Says why the shot can't have all of the wanted items for all of the wanted dates, if it can't.
+pub fn refusal_to_reserve(state: State, name: Tag, wanted: Run, asked_for: Set<Tag>) -> Response? {
+  claim (result is none) == can_reserve(state, name, wanted, asked_for)
+  claim if result is some(refusal) { refusal.status is 409 | 422 }
+
+  unknown = wanted.items.filter(item => not state.items.has(item)).keys()
   if not unknown.is_empty() { return refusals.unknown_items(unknown) }
 
-  clashes = schedule.clashes(state.shots, name, shot)
+  clashes = schedule.clashes(state.shots, name, wanted)
   if not clashes.is_empty() {
-    return refusals.already_reserved(clashes, schedule.count_clashes(state.shots, name, shot))
+    return refusals.already_reserved(clashes, schedule.count_clashes(state.shots, name, wanted))
   }
 
   retired = state.retired_among(asked_for)
   if not retired.is_empty() { return refusals.item_retired(retired) }
 
-  state.shots.put(name, shot)
-  http.json_of(status, reply_for(name, shot))
+  none
+}
+
+pub spec fn can_reserve(state: State, name: Tag, wanted: Run, asked_for: Set<Tag>) -> Bool {
+  (every item in wanted.items { state.items.row(item) is not none })
+    and (every item in asked_for { state.items.row(item)?.is_retired != true })
+    and schedule.is_free(state.shots, name, wanted)
 }
