@@ -21,8 +21,12 @@ fn only_coordinators_schedule(before: State, after: State, user_id: Str) -> Bool
 fn no_shots_clash(before: State, after: State) -> Bool {
   after.shots.all_changes(before.shots, (name, _, new_shot) => {
     shot = new_shot else return true
-    schedule.clashes(after.shots, name, shot.own_run()).is_empty()
+    schedule.clashes(after.shots, after.bookings, name, shot.own_run()).is_empty()
   })
+    and after.bookings.all_changes(before.bookings, ((name, _), _, new_booking) => {
+      booking = new_booking else return true
+      schedule.clashes(after.shots, after.bookings, name, booking).is_empty()
+    })
 }
 
 // This can be broken from either side, by saving a shot or by editing the stock.

@@ -7,6 +7,7 @@ import ./tags { Tag }
 // Both days are included.
 pub data Dates { first: Date, last: Date } where first <= last, "can't end before they begin"
 pub Dates is Json
+pub Dates is Ordered  // by first day, and then by last
 
 pub fn Dates.has(self, day: Date) -> Bool { @first <= day <= @last }
 
@@ -19,7 +20,7 @@ pub spec fn Run.holds(self, item: Tag, day: Date) -> Bool {
   @items.has(item) and @dates.first <= day <= @dates.last
 }
 
-// A shot has each of its items for all of its dates.
+// A shot's own dates and items are one run, and each of its bookings is another.
 pub data Shot { dates: Dates, items: Set<Tag>, is_canceled: Bool = false }
   where not is_canceled or items.is_empty()
 
@@ -27,25 +28,58 @@ pub fn Shot.own_run(self) -> Run { Run { dates: @dates, items: @items } }
 
 pub type Shots = store.Table<Tag, Shot>
 
+pub type BookingNumber = Int where 1 <= it
+
+// By shot and number.
+pub type Bookings = store.Table<(Tag, BookingNumber), Run>
+
 pub spec fn Shot.holds(self, item: Tag, day: Date) -> Bool {
   @items.has(item) and @dates.first <= day <= @dates.last
 }
 
+// The shot has the item on that day, however it came by it.
+pub spec fn has_item(shots: Shots, bookings: Bookings, name: Tag, item: Tag, day: Date) -> Bool {
+  shots.row(name) is some(shot)
+    and (shot.holds(item, day) or any number: BookingNumber {
+      bookings.row((name, number)) is some(booking) and booking.holds(item, day)
+    })
+}
+
 // The harm that reserving has to prevent. It's stated day by day, and doesn't rely on `overlaps`.
-pub spec fn has_no_double_booking(shots: Shots) -> Bool {
+pub spec fn has_no_double_booking(shots: Shots, bookings: Bookings) -> Bool {
   every one: Tag, other: Tag, item: Tag, day: Date {
-    if shots.row(one) is some(a) and shots.row(other) is some(b) {
-      if a.holds(item, day) and b.holds(item, day) { one == other }
+    if has_item(shots, bookings, one, item, day) and has_item(shots, bookings, other, item, day) {
+      one == other
     }
   }
 }
 
 // No other shot has any of the wanted items on any of the wanted days.
-pub spec fn is_free(shots: Shots, name: Tag, wanted: Run) -> Bool {
+pub spec fn is_free(shots: Shots, bookings: Bookings, name: Tag, wanted: Run) -> Bool {
   every holder: Tag, item: Tag, day: Date {
-    if holder != name and shots.row(holder) is some(other) {
-      not (other.holds(item, day) and wanted.holds(item, day))
+    if holder != name and wanted.holds(item, day) {
+      not has_item(shots, bookings, holder, item, day)
     }
+  }
+}
+
+// Returns the wanted items that this shot has on any of the wanted days, each with the dates of the
+// earliest run that holds it then.
+pub fn held_by(name: Tag, shot: Shot, bookings: Bookings, wanted: Run) -> Map<Tag, Dates> {
+  var held = Map<Tag, Dates>()
+  note_run(edit held, shot.dates, shot.items, wanted)
+  for row in bookings.all().under(name) {
+    row.read(booking => note_run(edit held, booking.dates, booking.items, wanted))
+  }
+
+  held
+}
+
+fn note_run(edit held: Map<Tag, Dates>, dates: Dates, items: Set<Tag>, wanted: Run) {
+  if not dates.overlaps(wanted.dates) { return }
+  for item in items.intersection(wanted.items) {
+    edit earliest = held.get_or_insert(item, dates)
+    if dates < earliest { earliest = dates }
   }
 }
 
@@ -56,44 +90,33 @@ pub data Clash is Json { item: Tag, shot: Tag, dates: Dates }
 const max_clashes_listed = 1_000
 
 // Returns what stands in the way of giving `wanted` to the shot `name`, up to `max_clashes_listed`.
-pub fn clashes(shots: Shots, name: Tag, wanted: Run) -> List<Clash> {
+pub fn clashes(shots: Shots, bookings: Bookings, name: Tag, wanted: Run) -> List<Clash> {
   claim result.size <= max_clashes_listed
 
   // Unless the list is full, every item that another shot has on one of these days is reported.
   claim every holder: Tag, item: Tag, day: Date {
-    if result.size < max_clashes_listed and holder != name and shots.row(holder) is some(other) {
-      if other.holds(item, day) and wanted.holds(item, day) {
-        result.has(Clash { item, shot: holder, dates: other.dates })
+    if result.size < max_clashes_listed and holder != name {
+      if has_item(shots, bookings, holder, item, day) and wanted.holds(item, day) {
+        any clash in result { clash.item == item and clash.shot == holder }
       }
     }
   }
 
   // Nothing else is, so an item that's free can always be reserved.
   claim every clash in result {
-    spec day = max(clash.dates.first, wanted.dates.first)
     clash.shot != name
       and shots.row(clash.shot) is some(other)
-      and other.dates == clash.dates
-      and other.holds(clash.item, day)
-      and wanted.holds(clash.item, day)
+      and is_earliest_run(clash.shot, other, bookings, wanted, clash.item, clash.dates)
   }
 
-  claim result.is_empty() == is_free(shots, name, wanted)
+  claim result.is_empty() == is_free(shots, bookings, name, wanted)
 
   var found = List<Clash>()
   for row in shots.all() {
-    invariant every holder: Tag, item: Tag {
-      if holder != name
-          and shots.row(holder) is some(other)
-          and _rest.rows_left().get(holder) is none {
-        if other.dates.overlaps(wanted.dates) and other.items.has(item) and wanted.items.has(item) {
-          found.has(Clash { item, shot: holder, dates: other.dates })
-        }
-      }
-    }
-
-    if row.key() == name { continue }
-    more = row.read(other => clashes_with(row.key(), other, wanted))
+    holder = row.key()
+    if holder == name { continue }
+    held = row.read(other => held_by(holder, other, bookings, wanted))
+    more = held.map((item, dates) => Clash { item, shot: holder, dates })
     room = max_clashes_listed - found.size
     if more.size >= room { return found + more[..room] }
     found += more
@@ -102,66 +125,32 @@ pub fn clashes(shots: Shots, name: Tag, wanted: Run) -> List<Clash> {
   found
 }
 
-fn clashes_with(holder: Tag, other: Shot, wanted: Run) -> List<Clash> {
-  claim every item: Tag {
-    if other.dates.overlaps(wanted.dates) and other.items.has(item) and wanted.items.has(item) {
-      result.has(Clash { item, shot: holder, dates: other.dates })
-    }
-  }
-
-  claim every clash in result {
-    clash.shot == holder
-      and clash.dates == other.dates
-      and other.dates.overlaps(wanted.dates)
-      and other.items.has(clash.item)
-      and wanted.items.has(clash.item)
-  }
-
-  if not other.dates.overlaps(wanted.dates) { return [] }
-  other.items.intersection(wanted.items)
-    .map(item => Clash { item, shot: holder, dates: other.dates })
-}
-
 // Counts the clashes without making them, including those that there's no room to list.
-pub fn count_clashes(shots: Shots, name: Tag, wanted: Run) -> Int {
-  claim result == clashing_pairs(shots.contents(), name, wanted)
+pub fn count_clashes(shots: Shots, bookings: Bookings, name: Tag, wanted: Run) -> Int {
+  claim result == clashing_pairs(shots.contents(), bookings, name, wanted)
 
   var count = 0
   spec var left = shots.contents()
   for row in shots.all() {
     invariant every holder: Tag { identical(left.get(holder), _rest.rows_left().get(holder)) }
-    invariant count + clashing_pairs(left, name, wanted)
-      == clashing_pairs(shots.contents(), name, wanted)
+    invariant count + clashing_pairs(left, bookings, name, wanted)
+      == clashing_pairs(shots.contents(), bookings, name, wanted)
 
-    proof pairs_without(left, row.key(), name, wanted)
+    proof pairs_without(left, row.key(), bookings, name, wanted)
     spec left = left.without(row.key())
     if row.key() == name { continue }
-    count += row.read(other => {
-      if other.dates.overlaps(wanted.dates) { count_shared(other.items, wanted.items) } else { 0 }
-    })
+    count += row.read(other => count_held(row.key(), other, bookings, wanted))
   }
 
   count
 }
 
-// The number of pairs of a wanted item, and another shot that has it on a wanted day.
-spec fn clashing_pairs(shots: SpecMap<Tag, Shot>, name: Tag, wanted: Run) -> Int {
-  shots.entry_list()
-    .sum(entry => if entry.key == name { 0 } else { items_held(entry.value, wanted) })
-}
+// With only one run, no item can be counted twice, so there's no need to collect them.
+fn count_held(name: Tag, shot: Shot, bookings: Bookings, wanted: Run) -> Int {
+  claim result == items_held(name, shot, bookings, wanted)
 
-// If two runs share any day, they share the later of their first days.
-spec fn items_held(other: Shot, wanted: Run) -> Int {
-  day = max(other.dates.first, wanted.dates.first)
-  wanted.items.keys().count(item => other.holds(item, day) and wanted.holds(item, day))
-}
-
-proof fn pairs_without(shots: SpecMap<Tag, Shot>, holder: Tag, name: Tag, wanted: Run) {
-  claim if shots.get(holder) is some(other) {
-    clashing_pairs(shots.without(holder), name, wanted)
-      == clashing_pairs(shots, name, wanted)
-        - if holder == name { 0 } else { items_held(other, wanted) }
-  }
+  if bookings.count_under(name) > 0 { return held_by(name, shot, bookings, wanted).size }
+  if shot.dates.overlaps(wanted.dates) { count_shared(shot.items, wanted.items) } else { 0 }
 }
 
 // Visits only the smaller set.
@@ -181,4 +170,72 @@ proof fn shares_no_more(a: Set<Tag>, b: Set<Tag>) {
     item => item,
     b.keys().filter(item => a.has(item)),
   )
+}
+
+// ## What a clash is
+
+// The shot has a run on these dates that holds the item, which is wanted on one of them. If two
+// runs share any day, they share the later of their first days.
+spec fn is_in_the_way(
+  name: Tag,
+  shot: Shot,
+  bookings: Bookings,
+  wanted: Run,
+  item: Tag,
+  dates: Dates,
+) -> Bool {
+  day = max(dates.first, wanted.dates.first)
+  wanted.holds(item, day)
+    and ((shot.dates == dates and shot.holds(item, day)) or any number: BookingNumber {
+      bookings.row((name, number)) is some(booking)
+        and booking.dates == dates
+        and booking.holds(item, day)
+    })
+}
+
+spec fn is_earliest_run(
+  name: Tag,
+  shot: Shot,
+  bookings: Bookings,
+  wanted: Run,
+  item: Tag,
+  dates: Dates,
+) -> Bool {
+  is_in_the_way(name, shot, bookings, wanted, item, dates) and every other: Dates {
+    if is_in_the_way(name, shot, bookings, wanted, item, other) {
+      dates.first < other.first or (dates.first == other.first and dates.last <= other.last)
+    }
+  }
+}
+
+// The number of pairs of a wanted item, and another shot that has it on a wanted day.
+spec fn clashing_pairs(
+  shots: SpecMap<Tag, Shot>,
+  bookings: Bookings,
+  name: Tag,
+  wanted: Run,
+) -> Int {
+  shots.entry_list().sum(entry => {
+    if entry.key == name { 0 } else { items_held(entry.key, entry.value, bookings, wanted) }
+  })
+}
+
+spec fn items_held(name: Tag, shot: Shot, bookings: Bookings, wanted: Run) -> Int {
+  wanted.items.keys().count(item => {
+    any dates: Dates { is_in_the_way(name, shot, bookings, wanted, item, dates) }
+  })
+}
+
+proof fn pairs_without(
+  shots: SpecMap<Tag, Shot>,
+  holder: Tag,
+  bookings: Bookings,
+  name: Tag,
+  wanted: Run,
+) {
+  claim if shots.get(holder) is some(other) {
+    clashing_pairs(shots.without(holder), bookings, name, wanted)
+      == clashing_pairs(shots, bookings, name, wanted)
+        - if holder == name { 0 } else { items_held(holder, other, bookings, wanted) }
+  }
 }

@@ -134,9 +134,12 @@ pub fn refusal_to_reserve(state: State, name: Tag, wanted: Run, asked_for: Set<T
   unknown = wanted.items.filter(item => not state.items.has(item)).keys()
   if not unknown.is_empty() { return refusals.unknown_items(unknown) }
 
-  clashes = schedule.clashes(state.shots, name, wanted)
+  clashes = schedule.clashes(state.shots, state.bookings, name, wanted)
   if not clashes.is_empty() {
-    return refusals.already_reserved(clashes, schedule.count_clashes(state.shots, name, wanted))
+    return refusals.already_reserved(
+      clashes,
+      schedule.count_clashes(state.shots, state.bookings, name, wanted),
+    )
   }
 
   retired = state.retired_among(asked_for)
@@ -148,5 +151,5 @@ pub fn refusal_to_reserve(state: State, name: Tag, wanted: Run, asked_for: Set<T
 pub spec fn can_reserve(state: State, name: Tag, wanted: Run, asked_for: Set<Tag>) -> Bool {
   (every item in wanted.items { state.items.row(item) is not none })
     and (every item in asked_for { state.items.row(item)?.is_retired != true })
-    and schedule.is_free(state.shots, name, wanted)
+    and schedule.is_free(state.shots, state.bookings, name, wanted)
 }

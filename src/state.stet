@@ -8,7 +8,7 @@ import server/saved_state { Tx }
 import server/store
 import ./continuity { Setup }
 import ./film { Approvals, Frame, FrameNumber, original, Retake, RetakeNumber, Span, TakeNumber }
-import ./schedule { has_no_double_booking, Shot, Shots }
+import ./schedule { Bookings, has_no_double_booking, Shot, Shots }
 import ./tags { Tag }
 
 // The admin isn't stored. This id isn't a Tag, so no person can have it.
@@ -67,6 +67,7 @@ pub type State {
   pub people: store.Table<Tag, Person, store.InMemory, PersonIndexes> = store.Table(),
   pub items: store.Table<Tag, Item> = store.Table(),
   pub shots: Shots = store.Table(),
+  pub bookings: Bookings = store.Table(),
   pub frames: store.Table<FrameKey, Frame, store.InMemory, FrameIndexes> = store.Table(),
   pub retakes: store.Table<(Tag, RetakeNumber), Retake> = store.Table(),
   pub approvals: Approvals = store.Table(),
@@ -74,7 +75,9 @@ pub type State {
 
 pub State is store.Tables
 
-pub proof fn new_studio_has_no_double_booking() { claim has_no_double_booking(State {}.shots) }
+pub proof fn new_studio_has_no_double_booking() {
+  claim has_no_double_booking(State {}.shots, State {}.bookings)
+}
 
 pub const database = saved_state.Database<State>.new()
 
@@ -271,7 +274,7 @@ pub State is saved_state.Stored {
   // This runs after every change, whichever route made it. If a rule is broken, nothing is saved.
   fn rules(before: State, after: State, edit tx: Tx) {
     // A new table won't compile until it's listed here.
-    State { people: _, items: _, shots, frames, retakes: _, approvals: _ } = after
+    State { people: _, items: _, shots, bookings, frames, retakes: _, approvals: _ } = after
     user_id = copy tx.user_id
 
     kept_by_admin = tx.keeps_rule(
@@ -291,7 +294,9 @@ pub State is saved_state.Stored {
 
     tx.guard_rule("no item is in two shots at once", no_shots_clash(before, after))
     if not tx.skips_proof {
-      proved require if has_no_double_booking(before.shots) { has_no_double_booking(shots) }
+      proved require if has_no_double_booking(before.shots, before.bookings) {
+        has_no_double_booking(shots, bookings)
+      }
     }
 
     kept_in_stock = tx.keeps_rule(

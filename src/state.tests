@@ -3,13 +3,15 @@
 import time { Date }
 import ./continuity { Figure, Position }
 import ./film { Approval }
-import ./schedule { Dates, Shot }
+import ./schedule { Dates, Run, Shot }
 
 fn march(day: Int) -> Date { Date.of(2027, 3, day) else panic("March has no such day") }
 
 fn shot(first: Int, last: Int, items: [Tag]) -> Shot {
   Shot { dates: Dates { first: march(first), last: march(last) }, items: Set.of(items) }
 }
+
+fn booking(first: Int, last: Int, items: [Tag]) -> Run { shot(first, last, items).own_run() }
 
 fn frame(set: Tag = "forest", day: Int = 1) -> Frame {
   Frame {
@@ -91,6 +93,34 @@ test "no item is in two shots at once" {
     state.shots.put("nap", shot(7, 7, ["fox-1"]))
     state.shots.put("dream", shot(7, 7, ["fox-1"]))
   }) == rule
+}
+
+// A studio in which "chase" has also booked the cave for 10 to 12 March.
+fn booked_studio() -> State {
+  var state = studio()
+  state.shots.insert("nap", shot(4, 5, []))
+  book(edit state, "chase", booking(10, 12, ["cave"]))
+  state
+}
+
+fn book(edit state: State, name: Tag, run: Run) {
+  state.bookings.insert((name, state.bookings.count_under(name) + 1), run)
+}
+
+// Returns the rule that's broken by adding this booking.
+fn add_booking(before: State, name: Tag, run: Run) -> Text {
+  broken_rule(before, "cora", state => book(edit state, name, run))
+}
+
+test "no item is in two shots at once by way of a booking" {
+  rule = "no item is in two shots at once"
+  before = booked_studio()
+  expect add_booking(before, "nap", booking(4, 9, ["cave", "fox-1"])) == ""
+  expect add_booking(before, "chase", booking(1, 12, ["cave", "fox-1"])) == ""
+  expect add_booking(before, "nap", booking(3, 9, ["fox-1"])) == rule
+  expect add_booking(before, "nap", booking(4, 10, ["cave"])) == rule
+  expect broken_rule(before, "cora", state => state.shots.put("nap", shot(12, 13, ["cave"])))
+    == rule
 }
 
 fn retire(edit state: State, tag: Tag) {
