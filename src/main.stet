@@ -10,6 +10,7 @@ import server/config
 import server/http
 import server/saved_state
 import ./access
+import ./bookings
 import ./frames
 import ./people
 import ./retakes
@@ -21,6 +22,7 @@ fn add_routes(edit router: http.Router<Text>) {
   people.add_routes(edit router)
   stock.add_routes(edit router)
   shots.add_routes(edit router)
+  bookings.add_routes(edit router)
   frames.add_routes(edit router)
   retakes.add_routes(edit router)
   router.health("/healthz", () => true)

@@ -6,7 +6,7 @@ import server/request_search
 import server/scenarios { Reply, anonymous, as_user }
 import server/two_worlds
 import ./scenes {
-  add_shot, admin, Crew, film_chase, frame, hire, march, span, with_server, with_token,
+  add_shot, admin, book, Crew, film_chase, frame, hire, march, span, with_server, with_token,
 }
 
 test "the server won't start without an admin token that's hard to guess" with scenarios {
@@ -127,6 +127,7 @@ fn set_up_production(name: Str) -> Customer {
   _ = add_shot(cora, "{name}-chase", march(1, 2), [forest, puppet])
   _ = cora.post("{shot}/items", json.object().put("items", [face]).finish())
   _ = cora.put("{shot}/dates", march(1, 3))
+  expect book(cora, "{name}-chase", march(8, 9), [puppet]).status() == 201
 
   for verb in ["retire", "restore"] {
     expect cora.post("/items/{puppet}/{verb}", "").status() == 200

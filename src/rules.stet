@@ -16,6 +16,7 @@ fn only_coordinators_schedule(before: State, after: State, user_id: Str) -> Bool
   is_coordinator = before.role_of(user_id) == :coordinator
   after.items.all_changes(before.items, (_, _, _) => is_coordinator)
     and after.shots.all_changes(before.shots, (_, _, _) => is_coordinator)
+    and after.bookings.all_changes(before.bookings, (_, _, _) => is_coordinator)
 }
 
 fn no_shots_clash(before: State, after: State) -> Bool {
@@ -27,6 +28,19 @@ fn no_shots_clash(before: State, after: State) -> Bool {
       booking = new_booking else return true
       schedule.clashes(after.shots, after.bookings, name, booking).is_empty()
     })
+}
+
+fn booking_numbers_are_new(before: State, after: State) -> Bool {
+  after.bookings.all_changes(before.bookings, ((name, number), old_booking, _) => {
+    old_booking is not none or before.bookings_made(name) < number <= after.bookings_made(name)
+  })
+    and after.shots.all_changes(before.shots, (name, _, _) => {
+      before.bookings_made(name) <= after.bookings_made(name)
+    })
+}
+
+fn State.bookings_made(self, name: Tag) -> Int {
+  @shots.read(name, shot => shot.bookings_made) else 0
 }
 
 // This can be broken from either side, by saving a shot or by editing the stock.

@@ -1,5 +1,6 @@
 // Helpers for the tests that run the real server on a simulated network, disk and clock.
 import json
+import time { Date }
 import server/scenarios { Reply, TestClient, as_user }
 import ./main
 
@@ -51,6 +52,22 @@ pub fn march(first: Int, last: Int) -> Text {
     .put("first", "2027-03-{first.zero_pad(2)}")
     .put("last", "2027-03-{last.zero_pad(2)}")
     .finish()
+}
+
+// Day 0 is the day that a scene begins.
+pub fn nth_day(n: Int) -> Date {
+  Date.of(2027, 3, 1)?.plus_days(n) else panic("that's a date")
+}
+
+pub fn days(first: Int, last: Int) -> Text {
+  json.object().put("first", "{nth_day(first)}").put("last", "{nth_day(last)}").finish()
+}
+
+pub fn book(client: TestClient, name: Str, dates: Str, items: [Text]) -> Reply {
+  client.post(
+    "/shots/{name}/bookings",
+    `{"dates":` + dates + `,"items":` + json.encode(copy items) + "}",
+  )
 }
 
 pub fn add_shot(client: TestClient, name: Str, dates: Str, items: [Text]) -> Reply {

@@ -21,14 +21,19 @@ pub spec fn Run.holds(self, item: Tag, day: Date) -> Bool {
 }
 
 // A shot's own dates and items are one run, and each of its bookings is another.
-pub data Shot { dates: Dates, items: Set<Tag>, is_canceled: Bool = false }
-  where not is_canceled or items.is_empty()
+pub data Shot {
+  dates: Dates,
+  items: Set<Tag>,
+  is_canceled: Bool = false,
+  bookings_made: BookingCount = 0,  // including those that have been removed
+} where not is_canceled or items.is_empty()
 
 pub fn Shot.own_run(self) -> Run { Run { dates: @dates, items: @items } }
 
 pub type Shots = store.Table<Tag, Shot>
 
-pub type BookingNumber = Int where 1 <= it
+pub type BookingCount = Int where 0 <= it
+pub type BookingNumber = BookingCount where 1 <= it
 
 // By shot and number.
 pub type Bookings = store.Table<(Tag, BookingNumber), Run>

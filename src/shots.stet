@@ -96,7 +96,7 @@ fn reschedule(caller: SignedIn<Text>, request: Request, name: Tag, dates: Dates)
 fn cancel(caller: SignedIn<Text>, request: Request, name: Tag) -> Response {
   database.write(request, caller, (state, tx) => {
     access.permit(state, tx, :schedule)
-    canceled = Shot { dates: state.active_shot(name).dates, items: Set(), is_canceled: true }
+    canceled = Shot { ..state.active_shot(name), items: Set(), is_canceled: true }
     save(edit state, name, canceled, Set(), 200)
   })
 }

@@ -299,6 +299,10 @@ pub State is saved_state.Stored {
       }
     }
 
+    kept_numbers =
+      tx.keeps_rule("a booking's number isn't used again", booking_numbers_are_new(before, after))
+    proved require kept_numbers
+
     kept_in_stock = tx.keeps_rule(
       "a reserved item is in the stock, and stays the same object",
       reserved_items_stay(before, after),

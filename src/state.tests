@@ -3,7 +3,7 @@
 import time { Date }
 import ./continuity { Figure, Position }
 import ./film { Approval }
-import ./schedule { Dates, Run, Shot }
+import ./schedule { BookingNumber, Dates, Run, Shot }
 
 fn march(day: Int) -> Date { Date.of(2027, 3, day) else panic("March has no such day") }
 
@@ -104,7 +104,8 @@ fn booked_studio() -> State {
 }
 
 fn book(edit state: State, name: Tag, run: Run) {
-  state.bookings.insert((name, state.bookings.count_under(name) + 1), run)
+  expect state.shots.update(name, it => { it.bookings_made += 1 })
+  state.bookings.insert((name, state.bookings_made(name)), run)
 }
 
 // Returns the rule that's broken by adding this booking.
@@ -121,6 +122,27 @@ test "no item is in two shots at once by way of a booking" {
   expect add_booking(before, "nap", booking(4, 10, ["cave"])) == rule
   expect broken_rule(before, "cora", state => state.shots.put("nap", shot(12, 13, ["cave"])))
     == rule
+}
+
+test "only a coordinator changes a booking" {
+  expect broken_rule(
+    booked_studio(),
+    each("ani", "sue", admin_id),
+    state => state.bookings.remove(("chase", 1)),
+  ) == "only a coordinator changes the stock or a shot"
+}
+
+test "a booking's number isn't used again" {
+  rule = "a booking's number isn't used again"
+  var before = booked_studio()
+  before.bookings.remove(("chase", 1))
+  run = booking(10, 12, ["cave"])
+  expect add_booking(before, "chase", run) == ""
+
+  // The first has been used, and the second would be given out again if the shot didn't count it.
+  number: BookingNumber = each(1, 2)
+  expect broken_rule(before, "cora", state => state.bookings.insert(("chase", number), run)) == rule
+  expect broken_rule(before, "cora", state => state.shots.put("chase", shot(1, 3, []))) == rule
 }
 
 fn retire(edit state: State, tag: Tag) {

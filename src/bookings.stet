@@ -1,0 +1,63 @@
+// The routes for bookings, which give a shot some items for days of their own.
+import error
+import json { Json }
+import server/http { Request, Response, SignedIn }
+import server/verbs { Verbs }
+import ./access
+import ./pages { Page, Wanted }
+import ./schedule { BookingNumber, Dates, Run, Shot }
+import ./shots { can_reserve, refusal_to_reserve }
+import ./state { database, State }
+import ./tags { Tag }
+
+pub fn add_routes(edit router: http.Router<Text>) {
+  router.read("GET /shots/:name/bookings", list)
+  router.write("POST /shots/:name/bookings", add)
+}
+
+data BookingReply is Json { booking: BookingNumber, items: List<Tag>, dates: Dates }
+
+fn reply_for(booking: BookingNumber, run: Run) -> BookingReply {
+  BookingReply { booking, items: run.items.keys().sorted(), dates: run.dates }
+}
+
+fn list(_: SignedIn<Text>, request: Request, name: Tag, wanted: Wanted) -> Page<BookingReply> {
+  database.read(request, state => {
+    if not state.shots.has(name) { fail error.not_found() }
+    rows = state.bookings.all().under(name)
+    Page(rows.page(wanted.cursor, wanted.limit, ((_, booking), run) => reply_for(booking, run)))
+  })
+}
+
+type SomeItems = List<Tag> where not it.is_empty(), "needs at least one item"
+
+data NewBooking is Json { items: SomeItems, dates: Dates }
+
+fn add(caller: SignedIn<Text>, request: Request, name: Tag, new: NewBooking) -> Response {
+  database.write(request, caller, (state, tx) => {
+    access.permit(state, tx, :schedule)
+    add_booking(edit state, name, Run { dates: new.dates, items: Set.of(new.items) })
+  })
+}
+
+fn add_booking(edit state: State, name: Tag, run: Run) -> Response {
+  // The rules on the data would allow a server that refused everything, or saved something else.
+  claim if (old state).shots.row(name) is some(shot) and not shot.is_canceled {
+    succeeds
+      and if can_reserve(old state, name, run, run.items) {
+        result.status == 201
+          and BookingNumber.of(shot.bookings_made + 1) is some(booking)
+          and identical(state.bookings.row((name, booking)), some(run))
+          and state.bookings.differs_only_at((old state).bookings, (name, booking))
+      } else {
+        result.status is 409 | 422 and identical(state, old state)
+      }
+  }
+
+  shot = state.active_shot(name)
+  if refusal_to_reserve(state, name, run, run.items) is some(refusal) { return refusal }
+  booking = shot.bookings_made + 1
+  state.shots.put(name, Shot { ..shot, bookings_made: booking })
+  state.bookings.insert((name, booking), run)
+  http.json_of(201, reply_for(booking, run))
+}

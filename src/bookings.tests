@@ -1,0 +1,130 @@
+// A test that names a case is that case of the ticket "Book items for days of their own".
+import json
+import tasks
+import server/scenarios { Reply, TestClient }
+import ./scenes { add_shot, book, Crew, days, frame, hire, is_refused, with_server }
+
+const bookings = "/shots/chase/bookings"
+
+// Day 0 is today. "chase" is being filmed, and "nap" has its puppet and face next.
+fn film_before_nap() -> Crew {
+  cora = hire("cora", "coordinator")
+  for item in [
+    `{"tag":"forest","kind":"set"}`,
+    `{"tag":"barn","kind":"set"}`,
+    `{"tag":"fox-1","kind":"puppet","character":"fox"}`,
+    `{"tag":"fox-2","kind":"puppet","character":"fox"}`,
+    `{"tag":"smile","kind":"face","character":"fox"}`,
+    `{"tag":"frown","kind":"face","character":"fox"}`,
+  ] {
+    expect cora.post("/items", item).status() == 201
+  }
+
+  expect add_shot(cora, "chase", days(-3, 3), ["forest", "fox-1", "smile"]).status() == 201
+  expect add_shot(cora, "nap", days(4, 20), ["barn", "fox-1", "smile"]).status() == 201
+  ani = hire("ani", "animator")
+  for number in 1..=3 {
+    expect ani.post("/shots/chase/frames", frame_with(number, "smile")).status() == 201
+  }
+
+  Crew { cora, ani, sue: hire("sue", "supervisor") }
+}
+
+fn frame_with(number: Int, face: Str) -> Text { frame(number).replace("fox-smile", face) }
+
+fn shown(booking: Int, items: [Text], dates: Str) -> Text {
+  `{"booking":` + "{booking}" + `,"items":` + json.encode(copy items) + `,"dates":` + dates + "}"
+}
+
+fn is_booked(reply: Reply, booking: Int, items: [Text], dates: Str) -> Bool {
+  reply.status() == 201 and reply.body == shown(booking, items, dates)
+}
+
+fn clash(item: Str, shot: Str, dates: Str) -> Text {
+  `{"item":"` + item + `","shot":"` + shot + `","dates":` + dates + "}"
+}
+
+fn has_clashes(reply: Reply, clashes: [Text]) -> Bool {
+  is_refused(reply, 409, "already_reserved")
+    and reply.int_at("clash_count") == clashes.size
+    and reply.json_at("clashes") == "[{clashes.join(",")}]"
+}
+
+fn refuses_items(reply: Reply, status: Int, code: Str, items: [Text]) -> Bool {
+  is_refused(reply, status, code) and reply.json_at("items") == json.encode(copy items)
+}
+
+test "a coordinator books items, and the shot's own stay as they were (case 1)" with scenarios {
+  with_server(() => {
+    Crew { cora, ani, sue } = film_before_nap()
+    chase = copy ani.get("/shots/chase").body
+    for other in [ani, sue] {
+      expect is_refused(book(other, "chase", days(30, 31), ["fox-1"]), 403, "wrong_role")
+    }
+
+    expect book(cora, "chase", days(30, 31), []).status() == 400
+    expect book(cora, "chase", days(31, 30), ["fox-1"]).status() == 400
+    expect refuses_items(book(cora, "chase", days(30, 31), ["ghost"]), 422, "unknown_items", [
+      "ghost",
+    ])
+    expect book(cora, "dream", days(30, 31), ["fox-1"]).status() == 404
+    expect ani.get("/shots/dream/bookings").status() == 404
+
+    booked = book(cora, "chase", days(30, 31), ["smile", "fox-1", "smile"])
+    expect is_booked(booked, 1, ["fox-1", "smile"], days(30, 31))
+    expect ani.get(bookings).json_at("results") == "[{booked.body}]"
+    expect ani.get("/shots/chase").body == chase
+  })
+}
+
+test "each shot numbers its own bookings, and lists them in order" with scenarios {
+  with_server(() => {
+    Crew { cora, ani, .. } = film_before_nap()
+    _ = add_shot(cora, "chase-2", days(0, 0), [])
+    for number in 1..=11 {
+      expect book(cora, "chase", days(-number, 0), ["frown"]).int_at("booking") == number
+    }
+
+    expect book(cora, "chase-2", days(0, 0), ["fox-2"]).int_at("booking") == 1
+    page = ani.get("{bookings}?limit=9")
+    for i in 0..9 { expect page.int_at("results.{i}.booking") == i + 1 }
+    expect ani.get("{bookings}?cursor={page.text_at("next")}").json_at("results")
+      == "[{shown(10, ["frown"], days(-10, 0))},{shown(11, ["frown"], days(-11, 0))}]"
+  })
+}
+
+test "a clash names a shot once, with its earliest run that's in the way (case 2)" with scenarios {
+  with_server(() => {
+    Crew { cora, .. } = film_before_nap()
+    for dates in [days(32, 35), days(30, 33), days(30, 31)] {
+      expect book(cora, "chase", dates, ["fox-1"]).status() == 201
+    }
+
+    expect has_clashes(add_shot(cora, "dream", days(20, 32), ["fox-1", "barn"]), [
+      clash("fox-1", "chase", days(30, 31)),
+      clash("barn", "nap", days(4, 20)),
+      clash("fox-1", "nap", days(4, 20)),
+    ])
+    expect has_clashes(cora.put("/shots/nap/dates", days(34, 40)), [
+      clash("fox-1", "chase", days(32, 35)),
+    ])
+    expect cora.put("/shots/nap/dates", days(36, 40)).status() == 200
+  })
+}
+
+test "of two bookings and two new shots at once, exactly one gets the item (case 8)"
+    with scenarios {
+  with_server(() => {
+    Crew { cora, .. } = film_before_nap()
+    carl = hire("carl", "coordinator")
+    replies = simulate(only: [], () => tasks.map_index(4, i => match i {
+      0 => book(cora, "chase", days(50, 50), ["frown"])
+      1 => book(carl, "nap", days(50, 50), ["frown"])
+      2 => add_shot(cora, "dawn", days(50, 50), ["frown"])
+      else => add_shot(carl, "dusk", days(50, 50), ["frown"])
+    }))
+
+    expect replies.count(reply => reply.status() == 201) == 1
+    expect replies.count(reply => is_refused(reply, 409, "already_reserved")) == 3
+  })
+}
