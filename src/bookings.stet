@@ -13,6 +13,8 @@ import ./tags { Tag }
 pub fn add_routes(edit router: http.Router<Text>) {
   router.read("GET /shots/:name/bookings", list)
   router.write("POST /shots/:name/bookings", add)
+  router.write("PUT /shots/:name/bookings/:booking/dates", reschedule)
+  router.write("DELETE /shots/:name/bookings/:booking", remove)
 }
 
 data BookingReply is Json { booking: BookingNumber, items: List<Tag>, dates: Dates }
@@ -60,4 +62,45 @@ fn add_booking(edit state: State, name: Tag, run: Run) -> Response {
   state.shots.put(name, Shot { ..shot, bookings_made: booking })
   state.bookings.insert((name, booking), run)
   http.json_of(201, reply_for(booking, run))
+}
+
+fn reschedule(
+  caller: SignedIn<Text>,
+  request: Request,
+  name: Tag,
+  booking: BookingNumber,
+  dates: Dates,
+) -> Response {
+  database.write(request, caller, (state, tx) => {
+    access.permit(state, tx, :schedule)
+    _ = state.active_shot(name)
+    move_booking(edit state, name, booking, dates)
+  })
+}
+
+fn move_booking(edit state: State, name: Tag, booking: BookingNumber, dates: Dates) -> Response {
+  claim if (old state).bookings.row((name, booking)) is some(was) {
+    spec moved = Run { dates, items: was.items }
+    succeeds
+      and if can_reserve(old state, name, moved, was.items) {
+        result.status == 200 and identical(state.bookings.row((name, booking)), some(moved))
+      } else {
+        result.status is 409 | 422 and identical(state, old state)
+      }
+  }
+
+  run = Run { ..error.found(state.bookings.get((name, booking))), dates }
+  if refusal_to_reserve(state, name, run, run.items) is some(refusal) { return refusal }
+  state.bookings.put((name, booking), run)
+  http.json_of(200, reply_for(booking, run))
+}
+
+fn remove(caller: SignedIn<Text>, request: Request, name: Tag, booking: BookingNumber) -> Response {
+  database.write(request, caller, (state, tx) => {
+    access.permit(state, tx, :schedule)
+    _ = state.active_shot(name)
+    if not state.bookings.has((name, booking)) { fail error.not_found() }
+    state.bookings.remove((name, booking))
+    http.empty(204)
+  })
 }

@@ -1,7 +1,7 @@
 // A test that names a case is that case of the ticket "Book items for days of their own".
 import json
 import tasks
-import server/scenarios { Reply, TestClient }
+import server/scenarios { Reply, TestClient, kill, start }
 import ./scenes { add_shot, book, Crew, days, frame, hire, is_refused, with_server }
 
 const bookings = "/shots/chase/bookings"
@@ -109,6 +109,56 @@ test "a clash names a shot once, with its earliest run that's in the way (case 2
       clash("fox-1", "chase", days(32, 35)),
     ])
     expect cora.put("/shots/nap/dates", days(36, 40)).status() == 200
+  })
+}
+
+test "a removed booking frees its items, and its number isn't used again (case 1)" with scenarios {
+  with_server(() => {
+    Crew { cora, ani, sue } = film_before_nap()
+    _ = book(cora, "chase", days(30, 31), ["fox-1", "smile"])
+    for other in [ani, sue] {
+      expect is_refused(other.delete("{bookings}/1"), 403, "wrong_role")
+      expect is_refused(other.put("{bookings}/1/dates", days(40, 41)), 403, "wrong_role")
+    }
+
+    expect cora.delete("{bookings}/1").status() == 204
+    expect add_shot(cora, "dream", days(30, 31), ["fox-1"]).status() == 201
+    for path in ["{bookings}/1", "{bookings}/2", "{bookings}/0", "/shots/moon/bookings/1"] {
+      expect cora.delete(path).status() == 404
+      expect cora.put("{path}/dates", days(40, 41)).status() == 404
+    }
+
+    kill()
+    start([])
+    expect is_booked(book(cora, "chase", days(30, 31), ["smile"]), 2, ["smile"], days(30, 31))
+    expect ani.get(bookings).json_at("results") == "[{shown(2, ["smile"], days(30, 31))}]"
+  })
+}
+
+test "a booking moves on its own, and ends when its shot is canceled (case 3)" with scenarios {
+  with_server(() => {
+    Crew { cora, .. } = film_before_nap()
+    with_nap = [clash("fox-1", "nap", days(4, 20))]
+    expect has_clashes(book(cora, "chase", days(20, 21), ["fox-1"]), with_nap)
+    expect is_booked(book(cora, "chase", days(21, 22), ["fox-1"]), 1, ["fox-1"], days(21, 22))
+    expect has_clashes(cora.put("{bookings}/1/dates", days(3, 4)), with_nap)
+    expect cora.get(bookings).json_at("results.0.dates") == days(21, 22)
+    moved = cora.put("{bookings}/1/dates", days(2, 3))
+    expect moved.status() == 200 and moved.body == shown(1, ["fox-1"], days(2, 3))
+
+    expect cora.put("/shots/chase/dates", days(-9, -5)).status() == 200
+    expect cora.delete("/shots/chase/items/fox-1").status() == 200
+    expect cora.delete("/shots/chase/items/fox-1").status() == 404
+    expect cora.get(bookings).json_at("results") == "[{moved.body}]"
+
+    _ = book(cora, "nap", days(30, 30), ["fox-1"])
+    expect cora.post("/shots/chase/cancel", "").status() == 200
+    expect cora.get(bookings).json_at("results") == "[]"
+    expect cora.get("/shots/nap/bookings").int_at("results.size") == 1
+    expect is_refused(book(cora, "chase", days(2, 3), ["fox-1"]), 409, "shot_canceled")
+    expect is_refused(cora.put("{bookings}/1/dates", days(2, 3)), 409, "shot_canceled")
+    expect is_refused(cora.delete("{bookings}/1"), 409, "shot_canceled")
+    expect add_shot(cora, "dream", days(2, 3), ["fox-1"]).status() == 201
   })
 }
 

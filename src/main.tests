@@ -127,7 +127,12 @@ fn set_up_production(name: Str) -> Customer {
   _ = add_shot(cora, "{name}-chase", march(1, 2), [forest, puppet])
   _ = cora.post("{shot}/items", json.object().put("items", [face]).finish())
   _ = cora.put("{shot}/dates", march(1, 3))
-  expect book(cora, "{name}-chase", march(8, 9), [puppet]).status() == 201
+  for _ in 1..=2 {
+    expect book(cora, "{name}-chase", march(8, 9), [puppet]).status() == 201
+  }
+
+  expect cora.put("{shot}/bookings/1/dates", march(7, 9)).status() == 200
+  expect cora.delete("{shot}/bookings/2").status() == 204
 
   for verb in ["retire", "restore"] {
     expect cora.post("/items/{puppet}/{verb}", "").status() == 200

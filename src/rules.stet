@@ -43,6 +43,38 @@ fn State.bookings_made(self, name: Tag) -> Int {
   @shots.read(name, shot => shot.bookings_made) else 0
 }
 
+// Unless its shot is canceled, a booking that's moved or removed is all that the change touches. So
+// that's never a side effect of something else.
+fn bookings_stay(before: State, after: State) -> Bool {
+  after.bookings.all_changes(before.bookings, (key, old_booking, new_booking) => {
+    was = old_booking else return true
+    match new_booking {
+      some(now) => now.items == was.items and changes_only_booking(before, after, key)
+      none => not after.is_active(key.0) or changes_only_booking(before, after, key)
+    }
+  })
+}
+
+fn changes_only_booking(before: State, after: State, key: (Tag, BookingNumber)) -> Bool {
+  State { people, items, shots, bookings, frames, retakes, approvals } = after
+  bookings.all_changes(before.bookings, (changed, _, _) => changed == key)
+    and people.all_changes(before.people, (_, _, _) => false)
+    and items.all_changes(before.items, (_, _, _) => false)
+    and shots.all_changes(before.shots, (_, _, _) => false)
+    and frames.all_changes(before.frames, (_, _, _) => false)
+    and retakes.all_changes(before.retakes, (_, _, _) => false)
+    and approvals.all_changes(before.approvals, (_, _, _) => false)
+}
+
+fn only_active_shots_have_bookings(before: State, after: State) -> Bool {
+  after.bookings.all_changes(before.bookings, ((name, _), _, new_booking) => {
+    new_booking is none or after.is_active(name)
+  })
+    and after.shots.all_changes(before.shots, (name, _, _) => {
+      after.is_active(name) or after.bookings.count_under(name) == 0
+    })
+}
+
 // This can be broken from either side, by saving a shot or by editing the stock.
 fn reserved_items_stay(before: State, after: State) -> Bool {
   after.shots.all_changes(before.shots, (_, _, new_shot) => {

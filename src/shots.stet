@@ -97,6 +97,7 @@ fn cancel(caller: SignedIn<Text>, request: Request, name: Tag) -> Response {
   database.write(request, caller, (state, tx) => {
     access.permit(state, tx, :schedule)
     canceled = Shot { ..state.active_shot(name), items: Set(), is_canceled: true }
+    _ = state.bookings.remove_range(:under(name))
     save(edit state, name, canceled, Set(), 200)
   })
 }

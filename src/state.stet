@@ -8,7 +8,7 @@ import server/saved_state { Tx }
 import server/store
 import ./continuity { Setup }
 import ./film { Approvals, Frame, FrameNumber, original, Retake, RetakeNumber, Span, TakeNumber }
-import ./schedule { Bookings, has_no_double_booking, Shot, Shots }
+import ./schedule { BookingNumber, Bookings, has_no_double_booking, Shot, Shots }
 import ./tags { Tag }
 
 // The admin isn't stored. This id isn't a Tag, so no person can have it.
@@ -302,6 +302,18 @@ pub State is saved_state.Stored {
     kept_numbers =
       tx.keeps_rule("a booking's number isn't used again", booking_numbers_are_new(before, after))
     proved require kept_numbers
+
+    kept_bookings = tx.keeps_rule(
+      "a booking stays until it's itself moved or removed, or its shot is canceled",
+      bookings_stay(before, after),
+    )
+    proved require kept_bookings
+
+    kept_owner = tx.keeps_rule(
+      "only a shot that isn't canceled has bookings",
+      only_active_shots_have_bookings(before, after),
+    )
+    proved require kept_owner
 
     kept_in_stock = tx.keeps_rule(
       "a reserved item is in the stock, and stays the same object",

@@ -145,6 +145,54 @@ test "a booking's number isn't used again" {
   expect broken_rule(before, "cora", state => state.shots.put("chase", shot(1, 3, []))) == rule
 }
 
+fn cancel_in_place(edit state: State, name: Tag) {
+  expect state.shots.update(name, it => { it = Shot { ..it, items: Set(), is_canceled: true } })
+}
+
+fn move_or_remove_booking(edit state: State, is_moved: Bool) {
+  if is_moved {
+    state.bookings.put(("chase", 1), booking(20, 21, ["cave"]))
+  } else {
+    state.bookings.remove(("chase", 1))
+  }
+}
+
+test "a booking stays until it's itself moved or removed, or its shot is canceled" {
+  rule = "a booking stays until it's itself moved or removed, or its shot is canceled"
+  var before = booked_studio()
+  book(edit before, "chase", booking(14, 14, ["cave"]))
+  expect broken_rule(before, "cora", state => state.bookings.put(("chase", 1), booking(10, 12, [
+    "fox-1",
+  ]))) == rule
+
+  is_moved = each(false, true)
+  expect broken_rule(before, "cora", state => move_or_remove_booking(edit state, is_moved)) == ""
+  for other_edit in 0..4 {
+    expect broken_rule(before, "cora", state => {
+      move_or_remove_booking(edit state, is_moved)
+      match other_edit {
+        0 => expect state.shots.update("chase", it => { it.items.clear() })
+        1 => retire(edit state, "fox-1")
+        2 => state.bookings.remove(("chase", 2))
+        else => cancel_in_place(edit state, "nap")
+      }
+    }) == rule
+  }
+}
+
+test "only a shot that isn't canceled has bookings" {
+  rule = "only a shot that isn't canceled has bookings"
+  var state = booked_studio()
+  expect broken_rule(state, "cora", after => cancel_in_place(edit after, "chase")) == rule
+  expect broken_rule(state, "cora", after => {
+    cancel_in_place(edit after, "chase")
+    after.bookings.remove(("chase", 1))
+  }) == ""
+
+  cancel_in_place(edit state, "nap")
+  expect add_booking(state, "nap", booking(20, 21, ["cave"])) == rule
+}
+
 fn retire(edit state: State, tag: Tag) {
   expect state.items.update(tag, item => { item.is_retired = true })
 }
