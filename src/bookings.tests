@@ -162,6 +162,38 @@ test "a booking moves on its own, and ends when its shot is canceled (case 3)" w
   })
 }
 
+test "a booked item stays in the stock, and isn't booked again once it's retired (case 6)"
+    with scenarios {
+  with_server(() => {
+    Crew { cora, .. } = film_before_nap()
+    _ = book(cora, "chase", days(30, 30), ["fox-2"])
+    expect is_refused(cora.delete("/items/fox-2"), 409, "item_reserved")
+    expect cora.post("/items/fox-2/retire", "").status() == 200
+    for reply in [
+      book(cora, "chase", days(40, 40), ["fox-2"]),
+      cora.put("{bookings}/1/dates", days(31, 31)),
+      cora.put("{bookings}/1/dates", days(30, 30)),
+    ] {
+      expect refuses_items(reply, 409, "item_retired", ["fox-2"])
+    }
+
+    expect is_refused(book(cora, "nap", days(30, 30), ["fox-2"]), 409, "already_reserved")
+    expect is_refused(book(cora, "nap", days(30, 30), ["fox-2", "ghost"]), 422, "unknown_items")
+    expect cora.put("/shots/chase/dates", days(-3, 2)).status() == 200
+    expect cora.delete("{bookings}/1").status() == 204
+    expect cora.delete("/items/fox-2").status() == 204
+  })
+}
+
+test "a retired item of the shot's own doesn't stop it booking others" with scenarios {
+  with_server(() => {
+    Crew { cora, .. } = film_before_nap()
+    _ = cora.post("/items/fox-1/retire", "")
+    expect book(cora, "chase", days(0, 3), ["fox-2"]).status() == 201
+    expect cora.put("{bookings}/1/dates", days(1, 3)).status() == 200
+  })
+}
+
 test "of two bookings and two new shots at once, exactly one gets the item (case 8)"
     with scenarios {
   with_server(() => {

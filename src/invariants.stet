@@ -15,9 +15,14 @@ pub spec fn State.is_valid(self) -> Bool {
 pub proof fn new_studio_is_valid() { claim State {}.is_valid() }
 
 spec fn State.stocks_every_reserved_item(self) -> Bool {
-  every name: Tag, tag: Tag {
+  (every name: Tag, tag: Tag {
     if @shots.row(name) is some(shot) and shot.items.has(tag) { @items.row(tag) is not none }
-  }
+  })
+    and (every key: BookingKey, tag: Tag {
+      if @bookings.row(key) is some(booking) and booking.items.has(tag) {
+        @items.row(tag) is not none
+      }
+    })
 }
 
 // Frames are read through their shot or their retake, so one that had neither would be lost.
@@ -151,9 +156,8 @@ spec fn filmed_tags_keep_their_objects(before: State, after: State) -> Bool {
 spec fn retired_items_get_no_new_use(before: State, after: State) -> Bool {
   (every tag: Tag, name: Tag, day: Date {
     if after.items.row(tag)?.is_retired == true
-        and after.shots.row(name) is some(shot)
-        and shot.holds(tag, day) {
-      before.shots.row(name) is some(was) and was.holds(tag, day)
+        and has_item(after.shots, after.bookings, name, tag, day) {
+      has_item(before.shots, before.bookings, name, tag, day)
     }
   })
     and (every tag: Tag, key: FrameKey {

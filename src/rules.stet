@@ -55,7 +55,7 @@ fn bookings_stay(before: State, after: State) -> Bool {
   })
 }
 
-fn changes_only_booking(before: State, after: State, key: (Tag, BookingNumber)) -> Bool {
+fn changes_only_booking(before: State, after: State, key: BookingKey) -> Bool {
   State { people, items, shots, bookings, frames, retakes, approvals } = after
   bookings.all_changes(before.bookings, (changed, _, _) => changed == key)
     and people.all_changes(before.people, (_, _, _) => false)
@@ -75,12 +75,16 @@ fn only_active_shots_have_bookings(before: State, after: State) -> Bool {
     })
 }
 
-// This can be broken from either side, by saving a shot or by editing the stock.
+// This can be broken from either side, by saving a shot or a booking, or by editing the stock.
 fn reserved_items_stay(before: State, after: State) -> Bool {
   after.shots.all_changes(before.shots, (_, _, new_shot) => {
     shot = new_shot else return true
     shot.items.all(tag => after.items.has(tag))
   })
+    and after.bookings.all_changes(before.bookings, (_, _, new_booking) => {
+      booking = new_booking else return true
+      booking.items.all(tag => after.items.has(tag))
+    })
     and after.items.all_changes(before.items, (tag, old_item, new_item) => {
       was = old_item else return true
       was.is_same_object(new_item) or not after.is_reserved(tag)
@@ -119,7 +123,7 @@ fn frames_use_right_items(before: State, after: State) -> Bool {
   })
 }
 
-// A shot may keep a retired item, but only for the dates that it already had it.
+// A shot or a booking may keep a retired item, but only for the dates that it already had it.
 fn retired_items_stay_out_of_use(before: State, after: State) -> Bool {
   after.shots.all_changes(before.shots, (_, old_shot, new_shot) => {
     shot = new_shot else return true
@@ -128,6 +132,10 @@ fn retired_items_stay_out_of_use(before: State, after: State) -> Bool {
         or not after.is_retired(tag)
     })
   })
+    and after.bookings.all_changes(before.bookings, (_, _, new_booking) => {
+      booking = new_booking else return true
+      after.retired_among(booking.items).is_empty()
+    })
     and after.frames.all_changes(before.frames, (_, _, new_frame) => {
       frame = new_frame else return true
       after.retired_among(frame.items()).is_empty()

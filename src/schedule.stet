@@ -35,8 +35,8 @@ pub type Shots = store.Table<Tag, Shot>
 pub type BookingCount = Int where 0 <= it
 pub type BookingNumber = BookingCount where 1 <= it
 
-// By shot and number.
-pub type Bookings = store.Table<(Tag, BookingNumber), Run>
+pub type BookingKey = (Tag, BookingNumber)
+pub type Bookings = store.Table<BookingKey, Run>
 
 pub spec fn Shot.holds(self, item: Tag, day: Date) -> Bool {
   @items.has(item) and @dates.first <= day <= @dates.last

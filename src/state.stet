@@ -8,7 +8,9 @@ import server/saved_state { Tx }
 import server/store
 import ./continuity { Setup }
 import ./film { Approvals, Frame, FrameNumber, original, Retake, RetakeNumber, Span, TakeNumber }
-import ./schedule { BookingNumber, Bookings, has_no_double_booking, Shot, Shots }
+import ./schedule {
+  BookingKey, BookingNumber, Bookings, has_item, has_no_double_booking, Shot, Shots,
+}
 import ./tags { Tag }
 
 // The admin isn't stored. This id isn't a Tag, so no person can have it.
@@ -91,9 +93,14 @@ pub fn State.role_of(self, user_id: Str) -> Role? {
 }
 
 pub fn State.is_reserved(self, tag: Tag) -> Bool {
-  claim result == any name: Tag { @shots.row(name) is some(shot) and shot.items.has(tag) }
+  claim result
+    == ((any name: Tag { @shots.row(name) is some(shot) and shot.items.has(tag) })
+      or any key: BookingKey {
+        @bookings.row(key) is some(booking) and booking.items.has(tag)
+      })
 
   @shots.all().any(row => row.read(shot => shot.items.has(tag)))
+    or @bookings.all().any(row => row.read(booking => booking.items.has(tag)))
 }
 
 // Frames of every take count, even those that were replaced or canceled.

@@ -211,6 +211,16 @@ test "a reserved item is in the stock, and stays the same object" {
   expect broken_rule(studio(), "cora", state => retire(edit state, "fox-2")) == ""
 }
 
+test "a booked item is in the stock, and stays the same object" {
+  rule = "a reserved item is in the stock, and stays the same object"
+  before = booked_studio()
+  owl = Item { kind: :puppet, character: "owl" }
+  expect add_booking(before, "nap", booking(4, 5, ["cave", "moon"])) == rule
+  expect broken_rule(before, "cora", state => state.items.remove("cave")) == rule
+  expect broken_rule(before, "cora", state => state.items.put("cave", owl)) == rule
+  expect broken_rule(before, "cora", state => retire(edit state, "cave")) == ""
+}
+
 // Returns the rule that's broken by logging this as the second frame.
 fn log_frame(user_id: Str, new: Frame) -> Text {
   broken_rule(studio(), user_id, state => state.frames.insert(("chase", original, 2), new))
@@ -286,6 +296,16 @@ test "a retired item isn't newly reserved or filmed" {
   key: FrameKey = each(("chase", original, 2), ("chase", 2, 1))
   filmed = frame_of("fox", "fox-1", "fox-smile")
   expect broken_rule(before, "ani", state => state.frames.insert(key, filmed)) == rule
+}
+
+test "a retired item isn't newly booked" {
+  rule = "a retired item isn't newly reserved or filmed"
+  var before = booked_studio()
+  retire(edit before, "cave")
+  expect add_booking(before, "chase", booking(20, 20, ["forest"])) == ""
+  expect add_booking(before, "chase", booking(20, 20, ["forest", "cave"])) == rule
+  expect broken_rule(before, "cora", state => move_or_remove_booking(edit state, true)) == rule
+  expect broken_rule(before, "cora", state => move_or_remove_booking(edit state, false)) == ""
 }
 
 // Returns the rule that's broken by approving this frame in the name of `supervisor`.
