@@ -5,6 +5,7 @@ import server/scenarios { Reply, TestClient, kill, start }
 import ./scenes { add_shot, book, Crew, days, frame, hire, is_refused, with_server }
 
 const bookings = "/shots/chase/bookings"
+const frames = "/shots/chase/frames"
 
 // Day 0 is today. "chase" is being filmed, and "nap" has its puppet and face next.
 fn film_before_nap() -> Crew {
@@ -24,7 +25,7 @@ fn film_before_nap() -> Crew {
   expect add_shot(cora, "nap", days(4, 20), ["barn", "fox-1", "smile"]).status() == 201
   ani = hire("ani", "animator")
   for number in 1..=3 {
-    expect ani.post("/shots/chase/frames", frame_with(number, "smile")).status() == 201
+    expect ani.post(frames, frame_with(number, "smile")).status() == 201
   }
 
   Crew { cora, ani, sue: hire("sue", "supervisor") }
@@ -159,6 +160,22 @@ test "a booking moves on its own, and ends when its shot is canceled (case 3)" w
     expect is_refused(cora.put("{bookings}/1/dates", days(2, 3)), 409, "shot_canceled")
     expect is_refused(cora.delete("{bookings}/1"), 409, "shot_canceled")
     expect add_shot(cora, "dream", days(2, 3), ["fox-1"]).status() == 201
+  })
+}
+
+test "a frame needs each of its items today, from any mix of runs (case 4)" with scenarios {
+  with_server(() => {
+    Crew { cora, ani, .. } = film_before_nap()
+    _ = cora.put("/shots/chase/dates", days(-9, -5))
+    _ = book(cora, "chase", days(1, 1), ["forest", "fox-1", "frown"])
+    _ = book(cora, "nap", days(0, 0), ["barn"])
+    expect is_refused(ani.post(frames, frame_with(4, "frown")), 409, "not_scheduled")
+
+    _ = book(cora, "chase", days(0, 0), ["forest", "frown"])
+    expect refuses_items(ani.post(frames, frame_with(4, "frown")), 409, "not_reserved", ["fox-1"])
+    _ = book(cora, "chase", days(-1, 1), ["fox-1"])
+    expect ani.post(frames, frame_with(4, "frown")).status() == 201
+    expect refuses_items(ani.post(frames, frame_with(5, "smile")), 409, "not_reserved", ["smile"])
   })
 }
 

@@ -3,7 +3,6 @@ import json { Json }
 import time { Date }
 import server/store
 import ./continuity { Setup }
-import ./schedule { Shot }
 import ./tags { Tag }
 
 // At 24 frames a second, this allows a shot of about seven minutes.
@@ -86,20 +85,4 @@ pub fn approve(edit approvals: Approvals, shot: Tag, span: Span, approval: Appro
   for number in span.first..span.last + 1 {
     if is_retake or not approvals.has((shot, number)) { approvals.put((shot, number), approval) }
   }
-}
-
-pub fn unreserved_items(shot: Shot, setup: Setup) -> List<Tag> {
-  claim result.is_empty()
-    == (shot.items.has(setup.set) and every _, figure in setup.characters {
-      shot.items.has(figure.puppet) and shot.items.has(figure.face)
-    })
-
-  var found = List<Tag>()
-  if not shot.items.has(setup.set) { found.push(setup.set) }
-  for _, figure in setup.characters {
-    if not shot.items.has(figure.puppet) { found.push(figure.puppet) }
-    if not shot.items.has(figure.face) { found.push(figure.face) }
-  }
-
-  found
 }

@@ -136,24 +136,24 @@ fn log(
   studio_zone = settings.Given<Zone>.get()
   database.write(request, caller, (state, tx) => {
     access.permit(state, tx, :log_frames)
-    shot = state.active_shot(name)
+    _ = state.active_shot(name)
     next = next_frame(state, name, take_number)
     if new.number != next {
       fail error.conflict("the next frame is {next}", code: "wrong_frame")
     }
 
     day = studio_zone.to_local(tx.now).date
-    if not shot.dates.has(day) {
+    if not state.is_scheduled(name, day) {
       fail error.conflict("the shot isn't scheduled for today", code: "not_scheduled")
     }
 
     wrong = state.wrong_items(new.setup)
     if not wrong.is_empty() { return refusals.wrong_items(wrong) }
 
-    unreserved = film.unreserved_items(shot, new.setup)
+    frame = Frame { setup: new.setup, animator: tx.user_id, logged_at: tx.now, day }
+    unreserved = state.unreserved_items(name, frame)
     if not unreserved.is_empty() { return refusals.not_reserved(unreserved) }
 
-    frame = Frame { setup: new.setup, animator: tx.user_id, logged_at: tx.now, day }
     retired = state.retired_among(frame.items())
     if not retired.is_empty() { return refusals.item_retired(retired) }
 

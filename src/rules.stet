@@ -110,9 +110,7 @@ fn only_animators_log(before: State, after: State, user_id: Str) -> Bool {
 fn frames_use_reserved_items(before: State, after: State) -> Bool {
   after.frames.all_changes(before.frames, ((name, _, _), _, new_frame) => {
     frame = new_frame else return true
-    shot = after.shots.get(name) else return false
-    shot.dates.first <= frame.day <= shot.dates.last
-      and film.unreserved_items(shot, frame.setup).is_empty()
+    after.unreserved_items(name, frame).is_empty()
   })
 }
 

@@ -9,7 +9,7 @@ import server/store
 import ./continuity { Setup }
 import ./film { Approvals, Frame, FrameNumber, original, Retake, RetakeNumber, Span, TakeNumber }
 import ./schedule {
-  BookingKey, BookingNumber, Bookings, has_item, has_no_double_booking, Shot, Shots,
+  BookingKey, BookingNumber, Bookings, Dates, has_item, has_no_double_booking, Run, Shot, Shots,
 }
 import ./tags { Tag }
 
@@ -101,6 +101,23 @@ pub fn State.is_reserved(self, tag: Tag) -> Bool {
 
   @shots.all().any(row => row.read(shot => shot.items.has(tag)))
     or @bookings.all().any(row => row.read(booking => booking.items.has(tag)))
+}
+
+// The day is in the shot's own dates, or in those of one of its bookings.
+pub fn State.is_scheduled(self, name: Tag, day: Date) -> Bool {
+  (@shots.read(name, shot => shot.dates.has(day)) else false)
+    or @bookings.all().under(name).any(row => row.read(booking => booking.dates.has(day)))
+}
+
+// Returns the frame's items that the shot doesn't have on the frame's day.
+pub fn State.unreserved_items(self, name: Tag, frame: Frame) -> List<Tag> {
+  claim result.is_empty() == every item: Tag {
+    if frame.shows(item) { has_item(@shots, @bookings, name, item, frame.day) }
+  }
+
+  needed = Run { dates: Dates { first: frame.day, last: frame.day }, items: frame.items() }
+  held = @shots.read(name, shot => schedule.held_by(name, shot, @bookings, needed)) else Map()
+  needed.items.filter(item => not held.has(item)).keys()
 }
 
 // Frames of every take count, even those that were replaced or canceled.

@@ -258,6 +258,21 @@ test "a frame uses only what its shot has reserved for that day" {
   expect log_in_take(postponed, original, 2) == rule
 }
 
+test "a frame uses a booked item only on the days that its own shot booked" {
+  rule = "a frame uses only what its shot has reserved for that day"
+  var before = booked_studio()
+  book(edit before, "nap", booking(13, 13, ["cave"]))
+  (filmed, broken) = each(
+    (frame("cave", 10), ""),
+    (frame("cave", 12), ""),
+    (frame("cave", 3), rule),
+    (frame("cave", 13), rule),
+    (frame("forest", 10), rule),
+  )
+  expect broken_rule(before, "ani", state => state.frames.insert(("chase", original, 2), filmed))
+    == broken
+}
+
 // A frame in the forest, with just this character.
 fn frame_of(character: Tag, puppet: Tag, face: Tag) -> Frame {
   position = Position { x: 0, y: 0, z: 0 }
