@@ -2,7 +2,7 @@
 import json
 import tasks
 import server/scenarios { Reply, TestClient, kill, start }
-import ./scenes { add_shot, book, Crew, days, frame, hire, is_refused, with_server }
+import ./scenes { add_shot, book, Crew, days, frame, hire, is_refused, nth_day, with_server }
 
 const bookings = "/shots/chase/bookings"
 const frames = "/shots/chase/frames"
@@ -75,6 +75,30 @@ test "a coordinator books items, and the shot's own stay as they were (case 1)" 
     expect is_booked(booked, 1, ["fox-1", "smile"], days(30, 31))
     expect ani.get(bookings).json_at("results") == "[{booked.body}]"
     expect ani.get("/shots/chase").body == chase
+  })
+}
+
+fn shots_found(client: TestClient, query: Str) -> List<Text> {
+  json.parse(client.get("/shots?{query}").body).at("results").list(f: it => it.at("name").text())
+}
+
+test "a search of shots counts their bookings (case 1)" with scenarios {
+  with_server(() => {
+    Crew { cora, ani, .. } = film_before_nap()
+    _ = book(cora, "chase", days(30, 31), ["smile", "fox-1"])
+    _ = book(cora, "chase", days(40, 40), ["frown"])
+    expect shots_found(ani, "item=fox-1&day={nth_day(0)}") == ["chase"]
+    expect shots_found(ani, "item=fox-1&day={nth_day(30)}") == ["chase"]
+    expect shots_found(ani, "item=fox-1&day={nth_day(10)}") == ["nap"]
+    expect shots_found(ani, "item=fox-1&day={nth_day(25)}").is_empty()
+    expect shots_found(ani, "day={nth_day(30)}") == ["chase"]
+    expect shots_found(ani, "item=forest&day={nth_day(30)}").is_empty()
+
+    expect shots_found(ani, "item=fox-1") == ["chase", "nap"]
+    expect shots_found(ani, "item=frown") == ["chase"]
+    for day in [0, 30] {
+      expect shots_found(ani, "item=frown&day={nth_day(day)}").is_empty()
+    }
   })
 }
 

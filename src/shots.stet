@@ -7,7 +7,7 @@ import server/verbs { Verbs }
 import ./access
 import ./pages { Page, PageSize }
 import ./refusals
-import ./schedule { Dates, Run, Shot }
+import ./schedule { Bookings, Dates, Run, Shot }
 import ./state { database, State }
 import ./tags { Tag }
 
@@ -34,15 +34,23 @@ fn reply_for(name: Tag, shot: Shot) -> ShotReply {
 
 data Search is http.Query { item: Tag?, day: Date?, cursor: Text = "", limit: PageSize = 50 }
 
-fn Search.finds(self, shot: Shot) -> Bool {
-  if @item is some(item) and not shot.items.has(item) { return false }
-  if @day is some(day) { shot.dates.has(day) } else { true }
+// One run has to fit the whole search, so that an item and a day aren't taken from different ones.
+fn Search.finds(self, name: Tag, shot: Shot, bookings: Bookings) -> Bool {
+  @fits(shot.dates, shot.items)
+    or bookings.all()
+      .under(name)
+      .any(row => row.read(booking => @fits(booking.dates, booking.items)))
+}
+
+fn Search.fits(self, dates: Dates, items: Set<Tag>) -> Bool {
+  if @item is some(item) and not items.has(item) { return false }
+  if @day is some(day) { dates.has(day) } else { true }
 }
 
 fn list(_: SignedIn<Text>, request: Request, search: Search) -> Page<ShotReply> {
   database.read(request, state => {
     Page(state.shots.all().page(search.cursor, search.limit, (name, shot) => {
-      if search.finds(shot) { reply_for(name, shot) } else { none }
+      if search.finds(name, shot, state.bookings) { reply_for(name, shot) } else { none }
     }))
   })
 }
