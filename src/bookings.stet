@@ -4,6 +4,7 @@ import json { Json }
 import server/http { Request, Response, SignedIn }
 import server/verbs { Verbs }
 import ./access
+import ./film { FrameNumber, RetakeNumber, Span }
 import ./pages { Page, Wanted }
 import ./schedule { BookingNumber, Dates, Run, Shot }
 import ./shots { can_reserve, refusal_to_reserve }
@@ -13,6 +14,7 @@ import ./tags { Tag }
 pub fn add_routes(edit router: http.Router<Text>) {
   router.read("GET /shots/:name/bookings", list)
   router.write("POST /shots/:name/bookings", add)
+  router.write("POST /shots/:name/retakes/:retake/book", add_for_retake)
   router.write("PUT /shots/:name/bookings/:booking/dates", reschedule)
   router.write("DELETE /shots/:name/bookings/:booking", remove)
 }
@@ -40,6 +42,42 @@ fn add(caller: SignedIn<Text>, request: Request, name: Tag, new: NewBooking) -> 
     access.permit(state, tx, :schedule)
     add_booking(edit state, name, Run { dates: new.dates, items: Set.of(new.items) })
   })
+}
+
+data RetakeBooking is Json { dates: Dates }
+
+fn add_for_retake(
+  caller: SignedIn<Text>,
+  request: Request,
+  name: Tag,
+  retake: RetakeNumber,
+  new: RetakeBooking,
+) -> Response {
+  database.write(request, caller, (state, tx) => {
+    access.permit(state, tx, :schedule)
+    items = items_in_use(state, name, state.span_of_open_retake(name, retake))
+    add_booking(edit state, name, Run { dates: new.dates, items })
+  })
+}
+
+// Returns every item in these frames, as the shot now stands. `get` would copy thousands of setups.
+fn items_in_use(state: State, name: Tag, span: Span) -> Set<Tag> {
+  claim every item: Tag {
+    result.has(item) == any number: FrameNumber {
+      span.first <= number <= span.last
+        and state.frame_in_use(name, number) is some(frame)
+        and frame.shows(item)
+    }
+  }
+
+  var found = Set<Tag>()
+  for number in span.first..span.last + 1 {
+    key = (name, state.take_in_use(name, number), number)
+    state.frames.read(key, frame => frame.add_items_to(edit found))
+      else panic("a retake is only opened on frames that have been logged")
+  }
+
+  found
 }
 
 fn add_booking(edit state: State, name: Tag, run: Run) -> Response {

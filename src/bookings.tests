@@ -2,10 +2,11 @@
 import json
 import tasks
 import server/scenarios { Reply, TestClient, kill, start }
-import ./scenes { add_shot, book, Crew, days, frame, hire, is_refused, nth_day, with_server }
+import ./scenes { add_shot, book, Crew, days, frame, hire, is_refused, nth_day, span, with_server }
 
 const bookings = "/shots/chase/bookings"
 const frames = "/shots/chase/frames"
+const retakes = "/shots/chase/retakes"
 
 // Day 0 is today. "chase" is being filmed, and "nap" has its puppet and face next.
 fn film_before_nap() -> Crew {
@@ -200,6 +201,64 @@ test "a frame needs each of its items today, from any mix of runs (case 4)" with
     _ = book(cora, "chase", days(-1, 1), ["fox-1"])
     expect ani.post(frames, frame_with(4, "frown")).status() == 201
     expect refuses_items(ani.post(frames, frame_with(5, "smile")), 409, "not_reserved", ["smile"])
+  })
+}
+
+fn book_retake(client: TestClient, retake: Int, day: Int) -> Reply {
+  client.post("{retakes}/{retake}/book", `{"dates":` + days(day, day) + "}")
+}
+
+test "booking a retake takes the items of the frames that it would replace (case 5)"
+    with scenarios {
+  with_server(() => {
+    Crew { cora, ani, sue } = film_before_nap()
+    _ = book(cora, "chase", days(0, 0), ["frown"])
+    expect ani.post(frames, frame_with(4, "frown")).status() == 201
+    _ = sue.post(retakes, span(3, 4))
+    expect has_clashes(book_retake(cora, 1, 10), [
+      clash("fox-1", "nap", days(4, 20)),
+      clash("smile", "nap", days(4, 20)),
+    ])
+    booked = book_retake(cora, 1, 30)
+    expect is_booked(booked, 2, ["forest", "fox-1", "frown", "smile"], days(30, 30))
+
+    for number in 3..=4 {
+      expect ani.post("{retakes}/1/frames", frame_with(number, "smile")).status() == 201
+    }
+
+    expect sue.post("{retakes}/1/approve", "").status() == 200
+    expect cora.get(bookings).json_at("results.1") == booked.body
+    expect is_refused(book_retake(cora, 1, 30), 409, "retake_closed")
+
+    // The new retake's own frame has the frown, which isn't in the one that it would replace.
+    _ = sue.post(retakes, span(4, 4))
+    expect ani.post("{retakes}/2/frames", frame_with(4, "frown")).status() == 201
+    expect is_booked(book_retake(cora, 2, 30), 3, ["forest", "fox-1", "smile"], days(30, 30))
+  })
+}
+
+test "only a coordinator books a retake, and only an open one whose items can be used"
+    with scenarios {
+  with_server(() => {
+    Crew { cora, ani, sue } = film_before_nap()
+    _ = sue.post(retakes, span(1, 1))
+    for other in [ani, sue] {
+      expect is_refused(book_retake(other, 1, 30), 403, "wrong_role")
+    }
+
+    expect book_retake(cora, 2, 30).status() == 404
+    expect book_retake(cora, 1, 30).status() == 201
+
+    _ = sue.post("{retakes}/1/restart", "")
+    expect cora.get(bookings).int_at("results.size") == 1
+    expect is_refused(book_retake(cora, 1, 30), 409, "retake_closed")
+    _ = cora.post("/items/smile/retire", "")
+    expect refuses_items(book_retake(cora, 2, 30), 409, "item_retired", ["smile"])
+
+    _ = cora.post("/shots/chase/cancel", "")
+    for retake in 1..=3 {
+      expect is_refused(book_retake(cora, retake, 30), 409, "shot_canceled")
+    }
   })
 }
 

@@ -44,20 +44,27 @@ pub spec fn Frame.shows(self, item: Tag) -> Bool {
 pub fn Frame.items(self) -> Set<Tag> {
   claim every item: Tag { result.has(item) == @shows(item) }
 
-  var found = Set.of([@setup.set])
+  var found = Set<Tag>()
+  @add_items_to(edit found)
+  found
+}
+
+pub fn Frame.add_items_to(self, edit found: Set<Tag>) {
+  claim every item: Tag { found.has(item) == ((old found).has(item) or @shows(item)) }
+
+  found.add(@setup.set)
   for _, figure in @setup.characters {
     invariant every item: Tag {
-      found.has(item)
-        == (@setup.set == item or any character, done in @setup.characters {
-          not _rest.has(character) and (done.puppet == item or done.face == item)
-        })
+      spec is_added = @setup.set == item or any character, done in @setup.characters {
+        not _rest.has(character) and (done.puppet == item or done.face == item)
+      }
+
+      found.has(item) == ((old found).has(item) or is_added)
     }
 
     found.add(figure.puppet)
     found.add(figure.face)
   }
-
-  found
 }
 
 // Says which take of a frame the shot uses. Until it has one, a frame is the original.

@@ -161,6 +161,8 @@ fn set_up_production(name: Str) -> Customer {
     }
   }
 
+  expect cora.post("{shot}/retakes/4/book", `{"dates":` + march(8, 9) + "}").status() == 201
+
   gone = hire("{name}-gone", "supervisor")
   expect admin().delete("/people/{name}-gone/token").status() == 204
 
@@ -170,11 +172,14 @@ fn set_up_production(name: Str) -> Customer {
     staff_only: ["POST DELETE /people/*"],
     refused: [
       (gone, "/* except /healthz"),
-      (cora, "POST /shots/:name/frames /shots/:name/approve /shots/:name/retakes/*"),
+      (
+        cora,
+        "POST /shots/:name/frames /shots/:name/approve /shots/:name/retakes/* except /shots/:name/retakes/:retake/book",
+      ),
       (ani, "POST PUT DELETE /* except /shots/:name/frames /shots/:name/retakes/*"),
-      (ani, "POST /shots/:name/retakes/:retake/approve"),
+      (ani, "POST /shots/:name/retakes/:retake/approve /shots/:name/retakes/:retake/book"),
       (sue, "POST PUT DELETE /* except /shots/:name/approve /shots/:name/retakes/*"),
-      (sue, "POST /shots/:name/retakes/:retake/frames"),
+      (sue, "POST /shots/:name/retakes/:retake/frames /shots/:name/retakes/:retake/book"),
     ],
   }
 }
