@@ -294,6 +294,49 @@ test "a retired item of the shot's own doesn't stop it booking others" with scen
   })
 }
 
+fn free_on(first: Int, last: Int) -> Text {
+  "/items?free_from={nth_day(first)}&free_to={nth_day(last)}"
+}
+
+fn tags_in(reply: Reply) -> List<Text> {
+  json.parse(reply.body).at("results").list(f: it => it.at("tag").text())
+}
+
+fn free_foxes(client: TestClient, first: Int, last: Int) -> List<Text> {
+  tags_in(client.get("{free_on(first, last)}&kind=puppet&character=fox"))
+}
+
+test "an item is free if it isn't retired, and no shot has it on any of the days (case 7)"
+    with scenarios {
+  with_server(() => {
+    Crew { cora, ani, .. } = film_before_nap()
+    _ = book(cora, "chase", days(21, 21), ["fox-2"])
+    expect free_foxes(ani, 10, 20) == ["fox-2"]
+    expect free_foxes(ani, 20, 21).is_empty()
+    expect free_foxes(ani, 21, 21) == ["fox-1"]
+    expect free_foxes(ani, 22, 22) == ["fox-1", "fox-2"]
+    _ = cora.post("/items/fox-1/retire", "")
+    expect free_foxes(ani, 22, 22) == ["fox-2"]
+    expect tags_in(ani.get(free_on(0, 0))) == ["barn", "fox-2", "frown"]
+
+    page = ani.get("{free_on(0, 0)}&limit=2")
+    expect tags_in(page) == ["barn", "fox-2"]
+    expect tags_in(ani.get("{free_on(0, 0)}&cursor={page.text_at("next")}")) == ["frown"]
+
+    day = nth_day(5)
+    for query in [
+      "free_from={day}",
+      "free_to={day}",
+      "free_from={day}&free_to=",
+      "free_from=soon&free_to={day}",
+    ] {
+      expect ani.get("/items?{query}").status() == 400
+    }
+
+    expect ani.get(free_on(5, 4)).status() == 400
+  })
+}
+
 test "of two bookings and two new shots at once, exactly one gets the item (case 8)"
     with scenarios {
   with_server(() => {

@@ -88,6 +88,25 @@ fn note_run(edit held: Map<Tag, Dates>, dates: Dates, items: Set<Tag>, wanted: R
   }
 }
 
+// Returns every item that some shot has on any of these days.
+pub fn items_taken(shots: Shots, bookings: Bookings, dates: Dates) -> Set<Tag> {
+  claim every item: Tag {
+    result.has(item) == any name: Tag, day: Date {
+      dates.first <= day <= dates.last and has_item(shots, bookings, name, item, day)
+    }
+  }
+
+  var taken = Set<Tag>()
+  for row in shots.all() {
+    row.read(shot => if shot.dates.overlaps(dates) { taken.add_all(shot.items) })
+    for booked in bookings.all().under(row.key()) {
+      booked.read(booking => if booking.dates.overlaps(dates) { taken.add_all(booking.items) })
+    }
+  }
+
+  taken
+}
+
 // An item that's wanted, and the shot that already has it.
 pub data Clash is Json { item: Tag, shot: Tag, dates: Dates }
 

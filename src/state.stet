@@ -127,7 +127,9 @@ pub fn State.is_filmed(self, tag: Tag) -> Bool {
   @frames.count_by(it => it.item, tag) > 0
 }
 
-fn State.is_retired(self, tag: Tag) -> Bool { @items.read(tag, item => item.is_retired) else false }
+pub fn State.is_retired(self, tag: Tag) -> Bool {
+  @items.read(tag, item => item.is_retired) else false
+}
 
 // Returns those of these items that are retired, sorted by tag.
 pub fn State.retired_among(self, tags: Set<Tag>) -> List<Tag> {

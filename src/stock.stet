@@ -1,11 +1,14 @@
 // The routes for the studio's puppets, sets and faces.
 import error
 import json { Json }
+import time { Date }
 import server/http { Request, Response, SignedIn }
 import server/verbs { Verbs }
 import ./access
 import ./pages { Page, PageSize }
-import ./state { database, Item, Kind }
+import ./schedule { Dates, Run }
+import ./shots { can_reserve }
+import ./state { database, Item, Kind, State }
 import ./tags { Tag }
 
 pub fn add_routes(edit router: http.Router<Text>) {
@@ -23,19 +26,53 @@ fn reply_for(tag: Tag, item: Item) -> ItemReply {
   ItemReply { tag, kind: item.kind, character: item.character, is_retired: item.is_retired }
 }
 
-data Search is http.Query { kind: Kind?, character: Tag?, cursor: Text = "", limit: PageSize = 50 }
+data Search is http.Query {
+  kind: Kind?,
+  character: Tag?,
+  free_from: Date?,
+  free_to: Date?,
+  cursor: Text = "",
+  limit: PageSize = 50,
+}
 
 fn Search.finds(self, item: Item) -> Bool {
   (@kind is none or @kind == item.kind) and (@character is none or @character == item.character)
 }
 
+fn Search.free_dates(self) -> Dates? {
+  match (@free_from, @free_to) {
+    (none, none) => none
+    (some(first), some(last)) => {
+      if last < first { fail error.bad_request("free_to can't be before free_from") }
+      Dates { first, last }
+    }
+    else => fail error.bad_request("free_from and free_to have to be given together")
+  }
+}
+
 fn list(_: SignedIn<Text>, request: Request, search: Search) -> Page<ItemReply> {
+  free_dates = search.free_dates()
   database.read(request, state => {
+    free = free_dates.map(dates => free_items(state, dates))
     Page(state.items.all().page(search.cursor, search.limit, (tag, item) => {
       if not search.finds(item) { return none }
+      if free is some(tags) and not tags.has(tag) { return none }
       reply_for(tag, item)
     }))
   })
+}
+
+fn free_items(state: State, dates: Dates) -> Set<Tag> {
+  // A new shot could reserve some items for these dates exactly when they're all in the result.
+  claim every name: Tag, wanted: Run {
+    if state.shots.row(name) is none and wanted.dates == dates {
+      can_reserve(state, name, wanted, wanted.items)
+        == every tag in wanted.items { result.has(tag) }
+    }
+  }
+
+  taken = schedule.items_taken(state.shots, state.bookings, dates)
+  Set.of(state.items.all().keys()).filter(tag => not taken.has(tag) and not state.is_retired(tag))
 }
 
 fn add(caller: SignedIn<Text>, request: Request, new: NewItem) -> Response {
