@@ -1,7 +1,7 @@
 // Runs generated steps on the server and on plain models of the spec, which share none of its code.
 import json
-import server/scenarios { kill, start }
-import ./scenes { add_shot, Crew, film_chase, frame, march, open_studio, span, with_server }
+import server/scenarios { kill, start, TestClient }
+import ./scenes { add_shot, book, Crew, film_chase, frame, march, open_studio, span, with_server }
 
 type Small = Int where 1 <= it <= 4
 
@@ -9,11 +9,16 @@ type Small = Int where 1 <= it <= 4
 
 type ShotName = a | b | c
 type Thing = barn | forest
+type Things = List<Thing> where it.size <= 2
+type Pick = Int where 1 <= it <= 2  // a booking's number
 
 type BookingStep =
   | reserve(ShotName, Thing)
   | release(ShotName, Thing)
   | move(ShotName, Small, Small)
+  | book(ShotName, Things, Small, Small)
+  | move_booking(ShotName, Pick, Small, Small)
+  | remove_booking(ShotName, Pick)
   | cancel(ShotName)
   | retire(Thing)
   | restore(Thing)
@@ -21,12 +26,75 @@ type BookingStep =
 
 type BookingSteps = List<BookingStep> where it.size <= 24
 
-data ModelShot { days: List<Int>, things: List<Thing> = [], is_canceled: Bool = false }
+data ModelBooking { number: Int, days: List<Int>, things: List<Thing> }
+
+data ModelShot {
+  days: List<Int>,
+  things: List<Thing> = [],
+  bookings: List<ModelBooking> = [],
+  last_number: Int = 0,
+  is_canceled: Bool = false,
+}
+
+fn ModelShot.has(self, thing: Thing, day: Int) -> Bool {
+  (@things.has(thing) and @days.has(day))
+    or @bookings.any(booking => booking.things.has(thing) and booking.days.has(day))
+}
+
+fn days_from(first: Int, last: Int) -> List<Int> {
+  [1, 2, 3, 4].filter(day => first <= day <= last)
+}
+
+fn dates_of(days: [Int]) -> Text { march(days[0], days[days.size - 1]) }
+
+fn tags_of(things: [Thing]) -> List<Text> {
+  Thing.all.filter(thing => things.has(thing)).map(thing => "{thing}")
+}
 
 fn is_double_booked(shots: [ModelShot]) -> Bool {
-  Thing.all.any(thing => [1, 2, 3, 4].any(day => {
-    shots.count(shot => shot.things.has(thing) and shot.days.has(day)) > 1
-  }))
+  Thing.all.any(thing => [1, 2, 3, 4].any(day => shots.count(shot => shot.has(thing, day)) > 1))
+}
+
+fn listed(client: TestClient, path: Str, field: Str) -> List<Text> {
+  json.parse(client.get(path).body).at("results").list(f: it => it.at(field).text())
+}
+
+fn expect_same_bookings(client: TestClient, model: [ModelShot]) {
+  for name in ShotName.all {
+    saved = client.get("/shots/{name}/bookings")
+    bookings = model[Int(name)].bookings
+    expect saved.int_at("results.size") == bookings.size
+    for i, booking in bookings {
+      expect saved.int_at("results.{i}.booking") == booking.number
+      expect saved.json_at("results.{i}.dates") == dates_of(booking.days)
+      expect saved.json_at("results.{i}.items") == json.encode(tags_of(booking.things))
+    }
+  }
+}
+
+// What's listed as free is compared with the model, and with what a new shot is given.
+fn expect_same_searches(cora: TestClient, model: [ModelShot], retired: [Thing]) {
+  for first in 1..=4 {
+    for thing in Thing.all {
+      expect listed(cora, "/shots?item={thing}&day=2027-03-0{first}", "name")
+        == ShotName.all.filter(name => model[Int(name)].has(thing, first)).map(name => "{name}")
+    }
+
+    for last in first..=4 {
+      free =
+        listed(cora, "/items?kind=set&free_from=2027-03-0{first}&free_to=2027-03-0{last}", "tag")
+      for thing in Thing.all {
+        is_taken = days_from(first, last).any(day => model.any(shot => shot.has(thing, day)))
+        is_free = not is_taken and not retired.has(thing)
+        expect free.has("{thing}") == is_free
+
+        name = "new-{thing}-{first}-{last}"
+        expect add_shot(cora, name, march(first, last), ["{thing}"]).status()
+          == if is_free { 201 } else { 409 }
+        if is_free { expect cora.post("/shots/{name}/cancel", "").status() == 200 }
+      }
+    }
+  }
 }
 
 test "reservations agree with a calendar that's checked day by day" (steps: BookingSteps)
@@ -56,9 +124,41 @@ test "reservations agree with a calendar that's checked day by day" (steps: Book
           (shot, cora.delete("/shots/{shot}/items/{thing}"), model[Int(shot)].things.has(thing))
         }
         :move(shot, first, last) => {
-          wanted[Int(shot)].days = [1, 2, 3, 4].filter(day => first <= day <= last)
+          wanted[Int(shot)].days = days_from(first, last)
           can_move = first <= last and not model[Int(shot)].things.any(thing => retired.has(thing))
           (shot, cora.put("/shots/{shot}/dates", march(first, last)), can_move)
+        }
+        :book(shot, things, first, last) => {
+          number = model[Int(shot)].last_number + 1
+          wanted[Int(shot)].last_number = number
+          wanted[Int(shot)].bookings.push(ModelBooking {
+            number,
+            days: days_from(first, last),
+            things,
+          })
+
+          can_book =
+            first <= last and not things.is_empty() and not things.any(thing => retired.has(thing))
+          (
+            shot,
+            book(cora, shot.name, march(first, last), things.map(thing => "{thing}")),
+            can_book,
+          )
+        }
+        :move_booking(shot, number, first, last) => {
+          var can_move = false
+          for edit booking in wanted[Int(shot)].bookings {
+            if booking.number != number { continue }
+            booking.days = days_from(first, last)
+            can_move = first <= last and not booking.things.any(thing => retired.has(thing))
+          }
+
+          (shot, cora.put("/shots/{shot}/bookings/{number}/dates", march(first, last)), can_move)
+        }
+        :remove_booking(shot, number) => {
+          wanted[Int(shot)].bookings.retain(booking => booking.number != number)
+          exists = model[Int(shot)].bookings.any(booking => booking.number == number)
+          (shot, cora.delete("/shots/{shot}/bookings/{number}"), exists)
         }
         :cancel(shot) => {
           wanted[Int(shot)] = ModelShot { days: model[Int(shot)].days, is_canceled: true }
@@ -82,17 +182,26 @@ test "reservations agree with a calendar that's checked day by day" (steps: Book
       }
 
       is_allowed = is_sensible and not model[Int(name)].is_canceled and not is_double_booked(wanted)
-      expect if is_allowed { reply.status() == 200 } else { reply.status() is 400 | 404 | 409 }
+      success = match step {
+        :book(_, _, _, _) => 201
+        :remove_booking(_, _) => 204
+        else => 200
+      }
+
+      expect if is_allowed { reply.status() == success } else { reply.status() is 400 | 404 | 409 }
       if is_allowed { model = wanted }
 
       saved = cora.get("/shots")
       for i, shot in model {
-        expect saved.json_at("results.{i}.dates")
-          == march(shot.days[0], shot.days[shot.days.size - 1])
+        expect saved.json_at("results.{i}.dates") == dates_of(shot.days)
         expect saved.json_at("results.{i}.items")
           == json.encode(shot.things.map(thing => "{thing}").sorted())
       }
+
+      expect_same_bookings(cora, model)
     }
+
+    expect_same_searches(cora, model, retired)
   })
 }
 
