@@ -133,6 +133,7 @@ fn set_up_production(name: Str) -> Customer {
 
   expect cora.put("{shot}/bookings/1/dates", march(7, 9)).status() == 200
   expect cora.delete("{shot}/bookings/2").status() == 204
+  expect cora.get("/items?free_from=2027-03-08&free_to=2027-03-09").status() == 200
 
   for verb in ["retire", "restore"] {
     expect cora.post("/items/{puppet}/{verb}", "").status() == 200

@@ -107,6 +107,22 @@ test "reservations agree with a calendar that's checked day by day" (steps: Book
       _ = add_shot(cora, name, dates, [])
     }
 
+    // So that most steps find a booking to move or remove.
+    for (name, day, things) in [
+      (ShotName.a, 4, [Thing.barn]),
+      (:b, 1, [:forest]),
+      (:c, 2, [:barn]),
+    ] {
+      expect book(cora, name.name, march(day, day), tags_of(things)).status() == 201
+      model[Int(name)].bookings.push(ModelBooking {
+        number: 1,
+        days: [day],
+        things: copy things[..],
+      })
+
+      model[Int(name)].last_number = 1
+    }
+
     var retired = List<Thing>()
     for step in steps {
       var wanted = copy model
