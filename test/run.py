@@ -115,6 +115,31 @@ def refuse_millions_of_clashes(cora):
         assert (len(refusal["clashes"]), refusal["clash_count"]) == (1_000, rivals * len(faces))
 
 
+def book_the_longest_retake(cora, sue):
+    sue.expect(200, "POST", "/shots/chase/retakes/2/cancel")
+    sue.expect(201, "POST", "/shots/chase/retakes", {"first": 1, "last": LONGEST_SHOT})
+    booking = cora.expect(201, "POST", "/shots/chase/retakes/3/book", {"dates": ALWAYS})
+    assert booking["items"] == ["forest", "fox-1", "fox-smile"]
+
+
+def book_thousands_of_faces(cora):
+    """This goes on from those two years of shots."""
+    faces = cora.expect(200, "GET", "/shots/day-0")["items"]
+    mistyped = {"first": "2027-01-01", "last": "2072-01-01"}
+    later = {"first": "2073-01-01", "last": "2073-01-01"}
+    assert cora.expect(201, "POST", "/shots/day-0/bookings", {"dates": later, "items": faces})["items"] == faces
+    for method, path, body, rivals in [
+        ("POST", "/shots/empty/bookings", {"dates": mistyped, "items": faces}, 730),
+        ("PUT", "/shots/day-0/bookings/1/dates", mistyped, 729),
+    ]:
+        refusal = cora.expect(409, method, path, body)
+        assert (len(refusal["clashes"]), refusal["clash_count"]) == (1_000, rivals * len(faces))
+
+    for first, last, free in [("2027-01-01", "2072-01-01", 0), ("2072-01-01", "2073-01-01", 0), ("2072-01-01", "2072-12-31", 200)]:
+        page = cora.expect(200, "GET", f"/items?character=owl&limit=200&free_from={first}&free_to={last}")
+        assert len(page["results"]) == free
+
+
 def refuse_to_lock_the_admin_out():
     for token in [f"{ADMIN}\n".encode(), f" {ADMIN}".encode(), ADMIN.encode() + b"\xff"]:
         environment = {**os.environb, b"ADMIN_TOKEN": token}
@@ -142,13 +167,16 @@ def main():
         schedule_chase(cora)
         retake_the_longest_shot(ani, sue)
         refuse_the_largest_setup(ani, sue)
+        book_the_longest_retake(cora, sue)
         refuse_millions_of_clashes(cora)
+        book_thousands_of_faces(cora)
 
         # It's all really on the disk.
         server.kill()
         server.wait()
         server = start()
         assert count_retaken_frames(Client(sue.token)) == LONGEST_SHOT
+        assert len(Client(sue.token).expect(200, "GET", "/shots/day-0/bookings")["results"]) == 1
 
         server.terminate()
         assert server.wait(30) == 0
