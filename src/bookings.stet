@@ -89,6 +89,8 @@ fn add_booking(edit state: State, name: Tag, run: Run) -> Response {
           and BookingNumber.of(shot.bookings_made + 1) is some(booking)
           and identical(state.bookings.row((name, booking)), some(run))
           and state.bookings.differs_only_at((old state).bookings, (name, booking))
+          and identical(state.shots.row(name), some(Shot { ..shot, bookings_made: booking }))
+          and state.shots.differs_only_at((old state).shots, name)
       } else {
         result.status is 409 | 422 and identical(state, old state)
       }

@@ -77,9 +77,9 @@ fn only_active_shots_have_bookings(before: State, after: State) -> Bool {
 
 // This can be broken from either side, by saving a shot or a booking, or by editing the stock.
 fn reserved_items_stay(before: State, after: State) -> Bool {
-  after.shots.all_changes(before.shots, (_, _, new_shot) => {
+  after.shots.all_changes(before.shots, (_, old_shot, new_shot) => {
     shot = new_shot else return true
-    shot.items.all(tag => after.items.has(tag))
+    shot.items.all(tag => after.items.has(tag) or (old_shot is some(was) and was.items.has(tag)))
   })
     and after.bookings.all_changes(before.bookings, (_, _, new_booking) => {
       booking = new_booking else return true

@@ -43,11 +43,21 @@ pub spec fn Shot.holds(self, item: Tag, day: Date) -> Bool {
 }
 
 // The shot has the item on that day, however it came by it.
+spec fn Shot.has(self, name: Tag, bookings: Bookings, item: Tag, day: Date) -> Bool {
+  @holds(item, day) or any number: BookingNumber {
+    bookings.row((name, number)) is some(booking) and booking.holds(item, day)
+  }
+}
+
 pub spec fn has_item(shots: Shots, bookings: Bookings, name: Tag, item: Tag, day: Date) -> Bool {
-  shots.row(name) is some(shot)
-    and (shot.holds(item, day) or any number: BookingNumber {
-      bookings.row((name, number)) is some(booking) and booking.holds(item, day)
-    })
+  shots.row(name) is some(shot) and shot.has(name, bookings, item, day)
+}
+
+// A booking that had no shot would pass, unchecked, to a new shot of that name.
+pub spec fn has_no_stray_booking(shots: Shots, bookings: Bookings) -> Bool {
+  every name: Tag, number: BookingNumber {
+    if bookings.row((name, number)) is not none { shots.row(name) is not none }
+  }
 }
 
 // The harm that reserving has to prevent. It's stated day by day, and doesn't rely on `overlaps`.
@@ -71,20 +81,84 @@ pub spec fn is_free(shots: Shots, bookings: Bookings, name: Tag, wanted: Run) ->
 // Returns the wanted items that this shot has on any of the wanted days, each with the dates of the
 // earliest run that holds it then.
 pub fn held_by(name: Tag, shot: Shot, bookings: Bookings, wanted: Run) -> Map<Tag, Dates> {
+  claim every item: Tag {
+    result.has(item) == has_when_wanted(name, shot, bookings, wanted, item)
+  }
+
+  claim every item: Tag {
+    if result.get(item) is some(dates) {
+      is_earliest_run(name, shot, bookings, wanted, item, dates)
+    }
+  }
+
   var held = Map<Tag, Dates>()
   note_run(edit held, shot.dates, shot.items, wanted)
   for row in bookings.all().under(name) {
-    row.read(booking => note_run(edit held, booking.dates, booking.items, wanted))
+    invariant every item: Tag {
+      if held.get(item) is some(dates) { is_in_the_way(name, shot, bookings, wanted, item, dates) }
+    }
+
+    invariant every item: Tag { is_noted(held, shot.dates, shot.items, wanted, item) }
+    invariant every number: BookingNumber, item: Tag {
+      if bookings.row((name, number)) is some(done)
+          and _rest.rows_left().get((name, number)) is none {
+        is_noted(held, done.dates, done.items, wanted, item)
+      }
+    }
+
+    prove row.key().0 == name and bookings.row((name, row.key().1)) is not none
+    row.read(booking => {
+      prove bookings.row((name, row.key().1)) is some(b) and identical(b, booking)
+      prove every item: Tag {
+        if booking.dates.overlaps(wanted.dates)
+            and booking.items.has(item)
+            and wanted.items.has(item) {
+          is_in_the_way(name, shot, bookings, wanted, item, booking.dates)
+        }
+      }
+
+      note_run(edit held, booking.dates, booking.items, wanted)
+    })
   }
 
   held
 }
 
 fn note_run(edit held: Map<Tag, Dates>, dates: Dates, items: Set<Tag>, wanted: Run) {
+  claim every item: Tag {
+    spec was = (old held).get(item)
+    held.get(item) == if is_noted(old held, dates, items, wanted, item) { was } else { some(dates) }
+  }
+
   if not dates.overlaps(wanted.dates) { return }
-  for item in items.intersection(wanted.items) {
+  shared = items.intersection(wanted.items)
+  for item in shared {
+    invariant every tag: Tag {
+      spec is_done = shared.has(tag) and not _rest.has(tag)
+      spec was = (old held).get(tag)
+      held.get(tag)
+        == if not is_done or is_noted(old held, dates, items, wanted, tag) {
+          was
+        } else {
+          some(dates)
+        }
+    }
+
     edit earliest = held.get_or_insert(item, dates)
     if dates < earliest { earliest = dates }
+  }
+}
+
+// If this run keeps the item from being reserved, `held` has it with these dates or earlier ones.
+spec fn is_noted(
+  held: Map<Tag, Dates>,
+  dates: Dates,
+  items: Set<Tag>,
+  wanted: Run,
+  item: Tag,
+) -> Bool {
+  if dates.overlaps(wanted.dates) and items.has(item) and wanted.items.has(item) {
+    held.get(item) is some(earliest) and is_no_later(earliest, dates)
   }
 }
 
@@ -98,13 +172,58 @@ pub fn items_taken(shots: Shots, bookings: Bookings, dates: Dates) -> Set<Tag> {
 
   var taken = Set<Tag>()
   for row in shots.all() {
-    row.read(shot => if shot.dates.overlaps(dates) { taken.add_all(shot.items) })
-    for booked in bookings.all().under(row.key()) {
-      booked.read(booking => if booking.dates.overlaps(dates) { taken.add_all(booking.items) })
+    invariant every item: Tag {
+      taken.has(item) == any name: Tag, day: Date {
+        _rest.rows_left().get(name) is none
+          and dates.first <= day <= dates.last
+          and has_item(shots, bookings, name, item, day)
+      }
     }
+
+    row.read(shot => add_taken(edit taken, row.key(), shot, bookings, dates))
   }
 
   taken
+}
+
+fn add_taken(edit taken: Set<Tag>, name: Tag, shot: Shot, bookings: Bookings, dates: Dates) {
+  claim every item: Tag {
+    taken.has(item)
+      == ((old taken).has(item) or any day: Date {
+        dates.first <= day <= dates.last and shot.has(name, bookings, item, day)
+      })
+  }
+
+  if shot.dates.overlaps(dates) { taken.add_all(shot.items) }
+  spec with_own = taken
+  for row in bookings.all().under(name) {
+    invariant every item: Tag {
+      taken.has(item)
+        == (with_own.has(item) or any number: BookingNumber {
+          _rest.rows_left().get((name, number)) is none
+            and bookings.row((name, number)) is some(done)
+            and done.dates.overlaps(dates)
+            and done.items.has(item)
+        })
+    }
+
+    prove row.key().0 == name and bookings.row((name, row.key().1)) is not none
+    row.read(booking => if booking.dates.overlaps(dates) { taken.add_all(booking.items) })
+  }
+
+  prove every item: Tag {
+    if shot.dates.overlaps(dates) and shot.items.has(item) {
+      shot.has(name, bookings, item, max(shot.dates.first, dates.first))
+    }
+  }
+
+  prove every item: Tag, number: BookingNumber {
+    if bookings.row((name, number)) is some(booking)
+        and booking.dates.overlaps(dates)
+        and booking.items.has(item) {
+      shot.has(name, bookings, item, max(booking.dates.first, dates.first))
+    }
+  }
 }
 
 // An item that's wanted, and the shot that already has it.
@@ -137,6 +256,14 @@ pub fn clashes(shots: Shots, bookings: Bookings, name: Tag, wanted: Run) -> List
 
   var found = List<Clash>()
   for row in shots.all() {
+    invariant every done: Tag, item: Tag {
+      if done != name and shots.row(done) is some(other) and _rest.rows_left().get(done) is none {
+        if has_when_wanted(done, other, bookings, wanted, item) {
+          any clash in found { clash.item == item and clash.shot == done }
+        }
+      }
+    }
+
     holder = row.key()
     if holder == name { continue }
     held = row.read(other => held_by(holder, other, bookings, wanted))
@@ -173,8 +300,27 @@ pub fn count_clashes(shots: Shots, bookings: Bookings, name: Tag, wanted: Run) -
 fn count_held(name: Tag, shot: Shot, bookings: Bookings, wanted: Run) -> Int {
   claim result == items_held(name, shot, bookings, wanted)
 
-  if bookings.count_under(name) > 0 { return held_by(name, shot, bookings, wanted).size }
-  if shot.dates.overlaps(wanted.dates) { count_shared(shot.items, wanted.items) } else { 0 }
+  if bookings.count_under(name) == 0 {
+    prove every number: BookingNumber { bookings.row((name, number)) is none }
+    prove every item: Tag {
+      has_when_wanted(name, shot, bookings, wanted, item)
+        == (wanted.holds(item, max(shot.dates.first, wanted.dates.first))
+          and shot.has(name, bookings, item, max(shot.dates.first, wanted.dates.first)))
+    }
+
+    return if shot.dates.overlaps(wanted.dates) {
+      count_shared(shot.items, wanted.items)
+    } else {
+      0
+    }
+  }
+
+  held = held_by(name, shot, bookings, wanted)
+  spec counted =
+    wanted.items.keys().filter(item => has_when_wanted(name, shot, bookings, wanted, item))
+  proof pigeonhole(held.keys(), item => item, counted)
+  proof pigeonhole(counted, item => item, held.keys())
+  held.size
 }
 
 // Visits only the smaller set.
@@ -197,6 +343,12 @@ proof fn shares_no_more(a: Set<Tag>, b: Set<Tag>) {
 }
 
 // ## What a clash is
+
+spec fn has_when_wanted(name: Tag, shot: Shot, bookings: Bookings, wanted: Run, item: Tag) -> Bool {
+  any day: Date {
+    wanted.holds(item, day) and shot.has(name, bookings, item, day)
+  }
+}
 
 // The shot has a run on these dates that holds the item, which is wanted on one of them. If two
 // runs share any day, they share the later of their first days.
@@ -226,10 +378,12 @@ spec fn is_earliest_run(
   dates: Dates,
 ) -> Bool {
   is_in_the_way(name, shot, bookings, wanted, item, dates) and every other: Dates {
-    if is_in_the_way(name, shot, bookings, wanted, item, other) {
-      dates.first < other.first or (dates.first == other.first and dates.last <= other.last)
-    }
+    if is_in_the_way(name, shot, bookings, wanted, item, other) { is_no_later(dates, other) }
   }
+}
+
+spec fn is_no_later(one: Dates, other: Dates) -> Bool {
+  one.first < other.first or (one.first == other.first and one.last <= other.last)
 }
 
 // The number of pairs of a wanted item, and another shot that has it on a wanted day.
@@ -245,9 +399,7 @@ spec fn clashing_pairs(
 }
 
 spec fn items_held(name: Tag, shot: Shot, bookings: Bookings, wanted: Run) -> Int {
-  wanted.items.keys().count(item => {
-    any dates: Dates { is_in_the_way(name, shot, bookings, wanted, item, dates) }
-  })
+  wanted.items.keys().count(item => has_when_wanted(name, shot, bookings, wanted, item))
 }
 
 proof fn pairs_without(

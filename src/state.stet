@@ -9,7 +9,8 @@ import server/store
 import ./continuity { Setup }
 import ./film { Approvals, Frame, FrameNumber, original, Retake, RetakeNumber, Span, TakeNumber }
 import ./schedule {
-  BookingKey, BookingNumber, Bookings, Dates, has_item, has_no_double_booking, Run, Shot, Shots,
+  BookingKey, BookingNumber, Bookings, Dates, has_item, has_no_double_booking, has_no_stray_booking,
+  Run, Shot, Shots,
 }
 import ./tags { Tag }
 
@@ -77,9 +78,11 @@ pub type State {
 
 pub State is store.Tables
 
-pub proof fn new_studio_has_no_double_booking() {
-  claim has_no_double_booking(State {}.shots, State {}.bookings)
+spec fn State.has_sound_schedule(self) -> Bool {
+  has_no_double_booking(@shots, @bookings) and has_no_stray_booking(@shots, @bookings)
 }
+
+pub proof fn new_studio_has_no_double_booking() { claim State {}.has_sound_schedule() }
 
 pub const database = saved_state.Database<State>.new()
 
@@ -300,7 +303,7 @@ pub State is saved_state.Stored {
   // This runs after every change, whichever route made it. If a rule is broken, nothing is saved.
   fn rules(before: State, after: State, edit tx: Tx) {
     // A new table won't compile until it's listed here.
-    State { people: _, items: _, shots, bookings, frames, retakes: _, approvals: _ } = after
+    State { people: _, items: _, shots, bookings: _, frames, retakes: _, approvals: _ } = after
     user_id = copy tx.user_id
 
     kept_by_admin = tx.keeps_rule(
@@ -320,9 +323,7 @@ pub State is saved_state.Stored {
 
     tx.guard_rule("no item is in two shots at once", no_shots_clash(before, after))
     if not tx.skips_proof {
-      proved require if has_no_double_booking(before.shots, before.bookings) {
-        has_no_double_booking(shots, bookings)
-      }
+      proved require if before.has_sound_schedule() { after.has_sound_schedule() }
     }
 
     kept_numbers =
@@ -464,7 +465,9 @@ pub State is saved_state.Stored {
       proved require if before.is_valid() { retakes_never_creep(before, after) }
       proved require if before.is_valid() { later_frames_become_the_record(before, after) }
       proved require filmed_tags_keep_their_objects(before, after)
-      proved require retired_items_get_no_new_use(before, after)
+      proved require if has_no_stray_booking(before.shots, before.bookings) {
+        retired_items_get_no_new_use(before, after)
+      }
     }
   }
 }

@@ -72,7 +72,21 @@ fn free_items(state: State, dates: Dates) -> Set<Tag> {
   }
 
   taken = schedule.items_taken(state.shots, state.bookings, dates)
-  Set.of(state.items.all().keys()).filter(tag => not taken.has(tag) and not state.is_retired(tag))
+  free =
+    Set.of(state.items.all().keys()).filter(tag => not taken.has(tag) and not state.is_retired(tag))
+  prove every tag: Tag {
+    free.has(tag)
+      == (state.items.row(tag) is some(item) and not item.is_retired and not taken.has(tag))
+  }
+
+  prove every name: Tag, wanted: Run {
+    if state.shots.row(name) is none and wanted.dates == dates {
+      schedule.is_free(state.shots, state.bookings, name, wanted)
+        == every tag in wanted.items { not taken.has(tag) }
+    }
+  }
+
+  free
 }
 
 fn add(caller: SignedIn<Text>, request: Request, new: NewItem) -> Response {
