@@ -124,6 +124,7 @@ pub fn held_by(name: Tag, shot: Shot, bookings: Bookings, wanted: Run) -> Map<Ta
   held
 }
 
+// Adds the wanted items that this run is in the way of, unless an earlier run already is.
 fn note_run(edit held: Map<Tag, Dates>, dates: Dates, items: Set<Tag>, wanted: Run) {
   claim every item: Tag {
     spec was = (old held).get(item)
@@ -186,6 +187,7 @@ pub fn items_taken(shots: Shots, bookings: Bookings, dates: Dates) -> Set<Tag> {
   taken
 }
 
+// Adds the items that this shot has on any of these days.
 fn add_taken(edit taken: Set<Tag>, name: Tag, shot: Shot, bookings: Bookings, dates: Dates) {
   claim every item: Tag {
     taken.has(item)
@@ -209,20 +211,6 @@ fn add_taken(edit taken: Set<Tag>, name: Tag, shot: Shot, bookings: Bookings, da
 
     prove row.key().0 == name and bookings.row((name, row.key().1)) is not none
     row.read(booking => if booking.dates.overlaps(dates) { taken.add_all(booking.items) })
-  }
-
-  prove every item: Tag {
-    if shot.dates.overlaps(dates) and shot.items.has(item) {
-      shot.has(name, bookings, item, max(shot.dates.first, dates.first))
-    }
-  }
-
-  prove every item: Tag, number: BookingNumber {
-    if bookings.row((name, number)) is some(booking)
-        and booking.dates.overlaps(dates)
-        and booking.items.has(item) {
-      shot.has(name, bookings, item, max(booking.dates.first, dates.first))
-    }
   }
 }
 
@@ -301,6 +289,7 @@ fn count_held(name: Tag, shot: Shot, bookings: Bookings, wanted: Run) -> Int {
   claim result == items_held(name, shot, bookings, wanted)
 
   if bookings.count_under(name) == 0 {
+    // If the two runs share any day, they share the later of their first days.
     prove every number: BookingNumber { bookings.row((name, number)) is none }
     prove every item: Tag {
       has_when_wanted(name, shot, bookings, wanted, item)
@@ -315,6 +304,7 @@ fn count_held(name: Tag, shot: Shot, bookings: Bookings, wanted: Run) -> Int {
     }
   }
 
+  // Each of these holds all of the other's items, so they're the same size.
   held = held_by(name, shot, bookings, wanted)
   spec counted =
     wanted.items.keys().filter(item => has_when_wanted(name, shot, bookings, wanted, item))
@@ -327,6 +317,7 @@ fn count_held(name: Tag, shot: Shot, bookings: Bookings, wanted: Run) -> Int {
 fn count_shared(a: Set<Tag>, b: Set<Tag>) -> Int {
   claim result == b.keys().count(item => a.has(item))
 
+  // Neither count is more than the other, so they're equal.
   proof shares_no_more(a, b)
   proof shares_no_more(b, a)
   if a.size <= b.size { a.count(item => b.has(item)) } else { b.count(item => a.has(item)) }

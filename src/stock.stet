@@ -62,6 +62,7 @@ fn list(_: SignedIn<Text>, request: Request, search: Search) -> Page<ItemReply> 
   })
 }
 
+// Returns the items that aren't retired, and that no shot has on any of these days.
 fn free_items(state: State, dates: Dates) -> Set<Tag> {
   // A new shot could reserve some items for these dates exactly when they're all in the result.
   claim every name: Tag, wanted: Run {
