@@ -1,9 +1,9 @@
 # Puppet Shot Continuity
 
 An HTTP service for a stop-motion studio. Coordinators reserve puppets, sets and faces for a shot's
-dates, animators log each frame with its continuity, and supervisors approve frames. A retake isn't
-approved until it begins with the recorded continuity, and keeps each frame's set and puppets.
-NOTES.md has the finer rules.
+dates or book them for other days, animators log each frame with its continuity, and supervisors
+approve frames. A retake isn't approved until it begins with the recorded continuity, and keeps each
+frame's set and puppets. NOTES.md has the finer rules.
 
 ## Running it
 
@@ -75,12 +75,35 @@ A frame that's at fault can still be logged. Approving then gets 409 `continuity
 frames are still missing, with the earliest such `frame` and just that frame's `differences`. An open
 retake shows the same `differences`, and that frame as `differs_at`.
 
+## Bookings
+
+A booking gives a shot some items for a run of days, inside or outside its own dates, and is shown as
+`{booking, items, dates}`. Each shot numbers its bookings from 1, and never uses a number again. They
+may overlap each other. Moving the shot, reserving for it and releasing from it leave them alone, and
+canceling it removes them.
+
+A shot has an item on a day if its own `items` and `dates` say so, or any of its bookings does. That
+goes for clashes, for searching shots and for logging a frame, whose items may come from any mix of
+those. A frame gets `not_scheduled` on a day outside them all, and otherwise `not_reserved` with the
+items that the shot lacks that day.
+
+Making or moving a booking is refused as reserving is: with `unknown_items`, then `already_reserved`,
+then `item_retired`. A refusal uses no number.
+
+```sh
+post $CORA /shots/chase/bookings '{"items": ["fox-1"], "dates": {"first": "2100-01-04", "last": "2100-01-05"}}'
+curl -s -H "Authorization: Bearer $ANI" \
+  '127.0.0.1:8080/items?kind=puppet&character=fox&free_from=2100-01-05&free_to=2100-01-09'
+# {"results":[{"tag":"fox-2","kind":"puppet","character":"fox","is_retired":false}],"next":null}
+```
+
 ## Broken items
 
 A coordinator can retire an item, and restore it later. That changes no shot or frame, and the tag
-stays taken. While it's retired, making a shot with it, asking to reserve it, moving a shot that has
-it and logging a frame that uses it get 409 `item_retired`, with the retired `items`, unless another
-refusal applies. It can still be released, and frames that use it can still be approved.
+stays taken. While it's retired, making a shot with it, asking to reserve or book it, moving a shot or
+a booking that lists it in its `items`, and logging a frame that uses it get 409 `item_retired`, with
+the retired `items`, unless another refusal applies. It can still be released, its bookings can be
+removed, and frames that use it can still be approved.
 
 ## Routes
 
@@ -94,21 +117,25 @@ To retry a write safely, send it with an `Idempotency-Key` header.
 | `GET /people` | | |
 | `POST /people` | admin | Adds `{name, role}`, and shows their token once |
 | `POST`, `DELETE /people/:name/token` | admin | Replaces or revokes their token |
-| `GET /items?kind=&character=` | | |
+| `GET /items?kind=&character=&free_from=&free_to=` | | With both dates, lists only items that aren't retired, and that no shot has on any of those days |
 | `POST /items`, `DELETE /items/:tag` | coordinator | Adds `{tag, kind, character}`, or removes an item that no shot has and no frame uses |
 | `POST /items/:tag/retire`, `…/restore` | coordinator | Takes an item out of use, or puts it back. Each item shows `is_retired` |
-| `GET /shots?item=&day=`, `GET /shots/:name` | | Shows who has an item, and when |
+| `GET /shots?item=&day=`, `GET /shots/:name` | | Finds who has an item, or a day, or that item on that day. Bookings count |
 | `POST /shots` | coordinator | Adds `{name, dates, items}` |
 | `POST /shots/:name/items` | coordinator | Reserves more `{items}` |
 | `DELETE /shots/:name/items/:item` | coordinator | Releases one |
-| `PUT /shots/:name/dates` | coordinator | Moves the shot and its items to `{first, last}` |
-| `POST /shots/:name/cancel` | coordinator | Ends the shot, and frees its items |
+| `PUT /shots/:name/dates` | coordinator | Moves the shot and its own items to `{first, last}` |
+| `POST /shots/:name/cancel` | coordinator | Ends the shot, frees its items and removes its bookings |
+| `GET /shots/:name/bookings` | | Lists them by number |
+| `POST /shots/:name/bookings` | coordinator | Books `{items, dates}`, with at least one item |
+| `PUT …/bookings/:booking/dates`, `DELETE …/bookings/:booking` | coordinator | Moves one to `{first, last}`, or removes it |
 | `GET /shots/:name/frames`, `…/frames/:number` | | The shot as it stands, with approved retakes cut in |
 | `GET /shots/:name/original-frames` | | The shot as it was first filmed |
 | `POST /shots/:name/frames` | animator | Logs the next `{number, setup}` |
 | `POST /shots/:name/approve` | supervisor | Approves the original frames `{first, last}` |
 | `GET /shots/:name/retakes`, `…/retakes/:retake` | | An open one shows what it `must_match`, and any `differences`, with `differs_at` |
 | `POST /shots/:name/retakes` | animator, supervisor | Opens a retake of the frames `{first, last}` |
+| `POST …/retakes/:retake/book` | coordinator | Books every item in the frames that an open retake would replace, for `{dates}` |
 | `GET …/retakes/:retake/frames` | | |
 | `POST …/retakes/:retake/frames` | animator | Logs the retake's next `{number, setup}` |
 | `POST …/retakes/:retake/approve` | supervisor | Cuts the retake in, or says what differs |
@@ -119,6 +146,8 @@ To retry a write safely, send it with an `Idempotency-Key` header.
 
 - A retake begins at the first frame that it replaces. Nothing compares its last frame with the one
   that follows, so the supervisor has to judge that join.
+- A character whom a retake brings into a frame may have any of its puppets, so one retake can take
+  the fox out and the next put it back as a look-alike. The supervisor judges that.
 - Nobody may overrule a mismatch. If a retake would need a puppet that's broken for good, the shot is
   filmed again as a new one.
 - A freed item may go to another shot on the same day. Both can then have frames of it from that day,
@@ -135,15 +164,19 @@ To retry a write safely, send it with an `Idempotency-Key` header.
 The proofs trust the store library, which runs changes one at a time. These rules are also checked
 before each change is saved.
 
-- No item is reserved for two shots on the same day. One that's freed partway through a day can go
-  to another shot, so both may have frames of it from that day.
-- A reserved item is in the stock, and keeps its kind and character while a shot has it.
+- No item is in two shots on one day, by their own items or by bookings. One that's freed partway
+  through a day can go to another shot, so both may have frames of it from that day.
+- A booking's items never change. Unless its shot is canceled, a change that moves or removes a
+  booking touches nothing else. That removing takes the one that was named is only tested.
+- A booking's number is never used again, and a canceled shot has no bookings.
+- A reserved or booked item is in the stock, and keeps its kind and character while a shot has it.
 - An item that's in a logged frame is never removed, and keeps its kind and character, so its tag
   can't be given out again.
-- When a frame is logged, its shot has its set, puppets and faces reserved for the day that's saved
-  with it, and each is in the stock as a set, or as that character's puppet or face. Working out that
-  day from the clock and the time zone is only tested.
-- While an item is retired, no shot gains it or is moved with it, and no frame is logged with it.
+- When a frame is logged, its shot has its set, puppets and faces on the day that's saved with it,
+  and each is in the stock as a set, or as that character's puppet or face. Working out that day from
+  the clock and the time zone is only tested.
+- While an item is retired, no shot comes to have it on a day that it didn't, no booking is made or
+  moved with it, and no frame is logged with it.
 - Frames are logged in order. A retake only gains frames while it's open, and within its span.
 - A retake is of frames that have been logged, and no two open retakes share a frame.
 - A retake is approved only if its first frame matches the recorded continuity, as both are defined
@@ -152,9 +185,9 @@ before each change is saved.
   puts another frame in its place.
 - Canceling a shot is final, and nothing more is logged, retaken or approved in it.
 - A person keeps their name and role.
-- Only the admin changes people and tokens, only coordinators change the stock and shots, only
-  animators log frames, only supervisors approve, and only animators and supervisors open or cancel
-  retakes. Telling who is calling is only tested.
+- Only the admin changes people and tokens, only coordinators change the stock, shots and bookings,
+  only animators log frames, only supervisors approve, and only animators and supervisors open or
+  cancel retakes. Telling who is calling is only tested.
 
 These are proved of a studio that began empty and was only changed by this program. Only the first
 is also checked as it runs.
@@ -168,12 +201,18 @@ is also checked as it runs.
 
 ### Proved of single functions
 
-- **Reserving.** A shot is saved as given if its items are in the stock and free on its days, and
-  none that's asked for is retired. Otherwise it's refused, and nothing changes. The search for
-  clashes finds only real ones, and finds them all unless it reaches 1,000. The count of clashes is
-  exactly the number of pairs of a wanted item and another shot that has it on a wanted day. Making
-  that shot from the request, which refusal comes first, and writing the clashes, their count or the
-  retired items into it are only tested.
+- **Reserving and booking.** A shot, a new booking or a moved one is saved as given if its items are
+  in the stock and free on its days, and none that's asked for is retired. Otherwise it's refused,
+  and nothing changes. A new booking gets its shot's next number. The search for clashes finds only
+  real ones, each with the dates of the earliest run that's in the way, and finds them all unless it
+  reaches 1,000. The count of clashes is exactly the number of pairs of a wanted item and another
+  shot that has it on a wanted day. Making the shot or the booking from the request, which refusal
+  comes first, that no clash is listed twice, and writing the clashes, their count or the retired
+  items into the reply are only tested.
+- **A retake's items.** Those that are gathered for a span are exactly the ones in its frames, as the
+  shot now stands. That the route passes the retake's span, and books what's gathered, is only tested.
+- **What's free.** Items are found to be free for some days exactly when a new shot could reserve
+  them for those days. Reading the dates, the other filters and paging are only tested.
 - **Approving a retake.** In a shot that isn't canceled, an open retake that has all of its frames,
   with none at fault, is approved. If any is at fault, it's refused with the earliest and that frame's
   differences, and nothing changes. The route's check of the caller comes first, and that it lets a
@@ -188,8 +227,8 @@ is also checked as it runs.
 ### Only tested
 
 That's everything else, including signing in, what the routes read and reply, and that the other fair
-requests are accepted. The server is compared with plain models of reserving, of filming with several
-retakes under way, and of what a refusal lists. The tests also cover simultaneous requests, crashes
-and disk faults, and test/run.py takes the longest shot, the largest setup and millions of clashes
-through the built program. slow/run.py, which is run by hand, adds a look-alike in the longest
-retake's last frame, and thousands of retired items.
+requests are accepted. The server is compared with plain models of reserving and booking, of filming
+with several retakes under way, and of what a refusal lists. The tests also cover simultaneous
+requests, crashes and disk faults, and test/run.py takes the longest shot, the largest setup, the
+largest booking and millions of clashes through the built program. slow/run.py, which is run by hand,
+adds a look-alike in the longest retake's last frame, and thousands of retired items.
