@@ -34,6 +34,8 @@ None.
 14. A booking keeps its items and dates until it's itself moved or removed, or its shot is canceled.
 15. A shot never uses a booking's number again.
 16. An item is listed as free for some days exactly when a new shot could reserve it for them.
+17. A held frame has exactly the setup of the frame that it repeats.
+18. A hold logs all of its frames, or is refused and changes nothing.
 
 ## Other rules
 
@@ -63,6 +65,11 @@ None.
 - A retake after the shot's dates needs the coordinator to book its items first, or to move the shot.
   Approving needs no reservation.
 - Frames are logged in order from 1, up to 10,000 in a shot. A request's body has up to 64 KiB.
+- A hold that would run past its retake's last frame gets 409 `no_more_frames` (rule 6). That comes
+  after `not_logged`, but a take that's already full gets it whatever `first` is, as for one frame.
+- A hold films its setup on the day of the hold (rules 2, 9 and 13). So after its other refusals, it
+  gets those that logging the setup would: `not_scheduled`, `wrong_items`, `not_reserved` and then
+  `item_retired`.
 - A character is in a frame at most once, with a puppet and a face of that character, and at least
   one joint. A position is within 100 m of the origin on each axis, and an angle is from -360° to 360°.
 - Any logged frames can be retaken, whether or not they've been approved. A retake replaces them one
