@@ -136,47 +136,56 @@ fn log(
   studio_zone = settings.Given<Zone>.get()
   database.write(request, caller, (state, tx) => {
     access.permit(state, tx, :log_frames)
-    _ = state.active_shot(name)
-    next = next_frame(state, name, take_number)
-    if new.number != next {
-      fail error.conflict("the next frame is {next}", code: "wrong_frame")
-    }
-
+    require_next(state, name, take_number, new.number)
     day = studio_zone.to_local(tx.now).date
-    if not state.is_scheduled(name, day) {
-      fail error.conflict("the shot isn't scheduled for today", code: "not_scheduled")
-    }
-
-    wrong = state.wrong_items(new.setup)
-    if not wrong.is_empty() { return refusals.wrong_items(wrong) }
-
     frame = Frame { setup: new.setup, animator: tx.user_id, logged_at: tx.now, day }
-    unreserved = state.unreserved_items(name, frame)
-    if not unreserved.is_empty() { return refusals.not_reserved(unreserved) }
-
-    retired = state.retired_among(frame.items())
-    if not retired.is_empty() { return refusals.item_retired(retired) }
+    if refusal_to_film(state, name, frame) is some(refusal) { return refusal }
 
     state.frames.insert((name, take_number, new.number), frame)
     http.json_of(201, reply_for(state, name, take_number, new.number))
   })
 }
 
-// Fails if no more frames can be added to this take.
-fn next_frame(state: State, name: Tag, take_number: TakeNumber) -> FrameNumber {
-  span = if RetakeNumber.of(take_number) is some(retake) {
-    state.span_of_open_retake(name, retake)
-  } else {
-    film.longest_shot
-  }
+// Returns the frames that this take may have. It fails if the take can't be filmed any more.
+fn span_of_take(state: State, name: Tag, take_number: TakeNumber) -> Span {
+  if RetakeNumber.of(take_number) is some(retake) { return state.span_of_open_retake(name, retake) }
+  _ = state.active_shot(name)
+  film.longest_shot
+}
 
+// Fails unless this is the frame that the take needs next.
+fn require_next(state: State, name: Tag, take_number: TakeNumber, number: FrameNumber) {
+  span = span_of_take(state, name, take_number)
   latest = state.frames.all().under((name, take_number)).reversed().limit(1).keys()
-  next = if latest.first() is some((_, _, number)) { number + 1 } else { span.first }
-  if not span.has(next) {
+  next = if latest.first() is some((_, _, logged)) { logged + 1 } else { span.first }
+  require_within(span, next)
+  if number != next {
+    fail error.conflict("the next frame is {next}", code: "wrong_frame")
+  }
+}
+
+fn require_within(span: Span, number: Int) {
+  if not span.has(number) {
     fail error.conflict("frame {span.last} was the last", code: "no_more_frames")
   }
+}
 
-  next
+// Says why the shot can't film this frame's items on its day, by failing or with a refusal.
+fn refusal_to_film(state: State, name: Tag, frame: Frame) -> Response? {
+  if not state.is_scheduled(name, frame.day) {
+    fail error.conflict("the shot isn't scheduled for today", code: "not_scheduled")
+  }
+
+  wrong = state.wrong_items(frame.setup)
+  if not wrong.is_empty() { return refusals.wrong_items(wrong) }
+
+  unreserved = state.unreserved_items(name, frame)
+  if not unreserved.is_empty() { return refusals.not_reserved(unreserved) }
+
+  retired = state.retired_among(frame.items())
+  if not retired.is_empty() { return refusals.item_retired(retired) }
+
+  none
 }
 
 fn approve(caller: SignedIn<Text>, request: Request, name: Tag, span: Span) -> Response {
