@@ -2,6 +2,7 @@
 import error
 import json { Json }
 import settings
+import time { Date }
 import zone { Zone }
 import server/http { Request, Response, SignedIn }
 import server/verbs { Verbs }
@@ -18,8 +19,10 @@ pub fn add_routes(edit router: http.Router<Text>) {
   router.read("GET /shots/:name/original-frames", list_original)
   router.read("GET /shots/:name/frames/:number", show)
   router.write("POST /shots/:name/frames", log_original)
+  router.write("POST /shots/:name/hold", hold_original)
   router.read("GET /shots/:name/retakes/:retake/frames", list_retake)
   router.write("POST /shots/:name/retakes/:retake/frames", log_retake)
+  router.write("POST /shots/:name/retakes/:retake/hold", hold_retake)
   router.write("POST /shots/:name/approve", approve)
 }
 
@@ -144,6 +147,70 @@ fn log(
     state.frames.insert((name, take_number, new.number), frame)
     http.json_of(201, reply_for(state, name, take_number, new.number))
   })
+}
+
+// The frames to log, all with the setup of the one before them.
+type Hold = Span where it.last - it.first < 240, "can't have more than 240 frames"
+
+fn hold_original(caller: SignedIn<Text>, request: Request, name: Tag, span: Hold) -> Response {
+  hold(caller, request, name, original, span)
+}
+
+fn hold_retake(
+  caller: SignedIn<Text>,
+  request: Request,
+  name: Tag,
+  retake: RetakeNumber,
+  span: Hold,
+) -> Response {
+  hold(caller, request, name, retake, span)
+}
+
+fn hold(
+  caller: SignedIn<Text>,
+  request: Request,
+  name: Tag,
+  take_number: TakeNumber,
+  span: Hold,
+) -> Response {
+  studio_zone = settings.Given<Zone>.get()
+  database.write(request, caller, (state, tx) => {
+    access.permit(state, tx, :log_frames)
+    day = studio_zone.to_local(tx.now).date
+    log_held(edit state, name, take_number, span, tx.user_id, tx.now, day)
+  })
+}
+
+fn log_held(
+  edit state: State,
+  name: Tag,
+  take_number: TakeNumber,
+  span: Span,
+  animator: Text,
+  now: Moment,
+  day: Date,
+) -> Response {
+  require_next(state, name, take_number, span.first)
+  setup = setup_before(state, name, take_number, span.first)
+    else fail error.conflict("there's no frame to hold yet", code: "not_logged")
+  require_within(span_of_take(state, name, take_number), span.last)
+
+  // The setup is filmed again today, and its items may have been released or retired since.
+  frame = Frame { setup, animator, logged_at: now, day }
+  if refusal_to_film(state, name, frame) is some(refusal) { return refusal }
+
+  for number in span.first..span.last + 1 {
+    state.frames.insert((name, take_number, number), frame)
+  }
+
+  http.json_of(201, reply_for(state, name, take_number, span.last))
+}
+
+// A retake goes on from its own frames, and the shot from those that are now in use.
+fn setup_before(state: State, name: Tag, take_number: TakeNumber, number: FrameNumber) -> Setup? {
+  previous = try FrameNumber.of(number - 1)
+  source = if take_number == original { state.take_in_use(name, previous) } else { take_number }
+  state.frames.get((name, source, previous))?.setup
 }
 
 // Returns the frames that this take may have. It fails if the take can't be filmed any more.

@@ -164,6 +164,11 @@ fn set_up_production(name: Str) -> Customer {
 
   expect cora.post("{shot}/retakes/4/book", `{"dates":` + march(8, 9) + "}").status() == 201
 
+  expect ani.post("{shot}/hold", span(4, 5)).status() == 201
+  _ = sue.post("{shot}/retakes", span(2, 5))
+  _ = ani.post("{shot}/retakes/5/frames", setup.replace(`"number":1`, `"number":2`))
+  expect ani.post("{shot}/retakes/5/hold", span(3, 4)).status() == 201
+
   gone = hire("{name}-gone", "supervisor")
   expect admin().delete("/people/{name}-gone/token").status() == 204
 
@@ -175,12 +180,16 @@ fn set_up_production(name: Str) -> Customer {
       (gone, "/* except /healthz"),
       (
         cora,
-        "POST /shots/:name/frames /shots/:name/approve /shots/:name/retakes/* except /shots/:name/retakes/:retake/book",
+        "POST /shots/:name/frames /shots/:name/hold /shots/:name/approve /shots/:name/retakes/* except /shots/:name/retakes/:retake/book",
       ),
-      (ani, "POST PUT DELETE /* except /shots/:name/frames /shots/:name/retakes/*"),
+      (
+        ani,
+        "POST PUT DELETE /* except /shots/:name/frames /shots/:name/hold /shots/:name/retakes/*",
+      ),
       (ani, "POST /shots/:name/retakes/:retake/approve /shots/:name/retakes/:retake/book"),
       (sue, "POST PUT DELETE /* except /shots/:name/approve /shots/:name/retakes/*"),
       (sue, "POST /shots/:name/retakes/:retake/frames /shots/:name/retakes/:retake/book"),
+      (sue, "POST /shots/:name/retakes/:retake/hold"),
     ],
   }
 }
