@@ -19,11 +19,15 @@ pub fn add_routes(edit router: http.Router<Text>) {
   router.read("GET /shots/:name/original-frames", list_original)
   router.read("GET /shots/:name/frames/:number", show)
   router.write("POST /shots/:name/frames", log_original)
-  router.write("POST /shots/:name/hold", hold_original)
   router.read("GET /shots/:name/retakes/:retake/frames", list_retake)
   router.write("POST /shots/:name/retakes/:retake/frames", log_retake)
-  router.write("POST /shots/:name/retakes/:retake/hold", hold_retake)
   router.write("POST /shots/:name/approve", approve)
+
+  // A hold may save 240 of the largest setup in one change, which is past the usual limits.
+  router.with(http.Options { cpu: 30s, memory: 512 << 20 }, group => {
+    group.write("POST /shots/:name/hold", hold_original)
+    group.write("POST /shots/:name/retakes/:retake/hold", hold_retake)
+  })
 }
 
 data FrameReply is Json {

@@ -24,7 +24,8 @@ class Client:
 
     def call(self, method, path, body=None):
         headers = {"authorization": f"Bearer {self.token}", "content-type": "application/json"}
-        self.connection.request(method, path, body and json.dumps(body).encode(), headers)
+        encoded = json.dumps(body).encode() if isinstance(body, dict) else body
+        self.connection.request(method, path, encoded, headers)
         response = self.connection.getresponse()
         return response.status, json.loads(response.read() or "null")
 
