@@ -16,9 +16,11 @@ type Age = Int where 0 <= it <= 2
 
 type Action =
   | log_original
+  | hold_original(Length)
   | approve_originals(Number, Length)
   | open_retake(Number, Length)
   | film(Age, Length, Nudge)  // Logs that many frames, each this far from the one it replaces.
+  | hold_retake(Age, Length)
   | approve_retake(Age)
   | restart(Age)
   | cancel_retake(Age)
@@ -45,6 +47,13 @@ fn ModelShot.log_original(edit self, head: Int) -> Text {
   @originals.push(head)
   @recorded.push(head)
   @cut.push(ModelFrame { head })
+  ""
+}
+
+fn ModelShot.hold_original(edit self, length: Int) -> Text {
+  if @is_canceled { return "shot_canceled" }
+  head = @cut.last()?.head else return "not_logged"
+  for _ in 0..length { _ = @log_original(head) }
   ""
 }
 
@@ -86,6 +95,15 @@ fn ModelShot.log_retake(edit self, retake: Int, head: Int) -> Text {
   ""
 }
 
+fn ModelShot.hold_retake(edit self, retake: Int, length: Int) -> Text {
+  if @retake_refusal(retake) is some(code) { return code }
+  edit found = @retakes[retake - 1]
+  head = found.heads.last() else return "not_logged"
+  if found.heads.size + length > found.last - found.first + 1 { return "no_more_frames" }
+  found.heads.grow_by(length, head)
+  ""
+}
+
 fn ModelShot.approve_retake(edit self, retake: Int) -> Text {
   if @retake_refusal(retake) is some(code) { return code }
   ModelRetake { first, last, heads, .. } = @retakes[retake - 1]
@@ -117,6 +135,10 @@ fn ModelShot.restart(edit self, retake: Int) -> Text {
 
 fn ModelShot.retake_of_age(self, age: Age) -> Int { max(@retakes.size - age, 1) }
 
+fn ModelShot.next_in(self, retake: Int) -> Int {
+  @retakes.get(retake - 1).map(it => it.first + it.heads.size) else 1
+}
+
 // ## Taking a step on both
 
 fn expect_reply(reply: Reply, success: Int, code: Str) {
@@ -141,8 +163,13 @@ fn act(crew: Crew, shot: ShotName, edit model: ModelShot, action: Action) {
   match action {
     :log_original => {
       number = model.cut.size + 1
-      reply = ani.post("{path}/frames", frame_in(shot, number, number * 5))
-      expect_reply(reply, 201, model.log_original(number * 5))
+      head = number * 5 % 325  // Holds can make a shot long enough to pass a full turn.
+      reply = ani.post("{path}/frames", frame_in(shot, number, head))
+      expect_reply(reply, 201, model.log_original(head))
+    }
+    :hold_original(length) => {
+      reply = ani.post("{path}/hold", span(model.cut.size + 1, model.cut.size + length))
+      expect_reply(reply, 201, model.hold_original(length))
     }
     :approve_originals(first, length) => {
       last = first + length - 1
@@ -162,10 +189,16 @@ fn act(crew: Crew, shot: ShotName, edit model: ModelShot, action: Action) {
     }
     :film(age, length, nudge) => for _ in 0..length {
       retake = model.retake_of_age(age)
-      number = model.retakes.get(retake - 1).map(it => it.first + it.heads.size) else 1
+      number = model.next_in(retake)
       head = (model.cut.get(number - 1)?.head else 0) + nudge
       reply = ani.post("{path}/retakes/{retake}/frames", frame_in(shot, number, head))
       expect_reply(reply, 201, model.log_retake(retake, head))
+    }
+    :hold_retake(age, length) => {
+      retake = model.retake_of_age(age)
+      first = model.next_in(retake)
+      reply = ani.post("{path}/retakes/{retake}/hold", span(first, first + length - 1))
+      expect_reply(reply, 201, model.hold_retake(retake, length))
     }
     :approve_retake(age) => {
       retake = model.retake_of_age(age)
@@ -193,7 +226,7 @@ fn head_in(setup: json.Node) -> Int {
 }
 
 fn frames_at(client: TestClient, path: Str) -> List<ModelFrame> {
-  page = json.parse(client.get(path).body)
+  page = json.parse(client.get("{path}?limit=200").body)
   page.at("results").list(f: it => ModelFrame {
     head: head_in(it.at("setup")),
     retake: it.at("retake").opt_int(),
@@ -275,6 +308,31 @@ test "neighboring retakes are approved in either order, and can then be retaken 
     :film(0, 2, 2),
     :approve_retake(0),
     :approve_originals(1, 3),
+  ]
+
+  check_filming(actions.map(it => :in_first(it)), actions.map(it => :in_second(it)))
+}
+
+test "holds go on from a retake's first frame or a held one, and are retaken in turn"
+    with scenarios {
+  actions: List<Action> = [
+    :open_retake(4, 1),
+    :film(0, 1, 2),
+    :approve_retake(0),
+    :hold_original(2),
+    :open_retake(4, 3),
+    :hold_retake(0, 1),
+    :film(0, 1, -3),
+    :hold_retake(0, 3),
+    :hold_retake(0, 1),
+    :hold_retake(0, 1),
+    :hold_retake(1, 1),
+    :approve_retake(0),
+    :hold_original(1),
+    :open_retake(5, 3),
+    :film(0, 1, 1),
+    :film(0, 1, 3),
+    :hold_retake(0, 1),
   ]
 
   check_filming(actions.map(it => :in_first(it)), actions.map(it => :in_second(it)))

@@ -1,5 +1,6 @@
 // A test that names a case is that case of the ticket "Hold a pose for several frames".
 import json
+import tasks
 import server/scenarios { kill, move_clock, start, TestClient }
 import ./continuity { Hundredths }
 import ./scenes { add_shot, book, Crew, days, hire, is_refused, span, with_server }
@@ -232,5 +233,35 @@ test "the day of a hold is by the studio's clock" with scenarios {
     kill()
     start(["TIME_ZONE=America/Los_Angeles"])
     expect ani.post(hold, span(4, 5)).status() == 201
+  })
+}
+
+test "of two holds and a frame that are sent at once, one is logged in full" with scenarios {
+  with_server(() => {
+    animators = [film_walk().ani, hire("abe", "animator"), hire("amy", "animator")]
+    replies = simulate(only: [], () => tasks.map_index(3, i => match i {
+      0 => animators[i].post(frames, frame_of(4, fox_at(10)))
+      else => animators[i].post(hold, span(4, 4 + i))
+    }))
+
+    expect replies.count(reply => is_refused(reply, 409, "wrong_frame")) == 2
+    i = replies.find_where(reply => reply.status() == 201) else panic("one of them is logged")
+    winner = animators[i]
+    expect ends_at(winner, 4 + i)
+    for number in 4..=4 + i {
+      expect winner.get("{frames}/{number}").text_at("animator") == winner.name
+    }
+  })
+}
+
+test "whatever fails, a hold logs all of its frames or none" with scenarios {
+  with_server(() => {
+    Crew { ani, .. } = film_walk()
+    reply = simulate(() => ani.post(hold, span(4, 6)))
+
+    setups = setups_at(ani, frames)
+    is_held = setups == walk() + List.filled(3, fox_at(10))
+    expect is_held or setups == walk()
+    if reply.end is :status(201) { expect is_held }
   })
 }
