@@ -249,8 +249,6 @@ fn insert_copies(edit state: State, name: Tag, take_number: TakeNumber, span: Sp
   claim only_adds(old state, state, name, take_number, span.first, span.last, frame)
 
   for number in span.first..span.last + 1 {
-    invariant only_adds(old state, state, name, take_number, span.first, number - 1, frame)
-
     state.frames.insert((name, take_number, number), frame)
   }
 }
