@@ -75,6 +75,21 @@ A frame that's at fault can still be logged. Approving then gets 409 `continuity
 frames are still missing, with the earliest such `frame` and just that frame's `differences`. An open
 retake shows the same `differences`, and that frame as `differs_at`.
 
+## Holding a pose
+
+A hold logs 1 to 240 frames in one request, from the next frame on, and answers with the last of them.
+In a shot, each has the setup of the frame before the hold, with approved retakes cut in. In an open
+retake, each has that of the retake's own latest frame. They're ordinary frames, with the hold's
+animator and time, and none starts out approved.
+
+```sh
+post $ANI /shots/chase/hold '{"first": 2, "last": 48}'
+```
+
+With no frame to repeat, a hold gets 409 `not_logged`, and past its retake's last frame it gets 409
+`no_more_frames`. It's also refused whenever logging that setup would be, so the shot has to have the
+items today, and none may be retired. A hold that's refused logs nothing.
+
 ## Bookings
 
 A booking gives a shot some items for a run of days, inside or outside its own dates, and is shown as
@@ -101,9 +116,9 @@ curl -s -H "Authorization: Bearer $ANI" \
 
 A coordinator can retire an item, and restore it later. That changes no shot or frame, and the tag
 stays taken. While it's retired, making a shot with it, asking to reserve or book it, moving a shot or
-a booking that lists it in its `items`, and logging a frame that uses it get 409 `item_retired`, with
-the retired `items`, unless another refusal applies. It can still be released, its bookings can be
-removed, and frames that use it can still be approved.
+a booking that lists it in its `items`, and logging or holding a frame that uses it get 409
+`item_retired`, with the retired `items`, unless another refusal applies. It can still be released, its
+bookings can be removed, and frames that use it can still be approved.
 
 ## Routes
 
@@ -132,12 +147,14 @@ To retry a write safely, send it with an `Idempotency-Key` header.
 | `GET /shots/:name/frames`, `…/frames/:number` | | The shot as it stands, with approved retakes cut in |
 | `GET /shots/:name/original-frames` | | The shot as it was first filmed |
 | `POST /shots/:name/frames` | animator | Logs the next `{number, setup}` |
+| `POST /shots/:name/hold` | animator | Logs the frames `{first, last}`, each with the setup of the one before `first` |
 | `POST /shots/:name/approve` | supervisor | Approves the original frames `{first, last}` |
 | `GET /shots/:name/retakes`, `…/retakes/:retake` | | An open one shows what it `must_match`, and any `differences`, with `differs_at` |
 | `POST /shots/:name/retakes` | animator, supervisor | Opens a retake of the frames `{first, last}` |
 | `POST …/retakes/:retake/book` | coordinator | Books every item in the frames that an open retake would replace, for `{dates}` |
 | `GET …/retakes/:retake/frames` | | |
 | `POST …/retakes/:retake/frames` | animator | Logs the retake's next `{number, setup}` |
+| `POST …/retakes/:retake/hold` | animator | Logs the retake's frames `{first, last}`, each with the setup of its latest |
 | `POST …/retakes/:retake/approve` | supervisor | Cuts the retake in, or says what differs |
 | `POST …/retakes/:retake/restart` | animator, supervisor | Cancels it, and opens another of the same frames |
 | `POST …/retakes/:retake/cancel` | animator, supervisor | Cancels it |
@@ -155,6 +172,9 @@ To retry a write safely, send it with an `Idempotency-Key` header.
 - A request's body has 64 KiB at most, which is roughly 80 characters of 40 joints, and a larger one
   gets 413. Replies give every number two decimal places, so a setup that only just fitted may need
   those zeros dropped before its `must_match` is sent back.
+- Each held frame is stored in full, and other changes wait while a hold is saved. Holding one puppet
+  for 240 frames takes about 10 ms. The largest setups take up to 2 s and 250 MB, and longer if many
+  of the shot's bookings cover that day. A hold that needs over 30 s gets 422, and logs nothing.
 - The admin hands out all tokens. Nobody can sign up, or replace their own.
 
 ## What's proved, and what's tested
@@ -213,6 +233,11 @@ is also checked as it runs.
   shot now stands. That the route passes the retake's span, and books what's gathered, is only tested.
 - **What's free.** Items are found to be free for some days exactly when a new shot could reserve
   them for those days. Reading the dates, the other filters and paging are only tested.
+- **Holding a pose.** A hold either logs all of its frames and does nothing else, or is refused and
+  changes nothing. Each has exactly the setup of the frame that it repeats. In a studio that only this
+  program has changed, none starts out approved. That a fair hold is accepted, which refusal comes
+  first, the limit of 240, the reply, and that the route passes on the right frames and time are only
+  tested.
 - **Approving a retake.** In a shot that isn't canceled, an open retake that has all of its frames,
   with none at fault, is approved. If any is at fault, it's refused with the earliest and that frame's
   differences, and nothing changes. The route's check of the caller comes first, and that it lets a
@@ -228,7 +253,8 @@ is also checked as it runs.
 
 That's everything else, including signing in, what the routes read and reply, and that the other fair
 requests are accepted. The server is compared with plain models of reserving and booking, of filming
-with several retakes under way, and of what a refusal lists. The tests also cover simultaneous
-requests, crashes and disk faults, and test/run.py takes the longest shot, the largest setup, the
-largest booking and millions of clashes through the built program. slow/run.py, which is run by hand,
-adds a look-alike in the longest retake's last frame, and thousands of retired items.
+with holds and several retakes under way, and of what a refusal lists. The tests also cover
+simultaneous requests, crashes and disk faults. test/run.py takes the longest shot, the largest setup,
+the largest booking and millions of clashes through the built program, and test/holds.py takes the
+longest holds of the largest setups. slow/run.py, which is run by hand, adds a look-alike in the
+longest retake's last frame, and thousands of retired items.
