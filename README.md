@@ -179,10 +179,13 @@ To retry a write safely, send it with an `Idempotency-Key` header.
 
 ## What's proved, and what's tested
 
+The proofs trust the store library to run changes one at a time, and to save each in full or not at
+all. They leave out the server's limits, so a request that's proved to be accepted can still be refused
+for lack of time, memory or disk space.
+
 ### Proved for every change that any route can make
 
-The proofs trust the store library, which runs changes one at a time. These rules are also checked
-before each change is saved.
+These rules are also checked before each change is saved.
 
 - No item is in two shots on one day, by their own items or by bookings. One that's freed partway
   through a day can go to another shot, so both may have frames of it from that day.
@@ -209,49 +212,52 @@ before each change is saved.
   only animators log frames, only supervisors approve, and only animators and supervisors open or
   cancel retakes. Telling who is calling is only tested.
 
-These are proved of a studio that began empty and was only changed by this program. Only the first
-is also checked as it runs.
+The next four are proved of a studio that began empty and was only changed by this program. Only the
+first of them is also checked before each change is saved.
 
-- A frame that's replaced keeps its set, and the puppet of each character who stays in it.
-- Approving a retake leaves the recorded continuity where it begins as it was, and makes its later
-  frames the recorded continuity at theirs.
+- A frame that's replaced keeps its set, and the puppet of each character who stays in it. One who is
+  taken out by one retake can come back as a look-alike in the next.
+- Approving a retake doesn't change the recorded continuity at its first frame. Each of its later
+  frames becomes the recorded continuity for that frame.
 - While a retake is open, the frames that it covers aren't replaced or approved, and what it
   `must_match` stays the same.
 - Every frame still has its shot, and its retake if it's from one. Every approval has its frame.
 
 ### Proved of single functions
 
+Each of these is proved of one function, and not of the whole route. So it's only tested that the route
+lets the right people in, passes on what they asked for, and writes the function's answer into its reply.
+
 - **Reserving and booking.** A shot, a new booking or a moved one is saved as given if its items are
   in the stock and free on its days, and none that's asked for is retired. Otherwise it's refused,
-  and nothing changes. A new booking gets its shot's next number. The search for clashes finds only
-  real ones, each with the dates of the earliest run that's in the way, and finds them all unless it
-  reaches 1,000. The count of clashes is exactly the number of pairs of a wanted item and another
-  shot that has it on a wanted day. Making the shot or the booking from the request, which refusal
-  comes first, that no clash is listed twice, and writing the clashes, their count or the retired
-  items into the reply are only tested.
-- **A retake's items.** Those that are gathered for a span are exactly the ones in its frames, as the
-  shot now stands. That the route passes the retake's span, and books what's gathered, is only tested.
+  and nothing changes. A new booking gets its shot's next number. Which refusal comes first is only
+  tested.
+- **Clashes.** Every clash that's found is real, and has the dates of the earliest run that's in the
+  way. All of them are found, up to 1,000. The count is exactly the number of pairs of a wanted item
+  and another shot that has it on a wanted day. That no clash is listed twice is only tested.
+- **Booking for a retake.** The items that are gathered are exactly those in the given frames, as the
+  shot now stands. That those are the retake's frames, and that the items are then booked, is only
+  tested.
 - **What's free.** Items are found to be free for some days exactly when a new shot could reserve
-  them for those days. Reading the dates, the other filters and paging are only tested.
+  them for those days. Listing just those items, the other filters and paging are only tested.
 - **Holding a pose.** A hold either logs all of its frames and does nothing else, or is refused and
   changes nothing. Each has exactly the setup of the frame that it repeats. In a studio that only this
-  program has changed, none starts out approved. That a fair hold is accepted, which refusal comes
-  first, the limit of 240, the reply, and that the route passes on the right frames and time are only
-  tested.
-- **Approving a retake.** In a shot that isn't canceled, an open retake that has all of its frames,
-  with none at fault, is approved. If any is at fault, it's refused with the earliest and that frame's
-  differences, and nothing changes. The route's check of the caller comes first, and that it lets a
-  supervisor through is only tested.
+  program has changed, none starts out approved. That a valid hold is accepted, which refusal comes
+  first, the limit of 240 and the frames' time are only tested.
+- **Approving a retake.** In a shot that isn't canceled, an open retake is approved if it has all of
+  its frames, the first matches the recorded continuity, and the later ones keep their sets and
+  puppets. If a frame fails that, it's refused with the earliest such frame and that frame's
+  differences, and nothing changes.
 - **What differs.** The list has each real difference once, and nothing else. For a later frame, those
   are just the set and the puppets. `recorded` is from the frame that the retake's is compared with,
-  and `logged` is from the retake's. The list's order, writing it as JSON and showing it in an open
-  retake are only tested.
-- **Tokens.** What's shown of a person doesn't depend on which token they have. That no other reply
-  gives a token away is only tested.
+  and `logged` is from the retake's. The list's order, and showing it in an open retake, are only
+  tested.
+- **Tokens.** A person's entry, as `GET /people` lists it, doesn't depend on which token they have.
+  That no reply gives away a token, except to the admin who issues it, is only tested.
 
 ### Only tested
 
-That's everything else, including signing in, what the routes read and reply, and that the other fair
+That's everything else, including signing in, what the routes read and reply, and that the other valid
 requests are accepted. The server is compared with plain models of reserving and booking, of filming
 with holds and several retakes under way, and of what a refusal lists. The tests also cover
 simultaneous requests, crashes and disk faults. test/run.py takes the longest shot, the largest setup,
