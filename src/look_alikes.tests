@@ -1,0 +1,123 @@
+// Retakes that take a look-alike, or the wrong set, out of a shot. A test that names a case is that
+// case of the ticket "Five faults".
+import json
+import server/scenarios { kill, start, TestClient }
+import ./scenes { add_shot, Crew, days, frame, is_refused, open_studio, span, with_server }
+
+const frames = "/shots/chase/frames"
+const retakes = "/shots/chase/retakes"
+
+// How a frame departs from the usual one, which has fox-1 in the forest.
+type Shown = fox_1 | fox_2 | no_fox | barn
+
+fn frame_with(number: Int, shown: Shown) -> Text {
+  match shown {
+    :fox_1 => frame(number)
+    :fox_2 => frame(number).replace("fox-1", "fox-2")
+    :no_fox => `{"number":` + "{number}" + `,"setup":{"set":"forest","characters":{}}}`
+    :barn => frame(number).replace("forest", "barn")
+  }
+}
+
+fn log_frames(animator: TestClient, path: Str, first: Int, each_frame: [Shown]) {
+  for i, shown in each_frame {
+    expect animator.post(path, frame_with(first + i, shown)).status() == 201
+  }
+}
+
+fn film(originals: [Shown]) -> Crew {
+  crew = open_studio()
+  items: List<Text> = ["forest", "barn", "fox-1", "fox-2", "fox-smile"]
+  expect add_shot(crew.cora, "chase", days(-3, 3), items).status() == 201
+  log_frames(crew.ani, frames, 1, originals)
+  crew
+}
+
+fn setups_at(client: TestClient, path: Str) -> List<Text> {
+  json.parse(client.get(path).body).at("results").list(f: it => "{it.at("setup").json()}")
+}
+
+fn setup_of(shown: Shown) -> Text { "{json.parse(frame_with(1, shown)).at("setup").json()}" }
+
+fn puppet_differs(recorded: Str, logged: Str) -> Text {
+  json.object()
+    .put("what", "puppet")
+    .put("character", "fox")
+    .put("recorded", recorded)
+    .put("logged", logged)
+    .finish()
+}
+
+// The open retake shows just this difference, and approving it is refused with the same.
+fn expect_mismatch(supervisor: TestClient, retake: Int, number: Int, difference: Str) {
+  shown = supervisor.get("{retakes}/{retake}")
+  expect shown.int_at("differs_at") == number and shown.json_at("differences") == "[{difference}]"
+
+  refusal = supervisor.post("{retakes}/{retake}/approve", "")
+  expect is_refused(refusal, 409, "continuity_mismatch")
+  expect refusal.int_at("frame") == number and refusal.json_at("differences") == "[{difference}]"
+}
+
+test "a retake takes a look-alike, or the wrong set, out of a shot (case 1)" with scenarios {
+  with_server(() => {
+    slip: Shown = each(:fox_2, :barn)
+    Crew { ani, sue, .. } = film([:fox_1, slip, :fox_1])
+    expect sue.post("/shots/chase/approve", span(1, 3)).status() == 204
+    _ = sue.post(retakes, span(1, 3))
+    log_frames(ani, "{retakes}/1/frames", 1, [:fox_1])
+    expect ani.post("{retakes}/1/hold", span(2, 3)).status() == 201
+
+    shown = sue.get("{retakes}/1")
+    expect shown.json_at("differences") == "[]" and not shown.contains("differs_at")
+    expect sue.post("{retakes}/1/approve", "").status() == 200
+    expect setups_at(sue, frames) == List.filled(3, setup_of(:fox_1))
+    expect setups_at(sue, "/shots/chase/original-frames")[1] == setup_of(slip)
+
+    kill()
+    start([])
+    expect sue.post(retakes, span(2, 2)).json_at("must_match") == setup_of(:fox_1)
+  })
+}
+
+test "a retake can't go back to its first puppet, after another or none (case 2)" with scenarios {
+  with_server(() => {
+    Crew { ani, sue, .. } = film([:fox_1, :fox_2, :fox_2, :fox_2])
+    _ = sue.post(retakes, span(1, 4))
+    for (retake, second) in [(1, Shown.fox_2), (2, :no_fox)] {
+      log_frames(ani, "{retakes}/{retake}/frames", 1, [:fox_1, second, :fox_1, :fox_2])
+      expect_mismatch(sue, retake, 3, puppet_differs("fox-2", "fox-1"))
+      _ = ani.post("{retakes}/{retake}/restart", "")
+    }
+
+    log_frames(ani, "{retakes}/3/frames", 1, [:fox_1, :fox_1, :fox_2, :fox_2])
+    expect sue.post("{retakes}/3/approve", "").status() == 200
+  })
+}
+
+test "a retake can't bring in a look-alike, even from its first frame (case 3)" with scenarios {
+  with_server(() => {
+    Crew { ani, sue, .. } = film([:fox_1, :fox_1, :fox_1])
+    _ = sue.post(retakes, span(1, 3))
+    log_frames(ani, "{retakes}/1/frames", 1, [:fox_1, :fox_2, :fox_2])
+    expect_mismatch(sue, 1, 2, puppet_differs("fox-1", "fox-2"))
+
+    _ = ani.post("{retakes}/1/restart", "")
+    log_frames(ani, "{retakes}/2/frames", 1, [:fox_2, :fox_2, :fox_2])
+    expect_mismatch(sue, 2, 1, puppet_differs("fox-1", "fox-2"))
+  })
+}
+
+test "a kept puppet isn't listed beside another set, and may itself be a look-alike (case 4)"
+    with scenarios {
+  with_server(() => {
+    Crew { ani, sue, .. } = film([:fox_1, :fox_2, :fox_1])
+    _ = sue.post(retakes, span(1, 3))
+    log_frames(ani, "{retakes}/1/frames", 1, [:fox_1, :barn, :fox_1])
+    expect_mismatch(sue, 1, 2, `{"what":"set","recorded":"forest","logged":"barn"}`)
+    expect sue.post("{retakes}/1/cancel", "").status() == 200
+
+    _ = sue.post(retakes, span(2, 3))
+    log_frames(ani, "{retakes}/2/frames", 2, [:fox_2, :fox_2])
+    expect sue.post("{retakes}/2/approve", "").status() == 200
+  })
+}
