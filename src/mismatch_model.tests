@@ -256,9 +256,18 @@ test "a refusal lists many differences of several characters at once" with scena
 
 // ## A retake's later frames
 
-// Only the set counts here, and the puppet of whoever is in both.
-fn expected_swaps(was: ModelSetup, now: ModelSetup) -> List<Text> {
-  expected_differences(was, now)
+// Only the set counts here, and the puppet of whoever is in both. Even those don't if they've been
+// the same in all of the retake's frames so far, of which `now` is the last.
+fn expected_swaps(was: ModelSetup, now: ModelSetup, so_far: [ModelSetup]) -> List<Text> {
+  var excused = copy was
+  if so_far.all(it => it.set == now.set) { excused.set = now.set }
+  for who, figure in now.figures {
+    if so_far.all(it => it.figures[who].is_present and it.figures[who].puppet == figure.puppet) {
+      excused.figures[who].puppet = figure.puppet
+    }
+  }
+
+  expected_differences(excused, now)
     .filter(it => it.starts_with(`{"what":"set"`) or it.starts_with(`{"what":"puppet"`))
 }
 
@@ -266,47 +275,112 @@ fn frame_json(number: Int, setup: ModelSetup) -> Text {
   object([("number", "{number}"), ("setup", setup.json())])
 }
 
+fn film_duet(cut: [ModelSetup]) -> Crew {
+  crew = schedule_duet()
+  for i, setup in cut {
+    expect crew.ani.post("/shots/duet/frames", frame_json(i + 1, setup)).status() == 201
+  }
+
+  crew
+}
+
+// Retakes the shot from frame `first` with these setups, the first of which has to match. Returns
+// whether that's approved, and then cuts them in.
+fn check_retake(crew: Crew, edit cut: List<ModelSetup>, first: Int, retaken: [ModelSetup]) -> Bool {
+  Crew { ani, sue, .. } = crew
+  opened = sue.post("/shots/duet/retakes", span(first, first + retaken.size - 1))
+  path = "/shots/duet/retakes/{opened.int_at("retake")}"
+  var differs_at: Int? = none, expected = List<Text>()
+  for i, setup in retaken {
+    expect ani.post("{path}/frames", frame_json(first + i, setup)).status() == 201
+    if differs_at is none {
+      expected = expected_swaps(cut[first - 1 + i], setup, retaken[..i + 1])
+      if not expected.is_empty() { differs_at = first + i }
+    }
+
+    shown = json.parse(ani.get(path).body)
+    expect shown.at("differs_at").opt_int() == differs_at
+    expect shown.at("differences").list(f: it => Text(it.json())).sorted() == expected
+  }
+
+  reply = sue.post("{path}/approve", "")
+  if differs_at is some(number) {
+    expect is_refused(reply, 409, "continuity_mismatch") and reply.int_at("frame") == number
+    expect reply.json_at("differences") == sue.get(path).json_at("differences")
+    expect sue.post("{path}/cancel", "").status() == 200
+    return false
+  }
+
+  expect reply.status() == 200
+  for i, setup in retaken { cut[first - 1 + i] = setup }
+  true
+}
+
 // The slips in a shot's second and third frames.
 type LaterSlips = [Slips; 2]
 type LaterAttempts = List<LaterSlips> where it.size <= 6
 
-test "a retake's later frames keep the set and the puppets of those that they replace" (
+test "a retake's later frames keep its own set and puppets, or those that they replace" (
   first: LaterSlips,
   attempts: LaterAttempts,
 ) with scenarios {
   set_time_limit(2m)
   with_server(() => {
-    Crew { ani, sue, .. } = schedule_duet()
-    var cut = [ModelSetup {}, ModelSetup {}.after(first[0]), ModelSetup {}.after(first[1])]
-    for i, setup in cut {
-      expect ani.post("/shots/duet/frames", frame_json(i + 1, setup)).status() == 201
-    }
-
+    var cut = [ModelSetup {}] + first.map(slips => ModelSetup {}.after(slips))
+    crew = film_duet(cut)
     for slips in attempts {
       retaken = [cut[0], cut[1].after(slips[0]), cut[2].after(slips[1])]
-      path = "/shots/duet/retakes/{sue.post("/shots/duet/retakes", span(1, 3)).int_at("retake")}"
-      var differs_at: Int? = none, expected = List<Text>()
-      for i, setup in retaken {
-        expect ani.post("{path}/frames", frame_json(i + 1, setup)).status() == 201
-        if differs_at is none {
-          expected = expected_swaps(cut[i], setup)
-          if not expected.is_empty() { differs_at = i + 1 }
+      _ = check_retake(crew, edit cut, 1, retaken)
+    }
+  })
+}
+
+// ## Mending a shot
+
+// These are the slips that a retake's later frames are judged by.
+type Swap = other_set | add_or_drop(Who) | look_alike(Who)
+type Swaps = List<Swap> where it.size <= 2
+
+fn ModelSetup.with_swaps(self, swaps: [Swap]) -> ModelSetup {
+  @after(swaps.map(swap => match swap {
+    :other_set => Slip.other_set
+    :add_or_drop(who) => :add_or_drop(who)
+    :look_alike(who) => :look_alike(who)
+  }))
+}
+
+// What a later frame of a retake is set up from.
+type Source = frame_before | first_frame | replaced_frame
+
+type Start = Int where 1 <= it <= 2
+data Mending { first: Start, later: [(Source, Swap?); 3] }
+type Mendings = List<Mending> where it.size <= 4
+
+test "whatever slips a shot has, and however they're retaken, a steady retake mends them all" (
+  slips: [Swaps; 5],
+  attempts: Mendings,
+) with scenarios {
+  set_time_limit(2m)
+  with_server(() => {
+    var cut = slips.map(swaps => ModelSetup {}.with_swaps(swaps))
+    crew = film_duet(cut)
+    for Mending { first, later } in attempts {
+      var retaken: List<ModelSetup> = [cut[first - 1]]
+      for i, (source, swap) in later {
+        setup = match source {
+          :frame_before => retaken[i]
+          :first_frame => retaken[0]
+          :replaced_frame => cut[first + i]
         }
 
-        shown = json.parse(ani.get(path).body)
-        expect shown.at("differs_at").opt_int() == differs_at
-        expect shown.at("differences").list(f: it => Text(it.json())).sorted() == expected
+        retaken.push(if swap is some(it) { setup.with_swaps([it]) } else { setup })
       }
 
-      reply = sue.post("{path}/approve", "")
-      if differs_at is some(number) {
-        expect is_refused(reply, 409, "continuity_mismatch") and reply.int_at("frame") == number
-        expect reply.json_at("differences") == sue.get(path).json_at("differences")
-        expect sue.post("{path}/cancel", "").status() == 200
-      } else {
-        expect reply.status() == 200
-        cut = retaken
-      }
+      _ = check_retake(crew, edit cut, first, retaken)
     }
+
+    // The harm: a slip is in the film for good.
+    steady = List.filled(cut.size, cut[0])
+    expect check_retake(crew, edit cut, 1, steady)
   })
 }
