@@ -26,7 +26,7 @@ None.
 10. A person keeps their name and their one role. The admin hands out tokens, and a token is shown
     only to the admin who issues it.
 11. No retake is approved that changes a frame's set, or the puppet playing a character who stays in
-    it.
+    it, except to one that the retake has kept in every frame from its first to that one.
 12. However often a retake begins at the same frame, it stays within one tolerance of the same
     recorded continuity. That's the newest version of the frame that's either the original or a later
     frame of an approved retake.

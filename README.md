@@ -3,7 +3,7 @@
 An HTTP service for a stop-motion studio. Coordinators reserve puppets, sets and faces for a shot's
 dates or book them for other days, animators log each frame with its continuity, and supervisors
 approve frames. A retake isn't approved until it begins with the recorded continuity, and keeps each
-frame's set and puppets. NOTES.md has the finer rules.
+frame's set and puppets, or carries on those that it began with. NOTES.md has the finer rules.
 
 ## Running it
 
@@ -70,6 +70,11 @@ first frame sets no new continuity, so retakes of retakes can't creep.
 
 Each **later frame** has to have the same set as the frame that it replaces, and the same puppet for
 every character who is in both. Faces, positions, facing, poses and who is present are free there.
+
+The exception is a set or a puppet that the retake has **kept**, which is how a look-alike is taken out
+of a shot. A set is kept if it's been the set in every frame of the retake so far, from its first. A
+puppet is kept if its character has had it in every one of those, so a frame without the character ends
+that for the rest of the retake. A change to one that's kept isn't a difference.
 
 A frame that's at fault can still be logged. Approving then gets 409 `continuity_mismatch`, even if
 frames are still missing, with the earliest such `frame` and just that frame's `differences`. An open
@@ -163,6 +168,8 @@ To retry a write safely, send it with an `Idempotency-Key` header.
 
 - A retake begins at the first frame that it replaces. Nothing compares its last frame with the one
   that follows, so the supervisor has to judge that join.
+- The service can't tell a slip from a planned change of puppet or set. So a retake that begins on a
+  look-alike may carry it on, and the supervisor judges that.
 - A character whom a retake brings into a frame may have any of its puppets, so one retake can take
   the fox out and the next put it back as a look-alike. The supervisor judges that.
 - Nobody may overrule a mismatch. If a retake would need a puppet that's broken for good, the shot is
@@ -212,11 +219,14 @@ These rules are also checked before each change is saved.
   only animators log frames, only supervisors approve, and only animators and supervisors open or
   cancel retakes. Telling who is calling is only tested.
 
-The next four are proved of a studio that began empty and was only changed by this program. Only the
+The next five are proved of a studio that began empty and was only changed by this program. Only the
 first of them is also checked before each change is saved.
 
-- A frame that's replaced keeps its set, and the puppet of each character who stays in it. One who is
-  taken out by one retake can come back as a look-alike in the next.
+- A frame that's replaced keeps its set, and the puppet of each character who stays in it, except that
+  a later frame may change to one that its retake has kept. One who is taken out by one retake can
+  come back as a look-alike in the next.
+- If a frame's set or a character's puppet does change, the frame before it in the film has the new
+  one too.
 - Approving a retake doesn't change the recorded continuity at its first frame. Each of its later
   frames becomes the recorded continuity for that frame.
 - While a retake is open, the frames that it covers aren't replaced or approved, and what it
@@ -245,13 +255,13 @@ lets the right people in, passes on what they asked for, and writes the function
   program has changed, none starts out approved. That a valid hold is accepted, which refusal comes
   first, the limit of 240 and the frames' time are only tested.
 - **Approving a retake.** In a shot that isn't canceled, an open retake is approved if it has all of
-  its frames, the first matches the recorded continuity, and the later ones keep their sets and
-  puppets. If a frame fails that, it's refused with the earliest such frame and that frame's
-  differences, and nothing changes.
+  its frames, the first matches the recorded continuity, and the later ones change no set or
+  puppet except to one that the retake has kept. If a frame fails that, it's refused with the earliest
+  such frame and that frame's differences, and nothing changes.
 - **What differs.** The list has each real difference once, and nothing else. For a later frame, those
-  are just the set and the puppets. `recorded` is from the frame that the retake's is compared with,
-  and `logged` is from the retake's. The list's order, and showing it in an open retake, are only
-  tested.
+  are just the changes to a set or a puppet that the retake hasn't kept. `recorded` is from the frame
+  that the retake's is compared with, and `logged` is from the retake's. The list's order, and showing
+  it in an open retake, are only tested.
 - **Tokens.** A person's entry, as `GET /people` lists it, doesn't depend on which token they have.
   That no reply gives away a token, except to the admin who issues it, is only tested.
 
@@ -263,4 +273,5 @@ with holds and several retakes under way, and of what a refusal lists. The tests
 simultaneous requests, crashes and disk faults. test/run.py takes the longest shot, the largest setup,
 the largest booking and millions of clashes through the built program, and test/holds.py takes the
 longest holds of the largest setups. slow/run.py, which is run by hand, adds a look-alike in the
-longest retake's last frame, and thousands of retired items.
+longest retake's last frame, and thousands of retired items. slow/mend.py, also run by hand, retakes
+720 look-alikes out of the longest shot.

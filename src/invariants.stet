@@ -107,12 +107,41 @@ spec fn frames_being_retaken_stay(before: State, after: State) -> Bool {
 }
 
 // The harm that comparing a retake has to prevent: a frame of the film comes to show another set,
-// or a look-alike in a character's place.
+// or a look-alike in a character's place. It may only change to one that its retake has kept.
 spec fn frames_keep_their_sets_and_puppets(before: State, after: State) -> Bool {
   every name: Tag, number: FrameNumber {
     if before.frame_in_use(name, number) is some(was)
         and after.frame_in_use(name, number) is some(now) {
       continuity.has_same_set_and_puppets(was.setup, now.setup)
+        or (after.approvals.row((name, number)) is some(approval)
+          and RetakeNumber.of(approval.take_number) is some(retake)
+          and before.open_span(name, retake) is some(span)
+          and span.first < number
+          and identical(before.frames.row((name, retake, number)), some(now))
+          and not before.has_swap_at(name, retake, span.first, number))
+    }
+  }
+}
+
+// The harm that this exception invites: the film jumps to another set or puppet where it didn't. So
+// one that's new to a frame is also in the film's frame before it.
+spec fn swaps_follow_the_frame_before(before: State, after: State) -> Bool {
+  every name: Tag, number: FrameNumber {
+    if before.frame_in_use(name, number) is some(was)
+        and after.frame_in_use(name, number) is some(now) {
+      spec previous = if FrameNumber.of(number - 1) is some(it) {
+        after.frame_in_use(name, it)
+      } else {
+        none
+      }
+
+      (now.setup.set == was.setup.set or previous?.setup.set == now.setup.set)
+        and every character, one in was.setup.characters {
+          if now.setup.characters.get(character) is some(other) and other.puppet != one.puppet {
+            previous is some(frame)
+              and frame.setup.characters.get(character)?.puppet == other.puppet
+          }
+        }
     }
   }
 }
@@ -209,10 +238,11 @@ proof fn record_after_cut(
 pub spec fn keeps_continuity(before: State, after: State) -> Bool {
   after.uses_the_recorded_sets_and_puppets()
     and frames_keep_their_sets_and_puppets(before, after)
+    and swaps_follow_the_frame_before(before, after)
     and retakes_never_creep(before, after)
 }
 
-// It's enough that the first frame matches the record, and the others keep their sets and puppets.
+// It's enough that the first frame matches the record, and the others have no swap.
 pub proof fn cut_keeps_continuity(
   before: State,
   after: State,
@@ -228,16 +258,11 @@ pub proof fn cut_keeps_continuity(
       and continuity.setups_match(recorded.setup, logged.setup)
   }
 
-  require every number: FrameNumber {
-    if span.first < number <= span.last
-        and before.frame_in_use(name, number) is some(replaced)
-        and before.frames.row((name, retake, number)) is some(logged) {
-      continuity.has_same_set_and_puppets(replaced.setup, logged.setup)
-    }
-  }
+  require before.has_no_swap(name, retake, span.first, span.last)
 
   claim after.uses_the_recorded_sets_and_puppets()
   claim frames_keep_their_sets_and_puppets(before, after)
+  claim swaps_follow_the_frame_before(before, after)
   claim retakes_never_creep(before, after)
 
   record_after_cut(before, after, name, retake, span)

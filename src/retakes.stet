@@ -8,16 +8,20 @@ import ./continuity { Difference, Setup }
 import ./film { Approval, FrameNumber, original, Retake, RetakeNumber, Span, Status, TakeNumber }
 import ./pages { Page, Wanted }
 import ./refusals
-import ./state { cut_keeps_continuity, database, keeps_continuity, record_stays, State }
+import ./state { cut_keeps_continuity, database, keeps_continuity, Mismatch, record_stays, State }
 import ./tags { Tag }
 
 pub fn add_routes(edit router: http.Router<Text>) {
   router.read("GET /shots/:name/retakes", list)
   router.read("GET /shots/:name/retakes/:retake", show)
   router.write("POST /shots/:name/retakes", open)
-  router.write("POST /shots/:name/retakes/:retake/approve", approve)
   router.write("POST /shots/:name/retakes/:retake/restart", restart)
   router.write("POST /shots/:name/retakes/:retake/cancel", cancel)
+
+  // Comparing 10,000 frames of the largest setup takes more than the usual second.
+  router.with(http.Options { cpu: 10s }, group => {
+    group.write("POST /shots/:name/retakes/:retake/approve", approve)
+  })
 }
 
 data RetakeReply is Json {
@@ -52,8 +56,6 @@ fn recorded_setup(state: State, name: Tag, span: Span) -> Setup {
     else panic("a retake is only opened on frames that have been logged")
 }
 
-data Mismatch { frame: FrameNumber, differences: List<Difference> }
-
 // Returns the earliest of the retake's frames that's at fault, with what differs in that one.
 fn first_mismatch(state: State, name: Tag, retake: RetakeNumber, span: Span) -> Mismatch? {
   claim match result {
@@ -62,35 +64,13 @@ fn first_mismatch(state: State, name: Tag, retake: RetakeNumber, span: Span) -> 
     none => has_no_fault(state, name, retake, span)
   }
 
-  for number in span.first..span.last + 1 {
-    differences = differences_at(state, name, retake, span, number)
-    if not differences.is_empty() { return Mismatch { frame: number, differences } }
-  }
-
-  none
-}
-
-// A frame that hasn't been logged yet has none. `get` would copy thousands of setups.
-fn differences_at(
-  state: State,
-  name: Tag,
-  retake: RetakeNumber,
-  span: Span,
-  number: FrameNumber,
-) -> List<Difference> {
-  claim result.is_empty() == not is_at_fault(state, name, retake, span, number)
-  claim result.is_empty() or lists_faults(result, state, name, retake, span, number)
-
-  state.frames.read((name, retake, number), logged => {
-    if number == span.first {
-      return continuity.differences(recorded_setup(state, name, span), logged.setup)
-    }
-
-    state.frames.read(
-      (name, state.take_in_use(name, number), number),
-      replaced => continuity.swaps(replaced.setup, logged.setup),
-    ) else panic("a retake is only opened on frames that have been logged")
+  differences = state.frames.read((name, retake, span.first), logged => {
+    continuity.differences(recorded_setup(state, name, span), logged.setup)
   }) else []
+
+  if not differences.is_empty() { return Mismatch { frame: span.first, differences } }
+
+  state.first_swap(name, retake, span)
 }
 
 fn list(_: SignedIn<Text>, request: Request, name: Tag, wanted: Wanted) -> Page<RetakeReply> {
@@ -203,22 +183,8 @@ fn add_retake(edit state: State, name: Tag, span: Span) -> Response {
 
 // ## What it means for a retake's frame to be at fault
 
-// The first frame is compared with the recorded continuity, and a later one with the frame in use.
-spec fn is_compared_with(
-  state: State,
-  name: Tag,
-  span: Span,
-  number: FrameNumber,
-  take_number: TakeNumber,
-) -> Bool {
-  if number == span.first {
-    state.is_recorded_take(name, take_number, number)
-  } else {
-    take_number == (state.approvals.row((name, number))?.take_number else original)
-  }
-}
-
-// The first frame has to match in full. A later one only has to keep the set and the puppets.
+// The first frame has to match the recorded continuity in full. A later one only has to keep the
+// set and the puppets, of the frame that it would replace or of the retake so far.
 spec fn is_at_fault(
   state: State,
   name: Tag,
@@ -226,15 +192,12 @@ spec fn is_at_fault(
   span: Span,
   number: FrameNumber,
 ) -> Bool {
+  if number != span.first { return state.has_swap_at(name, retake, span.first, number) }
   logged = state.frames.row((name, retake, number)) else return false
   not any take_number: TakeNumber {
-    is_compared_with(state, name, span, number, take_number)
+    state.is_recorded_take(name, take_number, number)
       and state.frames.row((name, take_number, number)) is some(recorded)
-      and if number == span.first {
-        continuity.setups_match(recorded.setup, logged.setup)
-      } else {
-        continuity.has_same_set_and_puppets(recorded.setup, logged.setup)
-      }
+      and continuity.setups_match(recorded.setup, logged.setup)
   }
 }
 
@@ -267,14 +230,14 @@ spec fn lists_faults(
   span: Span,
   number: FrameNumber,
 ) -> Bool {
+  if number != span.first {
+    return state.lists_swaps(list, name, retake, span.first, number)
+  }
+
   logged = state.frames.row((name, retake, number)) else return false
   any take_number: TakeNumber {
-    is_compared_with(state, name, span, number, take_number)
+    state.is_recorded_take(name, take_number, number)
       and state.frames.row((name, take_number, number)) is some(recorded)
-      and if number == span.first {
-        continuity.lists_what_differs(list, recorded.setup, logged.setup)
-      } else {
-        continuity.lists_what_is_swapped(list, recorded.setup, logged.setup)
-      }
+      and continuity.lists_what_differs(list, recorded.setup, logged.setup)
   }
 }

@@ -217,17 +217,12 @@ fn State.is_cut_in(self, name: Tag, retake: RetakeNumber, span: Span) -> Bool {
   true
 }
 
+// Other rules say that only approving a retake replaces a frame.
 fn replacements_keep_sets_and_puppets(before: State, after: State) -> Bool {
-  after.approvals.all_changes(before.approvals, ((name, number), old_approval, new_approval) => {
-    approval = new_approval else return false
-    replaced_take = old_approval?.take_number else original
-    if approval.take_number == replaced_take { return true }
-    before.frames.read((name, replaced_take, number), was => {
-      after.frames.read(
-        (name, approval.take_number, number),
-        now => continuity.swaps(was.setup, now.setup).is_empty(),
-      ) else false
-    }) else false
+  after.retakes.all_changes(before.retakes, ((name, retake), _, new_retake) => {
+    some(Retake { span, status: :approved }) = new_retake else return true
+    before.swaps_at(name, retake, span.first, Kept {}).is_empty()
+      and before.first_swap(name, retake, span) is none
   })
 }
 

@@ -1,12 +1,12 @@
 // The stored data, and the rules that every change to it has to follow.
-part rules, invariants
+part rules, invariants, swaps
 
 import error
 import json { Json }
 import time { Date }
 import server/saved_state { Tx }
 import server/store
-import ./continuity { Setup }
+import ./continuity { Difference, Kept, Setup }
 import ./film { Approvals, Frame, FrameNumber, original, Retake, RetakeNumber, Span, TakeNumber }
 import ./schedule {
   BookingKey, BookingNumber, Bookings, Dates, has_item, has_no_double_booking, has_no_stray_booking,
@@ -425,7 +425,10 @@ pub State is saved_state.Stored {
     // A retake's first frame isn't compared with the one that it replaces, so this needs
     // `is_valid`.
     keeps_puppets = replacements_keep_sets_and_puppets(before, after)
-    tx.guard_rule("a frame that's replaced keeps its set and its puppets", keeps_puppets)
+    tx.guard_rule(
+      "a frame that's replaced keeps its set and its puppets, or takes those its retake has kept",
+      keeps_puppets,
+    )
 
     kept_in_retake = tx.keeps_rule(
       "a retake's frame is logged while it's open, and within its span",
@@ -462,6 +465,7 @@ pub State is saved_state.Stored {
       proved require if before.is_valid() { keeps_puppets }
       proved require if before.is_valid() { frames_being_retaken_stay(before, after) }
       proved require if before.is_valid() { frames_keep_their_sets_and_puppets(before, after) }
+      proved require if before.is_valid() { swaps_follow_the_frame_before(before, after) }
       proved require if before.is_valid() { retakes_never_creep(before, after) }
       proved require if before.is_valid() { later_frames_become_the_record(before, after) }
       proved require filmed_tags_keep_their_objects(before, after)

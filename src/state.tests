@@ -465,8 +465,11 @@ test "an approved retake is cut in whole" {
   expect approve_with(approved, [2, 3]) == rule
 }
 
+const swap_rule =
+  "a frame that's replaced keeps its set and its puppets, or takes those its retake has kept"
+
 test "a frame that's replaced keeps its set and its puppets" {
-  rule = "a frame that's replaced keeps its set and its puppets"
+  rule = swap_rule
   number: FrameNumber = each(3, 4)
   for (retaken, broken) in [
     (frame_of("fox", "fox-1", "fox-frown"), ""),
@@ -479,6 +482,35 @@ test "a frame that's replaced keeps its set and its puppets" {
     state.frames.put(("chase", 3, number), retaken)
     expect approve_with(state, [2, 3, 4]) == broken
   }
+}
+
+test "a frame that's replaced may take a set or a puppet that its retake has kept" {
+  (right, wrong) = (frame_of("fox", "fox-1", "fox-smile"), frame_of("fox", "fox-2", "fox-smile"))
+  for (originals, retaken, broken) in [
+    ([right, wrong, wrong], [right, right, right], ""),
+    ([right, frame("cave"), right], [right, right, right], ""),
+    ([right, wrong, wrong], [right, wrong, right], swap_rule),
+    ([right, wrong, wrong], [right, frame(), right], swap_rule),
+    ([frame(), frame(), wrong], [frame(), right, right], swap_rule),
+    ([right, frame("cave"), frame("cave")], [right, frame("cave"), right], swap_rule),
+  ] {
+    var state = long_retake([])
+    for i, number in [FrameNumber(2), 3, 4] {
+      state.frames.put(("chase", original, number), originals[i])
+      state.frames.put(("chase", 3, number), retaken[i])
+    }
+
+    expect approve_with(state, [2, 3, 4]) == broken
+  }
+}
+
+test "a retake's first frame has kept nothing yet" {
+  // The frame in use is the first of retake 1, so it isn't the one that's recorded.
+  var state = long_retake([2, 3, 4])
+  state.retakes.put(("chase", 1), Retake { span: Span { first: 2, last: 2 }, status: :approved })
+  state.frames.insert(("chase", 1, 2), frame("cave"))
+  cut_in(edit state, 1, 2)
+  expect approve_with(state, [2, 3, 4]) == swap_rule
 }
 
 test "a retake replaces no frame outside its span, and none once it's closed" {

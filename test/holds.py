@@ -59,19 +59,24 @@ def hold_and_retake_the_largest_setups(cora, ani, sue):
         cora.expect(200, "POST", f"{shot}/cancel")
 
 
-server = start()
-try:
-    cora, ani, sue = hire("cora", "coordinator"), hire("ani", "animator"), hire("sue", "supervisor")
-    schedule_chase(cora)
-    hold_to_the_end_of_the_longest_shot(ani)
-    hold_and_retake_the_largest_setups(cora, ani, sue)
-
-    # It's all really on the disk.
-    server.kill()
-    server.wait()
+def main():
     server = start()
-    for i, shape in enumerate(CROWDS):
-        last = Client(sue.token).expect(200, "GET", f"/shots/crowd-{i}/frames/{1 + LONGEST_HOLD}")
-        assert (last["retake"], last["setup"]) == (1, crowd(*shape))
-finally:
-    server.kill()
+    try:
+        cora, ani, sue = hire("cora", "coordinator"), hire("ani", "animator"), hire("sue", "supervisor")
+        schedule_chase(cora)
+        hold_to_the_end_of_the_longest_shot(ani)
+        hold_and_retake_the_largest_setups(cora, ani, sue)
+
+        # It's all really on the disk.
+        server.kill()
+        server.wait()
+        server = start()
+        for i, shape in enumerate(CROWDS):
+            last = Client(sue.token).expect(200, "GET", f"/shots/crowd-{i}/frames/{1 + LONGEST_HOLD}")
+            assert (last["retake"], last["setup"]) == (1, crowd(*shape))
+    finally:
+        server.kill()
+
+
+if __name__ == "__main__":
+    main()
