@@ -2,7 +2,9 @@
 import json
 import tasks
 import server/scenarios { Reply, TestClient, kill, start }
-import ./scenes { add_shot, book, Crew, days, frame, hire, is_refused, nth_day, span, with_server }
+import ./scenes {
+  add_shot, book, Crew, days, frame, hire, is_refused, nth_day, span, shots_found, with_server,
+}
 
 const bookings = "/shots/chase/bookings"
 const frames = "/shots/chase/frames"
@@ -77,10 +79,6 @@ test "a coordinator books items, and the shot's own stay as they were (case 1)" 
     expect ani.get(bookings).json_at("results") == "[{booked.body}]"
     expect ani.get("/shots/chase").body == chase
   })
-}
-
-fn shots_found(client: TestClient, query: Str) -> List<Text> {
-  json.parse(client.get("/shots?{query}").body).at("results").list(f: it => it.at("name").text())
 }
 
 test "a search of shots counts their bookings (case 1)" with scenarios {

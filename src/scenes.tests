@@ -77,6 +77,10 @@ pub fn add_shot(client: TestClient, name: Str, dates: Str, items: [Text]) -> Rep
   )
 }
 
+pub fn shots_found(client: TestClient, query: Str) -> List<Text> {
+  json.parse(client.get("/shots?{query}").body).at("results").list(f: it => it.at("name").text())
+}
+
 // A frame's body, in which the fox stands in the forest with its head at this angle.
 pub fn frame(number: Int, head: Int = 0) -> Text {
   fox = `{"puppet":"fox-1","face":"fox-smile","position":{"x":100.00,"y":-40.50,"z":0.00},`

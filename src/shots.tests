@@ -1,6 +1,8 @@
 import tasks
 import server/scenarios
-import ./scenes { add_shot, Crew, hire, is_refused, march, open_studio, with_server }
+import ./scenes {
+  add_shot, Crew, days, hire, is_refused, march, nth_day, open_studio, shots_found, with_server,
+}
 
 test "an item can't be in two shots on one day, and the refusal says who has it" with scenarios {
   with_server(() => {
@@ -108,5 +110,27 @@ test "releasing an item frees just that one, and canceling frees them all for go
     expect cora.post("/shots/nap/items", `{"items":["forest"]}`).status() == 200
     expect is_refused(cora.post("/shots/chase/items", `{"items":["barn"]}`), 409, "shot_canceled")
     expect is_refused(cora.put("/shots/chase/dates", march(8, 9)), 409, "shot_canceled")
+  })
+}
+
+// Case 5 of the ticket "Five faults".
+test "a search for a day leaves out a canceled shot, which is still shown with its dates"
+    with scenarios {
+  with_server(() => {
+    Crew { cora, ani, .. } = open_studio()
+    _ = add_shot(cora, "chase", days(-3, 3), ["forest", "barn", "fox-1", "fox-2", "fox-smile"])
+    _ = cora.post("/items", `{"tag":"cave","kind":"set"}`)
+    _ = add_shot(cora, "dawn", days(0, 0), ["cave"])
+    today = "day={nth_day(0)}"
+    expect shots_found(ani, today) == ["chase", "dawn"]
+
+    expect cora.post("/shots/chase/cancel", "").status() == 200
+    expect shots_found(ani, today) == ["dawn"]
+    expect shots_found(ani, "{today}&limit=1") == ["dawn"]
+    expect shots_found(ani, "day={nth_day(-1)}").is_empty()
+
+    expect shots_found(ani, "") == ["chase", "dawn"]
+    shown = ani.get("/shots/chase")
+    expect shown.json_at("dates") == days(-3, 3) and shown.json_at("is_canceled") == "true"
   })
 }
