@@ -41,6 +41,10 @@ fn ModelShot.has(self, thing: Thing, day: Int) -> Bool {
     or @bookings.any(booking => booking.things.has(thing) and booking.days.has(day))
 }
 
+fn ModelShot.has_day(self, day: Int) -> Bool {
+  not @is_canceled and (@days.has(day) or @bookings.any(booking => booking.days.has(day)))
+}
+
 fn days_from(first: Int, last: Int) -> List<Int> {
   [1, 2, 3, 4].filter(day => first <= day <= last)
 }
@@ -75,6 +79,9 @@ fn expect_same_bookings(client: TestClient, model: [ModelShot]) {
 // What's listed as free is compared with the model, and with what a new shot is given.
 fn expect_same_searches(cora: TestClient, model: [ModelShot], retired: [Thing]) {
   for first in 1..=4 {
+    // This also has to leave out the new shots below, which have been canceled.
+    expect listed(cora, "/shots?day=2027-03-0{first}", "name")
+      == ShotName.all.filter(name => model[Int(name)].has_day(first)).map(name => "{name}")
     for thing in Thing.all {
       expect listed(cora, "/shots?item={thing}&day=2027-03-0{first}", "name")
         == ShotName.all.filter(name => model[Int(name)].has(thing, first)).map(name => "{name}")

@@ -43,10 +43,17 @@ pub spec fn Shot.holds(self, item: Tag, day: Date) -> Bool {
 }
 
 // The shot has the item on that day, however it came by it.
-spec fn Shot.has(self, name: Tag, bookings: Bookings, item: Tag, day: Date) -> Bool {
+pub spec fn Shot.has(self, name: Tag, bookings: Bookings, item: Tag, day: Date) -> Bool {
   @holds(item, day) or any number: BookingNumber {
     bookings.row((name, number)) is some(booking) and booking.holds(item, day)
   }
+}
+
+// A canceled shot still shows its dates, but it has no days.
+pub spec fn Shot.has_day(self, name: Tag, bookings: Bookings, day: Date) -> Bool {
+  not @is_canceled and (@dates.first <= day <= @dates.last or any number: BookingNumber {
+    bookings.row((name, number)) is some(booking) and booking.dates.first <= day <= booking.dates.last
+  })
 }
 
 pub spec fn has_item(shots: Shots, bookings: Bookings, name: Tag, item: Tag, day: Date) -> Bool {

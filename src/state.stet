@@ -108,6 +108,8 @@ pub fn State.is_reserved(self, tag: Tag) -> Bool {
 
 // The day is in the shot's own dates, or in those of one of its bookings.
 pub fn State.is_scheduled(self, name: Tag, day: Date) -> Bool {
+  claim result == (@shots.row(name) is some(shot) and shot.has_day(name, @bookings, day))
+
   (@shots.read(name, shot => shot.dates.has(day)) else false)
     or @bookings.all().under(name).any(row => row.read(booking => booking.dates.has(day)))
 }
