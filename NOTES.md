@@ -36,6 +36,7 @@ None.
 16. An item is listed as free for some days exactly when a new shot could reserve it for them.
 17. A held frame has exactly the setup of the frame that it repeats.
 18. A hold logs all of its frames, or is refused and changes nothing.
+19. A search for a day finds exactly the shots that have that day, and a canceled shot has none.
 
 ## Other rules
 

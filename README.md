@@ -140,7 +140,7 @@ To retry a write safely, send it with an `Idempotency-Key` header.
 | `GET /items?kind=&character=&free_from=&free_to=` | | With both dates, lists only items that aren't retired, and that no shot has on any of those days |
 | `POST /items`, `DELETE /items/:tag` | coordinator | Adds `{tag, kind, character}`, or removes an item that no shot has and no frame uses |
 | `POST /items/:tag/retire`, `…/restore` | coordinator | Takes an item out of use, or puts it back. Each item shows `is_retired` |
-| `GET /shots?item=&day=`, `GET /shots/:name` | | Finds who has an item, or a day, or that item on that day. Bookings count |
+| `GET /shots?item=&day=`, `GET /shots/:name` | | Finds who has an item, or a day, or that item on that day. Bookings count, and a canceled shot has no days |
 | `POST /shots` | coordinator | Adds `{name, dates, items}` |
 | `POST /shots/:name/items` | coordinator | Reserves more `{items}` |
 | `DELETE /shots/:name/items/:item` | coordinator | Releases one |
@@ -248,6 +248,9 @@ lets the right people in, passes on what they asked for, and writes the function
 - **Booking for a retake.** The items that are gathered are exactly those in the given frames, as the
   shot now stands. That those are the retake's frames, and that the items are then booked, is only
   tested.
+- **Searching for a day.** A shot fits the search exactly when it has that day, by its own dates or a
+  booking, and has the item on that day if one is given. A canceled shot never fits. Listing the shots
+  that fit, paging, and searching for just an item are only tested.
 - **What's free.** Items are found to be free for some days exactly when a new shot could reserve
   them for those days. Listing just those items, the other filters and paging are only tested.
 - **Holding a pose.** A hold either logs all of its frames and does nothing else, or is refused and

@@ -37,11 +37,14 @@ data Search is http.Query { item: Tag?, day: Date?, cursor: Text = "", limit: Pa
 // One run has to fit the whole search, so that an item and a day aren't taken from different ones.
 fn Search.finds(self, name: Tag, shot: Shot, bookings: Bookings) -> Bool {
   claim if @day is some(day) {
-    result == (shot.has_day(name, bookings, day) and if @item is some(item) { shot.has(name, bookings, item, day) })
+    result
+      == (shot.has_day(name, bookings, day)
+        and if @item is some(item) { shot.has(name, bookings, item, day) })
   }
 
   claim if @day is none and @item is none { result }
 
+  if @day is not none and shot.is_canceled { return false }
   @fits(shot.dates, shot.items)
     or bookings.all()
       .under(name)

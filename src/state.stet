@@ -106,12 +106,13 @@ pub fn State.is_reserved(self, tag: Tag) -> Bool {
     or @bookings.all().any(row => row.read(booking => booking.items.has(tag)))
 }
 
-// The day is in the shot's own dates, or in those of one of its bookings.
+// The shot isn't canceled, and the day is in its own dates or in those of one of its bookings.
 pub fn State.is_scheduled(self, name: Tag, day: Date) -> Bool {
   claim result == (@shots.row(name) is some(shot) and shot.has_day(name, @bookings, day))
 
-  (@shots.read(name, shot => shot.dates.has(day)) else false)
-    or @bookings.all().under(name).any(row => row.read(booking => booking.dates.has(day)))
+  @is_active(name)
+    and ((@shots.read(name, shot => shot.dates.has(day)) else false)
+      or @bookings.all().under(name).any(row => row.read(booking => booking.dates.has(day))))
 }
 
 // Returns the frame's items that the shot doesn't have on the frame's day.
