@@ -1,7 +1,8 @@
+import json
 import tasks
 import server/scenarios { kill, start }
 import ./scenes {
-  add_shot, Crew, film_chase, frame, hire, is_refused, march, open_studio, with_server,
+  add_shot, book, Crew, film_chase, frame, hire, is_refused, march, open_studio, with_server,
 }
 
 test "a character's look-alike puppets are separate items" with scenarios {
@@ -89,5 +90,51 @@ test "an item that's reserved and removed at once is only one of the two" with s
     is_reserved = statuses.0 == 201
     expect cora.get("/items").contains("barn") == is_reserved
     expect cora.get("/shots").contains("barn") == is_reserved
+  })
+}
+
+// Why an item is listed as a free face on 2 March, or isn't.
+type Standing = free | reserved_the_day_before | not_a_face | retired | reserved | booked
+
+type Small = Int where 1 <= it <= 4
+
+// Items of one standing come in rows, so that a page may have many to pass over.
+type Rows = List<(Standing, Small)> where it.size <= 12
+
+test "the pages of free items are full and in order, whatever lies between them" (
+  rows: Rows,
+  limit: Small,
+) with scenarios {
+  set_time_limit(2m)
+  with_server(() => {
+    cora = hire("cora", "coordinator")
+    stock = rows.flat_map(((standing, count)) => List.filled(count, standing))
+    var free = List<Text>(), tags = Map<Standing, List<Text>>()
+    for i, standing in stock {
+      tag = "item-{i.zero_pad(2)}"
+      kind = if standing is :not_a_face { "puppet" } else { "face" }
+      item = json.object().put("tag", tag).put("kind", kind).put("character", "fox").finish()
+      expect cora.post("/items", item).status() == 201
+      if standing is :retired { expect cora.post("/items/{tag}/retire", "").status() == 200 }
+      if standing is :free | :reserved_the_day_before { free.push(tag) }
+      tags.get_or_insert(standing, []).push(tag)
+    }
+
+    expect add_shot(cora, "dawn", march(1, 1), tags.get(:reserved_the_day_before) else []).status()
+      == 201
+    expect add_shot(cora, "chase", march(2, 3), tags.get(:reserved) else []).status() == 201
+    if tags.get(:booked) is some(booked) {
+      expect book(cora, "dawn", march(1, 2), booked).status() == 201
+    }
+
+    search = "/items?kind=face&free_from=2027-03-02&free_to=2027-03-02&limit={limit}"
+    var cursor = ""
+    loop {
+      page = json.parse(cora.get("{search}&cursor={cursor}").body)
+      expect page.at("results").list(f: it => it.at("tag").text()) == free.first_items(limit)
+      free.remove_range(0, min(limit, free.size))
+      expect page.at("next").has_value() == not free.is_empty()
+      cursor = page.at("next").opt_text() else break
+    }
   })
 }

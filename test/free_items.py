@@ -11,6 +11,7 @@ from run import Client, hire, schedule_chase, start
 FACES = [f"face-{i:05}" for i in range(50_000)]
 TODAY = datetime.date.today()
 PAGE = 50
+FACES_IN_A_BODY = 4_500
 
 
 def stock_the_faces(cora):
@@ -31,7 +32,7 @@ def expect_free_faces(client, day, faces):
         pages.append([item["tag"] for item in page["results"]])
         cursor = page["next"]
         assert time.monotonic() < deadline, f"5 s only reached page {len(pages)} for {day}"
-    assert pages == [faces[at:at + PAGE] for at in range(0, len(faces), PAGE)]
+    assert pages == ([faces[at:at + PAGE] for at in range(0, len(faces), PAGE)] or [[]])
 
 
 def list_all_but_the_retired_face(cora):
@@ -41,11 +42,38 @@ def list_all_but_the_retired_face(cora):
     cora.expect(200, "POST", f"/items/{FACES[-1]}/restore")
 
 
+def list_around_each_kind_of_schedule(cora):
+    """A page mustn't go through all that's reserved either, however the shots came by it."""
+    schedules = [
+        # The faces that are taken, the number of shots that share them, and whether they're booked.
+        (FACES[::2], 1, False),
+        (FACES[::2], 1, True),
+        (FACES[:25_000], 250, False),
+        (FACES[25_000:], 250, True),
+        (FACES[30:-30], 1, False),
+        (FACES, 10, True),
+    ]
+    for i, (taken, shots, is_booked) in enumerate(schedules):
+        day = datetime.date(2100, 1, 1 + i)
+        dates = {"first": str(day), "last": str(day)}
+        for shot in range(shots):
+            name, share = f"shot-{i}-{shot}", taken[shot::shots]
+            cora.expect(201, "POST", "/shots", {"name": name, "dates": dates})
+            for at in range(0, len(share), FACES_IN_A_BODY):
+                items = share[at:at + FACES_IN_A_BODY]
+                if is_booked:
+                    cora.expect(201, "POST", f"/shots/{name}/bookings", {"dates": dates, "items": items})
+                else:
+                    cora.expect(200, "POST", f"/shots/{name}/items", {"items": items})
+        expect_free_faces(cora, day, sorted(set(FACES) - set(taken)))
+
+
 server = start()
 try:
     cora = hire("cora", "coordinator")
     schedule_chase(cora)
     stock_the_faces(cora)
+    list_around_each_kind_of_schedule(cora)
     list_all_but_the_retired_face(cora)
 finally:
     server.kill()
