@@ -274,7 +274,7 @@ That's everything else, including signing in, what the routes read and reply, an
 requests are accepted. The server is compared with plain models of reserving and booking, of filming
 with holds and several retakes under way, and of what a refusal lists. The tests also cover
 simultaneous requests, crashes and disk faults. test/run.py takes the longest shot, the largest setup,
-the largest booking and millions of clashes through the built program, and test/holds.py takes the
-longest holds of the largest setups. slow/run.py, which is run by hand, adds a look-alike in the
-longest retake's last frame, and thousands of retired items. slow/mend.py, also run by hand, retakes
-720 look-alikes out of the longest shot.
+the largest booking and millions of clashes through the built program, test/holds.py takes the longest
+holds of the largest setups, and test/free_items.py times the free list of 50,000 faces. Two scripts
+are run by hand. slow/run.py adds a look-alike in the longest retake's last frame, and thousands of
+retired items, and slow/mend.py retakes 720 look-alikes out of the longest shot.

@@ -170,45 +170,45 @@ spec fn is_noted(
   }
 }
 
-// Returns every item that some shot has on any of these days.
-pub fn items_taken(shots: Shots, bookings: Bookings, dates: Dates) -> Set<Tag> {
+// Returns the wanted items that no shot has on any of the wanted days.
+pub fn untaken(shots: Shots, bookings: Bookings, wanted: Run) -> Set<Tag> {
   claim every item: Tag {
-    result.has(item) == any name: Tag, day: Date {
-      dates.first <= day <= dates.last and has_item(shots, bookings, name, item, day)
-    }
+    result.has(item) == (wanted.items.has(item) and not any name: Tag, day: Date {
+      wanted.dates.first <= day <= wanted.dates.last and has_item(shots, bookings, name, item, day)
+    })
   }
 
-  var taken = Set<Tag>()
+  var left = copy wanted.items
   for row in shots.all() {
     invariant every item: Tag {
-      taken.has(item) == any name: Tag, day: Date {
+      left.has(item) == (wanted.items.has(item) and not any name: Tag, day: Date {
         _rest.rows_left().get(name) is none
-          and dates.first <= day <= dates.last
+          and wanted.dates.first <= day <= wanted.dates.last
           and has_item(shots, bookings, name, item, day)
-      }
+      })
     }
 
-    row.read(shot => add_taken(edit taken, row.key(), shot, bookings, dates))
+    row.read(shot => remove_held(edit left, row.key(), shot, bookings, wanted.dates))
   }
 
-  taken
+  left
 }
 
-// Adds the items that this shot has on any of these days.
-fn add_taken(edit taken: Set<Tag>, name: Tag, shot: Shot, bookings: Bookings, dates: Dates) {
+// Removes the items that this shot has on any of these days.
+fn remove_held(edit left: Set<Tag>, name: Tag, shot: Shot, bookings: Bookings, dates: Dates) {
   claim every item: Tag {
-    taken.has(item)
-      == ((old taken).has(item) or any day: Date {
+    left.has(item)
+      == ((old left).has(item) and not any day: Date {
         dates.first <= day <= dates.last and shot.has(name, bookings, item, day)
       })
   }
 
-  if shot.dates.overlaps(dates) { taken.add_all(shot.items) }
-  spec with_own = taken
+  if shot.dates.overlaps(dates) { remove_shared(edit left, shot.items) }
+  spec without_own = left
   for row in bookings.all().under(name) {
     invariant every item: Tag {
-      taken.has(item)
-        == (with_own.has(item) or any number: BookingNumber {
+      left.has(item)
+        == (without_own.has(item) and not any number: BookingNumber {
           _rest.rows_left().get((name, number)) is none
             and bookings.row((name, number)) is some(done)
             and done.dates.overlaps(dates)
@@ -217,8 +217,15 @@ fn add_taken(edit taken: Set<Tag>, name: Tag, shot: Shot, bookings: Bookings, da
     }
 
     prove row.key().0 == name and bookings.row((name, row.key().1)) is not none
-    row.read(booking => if booking.dates.overlaps(dates) { taken.add_all(booking.items) })
+    row.read(booking => if booking.dates.overlaps(dates) { remove_shared(edit left, booking.items) })
   }
+}
+
+// Unlike `remove_all`, this visits only the smaller set.
+fn remove_shared(edit left: Set<Tag>, items: Set<Tag>) {
+  claim every item: Tag { left.has(item) == ((old left).has(item) and not items.has(item)) }
+
+  for item in left.intersection(items) { left.swap_remove(item) }
 }
 
 // An item that's wanted, and the shot that already has it.

@@ -6,7 +6,7 @@ import server/http { Request, Response, SignedIn }
 import server/verbs { Verbs }
 import ./access
 import ./pages { Page, PageSize }
-import ./schedule { Dates, Run }
+import ./schedule { Dates, has_item, Run }
 import ./shots { can_reserve }
 import ./state { database, Item, Kind, State }
 import ./tags { Tag }
@@ -53,41 +53,61 @@ fn Search.free_dates(self) -> Dates? {
 fn list(_: SignedIn<Text>, request: Request, search: Search) -> Page<ItemReply> {
   free_dates = search.free_dates()
   database.read(request, state => {
-    free = free_dates.map(dates => free_items(state, dates))
+    var free = free_dates.map(dates => FreeItems { dates })
     Page(state.items.all().page(search.cursor, search.limit, (tag, item) => {
       if not search.finds(item) { return none }
-      if free is some(tags) and not tags.has(tag) { return none }
+      if edit free is some(items) and not items.has(state, tag, search.limit) { return none }
       reply_for(tag, item)
     }))
   })
 }
 
-// Returns the items that aren't retired, and that no shot has on any of these days.
-fn free_items(state: State, dates: Dates) -> Set<Tag> {
-  // A new shot could reserve some items for these dates exactly when they're all in the result.
-  claim every name: Tag, wanted: Run {
-    if state.shots.row(name) is none and wanted.dates == dates {
-      can_reserve(state, name, wanted, wanted.items)
-        == every tag in wanted.items { result.has(tag) }
-    }
+// Works out what's free a batch of the stock at a time, as a page reaches it. So a page doesn't go
+// through the whole stock, or all that's reserved, or the schedule once for each item.
+type FreeItems { dates: Dates, batch: Set<Tag> = Set(), free: Set<Tag> = Set() }
+
+fn FreeItems.has(edit self, state: State, tag: Tag, page_size: PageSize) -> Bool {
+  claim if (old self).is_up_to_date(state) {
+    @is_up_to_date(state) and result == is_free(state, tag, old @dates)
   }
 
-  taken = schedule.items_taken(state.shots, state.bookings, dates)
-  free =
-    Set.of(state.items.all().keys()).filter(tag => not taken.has(tag) and not state.is_retired(tag))
-  prove every tag: Tag {
-    free.has(tag)
-      == (state.items.row(tag) is some(item) and not item.is_retired and not taken.has(tag))
+  claim @dates == old @dates
+
+  if not @batch.has(tag) {
+    // The batches grow, so a page that passes over most of the stock only needs a few.
+    size = page_size + 4 * @batch.size
+    @batch = Set.of(state.items.all().after(tag).limit(size).keys())
+    @batch.add(tag)
+    @free = free_among(state, @batch, @dates)
   }
 
-  prove every name: Tag, wanted: Run {
-    if state.shots.row(name) is none and wanted.dates == dates {
-      schedule.is_free(state.shots, state.bookings, name, wanted)
-        == every tag in wanted.items { not taken.has(tag) }
-    }
-  }
+  @free.has(tag)
+}
 
-  free
+spec fn FreeItems.is_up_to_date(self, state: State) -> Bool {
+  every tag in @batch { @free.has(tag) == is_free(state, tag, @dates) }
+}
+
+// Returns those of these items that aren't retired, and that no shot has on any of these days.
+fn free_among(state: State, tags: Set<Tag>, dates: Dates) -> Set<Tag> {
+  claim every tag in tags { result.has(tag) == is_free(state, tag, dates) }
+
+  schedule.untaken(state.shots, state.bookings, Run { dates, items: tags })
+    .filter(tag => state.items.has(tag) and not state.is_retired(tag))
+}
+
+spec fn is_free(state: State, tag: Tag, dates: Dates) -> Bool {
+  state.items.row(tag)?.is_retired == false and not any name: Tag, day: Date {
+    dates.first <= day <= dates.last and has_item(state.shots, state.bookings, name, tag, day)
+  }
+}
+
+// A new shot could reserve some items for some dates exactly when they're all free then.
+pub proof fn free_items_can_be_reserved(state: State, name: Tag, wanted: Run) {
+  claim if state.shots.row(name) is none {
+    can_reserve(state, name, wanted, wanted.items)
+      == every tag in wanted.items { is_free(state, tag, wanted.dates) }
+  }
 }
 
 fn add(caller: SignedIn<Text>, request: Request, new: NewItem) -> Response {
