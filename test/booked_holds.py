@@ -1,0 +1,69 @@
+#!/usr/bin/env python3
+"""Times the longest holds in a shot with thousands of bookings. It's run as run.py is."""
+import datetime
+import json
+import sys
+import time
+
+sys.dont_write_bytecode = True
+from holds import LONGEST_HOLD, crowd, stock_the_crowd
+from run import hire, start
+
+BOOKINGS = 2_500
+SETUP = crowd(600, 1)
+ITEMS = ["square"] + [figure[kind] for figure in SETUP["characters"].values() for kind in ("puppet", "face")]
+
+
+def days(first, last):
+    today = datetime.date.today()
+    return {"first": str(today + datetime.timedelta(first)), "last": str(today + datetime.timedelta(last))}
+
+
+# The studio's day may not be this machine's, and it may end during the test.
+TODAY, NEXT_MONTH = days(-1, 2), days(31, 31)
+
+
+def log_frame_1(ani, take):
+    ani.expect(201, "POST", f"{take}/frames", json.dumps({"number": 1, "setup": SETUP}, separators=(",", ":")).encode())
+
+
+def book(cora, shot, items, count):
+    body = json.dumps({"dates": TODAY, "items": items}).encode()
+    for _ in range(count):
+        cora.expect(201, "POST", f"{shot}/bookings", body)
+
+
+def hold_in_time(ani, take, first):
+    began = time.monotonic()
+    ani.expect(201, "POST", f"{take}/hold", {"first": first, "last": first + LONGEST_HOLD - 1})
+    took = time.monotonic() - began
+    assert took < 10, (take, first, took)
+
+
+def hold_in_a_retake(ani, sue, shot):
+    sue.expect(201, "POST", f"{shot}/retakes", {"first": 1, "last": 1 + LONGEST_HOLD})
+    log_frame_1(ani, f"{shot}/retakes/1")
+    hold_in_time(ani, f"{shot}/retakes/1", 2)
+
+
+def hold_what_every_booking_has(cora, ani, sue):
+    """Case 7 of the ticket "Five faults"."""
+    shot = "/shots/booked"
+    cora.expect(201, "POST", "/shots", {"name": "booked", "dates": TODAY, "items": ITEMS})
+    log_frame_1(ani, shot)
+    book(cora, shot, ITEMS, BOOKINGS)
+    hold_in_time(ani, shot, 2)
+
+    cora.expect(200, "PUT", f"{shot}/dates", NEXT_MONTH)
+    hold_in_time(ani, shot, 2 + LONGEST_HOLD)
+    hold_in_a_retake(ani, sue, shot)
+    cora.expect(200, "POST", f"{shot}/cancel")
+
+
+server = start()
+try:
+    cora, ani, sue = hire("cora", "coordinator"), hire("ani", "animator"), hire("sue", "supervisor")
+    stock_the_crowd(cora)
+    hold_what_every_booking_has(cora, ani, sue)
+finally:
+    server.kill()
