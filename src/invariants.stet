@@ -180,6 +180,18 @@ spec fn filmed_tags_keep_their_objects(before: State, after: State) -> Bool {
   }
 }
 
+// The harm that checking a frame's items has to prevent: a shot films with something that may be on
+// another stage that day. This is said of each frame, however many are logged at once.
+spec fn new_frames_show_only_their_shots_items(before: State, after: State) -> Bool {
+  every key: FrameKey, tag: Tag {
+    if before.frames.row(key) is none
+        and after.frames.row(key) is some(frame)
+        and frame.shows(tag) {
+      has_item(after.shots, after.bookings, key.0, tag, frame.day)
+    }
+  }
+}
+
 // The harm that retiring has to prevent: a shot comes to count on a broken item for some day, or
 // it's put in front of the camera.
 spec fn retired_items_get_no_new_use(before: State, after: State) -> Bool {

@@ -471,6 +471,7 @@ pub State is saved_state.Stored {
       proved require if before.is_valid() { swaps_follow_the_frame_before(before, after) }
       proved require if before.is_valid() { retakes_never_creep(before, after) }
       proved require if before.is_valid() { later_frames_become_the_record(before, after) }
+      proved require new_frames_show_only_their_shots_items(before, after)
       proved require filmed_tags_keep_their_objects(before, after)
       proved require if has_no_stray_booking(before.shots, before.bookings) {
         retired_items_get_no_new_use(before, after)

@@ -273,6 +273,28 @@ test "a frame uses a booked item only on the days that its own shot booked" {
     == broken
 }
 
+test "each of the frames that are logged at once uses only what its shot has for its day" {
+  rule = "a frame uses only what its shot has reserved for that day"
+  (good, bad) = (frame(), each(frame(day: 4), frame(set: "cave")))
+  for (logged, broken) in [
+    ([good, good, good], ""),
+    ([bad, bad, bad], rule),
+    ([bad, good, good], rule),
+    ([good, bad, good], rule),
+    ([good, good, bad], rule),
+  ] {
+    expect broken_rule(studio(), "ani", state => {
+      for i, new in logged { state.frames.insert(("chase", original, i + 2), new) }
+    }) == broken
+  }
+
+  // It's no excuse that an earlier change logged the very same frame.
+  var before = studio()
+  before.frames.put(("chase", original, 1), bad)
+  expect broken_rule(before, "ani", state => state.frames.insert(("chase", original, 2), bad))
+    == rule
+}
+
 // A frame in the forest, with just this character.
 fn frame_of(character: Tag, puppet: Tag, face: Tag) -> Frame {
   position = Position { x: 0, y: 0, z: 0 }

@@ -60,10 +60,32 @@ def hold_what_every_booking_has(cora, ani, sue):
     cora.expect(200, "POST", f"{shot}/cancel")
 
 
+def hold_what_only_the_last_booking_has(cora, ani, sue):
+    """The others have none of the frame's items, or all but one, so no search can stop early."""
+    spares = [f"spare-{i}" for i in range(len(ITEMS))]
+    for tag in spares:
+        cora.expect(201, "POST", "/items", {"tag": tag, "kind": "set"})
+
+    for name, others, missing in [("unrelated", spares, ITEMS), ("one-short", ITEMS[1:], ITEMS[:1])]:
+        shot = f"/shots/{name}"
+        cora.expect(201, "POST", "/shots", {"name": name, "dates": NEXT_MONTH})
+        book(cora, shot, others, BOOKINGS - 1)
+        book(cora, shot, ITEMS, 1)
+        log_frame_1(ani, shot)
+        hold_in_time(ani, shot, 2)
+        hold_in_a_retake(ani, sue, shot)
+
+        cora.expect(204, "DELETE", f"{shot}/bookings/{BOOKINGS}")
+        refusal = ani.expect(409, "POST", f"{shot}/hold", {"first": 2 + LONGEST_HOLD, "last": 1 + 2 * LONGEST_HOLD})
+        assert (refusal["error"], refusal["items"]) == ("not_reserved", missing)
+        cora.expect(200, "POST", f"{shot}/cancel")
+
+
 server = start()
 try:
     cora, ani, sue = hire("cora", "coordinator"), hire("ani", "animator"), hire("sue", "supervisor")
     stock_the_crowd(cora)
+    hold_what_only_the_last_booking_has(cora, ani, sue)
     hold_what_every_booking_has(cora, ani, sue)
 finally:
     server.kill()
