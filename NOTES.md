@@ -9,7 +9,7 @@ None.
 1. No puppet, set or face is in two shots on one day, however each came by it, even if two
    coordinators ask at once. A shot has an item on a day if its own items and dates say so, or any of
    its bookings does.
-2. A frame is only logged with items that its shot has on that day.
+2. A frame, held or not, is only logged with items that its shot has on that day.
 3. A retake isn't approved unless its first frame matches the recorded continuity, and a refusal says
    what differs. Nobody may overrule a mismatch.
 4. A frame that has been logged is never changed or lost, and only an approved retake replaces it.

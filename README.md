@@ -180,8 +180,9 @@ To retry a write safely, send it with an `Idempotency-Key` header.
   gets 413. Replies give every number two decimal places, so a setup that only just fitted may need
   those zeros dropped before its `must_match` is sent back.
 - Each held frame is stored in full, and other changes wait while a hold is saved. Holding one puppet
-  for 240 frames takes about 10 ms. The largest setups take up to 2 s and 250 MB, and longer if many
-  of the shot's bookings cover that day. A hold that needs over 30 s gets 422, and logs nothing.
+  for 240 frames takes about 10 ms. The largest setups take about 2 s and 250 MB, even in a shot with
+  thousands of bookings. A hold has 30 s, including its wait for other changes. One that runs out, as
+  it can behind twenty of the largest, gets 503 `unavailable`, and logs nothing.
 - The admin hands out all tokens. Nobody can sign up, or replace their own.
 
 ## What's proved, and what's tested
@@ -275,6 +276,7 @@ requests are accepted. The server is compared with plain models of reserving and
 with holds and several retakes under way, and of what a refusal lists. The tests also cover
 simultaneous requests, crashes and disk faults. test/run.py takes the longest shot, the largest setup,
 the largest booking and millions of clashes through the built program, test/holds.py takes the longest
-holds of the largest setups, and test/free_items.py times the free list of 50,000 faces. Two scripts
-are run by hand. slow/run.py adds a look-alike in the longest retake's last frame, and thousands of
-retired items, and slow/mend.py retakes 720 look-alikes out of the longest shot.
+holds of the largest setups, test/booked_holds.py times holds among 2,500 bookings, and
+test/free_items.py times the free list of 50,000 faces. Two scripts are run by hand. slow/run.py adds a
+look-alike in the longest retake's last frame, and thousands of retired items, and slow/mend.py retakes
+720 look-alikes out of the longest shot.

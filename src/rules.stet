@@ -107,11 +107,20 @@ fn only_animators_log(before: State, after: State, user_id: Str) -> Bool {
   )
 }
 
+// A shot may have thousands of bookings, so the frames of a hold are checked by their first.
 fn frames_use_reserved_items(before: State, after: State) -> Bool {
-  after.frames.all_changes(before.frames, ((name, _, _), _, new_frame) => {
+  after.frames.all_changes(before.frames, (key, _, new_frame) => {
     frame = new_frame else return true
-    after.unreserved_items(name, frame).is_empty()
+    repeats_new_frame(before, after, key, frame) or after.unreserved_items(key.0, frame).is_empty()
   })
+}
+
+// This change also logs the frame before this one, and the two are the same.
+fn repeats_new_frame(before: State, after: State, key: FrameKey, frame: Frame) -> Bool {
+  (name, take_number, number) = key
+  previous = FrameNumber.of(number - 1) else return false
+  not before.frames.has((name, take_number, previous))
+    and after.frames.read((name, take_number, previous), it => it == frame) == true
 }
 
 fn frames_use_right_items(before: State, after: State) -> Bool {

@@ -87,7 +87,7 @@ pub spec fn is_free(shots: Shots, bookings: Bookings, name: Tag, wanted: Run) ->
 
 // Returns the wanted items that this shot has on any of the wanted days, each with the dates of the
 // earliest run that holds it then.
-pub fn held_by(name: Tag, shot: Shot, bookings: Bookings, wanted: Run) -> Map<Tag, Dates> {
+fn held_by(name: Tag, shot: Shot, bookings: Bookings, wanted: Run) -> Map<Tag, Dates> {
   claim every item: Tag {
     result.has(item) == has_when_wanted(name, shot, bookings, wanted, item)
   }
@@ -195,7 +195,7 @@ pub fn untaken(shots: Shots, bookings: Bookings, wanted: Run) -> Set<Tag> {
 }
 
 // Removes the items that this shot has on any of these days.
-fn remove_held(edit left: Set<Tag>, name: Tag, shot: Shot, bookings: Bookings, dates: Dates) {
+pub fn remove_held(edit left: Set<Tag>, name: Tag, shot: Shot, bookings: Bookings, dates: Dates) {
   claim every item: Tag {
     left.has(item)
       == ((old left).has(item) and not any day: Date {

@@ -121,9 +121,11 @@ pub fn State.unreserved_items(self, name: Tag, frame: Frame) -> List<Tag> {
     if frame.shows(item) { has_item(@shots, @bookings, name, item, frame.day) }
   }
 
-  needed = Run { dates: Dates { first: frame.day, last: frame.day }, items: frame.items() }
-  held = @shots.read(name, shot => schedule.held_by(name, shot, @bookings, needed)) else Map()
-  needed.items.filter(item => not held.has(item)).keys()
+  needed = frame.items()
+  var missing = copy needed
+  day = Dates { first: frame.day, last: frame.day }
+  _ = @shots.read(name, shot => schedule.remove_held(edit missing, name, shot, @bookings, day))
+  needed.intersection(missing).keys()
 }
 
 // Frames of every take count, even those that were replaced or canceled.
