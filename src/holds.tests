@@ -108,6 +108,22 @@ test "a hold begins at the next frame, and has 1 to 240 (case 2)" with scenarios
   })
 }
 
+// Case 8 of the ticket "Five faults".
+test "a hold that's too long is told the limit" with scenarios {
+  with_server(() => {
+    Crew { ani, sue, .. } = film_walk()
+    _ = sue.post(retakes, span(1, 3))
+    expect ani.post("{retakes}/1/frames", frame_of(1, fox_at(0))).status() == 201
+    for refusal in [ani.post(hold, span(4, 244)), ani.post("{retakes}/1/hold", span(2, 242))] {
+      expect is_refused(refusal, 400, "bad_request")
+      expect refusal.text_at("message") == "a hold can't have more than 240 frames"
+    }
+
+    expect ani.post(hold, span(5, 4)).text_at("message") == "can't end before it begins"
+    expect ani.post(hold, span(4, 243)).status() == 201
+  })
+}
+
 test "a shot holds a retake's frame only once that's approved (case 3)" with scenarios {
   with_server(() => {
     Crew { ani, sue, .. } = film_walk()
