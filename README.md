@@ -91,9 +91,9 @@ animator and time, and none starts out approved.
 post $ANI /shots/chase/hold '{"first": 2, "last": 48}'
 ```
 
-With no frame to repeat, a hold gets 409 `not_logged`, and past its retake's last frame it gets 409
-`no_more_frames`. It's also refused whenever logging that setup would be, so the shot has to have the
-items today, and none may be retired. A hold that's refused logs nothing.
+A longer hold gets 400. With no frame to repeat, a hold gets 409 `not_logged`, and past its retake's
+last frame it gets 409 `no_more_frames`. It's also refused whenever logging that setup would be, so the
+shot has to have the items today, and none may be retired. A hold that's refused logs nothing.
 
 ## Bookings
 

@@ -153,10 +153,9 @@ fn log(
   })
 }
 
-// The frames to log, all with the setup of the one before them.
-type Hold = Span where it.last - it.first < 240, "can't have more than 240 frames"
+const longest_hold = 240
 
-fn hold_original(caller: SignedIn<Text>, request: Request, name: Tag, span: Hold) -> Response {
+fn hold_original(caller: SignedIn<Text>, request: Request, name: Tag, span: Span) -> Response {
   hold(caller, request, name, original, span)
 }
 
@@ -165,18 +164,22 @@ fn hold_retake(
   request: Request,
   name: Tag,
   retake: RetakeNumber,
-  span: Hold,
+  span: Span,
 ) -> Response {
   hold(caller, request, name, retake, span)
 }
 
+// Logs the frames in `span`, all with the setup of the one before them.
 fn hold(
   caller: SignedIn<Text>,
   request: Request,
   name: Tag,
   take_number: TakeNumber,
-  span: Hold,
+  span: Span,
 ) -> Response {
+  frame_count = span.last - span.first + 1
+  error.check(frame_count <= longest_hold, "a hold can't have more than {longest_hold} frames")
+
   studio_zone = settings.Given<Zone>.get()
   database.write(request, caller, (state, tx) => {
     access.permit(state, tx, :log_frames)

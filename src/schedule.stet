@@ -51,9 +51,11 @@ pub spec fn Shot.has(self, name: Tag, bookings: Bookings, item: Tag, day: Date) 
 
 // A canceled shot still shows its dates, but it has no days.
 pub spec fn Shot.has_day(self, name: Tag, bookings: Bookings, day: Date) -> Bool {
-  not @is_canceled and (@dates.first <= day <= @dates.last or any number: BookingNumber {
-    bookings.row((name, number)) is some(booking) and booking.dates.first <= day <= booking.dates.last
-  })
+  not @is_canceled
+    and (@dates.first <= day <= @dates.last or any number: BookingNumber {
+      bookings.row((name, number)) is some(booking)
+        and booking.dates.first <= day <= booking.dates.last
+    })
 }
 
 pub spec fn has_item(shots: Shots, bookings: Bookings, name: Tag, item: Tag, day: Date) -> Bool {
@@ -173,19 +175,22 @@ spec fn is_noted(
 // Returns the wanted items that no shot has on any of the wanted days.
 pub fn untaken(shots: Shots, bookings: Bookings, wanted: Run) -> Set<Tag> {
   claim every item: Tag {
-    result.has(item) == (wanted.items.has(item) and not any name: Tag, day: Date {
-      wanted.dates.first <= day <= wanted.dates.last and has_item(shots, bookings, name, item, day)
-    })
+    result.has(item)
+      == (wanted.items.has(item) and not any name: Tag, day: Date {
+        wanted.dates.first <= day <= wanted.dates.last
+          and has_item(shots, bookings, name, item, day)
+      })
   }
 
   var left = copy wanted.items
   for row in shots.all() {
     invariant every item: Tag {
-      left.has(item) == (wanted.items.has(item) and not any name: Tag, day: Date {
-        _rest.rows_left().get(name) is none
-          and wanted.dates.first <= day <= wanted.dates.last
-          and has_item(shots, bookings, name, item, day)
-      })
+      left.has(item)
+        == (wanted.items.has(item) and not any name: Tag, day: Date {
+          _rest.rows_left().get(name) is none
+            and wanted.dates.first <= day <= wanted.dates.last
+            and has_item(shots, bookings, name, item, day)
+        })
     }
 
     row.read(shot => remove_held(edit left, row.key(), shot, bookings, wanted.dates))
@@ -217,13 +222,17 @@ pub fn remove_held(edit left: Set<Tag>, name: Tag, shot: Shot, bookings: Booking
     }
 
     prove row.key().0 == name and bookings.row((name, row.key().1)) is not none
-    row.read(booking => if booking.dates.overlaps(dates) { remove_shared(edit left, booking.items) })
+    row.read(booking => if booking.dates.overlaps(dates) {
+      remove_shared(edit left, booking.items)
+    })
   }
 }
 
 // Unlike `remove_all`, this visits only the smaller set.
 fn remove_shared(edit left: Set<Tag>, items: Set<Tag>) {
-  claim every item: Tag { left.has(item) == ((old left).has(item) and not items.has(item)) }
+  claim every item: Tag {
+    left.has(item) == ((old left).has(item) and not items.has(item))
+  }
 
   for item in left.intersection(items) { left.swap_remove(item) }
 }
