@@ -183,6 +183,8 @@ To retry a write safely, send it with an `Idempotency-Key` header.
   for 240 frames takes about 10 ms. The largest setups take about 2 s and 250 MB, even in a shot with
   thousands of bookings. A hold has 30 s, including its wait for other changes. One that runs out, as
   it can behind twenty of the largest, gets 503 `unavailable`, and logs nothing.
+- Each page of free items goes through the shots and bookings. With 1,500 shots and 15,000 bookings, a
+  page takes about 2 ms for one day, and 25 ms for dates that cover them all.
 - The admin hands out all tokens. Nobody can sign up, or replace their own.
 
 ## What's proved, and what's tested

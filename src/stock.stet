@@ -74,8 +74,8 @@ fn FreeItems.has(edit self, state: State, tag: Tag, page_size: PageSize) -> Bool
   claim @dates == old @dates
 
   if not @batch.has(tag) {
-    // The batches grow, so a page that passes over most of the stock only needs a few.
-    size = page_size + 4 * @batch.size
+    // One batch usually fills a page. They grow, so a page that skips most items needs only a few.
+    size = 2 * page_size + 4 * @batch.size
     @batch = Set.of(state.items.all().after(tag).limit(size).keys())
     @batch.add(tag)
     @free = free_among(state, @batch, @dates)
