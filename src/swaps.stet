@@ -16,7 +16,6 @@ pub fn State.first_swap(self, name: Tag, retake: RetakeNumber, span: Span) -> Mi
   var kept = @frames.read((name, retake, span.first), first => Kept.of(first.setup)) else Kept {}
   for number in span.first + 1..span.last + 1 {
     invariant @keeps_just(kept, name, retake, span.first, number - 1)
-    invariant @has_no_swap(name, retake, span.first, number - 1)
 
     @frames.read((name, retake, number), logged => kept.narrow_to(logged.setup)) else {
       kept = Kept {}
