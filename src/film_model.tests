@@ -2,7 +2,7 @@
 // NOTES.md, and compares every reply and everything that can be read back.
 import json
 import server/scenarios { power_loss, Reply, start, TestClient }
-import ./scenes { add_shot, Crew, frame, march, open_studio, span, with_server }
+import ./scenes { add_shot, Crew, days, frame, open_studio, span, with_server }
 
 // One name begins with the other, so that a slip in a range of keys would mix their rows.
 type ShotName = run | run_on
@@ -257,8 +257,8 @@ fn expect_same(client: TestClient, shot: ShotName, model: ModelShot) {
 fn check_filming(filming: [Step], later: [Step]) {
   with_server(() => {
     crew = open_studio()
-    _ = add_shot(crew.cora, "run", march(1, 1), ["forest", "fox-1", "fox-smile"])
-    _ = add_shot(crew.cora, "run_on", march(1, 1), ["barn", "fox-2", "fox-frown"])
+    _ = add_shot(crew.cora, "run", days(0, 0), ["forest", "fox-1", "fox-smile"])
+    _ = add_shot(crew.cora, "run_on", days(0, 0), ["barn", "fox-2", "fox-frown"])
     var models = [ModelShot {}, ModelShot {}]
     for shot in ShotName.all {
       for _ in 0..4 { act(crew, shot, edit models[Int(shot)], :log_original) }

@@ -1,6 +1,6 @@
 import tasks
 import server/scenarios { day, kill, move_clock, power_loss, start }
-import ./scenes { Crew, film_chase, frame, hire, is_refused, march, span, with_server }
+import ./scenes { Crew, days, film_chase, frame, hire, is_refused, span, with_server }
 
 const frames = "/shots/chase/frames"
 
@@ -79,13 +79,13 @@ test "a setup that can't be read exactly is refused" with scenarios {
 test "frames are logged only on the shot's dates, by the studio's clock" with scenarios {
   with_server(() => {
     Crew { cora, ani, .. } = film_chase(0)
-    move_clock(day * 2 + 17h)  // It's 02:00 UTC on 4 March, and still the 3rd in Portland.
+    move_clock(day * 2 + 17h)  // It's 02:00 UTC on day 3, and still day 2 in Portland.
     expect is_refused(ani.post(frames, frame(1)), 409, "not_scheduled")
 
     kill()
     start(["TIME_ZONE=America/Los_Angeles"])
     expect ani.post(frames, frame(1)).status() == 201
-    _ = cora.put("/shots/chase/dates", march(4, 5))
+    _ = cora.put("/shots/chase/dates", days(3, 4))
     expect is_refused(ani.post(frames, frame(2)), 409, "not_scheduled")
   })
 }

@@ -6,7 +6,8 @@ import server/request_search
 import server/scenarios { Reply, anonymous, as_user }
 import server/two_worlds
 import ./scenes {
-  add_shot, admin, book, Crew, film_chase, frame, hire, march, span, with_server, with_token,
+  add_shot, admin, book, Crew, days, film_chase, frame, hire, nth_day, span, with_server,
+  with_token,
 }
 
 test "the server won't start without an admin token that's hard to guess" with scenarios {
@@ -70,12 +71,12 @@ test "whatever fails, an item goes to one shot, and a shot that was confirmed ke
     cora = hire("cora", "coordinator")
     _ = cora.post("/items", `{"tag":"barn","kind":"set"}`)
     replies = simulate(() => tasks.map_index(2, i => {
-      add_shot(cora.with_header("idempotency-key", "{i}"), "shot-{i}", march(1, 2), ["barn"])
+      add_shot(cora.with_header("idempotency-key", "{i}"), "shot-{i}", days(0, 1), ["barn"])
     }))
 
     // A client that got no reply can't tell if it has the item, so it asks again.
     retries = tasks.map_index(2, i => {
-      add_shot(cora.with_header("idempotency-key", "{i}"), "shot-{i}", march(1, 2), ["barn"])
+      add_shot(cora.with_header("idempotency-key", "{i}"), "shot-{i}", days(0, 1), ["barn"])
         .status()
     })
 
@@ -124,16 +125,16 @@ fn set_up_production(name: Str) -> Customer {
   }
 
   shot = "/shots/{name}-chase"
-  _ = add_shot(cora, "{name}-chase", march(1, 2), [forest, puppet])
+  _ = add_shot(cora, "{name}-chase", days(0, 1), [forest, puppet])
   _ = cora.post("{shot}/items", json.object().put("items", [face]).finish())
-  _ = cora.put("{shot}/dates", march(1, 3))
+  _ = cora.put("{shot}/dates", days(0, 2))
   for _ in 1..=2 {
-    expect book(cora, "{name}-chase", march(8, 9), [puppet]).status() == 201
+    expect book(cora, "{name}-chase", days(7, 8), [puppet]).status() == 201
   }
 
-  expect cora.put("{shot}/bookings/1/dates", march(7, 9)).status() == 200
+  expect cora.put("{shot}/bookings/1/dates", days(6, 8)).status() == 200
   expect cora.delete("{shot}/bookings/2").status() == 204
-  expect cora.get("/items?free_from=2027-03-08&free_to=2027-03-09").status() == 200
+  expect cora.get("/items?free_from={nth_day(7)}&free_to={nth_day(8)}").status() == 200
 
   for verb in ["retire", "restore"] {
     expect cora.post("/items/{puppet}/{verb}", "").status() == 200
@@ -162,7 +163,7 @@ fn set_up_production(name: Str) -> Customer {
     }
   }
 
-  expect cora.post("{shot}/retakes/4/book", `{"dates":` + march(8, 9) + "}").status() == 201
+  expect cora.post("{shot}/retakes/4/book", `{"dates":` + days(7, 8) + "}").status() == 201
 
   expect ani.post("{shot}/hold", span(4, 5)).status() == 201
   _ = sue.post("{shot}/retakes", span(2, 5))

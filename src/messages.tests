@@ -1,7 +1,7 @@
 // A request that breaks a limit is told which, so that whoever sent it knows what to change.
 import server/scenarios { Reply }
 import ./scenes {
-  add_shot, admin, book, Crew, film_chase, frame, is_refused, march, span, with_server,
+  add_shot, admin, book, Crew, days, film_chase, frame, is_refused, nth_day, span, with_server,
 }
 
 fn expect_told(reply: Reply, words: Str) {
@@ -59,19 +59,19 @@ test "each of the other limits on a request is named in its refusal" with scenar
 
     backward = "can't end before they begin"
     for (reply, words) in [
-      (add_shot(cora, "nap", march(2, 1), []), backward),
-      (cora.put("/shots/chase/dates", march(2, 1)), backward),
-      (book(cora, "chase", march(2, 1), ["barn"]), backward),
-      (cora.put("/shots/chase/bookings/1/dates", march(2, 1)), backward),
-      (cora.post("/shots/chase/retakes/1/book", `{"dates":` + march(2, 1) + "}"), backward),
-      (book(cora, "chase", march(1, 1), []), "needs at least one item"),
-      (add_shot(cora, "Nap", march(1, 1), []), tag),
+      (add_shot(cora, "nap", days(1, 0), []), backward),
+      (cora.put("/shots/chase/dates", days(1, 0)), backward),
+      (book(cora, "chase", days(1, 0), ["barn"]), backward),
+      (cora.put("/shots/chase/bookings/1/dates", days(1, 0)), backward),
+      (cora.post("/shots/chase/retakes/1/book", `{"dates":` + days(1, 0) + "}"), backward),
+      (book(cora, "chase", days(0, 0), []), "needs at least one item"),
+      (add_shot(cora, "Nap", days(0, 0), []), tag),
       (cora.post("/shots/chase/items", `{"items":["Barn"]}`), tag),
       (cora.post("/items", `{"tag":"Cave","kind":"set"}`), tag),
       (cora.post("/items", `{"tag":"fox-3","kind":"puppet"}`), "needs a character"),
       (admin().post("/people", `{"name":"Sam","role":"animator"}`), tag),
       (ani.get("/items?limit=201"), "must be 1 to 200"),
-      (ani.get("/items?free_from=2027-03-02&free_to=2027-03-01"), "can't be before free_from"),
+      (ani.get("/items?free_from={nth_day(1)}&free_to={nth_day(0)}"), "can't be before free_from"),
     ] {
       expect_told(reply, words)
     }

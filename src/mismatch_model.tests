@@ -2,7 +2,7 @@
 // what a plain model says differs. The model shares none of the server's code.
 import json
 import server/scenarios
-import ./scenes { add_shot, Crew, is_refused, march, open_studio, span, with_server }
+import ./scenes { add_shot, Crew, days, is_refused, open_studio, span, with_server }
 
 type Who = cat | hen
 type Axis = x | y | z
@@ -186,7 +186,7 @@ fn schedule_duet() -> Crew {
     }
   }
 
-  expect add_shot(crew.cora, "duet", march(1, 1), items).status() == 201
+  expect add_shot(crew.cora, "duet", days(0, 0), items).status() == 201
   crew
 }
 

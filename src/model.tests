@@ -1,7 +1,9 @@
 // Runs generated steps on the server and on plain models of the spec, which share none of its code.
 import json
 import server/scenarios { kill, start, TestClient }
-import ./scenes { add_shot, book, Crew, film_chase, frame, march, open_studio, span, with_server }
+import ./scenes {
+  add_shot, book, Crew, days, film_chase, frame, nth_day, open_studio, span, with_server,
+}
 
 type Small = Int where 1 <= it <= 4
 
@@ -49,7 +51,7 @@ fn days_from(first: Int, last: Int) -> List<Int> {
   [1, 2, 3, 4].filter(day => first <= day <= last)
 }
 
-fn dates_of(days: [Int]) -> Text { march(days[0], days[days.size - 1]) }
+fn dates_of(each_day: [Int]) -> Text { days(each_day[0], each_day[each_day.size - 1]) }
 
 fn tags_of(things: [Thing]) -> List<Text> {
   Thing.all.filter(thing => things.has(thing)).map(thing => "{thing}")
@@ -80,23 +82,23 @@ fn expect_same_bookings(client: TestClient, model: [ModelShot]) {
 fn expect_same_searches(cora: TestClient, model: [ModelShot], retired: [Thing]) {
   for first in 1..=4 {
     // This also has to leave out the new shots below, which have been canceled.
-    expect listed(cora, "/shots?day=2027-03-0{first}", "name")
+    expect listed(cora, "/shots?day={nth_day(first)}", "name")
       == ShotName.all.filter(name => model[Int(name)].has_day(first)).map(name => "{name}")
     for thing in Thing.all {
-      expect listed(cora, "/shots?item={thing}&day=2027-03-0{first}", "name")
+      expect listed(cora, "/shots?item={thing}&day={nth_day(first)}", "name")
         == ShotName.all.filter(name => model[Int(name)].has(thing, first)).map(name => "{name}")
     }
 
     for last in first..=4 {
       free =
-        listed(cora, "/items?kind=set&free_from=2027-03-0{first}&free_to=2027-03-0{last}", "tag")
+        listed(cora, "/items?kind=set&free_from={nth_day(first)}&free_to={nth_day(last)}", "tag")
       for thing in Thing.all {
         is_taken = days_from(first, last).any(day => model.any(shot => shot.has(thing, day)))
         is_free = not is_taken and not retired.has(thing)
         expect free.has("{thing}") == is_free
 
         name = "new-{thing}-{first}-{last}"
-        expect add_shot(cora, name, march(first, last), ["{thing}"]).status()
+        expect add_shot(cora, name, days(first, last), ["{thing}"]).status()
           == if is_free { 201 } else { 409 }
         if is_free { expect cora.post("/shots/{name}/cancel", "").status() == 200 }
       }
@@ -110,7 +112,7 @@ test "reservations agree with a calendar that's checked day by day" (steps: Book
   with_server(() => {
     Crew { cora, .. } = open_studio()
     var model = [ModelShot { days: [1, 2] }, ModelShot { days: [2, 3] }, ModelShot { days: [4] }]
-    for (name, dates) in [("a", march(1, 2)), ("b", march(2, 3)), ("c", march(4, 4))] {
+    for (name, dates) in [("a", days(1, 2)), ("b", days(2, 3)), ("c", days(4, 4))] {
       _ = add_shot(cora, name, dates, [])
     }
 
@@ -120,7 +122,7 @@ test "reservations agree with a calendar that's checked day by day" (steps: Book
       (:b, 1, [:forest]),
       (:c, 2, [:barn]),
     ] {
-      expect book(cora, name.name, march(day, day), tags_of(things)).status() == 201
+      expect book(cora, name.name, days(day, day), tags_of(things)).status() == 201
       model[Int(name)].bookings.push(ModelBooking {
         number: 1,
         days: [day],
@@ -149,7 +151,7 @@ test "reservations agree with a calendar that's checked day by day" (steps: Book
         :move(shot, first, last) => {
           wanted[Int(shot)].days = days_from(first, last)
           can_move = first <= last and not model[Int(shot)].things.any(thing => retired.has(thing))
-          (shot, cora.put("/shots/{shot}/dates", march(first, last)), can_move)
+          (shot, cora.put("/shots/{shot}/dates", days(first, last)), can_move)
         }
         :book(shot, things, first, last) => {
           number = model[Int(shot)].last_number + 1
@@ -162,11 +164,7 @@ test "reservations agree with a calendar that's checked day by day" (steps: Book
 
           can_book =
             first <= last and not things.is_empty() and not things.any(thing => retired.has(thing))
-          (
-            shot,
-            book(cora, shot.name, march(first, last), things.map(thing => "{thing}")),
-            can_book,
-          )
+          (shot, book(cora, shot.name, days(first, last), things.map(thing => "{thing}")), can_book)
         }
         :move_booking(shot, number, first, last) => {
           var can_move = false
@@ -176,7 +174,7 @@ test "reservations agree with a calendar that's checked day by day" (steps: Book
             can_move = first <= last and not booking.things.any(thing => retired.has(thing))
           }
 
-          (shot, cora.put("/shots/{shot}/bookings/{number}/dates", march(first, last)), can_move)
+          (shot, cora.put("/shots/{shot}/bookings/{number}/dates", days(first, last)), can_move)
         }
         :remove_booking(shot, number) => {
           wanted[Int(shot)].bookings.retain(booking => booking.number != number)

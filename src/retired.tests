@@ -3,11 +3,10 @@ import json
 import tasks
 import server/scenarios { kill, Reply, start }
 import ./scenes {
-  add_shot, Crew, film_still_chase, frame, hire, is_refused, march, span, with_server,
+  add_shot, Crew, days, film_still_chase, frame, hire, is_refused, span, with_server,
 }
 
 const frames = "/shots/chase/frames"
-const next_year = `{"first":"2028-03-01","last":"2028-03-01"}`
 
 fn refuses_retired(reply: Reply, items: [Text]) -> Bool {
   is_refused(reply, 409, "item_retired") and reply.json_at("items") == json.encode(copy items)
@@ -24,8 +23,8 @@ test "a retired puppet isn't booked, moved or filmed until it's restored" with s
 
     expect cora.get("/shots/chase").contains("fox-1")
     expect refuses_retired(ani.post(frames, frame(6)), ["fox-1"])
-    expect refuses_retired(cora.put("/shots/chase/dates", march(2, 2)), ["fox-1"])
-    expect refuses_retired(add_shot(cora, "sequel", next_year, ["fox-1"]), ["fox-1"])
+    expect refuses_retired(cora.put("/shots/chase/dates", days(1, 1)), ["fox-1"])
+    expect refuses_retired(add_shot(cora, "sequel", days(366, 366), ["fox-1"]), ["fox-1"])
 
     expect ani.post(frames, frame(6).replace("fox-1", "fox-2")).status() == 201
     expect sue.post("/shots/chase/approve", span(1, 6)).status() == 204
@@ -82,7 +81,7 @@ test "a refusal lists each retired item that was asked for, and no other" with s
     // The shot already has these items and these dates.
     again = cora.post("/shots/chase/items", `{"items":["owl-1","barn","forest","owl-1"]}`)
     expect refuses_retired(again, ["forest", "owl-1"])
-    expect refuses_retired(cora.put("/shots/chase/dates", march(1, 1)), [
+    expect refuses_retired(cora.put("/shots/chase/dates", days(0, 0)), [
       "forest", "fox-smile", "owl-1",
     ])
   })
@@ -91,12 +90,16 @@ test "a refusal lists each retired item that was asked for, and no other" with s
 test "every other refusal comes before that of a retired item" with scenarios {
   with_server(() => {
     Crew { cora, ani, .. } = film_still_chase()
-    _ = add_shot(cora, "nap", march(2, 2), ["fox-1"])
+    _ = add_shot(cora, "nap", days(1, 1), ["fox-1"])
     _ = cora.post("/items/fox-1/retire", "")
-    expect is_refused(add_shot(cora, "nap", next_year, ["fox-1"]), 409, "name_taken")
-    expect is_refused(add_shot(cora, "dream", next_year, ["fox-1", "moon"]), 422, "unknown_items")
-    expect is_refused(add_shot(cora, "dream", march(1, 1), ["fox-1"]), 409, "already_reserved")
-    expect is_refused(cora.put("/shots/chase/dates", march(1, 2)), 409, "already_reserved")
+    expect is_refused(add_shot(cora, "nap", days(366, 366), ["fox-1"]), 409, "name_taken")
+    expect is_refused(
+      add_shot(cora, "dream", days(366, 366), ["fox-1", "moon"]),
+      422,
+      "unknown_items",
+    )
+    expect is_refused(add_shot(cora, "dream", days(0, 0), ["fox-1"]), 409, "already_reserved")
+    expect is_refused(cora.put("/shots/chase/dates", days(0, 1)), 409, "already_reserved")
 
     expect is_refused(ani.post(frames, frame(7)), 409, "wrong_frame")
     expect is_refused(ani.post("/shots/nap/frames", frame(1)), 409, "not_scheduled")
@@ -129,7 +132,7 @@ test "an item that's retired as it's booked and filmed is used only if that's th
     carl = hire("carl", "coordinator")
     replies = simulate(only: [], () => tasks.map_index(3, i => match i {
       0 => cora.post("/items/fox-1/retire", "")
-      1 => add_shot(carl, "sequel", next_year, ["fox-1"])
+      1 => add_shot(carl, "sequel", days(366, 366), ["fox-1"])
       else => ani.post(frames, frame(6))
     }))
 

@@ -46,15 +46,7 @@ pub fn open_studio() -> Crew {
   Crew { cora, ani: hire("ani", "animator"), sue: hire("sue", "supervisor") }
 }
 
-// A scene begins on 1 March 2027.
-pub fn march(first: Int, last: Int) -> Text {
-  json.object()
-    .put("first", "2027-03-{first.zero_pad(2)}")
-    .put("last", "2027-03-{last.zero_pad(2)}")
-    .finish()
-}
-
-// Day 0 is the day that a scene begins.
+// Day 0 is 1 March 2027, which is when a scene begins.
 pub fn nth_day(n: Int) -> Date {
   Date.of(2027, 3, 1)?.plus_days(n) else panic("that's a date")
 }
@@ -90,12 +82,12 @@ pub fn frame(number: Int, head: Int = 0) -> Text {
   `{"number":` + "{number}" + `,"setup":{"set":"forest","characters":{"fox":` + fox + "}}}"
 }
 
-// Opens the studio, and schedules the shot "chase" for 1 to 3 March. In each of its frames, the
+// Opens the studio, and schedules the shot "chase" for days 0 to 2. In each of its frames, the
 // fox's head is at ten times the frame's number.
 pub fn film_chase(frame_count: Int) -> Crew {
   crew = open_studio()
   items: List<Text> = ["forest", "fox-1", "fox-2", "fox-smile", "fox-frown"]
-  expect add_shot(crew.cora, "chase", march(1, 3), items).status() == 201
+  expect add_shot(crew.cora, "chase", days(0, 2), items).status() == 201
   for number in 1..=frame_count {
     expect crew.ani.post("/shots/chase/frames", frame(number, number * 10)).status() == 201
   }
@@ -109,7 +101,7 @@ pub fn film_still_chase() -> Crew {
   items: List<Text> = [
     "forest", "barn", "fox-1", "fox-2", "fox-smile", "fox-frown", "owl-1", "owl-blink",
   ]
-  expect add_shot(crew.cora, "chase", march(1, 1), items).status() == 201
+  expect add_shot(crew.cora, "chase", days(0, 0), items).status() == 201
   for number in 1..=5 {
     expect crew.ani.post("/shots/chase/frames", frame(number)).status() == 201
   }

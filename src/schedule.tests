@@ -1,8 +1,5 @@
 import tasks
-
-fn nth_day(n: Int) -> Date {
-  Date.of(2027, 1, 1)?.plus_days(n) else panic("that's a date")
-}
+import ./scenes { nth_day }
 
 fn numbered_sets(count: Int) -> Set<Tag> { Set.of(List.filled_by(count, i => Tag("set-{i}"))) }
 

@@ -1,27 +1,27 @@
 import tasks
 import server/scenarios
 import ./scenes {
-  add_shot, Crew, days, hire, is_refused, march, nth_day, open_studio, shots_found, with_server,
+  add_shot, Crew, days, hire, is_refused, nth_day, open_studio, shots_found, with_server,
 }
 
 test "an item can't be in two shots on one day, and the refusal says who has it" with scenarios {
   with_server(() => {
     Crew { cora, .. } = open_studio()
-    expect add_shot(cora, "chase", march(3, 5), ["fox-1", "forest"]).status() == 201
+    expect add_shot(cora, "chase", days(2, 4), ["fox-1", "forest"]).status() == 201
 
-    for dates in [march(1, 3), march(5, 9), march(4, 4), march(1, 9)] {
+    for dates in [days(0, 2), days(4, 8), days(3, 3), days(0, 8)] {
       refusal = add_shot(cora, "nap", dates, ["barn", "fox-1"])
       expect is_refused(refusal, 409, "already_reserved")
       expect refusal.json_at("clashes")
-        == `[{"item":"fox-1","shot":"chase","dates":` + march(3, 5) + "}]"
+        == `[{"item":"fox-1","shot":"chase","dates":` + days(2, 4) + "}]"
     }
 
     expect cora.get("/shots/nap").status() == 404
-    expect add_shot(cora, "before", march(1, 2), ["fox-1"]).status() == 201
-    expect add_shot(cora, "after", march(6, 6), ["fox-1"]).status() == 201
-    expect add_shot(cora, "nap", march(3, 5), ["fox-2", "barn"]).status() == 201
+    expect add_shot(cora, "before", days(0, 1), ["fox-1"]).status() == 201
+    expect add_shot(cora, "after", days(5, 5), ["fox-1"]).status() == 201
+    expect add_shot(cora, "nap", days(2, 4), ["fox-2", "barn"]).status() == 201
     expect cora.get("/shots?item=fox-1").int_at("results.size") == 3
-    holders = cora.get("/shots?item=fox-1&day=2027-03-05")
+    holders = cora.get("/shots?item=fox-1&day={nth_day(4)}")
     expect holders.int_at("results.size") == 1 and holders.text_at("results.0.name") == "chase"
   })
 }
@@ -29,11 +29,11 @@ test "an item can't be in two shots on one day, and the refusal says who has it"
 test "a refusal counts only the items that clash" with scenarios {
   with_server(() => {
     Crew { cora, .. } = open_studio()
-    _ = add_shot(cora, "chase", march(1, 1), ["forest", "fox-1", "fox-smile"])
-    refusal = add_shot(cora, "nap", march(1, 1), ["forest", "barn"])
+    _ = add_shot(cora, "chase", days(0, 0), ["forest", "fox-1", "fox-smile"])
+    refusal = add_shot(cora, "nap", days(0, 0), ["forest", "barn"])
     expect is_refused(refusal, 409, "already_reserved")
     expect refusal.json_at("clashes")
-      == `[{"item":"forest","shot":"chase","dates":` + march(1, 1) + "}]"
+      == `[{"item":"forest","shot":"chase","dates":` + days(0, 0) + "}]"
     expect refusal.int_at("clash_count") == 1
   })
 }
@@ -41,8 +41,8 @@ test "a refusal counts only the items that clash" with scenarios {
 test "more items are reserved all together or not at all" with scenarios {
   with_server(() => {
     Crew { cora, ani, .. } = open_studio()
-    _ = add_shot(cora, "chase", march(3, 5), ["fox-1"])
-    _ = add_shot(cora, "nap", march(5, 6), ["barn"])
+    _ = add_shot(cora, "chase", days(2, 4), ["fox-1"])
+    _ = add_shot(cora, "nap", days(4, 5), ["barn"])
     taken = cora.post("/shots/nap/items", `{"items":["owl-1","fox-1"]}`)
     expect is_refused(taken, 409, "already_reserved")
     unknown = cora.post("/shots/nap/items", `{"items":["owl-1","fox-9"]}`)
@@ -57,12 +57,12 @@ test "more items are reserved all together or not at all" with scenarios {
 test "a shot needs a new name, and dates that are in order" with scenarios {
   with_server(() => {
     Crew { cora, .. } = open_studio()
-    expect add_shot(cora, "chase", march(5, 4), []).status() == 400
-    expect add_shot(cora, "chase", march(5, 32), []).status() == 400
+    expect add_shot(cora, "chase", days(4, 3), []).status() == 400
+    expect add_shot(cora, "chase", `{"first":"2027-03-05","last":"2027-03-32"}`, []).status() == 400
     always = `{"first":"0001-01-01","last":"9999-12-31"}`
     expect add_shot(cora, "chase", always, ["barn"]).status() == 201
-    expect is_refused(add_shot(cora, "chase", march(1, 1), []), 409, "name_taken")
-    expect is_refused(add_shot(cora, "nap", march(1, 1), ["barn"]), 409, "already_reserved")
+    expect is_refused(add_shot(cora, "chase", days(0, 0), []), 409, "name_taken")
+    expect is_refused(add_shot(cora, "nap", days(0, 0), ["barn"]), 409, "already_reserved")
   })
 }
 
@@ -70,10 +70,10 @@ test "when coordinators ask for an item at the same moment, exactly one gets it"
   with_server(() => {
     Crew { cora, .. } = open_studio()
     (carl, cleo) = (hire("carl", "coordinator"), hire("cleo", "coordinator"))
-    _ = add_shot(cleo, "dream", march(2, 3), [])
+    _ = add_shot(cleo, "dream", days(1, 2), [])
     statuses = simulate(only: [], () => tasks.map_index(3, i => match i {
-      0 => add_shot(cora, "chase", march(1, 3), ["forest", "fox-1"]).status()
-      1 => add_shot(carl, "nap", march(3, 5), ["fox-1", "barn"]).status()
+      0 => add_shot(cora, "chase", days(0, 2), ["forest", "fox-1"]).status()
+      1 => add_shot(carl, "nap", days(2, 4), ["fox-1", "barn"]).status()
       else => cleo.post("/shots/dream/items", `{"items":["fox-1"]}`).status()
     }))
 
@@ -86,30 +86,30 @@ test "when coordinators ask for an item at the same moment, exactly one gets it"
 test "a shot moves with all of its items, or stays where it was" with scenarios {
   with_server(() => {
     Crew { cora, .. } = open_studio()
-    _ = add_shot(cora, "chase", march(1, 3), ["forest", "fox-1"])
-    _ = add_shot(cora, "nap", march(6, 7), ["fox-1"])
-    expect is_refused(cora.put("/shots/chase/dates", march(1, 6)), 409, "already_reserved")
-    expect cora.get("/shots/chase").json_at("dates") == march(1, 3)
+    _ = add_shot(cora, "chase", days(0, 2), ["forest", "fox-1"])
+    _ = add_shot(cora, "nap", days(5, 6), ["fox-1"])
+    expect is_refused(cora.put("/shots/chase/dates", days(0, 5)), 409, "already_reserved")
+    expect cora.get("/shots/chase").json_at("dates") == days(0, 2)
 
-    expect cora.put("/shots/chase/dates", march(3, 5)).status() == 200
-    expect add_shot(cora, "dawn", march(1, 2), ["forest", "fox-1"]).status() == 201
-    expect add_shot(cora, "dusk", march(5, 5), ["forest"]).status() == 409
+    expect cora.put("/shots/chase/dates", days(2, 4)).status() == 200
+    expect add_shot(cora, "dawn", days(0, 1), ["forest", "fox-1"]).status() == 201
+    expect add_shot(cora, "dusk", days(4, 4), ["forest"]).status() == 409
   })
 }
 
 test "releasing an item frees just that one, and canceling frees them all for good" with scenarios {
   with_server(() => {
     Crew { cora, .. } = open_studio()
-    _ = add_shot(cora, "chase", march(1, 3), ["forest", "fox-1"])
+    _ = add_shot(cora, "chase", days(0, 2), ["forest", "fox-1"])
     expect cora.delete("/shots/chase/items/fox-1").json_at("items") == `["forest"]`
     expect cora.delete("/shots/chase/items/fox-1").status() == 404
-    expect add_shot(cora, "nap", march(1, 3), ["fox-1"]).status() == 201
+    expect add_shot(cora, "nap", days(0, 2), ["fox-1"]).status() == 201
     expect cora.post("/shots/nap/items", `{"items":["forest"]}`).status() == 409
 
     expect cora.post("/shots/chase/cancel", "").json_at("is_canceled") == "true"
     expect cora.post("/shots/nap/items", `{"items":["forest"]}`).status() == 200
     expect is_refused(cora.post("/shots/chase/items", `{"items":["barn"]}`), 409, "shot_canceled")
-    expect is_refused(cora.put("/shots/chase/dates", march(8, 9)), 409, "shot_canceled")
+    expect is_refused(cora.put("/shots/chase/dates", days(7, 8)), 409, "shot_canceled")
   })
 }
 

@@ -1,14 +1,12 @@
 // These tests break each rule in `State.rules` on purpose. The routes never do, so nothing else
 // would notice if a rule were weakened or removed.
-import time { Date }
 import ./continuity { Figure, Position }
 import ./film { Approval }
+import ./scenes { nth_day }
 import ./schedule { BookingNumber, Dates, Run, Shot }
 
-fn march(day: Int) -> Date { Date.of(2027, 3, day) else panic("March has no such day") }
-
 fn shot(first: Int, last: Int, items: [Tag]) -> Shot {
-  Shot { dates: Dates { first: march(first), last: march(last) }, items: Set.of(items) }
+  Shot { dates: Dates { first: nth_day(first), last: nth_day(last) }, items: Set.of(items) }
 }
 
 fn booking(first: Int, last: Int, items: [Tag]) -> Run { shot(first, last, items).own_run() }
@@ -18,7 +16,7 @@ fn frame(set: Tag = "forest", day: Int = 1) -> Frame {
     setup: Setup { set, characters: Map() },
     animator: "ani",
     logged_at: Moment.epoch(),
-    day: march(day),
+    day: nth_day(day),
   }
 }
 
@@ -95,7 +93,7 @@ test "no item is in two shots at once" {
   }) == rule
 }
 
-// A studio in which "chase" has also booked the cave for 10 to 12 March.
+// A studio in which "chase" has also booked the cave for days 10 to 12.
 fn booked_studio() -> State {
   var state = studio()
   state.shots.insert("nap", shot(4, 5, []))

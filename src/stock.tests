@@ -2,7 +2,8 @@ import json
 import tasks
 import server/scenarios { kill, start }
 import ./scenes {
-  add_shot, book, Crew, film_chase, frame, hire, is_refused, march, open_studio, with_server,
+  add_shot, book, Crew, days, film_chase, frame, hire, is_refused, nth_day, open_studio,
+  with_server,
 }
 
 test "a character's look-alike puppets are separate items" with scenarios {
@@ -29,7 +30,7 @@ test "only a coordinator adds an item, and only under a new tag" with scenarios 
 test "an item can be removed once no shot has it" with scenarios {
   with_server(() => {
     Crew { cora, ani, .. } = open_studio()
-    _ = add_shot(cora, "chase", march(1, 2), ["fox-1"])
+    _ = add_shot(cora, "chase", days(0, 1), ["fox-1"])
     expect is_refused(cora.delete("/items/fox-1"), 409, "item_reserved")
     _ = cora.delete("/shots/chase/items/fox-1")
     expect is_refused(ani.delete("/items/fox-1"), 403, "wrong_role")
@@ -81,7 +82,7 @@ test "an item that's reserved and removed at once is only one of the two" with s
     statuses = simulate(
       only: [],
       () => tasks.all(
-        () => add_shot(cora, "chase", march(1, 2), ["barn"]).status(),
+        () => add_shot(cora, "chase", days(0, 1), ["barn"]).status(),
         () => carl.delete("/items/barn").status(),
       ),
     )
@@ -93,7 +94,7 @@ test "an item that's reserved and removed at once is only one of the two" with s
   })
 }
 
-// Why an item is listed as a free face on 2 March, or isn't.
+// Why an item is listed as a free face on day 1, or isn't.
 type Standing = free | reserved_the_day_before | not_a_face | retired | reserved | booked
 
 type Small = Int where 1 <= it <= 4
@@ -120,14 +121,14 @@ test "the pages of free items are full and in order, whatever lies between them"
       tags.get_or_insert(standing, []).push(tag)
     }
 
-    expect add_shot(cora, "dawn", march(1, 1), tags.get(:reserved_the_day_before) else []).status()
+    expect add_shot(cora, "dawn", days(0, 0), tags.get(:reserved_the_day_before) else []).status()
       == 201
-    expect add_shot(cora, "chase", march(2, 3), tags.get(:reserved) else []).status() == 201
+    expect add_shot(cora, "chase", days(1, 2), tags.get(:reserved) else []).status() == 201
     if tags.get(:booked) is some(booked) {
-      expect book(cora, "dawn", march(1, 2), booked).status() == 201
+      expect book(cora, "dawn", days(0, 1), booked).status() == 201
     }
 
-    search = "/items?kind=face&free_from=2027-03-02&free_to=2027-03-02&limit={limit}"
+    search = "/items?kind=face&free_from={nth_day(1)}&free_to={nth_day(1)}&limit={limit}"
     var cursor = ""
     loop {
       page = json.parse(cora.get("{search}&cursor={cursor}").body)
