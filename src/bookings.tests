@@ -3,7 +3,8 @@ import json
 import tasks
 import server/scenarios { Reply, TestClient, kill, start }
 import ./scenes {
-  add_shot, book, Crew, days, frame, hire, is_refused, nth_day, span, shots_found, with_server,
+  add_shot, book, Crew, days, frame, hire, is_refused, listed, log_frames, nth_day, open_studio,
+  refuses_items, span, with_server,
 }
 
 const bookings = "/shots/chase/bookings"
@@ -12,29 +13,14 @@ const retakes = "/shots/chase/retakes"
 
 // Day 0 is today. "chase" is being filmed, and "nap" has its puppet and face next.
 fn film_before_nap() -> Crew {
-  cora = hire("cora", "coordinator")
-  for item in [
-    `{"tag":"forest","kind":"set"}`,
-    `{"tag":"barn","kind":"set"}`,
-    `{"tag":"fox-1","kind":"puppet","character":"fox"}`,
-    `{"tag":"fox-2","kind":"puppet","character":"fox"}`,
-    `{"tag":"smile","kind":"face","character":"fox"}`,
-    `{"tag":"frown","kind":"face","character":"fox"}`,
-  ] {
-    expect cora.post("/items", item).status() == 201
-  }
-
-  expect add_shot(cora, "chase", days(-3, 3), ["forest", "fox-1", "smile"]).status() == 201
-  expect add_shot(cora, "nap", days(4, 20), ["barn", "fox-1", "smile"]).status() == 201
-  ani = hire("ani", "animator")
-  for number in 1..=3 {
-    expect ani.post(frames, frame_with(number, "smile")).status() == 201
-  }
-
-  Crew { cora, ani, sue: hire("sue", "supervisor") }
+  crew = open_studio()
+  expect add_shot(crew.cora, "chase", days(-3, 3), ["forest", "fox-1", "fox-smile"]).status() == 201
+  expect add_shot(crew.cora, "nap", days(4, 20), ["barn", "fox-1", "fox-smile"]).status() == 201
+  log_frames(crew.ani, frames, [frame(1), frame(2), frame(3)])
+  crew
 }
 
-fn frame_with(number: Int, face: Str) -> Text { frame(number).replace("fox-smile", face) }
+fn frowning(number: Int) -> Text { frame(number).replace("fox-smile", "fox-frown") }
 
 fn shown(booking: Int, items: [Text], dates: Str) -> Text {
   `{"booking":` + "{booking}" + `,"items":` + json.encode(copy items) + `,"dates":` + dates + "}"
@@ -54,10 +40,6 @@ fn has_clashes(reply: Reply, clashes: [Text]) -> Bool {
     and reply.json_at("clashes") == "[{clashes.join(",")}]"
 }
 
-fn refuses_items(reply: Reply, status: Int, code: Str, items: [Text]) -> Bool {
-  is_refused(reply, status, code) and reply.json_at("items") == json.encode(copy items)
-}
-
 test "a coordinator books items, and the shot's own stay as they were (case 1)" with scenarios {
   with_server(() => {
     Crew { cora, ani, sue } = film_before_nap()
@@ -74,8 +56,8 @@ test "a coordinator books items, and the shot's own stay as they were (case 1)" 
     expect book(cora, "dream", days(30, 31), ["fox-1"]).status() == 404
     expect ani.get("/shots/dream/bookings").status() == 404
 
-    booked = book(cora, "chase", days(30, 31), ["smile", "fox-1", "smile"])
-    expect is_booked(booked, 1, ["fox-1", "smile"], days(30, 31))
+    booked = book(cora, "chase", days(30, 31), ["fox-smile", "fox-1", "fox-smile"])
+    expect is_booked(booked, 1, ["fox-1", "fox-smile"], days(30, 31))
     expect ani.get(bookings).json_at("results") == "[{booked.body}]"
     expect ani.get("/shots/chase").body == chase
   })
@@ -84,19 +66,19 @@ test "a coordinator books items, and the shot's own stay as they were (case 1)" 
 test "a search of shots counts their bookings (case 1)" with scenarios {
   with_server(() => {
     Crew { cora, ani, .. } = film_before_nap()
-    _ = book(cora, "chase", days(30, 31), ["smile", "fox-1"])
-    _ = book(cora, "chase", days(40, 40), ["frown"])
-    expect shots_found(ani, "item=fox-1&day={nth_day(0)}") == ["chase"]
-    expect shots_found(ani, "item=fox-1&day={nth_day(30)}") == ["chase"]
-    expect shots_found(ani, "item=fox-1&day={nth_day(10)}") == ["nap"]
-    expect shots_found(ani, "item=fox-1&day={nth_day(25)}").is_empty()
-    expect shots_found(ani, "day={nth_day(30)}") == ["chase"]
-    expect shots_found(ani, "item=forest&day={nth_day(30)}").is_empty()
+    _ = book(cora, "chase", days(30, 31), ["fox-smile", "fox-1"])
+    _ = book(cora, "chase", days(40, 40), ["fox-frown"])
+    expect listed(ani.get("/shots?item=fox-1&day={nth_day(0)}"), "name") == ["chase"]
+    expect listed(ani.get("/shots?item=fox-1&day={nth_day(30)}"), "name") == ["chase"]
+    expect listed(ani.get("/shots?item=fox-1&day={nth_day(10)}"), "name") == ["nap"]
+    expect listed(ani.get("/shots?item=fox-1&day={nth_day(25)}"), "name").is_empty()
+    expect listed(ani.get("/shots?day={nth_day(30)}"), "name") == ["chase"]
+    expect listed(ani.get("/shots?item=forest&day={nth_day(30)}"), "name").is_empty()
 
-    expect shots_found(ani, "item=fox-1") == ["chase", "nap"]
-    expect shots_found(ani, "item=frown") == ["chase"]
+    expect listed(ani.get("/shots?item=fox-1"), "name") == ["chase", "nap"]
+    expect listed(ani.get("/shots?item=fox-frown"), "name") == ["chase"]
     for day in [0, 30] {
-      expect shots_found(ani, "item=frown&day={nth_day(day)}").is_empty()
+      expect listed(ani.get("/shots?item=fox-frown&day={nth_day(day)}"), "name").is_empty()
     }
   })
 }
@@ -106,14 +88,14 @@ test "each shot numbers its own bookings, and lists them in order" with scenario
     Crew { cora, ani, .. } = film_before_nap()
     _ = add_shot(cora, "chase-2", days(0, 0), [])
     for number in 1..=11 {
-      expect book(cora, "chase", days(-number, 0), ["frown"]).int_at("booking") == number
+      expect book(cora, "chase", days(-number, 0), ["fox-frown"]).int_at("booking") == number
     }
 
     expect book(cora, "chase-2", days(0, 0), ["fox-2"]).int_at("booking") == 1
     page = ani.get("{bookings}?limit=9")
     for i in 0..9 { expect page.int_at("results.{i}.booking") == i + 1 }
     expect ani.get("{bookings}?cursor={page.text_at("next")}").json_at("results")
-      == "[{shown(10, ["frown"], days(-10, 0))},{shown(11, ["frown"], days(-11, 0))}]"
+      == "[{shown(10, ["fox-frown"], days(-10, 0))},{shown(11, ["fox-frown"], days(-11, 0))}]"
   })
 }
 
@@ -139,7 +121,7 @@ test "a clash names a shot once, with its earliest run that's in the way (case 2
 test "a removed booking frees its items, and its number isn't used again (case 1)" with scenarios {
   with_server(() => {
     Crew { cora, ani, sue } = film_before_nap()
-    _ = book(cora, "chase", days(30, 31), ["fox-1", "smile"])
+    _ = book(cora, "chase", days(30, 31), ["fox-1", "fox-smile"])
     for other in [ani, sue] {
       expect is_refused(other.delete("{bookings}/1"), 403, "wrong_role")
       expect is_refused(other.put("{bookings}/1/dates", days(40, 41)), 403, "wrong_role")
@@ -154,8 +136,13 @@ test "a removed booking frees its items, and its number isn't used again (case 1
 
     kill()
     start([])
-    expect is_booked(book(cora, "chase", days(30, 31), ["smile"]), 2, ["smile"], days(30, 31))
-    expect ani.get(bookings).json_at("results") == "[{shown(2, ["smile"], days(30, 31))}]"
+    expect is_booked(
+      book(cora, "chase", days(30, 31), ["fox-smile"]),
+      2,
+      ["fox-smile"],
+      days(30, 31),
+    )
+    expect ani.get(bookings).json_at("results") == "[{shown(2, ["fox-smile"], days(30, 31))}]"
   })
 }
 
@@ -190,15 +177,15 @@ test "a frame needs each of its items today, from any mix of runs (case 4)" with
   with_server(() => {
     Crew { cora, ani, .. } = film_before_nap()
     _ = cora.put("/shots/chase/dates", days(-9, -5))
-    _ = book(cora, "chase", days(1, 1), ["forest", "fox-1", "frown"])
+    _ = book(cora, "chase", days(1, 1), ["forest", "fox-1", "fox-frown"])
     _ = book(cora, "nap", days(0, 0), ["barn"])
-    expect is_refused(ani.post(frames, frame_with(4, "frown")), 409, "not_scheduled")
+    expect is_refused(ani.post(frames, frowning(4)), 409, "not_scheduled")
 
-    _ = book(cora, "chase", days(0, 0), ["forest", "frown"])
-    expect refuses_items(ani.post(frames, frame_with(4, "frown")), 409, "not_reserved", ["fox-1"])
+    _ = book(cora, "chase", days(0, 0), ["forest", "fox-frown"])
+    expect refuses_items(ani.post(frames, frowning(4)), 409, "not_reserved", ["fox-1"])
     _ = book(cora, "chase", days(-1, 1), ["fox-1"])
-    expect ani.post(frames, frame_with(4, "frown")).status() == 201
-    expect refuses_items(ani.post(frames, frame_with(5, "smile")), 409, "not_reserved", ["smile"])
+    expect ani.post(frames, frowning(4)).status() == 201
+    expect refuses_items(ani.post(frames, frame(5)), 409, "not_reserved", ["fox-smile"])
   })
 }
 
@@ -210,18 +197,18 @@ test "booking a retake takes the items of the frames that it would replace (case
     with scenarios {
   with_server(() => {
     Crew { cora, ani, sue } = film_before_nap()
-    _ = book(cora, "chase", days(0, 0), ["frown"])
-    expect ani.post(frames, frame_with(4, "frown")).status() == 201
+    _ = book(cora, "chase", days(0, 0), ["fox-frown"])
+    expect ani.post(frames, frowning(4)).status() == 201
     _ = sue.post(retakes, span(3, 4))
     expect has_clashes(book_retake(cora, 1, 10), [
       clash("fox-1", "nap", days(4, 20)),
-      clash("smile", "nap", days(4, 20)),
+      clash("fox-smile", "nap", days(4, 20)),
     ])
     booked = book_retake(cora, 1, 30)
-    expect is_booked(booked, 2, ["forest", "fox-1", "frown", "smile"], days(30, 30))
+    expect is_booked(booked, 2, ["forest", "fox-1", "fox-frown", "fox-smile"], days(30, 30))
 
     for number in 3..=4 {
-      expect ani.post("{retakes}/1/frames", frame_with(number, "smile")).status() == 201
+      expect ani.post("{retakes}/1/frames", frame(number)).status() == 201
     }
 
     expect sue.post("{retakes}/1/approve", "").status() == 200
@@ -230,8 +217,8 @@ test "booking a retake takes the items of the frames that it would replace (case
 
     // The new retake's own frame has the frown, which isn't in the one that it would replace.
     _ = sue.post(retakes, span(4, 4))
-    expect ani.post("{retakes}/2/frames", frame_with(4, "frown")).status() == 201
-    expect is_booked(book_retake(cora, 2, 30), 3, ["forest", "fox-1", "smile"], days(30, 30))
+    expect ani.post("{retakes}/2/frames", frowning(4)).status() == 201
+    expect is_booked(book_retake(cora, 2, 30), 3, ["forest", "fox-1", "fox-smile"], days(30, 30))
   })
 }
 
@@ -250,8 +237,8 @@ test "only a coordinator books a retake, and only an open one whose items can be
     _ = sue.post("{retakes}/1/restart", "")
     expect cora.get(bookings).int_at("results.size") == 1
     expect is_refused(book_retake(cora, 1, 30), 409, "retake_closed")
-    _ = cora.post("/items/smile/retire", "")
-    expect refuses_items(book_retake(cora, 2, 30), 409, "item_retired", ["smile"])
+    _ = cora.post("/items/fox-smile/retire", "")
+    expect refuses_items(book_retake(cora, 2, 30), 409, "item_retired", ["fox-smile"])
 
     _ = cora.post("/shots/chase/cancel", "")
     for retake in 1..=3 {
@@ -296,12 +283,8 @@ fn free_on(first: Int, last: Int) -> Text {
   "/items?free_from={nth_day(first)}&free_to={nth_day(last)}"
 }
 
-fn tags_in(reply: Reply) -> List<Text> {
-  json.parse(reply.body).at("results").list(f: it => it.at("tag").text())
-}
-
 fn free_foxes(client: TestClient, first: Int, last: Int) -> List<Text> {
-  tags_in(client.get("{free_on(first, last)}&kind=puppet&character=fox"))
+  listed(client.get("{free_on(first, last)}&kind=puppet&character=fox"), "tag")
 }
 
 test "an item is free if it isn't retired, and no shot has it on any of the days (case 7)"
@@ -315,11 +298,13 @@ test "an item is free if it isn't retired, and no shot has it on any of the days
     expect free_foxes(ani, 22, 22) == ["fox-1", "fox-2"]
     _ = cora.post("/items/fox-1/retire", "")
     expect free_foxes(ani, 22, 22) == ["fox-2"]
-    expect tags_in(ani.get(free_on(0, 0))) == ["barn", "fox-2", "frown"]
+    expect listed(ani.get(free_on(0, 0)), "tag")
+      == ["barn", "fox-2", "fox-frown", "owl-1", "owl-blink"]
 
     page = ani.get("{free_on(0, 0)}&limit=2")
-    expect tags_in(page) == ["barn", "fox-2"]
-    expect tags_in(ani.get("{free_on(0, 0)}&cursor={page.text_at("next")}")) == ["frown"]
+    expect listed(page, "tag") == ["barn", "fox-2"]
+    expect listed(ani.get("{free_on(0, 0)}&cursor={page.text_at("next")}"), "tag")
+      == ["fox-frown", "owl-1", "owl-blink"]
 
     day = nth_day(5)
     for query in [
@@ -341,10 +326,10 @@ test "of two bookings and two new shots at once, exactly one gets the item (case
     Crew { cora, .. } = film_before_nap()
     carl = hire("carl", "coordinator")
     replies = simulate(only: [], () => tasks.map_index(4, i => match i {
-      0 => book(cora, "chase", days(50, 50), ["frown"])
-      1 => book(carl, "nap", days(50, 50), ["frown"])
-      2 => add_shot(cora, "dawn", days(50, 50), ["frown"])
-      else => add_shot(carl, "dusk", days(50, 50), ["frown"])
+      0 => book(cora, "chase", days(50, 50), ["fox-frown"])
+      1 => book(carl, "nap", days(50, 50), ["fox-frown"])
+      2 => add_shot(cora, "dawn", days(50, 50), ["fox-frown"])
+      else => add_shot(carl, "dusk", days(50, 50), ["fox-frown"])
     }))
 
     expect replies.count(reply => reply.status() == 201) == 1

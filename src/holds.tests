@@ -1,9 +1,11 @@
 // A test that names a case is that case of the ticket "Hold a pose for several frames".
-import json
 import tasks
 import server/scenarios { kill, move_clock, start, TestClient }
 import ./continuity { Hundredths }
-import ./scenes { add_shot, book, Crew, days, hire, is_refused, span, with_server }
+import ./scenes {
+  add_shot, book, Crew, days, hire, is_refused, log_frames, open_studio, setups_at, span,
+  with_server,
+}
 
 const frames = "/shots/chase/frames"
 const originals = "/shots/chase/original-frames"
@@ -11,7 +13,7 @@ const hold = "/shots/chase/hold"
 const retakes = "/shots/chase/retakes"
 
 // A setup, written as a reply shows it.
-fn fox_at(x: Hundredths, face: Str = "smile") -> Text {
+fn fox_at(x: Hundredths, face: Str = "fox-smile") -> Text {
   `{"set":"forest","characters":{"fox":{"puppet":"fox-1","face":"FACE",`.replace("FACE", face)
     + `"position":{"x":X,"y":0.00,"z":0.00},`.replace("X", "{x}")
     + `"facing":90.00,"pose":{"tail":-45.00,"head":10.25}}}}`
@@ -23,30 +25,14 @@ fn frame_of(number: Int, setup: Str) -> Text {
 
 // Day 0 is today. In the three frames of "chase", the fox's x is 0, 5 and 10.
 fn film_walk() -> Crew {
-  cora = hire("cora", "coordinator")
-  for item in [
-    `{"tag":"forest","kind":"set"}`,
-    `{"tag":"fox-1","kind":"puppet","character":"fox"}`,
-    `{"tag":"smile","kind":"face","character":"fox"}`,
-    `{"tag":"frown","kind":"face","character":"fox"}`,
-  ] {
-    expect cora.post("/items", item).status() == 201
-  }
-
-  expect add_shot(cora, "chase", days(-3, 3), ["forest", "fox-1", "smile", "frown"]).status() == 201
-  ani = hire("ani", "animator")
-  for i, setup in walk() {
-    expect ani.post(frames, frame_of(i + 1, setup)).status() == 201
-  }
-
-  Crew { cora, ani, sue: hire("sue", "supervisor") }
+  crew = open_studio()
+  items: List<Text> = ["forest", "fox-1", "fox-smile", "fox-frown"]
+  expect add_shot(crew.cora, "chase", days(-3, 3), items).status() == 201
+  log_frames(crew.ani, frames, List.filled_by(3, i => frame_of(i + 1, walk()[i])))
+  crew
 }
 
 fn walk() -> List<Text> { [fox_at(0), fox_at(5), fox_at(10)] }
-
-fn setups_at(client: TestClient, path: Str) -> List<Text> {
-  json.parse(client.get(path).body).at("results").list(f: it => "{it.at("setup").json()}")
-}
 
 fn ends_at(client: TestClient, last: Int) -> Bool {
   client.get("{frames}/{last}").status() == 200
@@ -129,8 +115,8 @@ test "a shot holds a retake's frame only once that's approved (case 3)" with sce
     Crew { ani, sue, .. } = film_walk()
     _ = sue.post(retakes, span(2, 3))
     _ = ani.post("{retakes}/1/frames", frame_of(2, fox_at(5)))
-    expect ani.post("{retakes}/1/frames", frame_of(3, fox_at(20, "frown"))).status() == 201
-    (is_approved, setup) = each((true, fox_at(20, "frown")), (false, fox_at(10)))
+    expect ani.post("{retakes}/1/frames", frame_of(3, fox_at(20, "fox-frown"))).status() == 201
+    (is_approved, setup) = each((true, fox_at(20, "fox-frown")), (false, fox_at(10)))
     if is_approved { expect sue.post("{retakes}/1/approve", "").status() == 200 }
 
     expect ani.post(hold, span(4, 5)).status() == 201
@@ -226,16 +212,17 @@ test "a hold needs the shot to have its items on the day of the hold, and none r
     retired = ani.post(hold, span(4, 5))
     expect is_refused(retired, 409, "item_retired") and retired.json_at("items") == `["fox-1"]`
 
-    _ = cora.delete("/shots/chase/items/smile")
+    _ = cora.delete("/shots/chase/items/fox-smile")
     released = ani.post(hold, span(4, 5))
-    expect is_refused(released, 409, "not_reserved") and released.json_at("items") == `["smile"]`
+    expect is_refused(released, 409, "not_reserved")
+      and released.json_at("items") == `["fox-smile"]`
 
     move_clock(24h * 4)
     expect is_refused(ani.post(hold, span(4, 5)), 409, "not_scheduled")
     expect setups_at(ani, frames) == walk()
 
     _ = cora.post("/items/fox-1/restore", "")
-    expect book(cora, "chase", days(4, 4), ["forest", "fox-1", "smile"]).status() == 201
+    expect book(cora, "chase", days(4, 4), ["forest", "fox-1", "fox-smile"]).status() == 201
     expect ani.post(hold, span(4, 5)).status() == 201
   })
 }

@@ -1,8 +1,11 @@
 // Retakes that take a look-alike, or the wrong set, out of a shot. A test that names a case is that
 // case of the ticket "Five faults".
 import json
-import server/scenarios { kill, start, TestClient }
-import ./scenes { add_shot, Crew, days, frame, is_refused, open_studio, span, with_server }
+import server/scenarios { kill, start }
+import ./scenes {
+  add_shot, Crew, days, expect_mismatch, frame, log_frames, open_studio, setups_at, span,
+  with_server,
+}
 
 const frames = "/shots/chase/frames"
 const retakes = "/shots/chase/retakes"
@@ -19,22 +22,16 @@ fn frame_with(number: Int, shown: Shown) -> Text {
   }
 }
 
-fn log_frames(animator: TestClient, path: Str, first: Int, each_frame: [Shown]) {
-  for i, shown in each_frame {
-    expect animator.post(path, frame_with(first + i, shown)).status() == 201
-  }
+fn frames_from(first: Int, each_frame: [Shown]) -> List<Text> {
+  List.filled_by(each_frame.size, i => frame_with(first + i, each_frame[i]))
 }
 
 fn film(originals: [Shown]) -> Crew {
   crew = open_studio()
   items: List<Text> = ["forest", "barn", "fox-1", "fox-2", "fox-smile"]
   expect add_shot(crew.cora, "chase", days(-3, 3), items).status() == 201
-  log_frames(crew.ani, frames, 1, originals)
+  log_frames(crew.ani, frames, frames_from(1, originals))
   crew
-}
-
-fn setups_at(client: TestClient, path: Str) -> List<Text> {
-  json.parse(client.get(path).body).at("results").list(f: it => "{it.at("setup").json()}")
 }
 
 fn setup_of(shown: Shown) -> Text { "{json.parse(frame_with(1, shown)).at("setup").json()}" }
@@ -48,23 +45,13 @@ fn puppet_differs(recorded: Str, logged: Str) -> Text {
     .finish()
 }
 
-// The open retake shows just this difference, and approving it is refused with the same.
-fn expect_mismatch(supervisor: TestClient, retake: Int, number: Int, difference: Str) {
-  shown = supervisor.get("{retakes}/{retake}")
-  expect shown.int_at("differs_at") == number and shown.json_at("differences") == "[{difference}]"
-
-  refusal = supervisor.post("{retakes}/{retake}/approve", "")
-  expect is_refused(refusal, 409, "continuity_mismatch")
-  expect refusal.int_at("frame") == number and refusal.json_at("differences") == "[{difference}]"
-}
-
 test "a retake takes a look-alike, or the wrong set, out of a shot (case 1)" with scenarios {
   with_server(() => {
     slip: Shown = each(:fox_2, :barn)
     Crew { ani, sue, .. } = film([:fox_1, slip, :fox_1])
     expect sue.post("/shots/chase/approve", span(1, 3)).status() == 204
     _ = sue.post(retakes, span(1, 3))
-    log_frames(ani, "{retakes}/1/frames", 1, [:fox_1])
+    log_frames(ani, "{retakes}/1/frames", frames_from(1, [:fox_1]))
     expect ani.post("{retakes}/1/hold", span(2, 3)).status() == 201
 
     shown = sue.get("{retakes}/1")
@@ -84,12 +71,12 @@ test "a retake can't go back to its first puppet, after another or none (case 2)
     Crew { ani, sue, .. } = film([:fox_1, :fox_2, :fox_2, :fox_2])
     _ = sue.post(retakes, span(1, 4))
     for (retake, second) in [(1, Shown.fox_2), (2, :no_fox)] {
-      log_frames(ani, "{retakes}/{retake}/frames", 1, [:fox_1, second, :fox_1, :fox_2])
+      log_frames(ani, "{retakes}/{retake}/frames", frames_from(1, [:fox_1, second, :fox_1, :fox_2]))
       expect_mismatch(sue, retake, 3, puppet_differs("fox-2", "fox-1"))
       _ = ani.post("{retakes}/{retake}/restart", "")
     }
 
-    log_frames(ani, "{retakes}/3/frames", 1, [:fox_1, :fox_1, :fox_2, :fox_2])
+    log_frames(ani, "{retakes}/3/frames", frames_from(1, [:fox_1, :fox_1, :fox_2, :fox_2]))
     expect sue.post("{retakes}/3/approve", "").status() == 200
   })
 }
@@ -98,11 +85,11 @@ test "a retake can't bring in a look-alike, even from its first frame (case 3)" 
   with_server(() => {
     Crew { ani, sue, .. } = film([:fox_1, :fox_1, :fox_1])
     _ = sue.post(retakes, span(1, 3))
-    log_frames(ani, "{retakes}/1/frames", 1, [:fox_1, :fox_2, :fox_2])
+    log_frames(ani, "{retakes}/1/frames", frames_from(1, [:fox_1, :fox_2, :fox_2]))
     expect_mismatch(sue, 1, 2, puppet_differs("fox-1", "fox-2"))
 
     _ = ani.post("{retakes}/1/restart", "")
-    log_frames(ani, "{retakes}/2/frames", 1, [:fox_2, :fox_2, :fox_2])
+    log_frames(ani, "{retakes}/2/frames", frames_from(1, [:fox_2, :fox_2, :fox_2]))
     expect_mismatch(sue, 2, 1, puppet_differs("fox-1", "fox-2"))
   })
 }
@@ -112,12 +99,12 @@ test "a kept puppet isn't listed beside another set, and may itself be a look-al
   with_server(() => {
     Crew { ani, sue, .. } = film([:fox_1, :fox_2, :fox_1])
     _ = sue.post(retakes, span(1, 3))
-    log_frames(ani, "{retakes}/1/frames", 1, [:fox_1, :barn, :fox_1])
+    log_frames(ani, "{retakes}/1/frames", frames_from(1, [:fox_1, :barn, :fox_1]))
     expect_mismatch(sue, 1, 2, `{"what":"set","recorded":"forest","logged":"barn"}`)
     expect sue.post("{retakes}/1/cancel", "").status() == 200
 
     _ = sue.post(retakes, span(2, 3))
-    log_frames(ani, "{retakes}/2/frames", 2, [:fox_2, :fox_2])
+    log_frames(ani, "{retakes}/2/frames", frames_from(2, [:fox_2, :fox_2]))
     expect sue.post("{retakes}/2/approve", "").status() == 200
   })
 }

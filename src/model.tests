@@ -2,7 +2,7 @@
 import json
 import server/scenarios { kill, start, TestClient }
 import ./scenes {
-  add_shot, book, Crew, days, film_chase, frame, nth_day, open_studio, span, with_server,
+  add_shot, book, Crew, days, film_chase, frame, listed, nth_day, open_studio, span, with_server,
 }
 
 type Small = Int where 1 <= it <= 4
@@ -61,10 +61,6 @@ fn is_double_booked(shots: [ModelShot]) -> Bool {
   Thing.all.any(thing => [1, 2, 3, 4].any(day => shots.count(shot => shot.has(thing, day)) > 1))
 }
 
-fn listed(client: TestClient, path: Str, field: Str) -> List<Text> {
-  json.parse(client.get(path).body).at("results").list(f: it => it.at(field).text())
-}
-
 fn expect_same_bookings(client: TestClient, model: [ModelShot]) {
   for name in ShotName.all {
     saved = client.get("/shots/{name}/bookings")
@@ -82,16 +78,18 @@ fn expect_same_bookings(client: TestClient, model: [ModelShot]) {
 fn expect_same_searches(cora: TestClient, model: [ModelShot], retired: [Thing]) {
   for first in 1..=4 {
     // This also has to leave out the new shots below, which have been canceled.
-    expect listed(cora, "/shots?day={nth_day(first)}", "name")
+    expect listed(cora.get("/shots?day={nth_day(first)}"), "name")
       == ShotName.all.filter(name => model[Int(name)].has_day(first)).map(name => "{name}")
     for thing in Thing.all {
-      expect listed(cora, "/shots?item={thing}&day={nth_day(first)}", "name")
+      expect listed(cora.get("/shots?item={thing}&day={nth_day(first)}"), "name")
         == ShotName.all.filter(name => model[Int(name)].has(thing, first)).map(name => "{name}")
     }
 
     for last in first..=4 {
-      free =
-        listed(cora, "/items?kind=set&free_from={nth_day(first)}&free_to={nth_day(last)}", "tag")
+      free = listed(
+        cora.get("/items?kind=set&free_from={nth_day(first)}&free_to={nth_day(last)}"),
+        "tag",
+      )
       for thing in Thing.all {
         is_taken = days_from(first, last).any(day => model.any(shot => shot.has(thing, day)))
         is_free = not is_taken and not retired.has(thing)

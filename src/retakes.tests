@@ -1,6 +1,9 @@
 import tasks
 import server/scenarios { kill, start, TestClient }
-import ./scenes { Crew, film_chase, film_still_chase, frame, is_refused, span, with_server }
+import ./scenes {
+  Crew, expect_mismatch, film_chase, film_still_chase, frame, is_refused, log_frames, span,
+  with_server,
+}
 
 const retakes = "/shots/chase/retakes"
 
@@ -100,39 +103,23 @@ test "a retake isn't approved until it matches, and the refusal says what differ
   })
 }
 
-fn log_frames(animator: TestClient, retake: Int, frames: [Text]) {
-  for body in frames {
-    expect animator.post("{retakes}/{retake}/frames", body).status() == 201
-  }
-}
-
-// The open retake shows these differences, and approving it is refused with the same.
-fn expect_mismatch(supervisor: TestClient, retake: Int, number: Int, differences: Str) {
-  refusal = supervisor.post("{retakes}/{retake}/approve", "")
-  expect is_refused(refusal, 409, "continuity_mismatch")
-  expect refusal.int_at("frame") == number and refusal.json_at("differences") == differences
-
-  shown = supervisor.get("{retakes}/{retake}")
-  expect shown.int_at("differs_at") == number and shown.json_at("differences") == differences
-}
-
 test "a look-alike or another set in a later frame is refused, at the earliest such frame"
     with scenarios {
   with_server(() => {
     Crew { ani, sue, .. } = film_still_chase()
     _ = sue.post(retakes, span(2, 4))
     look_alike = frame(3).replace("fox-1", "fox-2").replace("fox-smile", "fox-frown")
-    log_frames(ani, 1, [frame(2), look_alike])
-    puppet = `[{"what":"puppet","character":"fox","recorded":"fox-1","logged":"fox-2"}]`
+    log_frames(ani, "{retakes}/1/frames", [frame(2), look_alike])
+    puppet = `{"what":"puppet","character":"fox","recorded":"fox-1","logged":"fox-2"}`
     expect_mismatch(sue, 1, 3, puppet)
 
     in_barn = frame(4).replace("forest", "barn")
-    log_frames(ani, 1, [in_barn])
+    log_frames(ani, "{retakes}/1/frames", [in_barn])
     expect_mismatch(sue, 1, 3, puppet)
 
     _ = ani.post("{retakes}/1/restart", "")
-    log_frames(ani, 2, [frame(2), frame(3), in_barn])
-    expect_mismatch(sue, 2, 4, `[{"what":"set","recorded":"forest","logged":"barn"}]`)
+    log_frames(ani, "{retakes}/2/frames", [frame(2), frame(3), in_barn])
+    expect_mismatch(sue, 2, 4, `{"what":"set","recorded":"forest","logged":"barn"}`)
   })
 }
 
@@ -149,7 +136,7 @@ test "faces, positions, poses and who is present are free after a retake's first
     owl_alone = `{"number":4,"setup":{"set":"forest","characters":{` + owl + "}}}"
 
     _ = sue.post(retakes, span(2, 4))
-    log_frames(ani, 1, [frame(2), with_owl, owl_alone])
+    log_frames(ani, "{retakes}/1/frames", [frame(2), with_owl, owl_alone])
     shown = sue.get("{retakes}/1")
     expect shown.json_at("differences") == "[]" and not shown.contains("differs_at")
     expect sue.post("{retakes}/1/approve", "").status() == 200
@@ -161,24 +148,24 @@ fn head_to_match(client: TestClient, retake: Int) -> Text {
 }
 
 fn head_differs(recorded: Int, logged: Int) -> Text {
-  `[{"what":"joint","character":"fox","joint":"head","recorded":`
-    + "{recorded}.00,\"logged\":{logged}.00}]"
+  `{"what":"joint","character":"fox","joint":"head","recorded":`
+    + "{recorded}.00,\"logged\":{logged}.00}"
 }
 
 test "a retake's first frame sets no new continuity, so retakes can't creep" with scenarios {
   with_server(() => {
     Crew { ani, sue, .. } = film_still_chase()
     _ = sue.post(retakes, span(2, 2))
-    log_frames(ani, 1, [frame(2, 2)])
+    log_frames(ani, "{retakes}/1/frames", [frame(2, 2)])
     expect sue.post("{retakes}/1/approve", "").status() == 200
 
     _ = sue.post(retakes, span(2, 2))
     expect head_to_match(ani, 2) == "0.00"
-    log_frames(ani, 2, [frame(2, 4)])
+    log_frames(ani, "{retakes}/2/frames", [frame(2, 4)])
     expect_mismatch(sue, 2, 2, head_differs(0, 4))
 
     _ = ani.post("{retakes}/2/restart", "")
-    log_frames(ani, 3, [frame(2, -2)])
+    log_frames(ani, "{retakes}/3/frames", [frame(2, -2)])
     expect sue.post("{retakes}/3/approve", "").status() == 200
   })
 }
@@ -187,14 +174,14 @@ test "an approved retake's later frames set the continuity for the next" with sc
   with_server(() => {
     Crew { ani, sue, .. } = film_still_chase()
     _ = sue.post(retakes, span(2, 4))
-    log_frames(ani, 1, [frame(2, 0), frame(3, 30), frame(4, 60)])
+    log_frames(ani, "{retakes}/1/frames", [frame(2, 0), frame(3, 30), frame(4, 60)])
     expect sue.post("{retakes}/1/approve", "").status() == 200
     _ = sue.post(retakes, span(3, 3))
-    log_frames(ani, 2, [frame(3, 32)])
+    log_frames(ani, "{retakes}/2/frames", [frame(3, 32)])
     expect sue.post("{retakes}/2/approve", "").status() == 200
 
     _ = sue.post(retakes, span(3, 4))
-    log_frames(ani, 3, [frame(3, 0), frame(4, 0)])
+    log_frames(ani, "{retakes}/3/frames", [frame(3, 0), frame(4, 0)])
     expect_mismatch(sue, 3, 3, head_differs(30, 0))
     expect sue.post("{retakes}/3/cancel", "").status() == 200
 

@@ -1,16 +1,11 @@
 // Items that have been taken out of use.
-import json
 import tasks
-import server/scenarios { kill, Reply, start }
+import server/scenarios { kill, start }
 import ./scenes {
-  add_shot, Crew, days, film_still_chase, frame, hire, is_refused, span, with_server,
+  add_shot, Crew, days, film_still_chase, frame, hire, is_refused, refuses_items, span, with_server,
 }
 
 const frames = "/shots/chase/frames"
-
-fn refuses_retired(reply: Reply, items: [Text]) -> Bool {
-  is_refused(reply, 409, "item_retired") and reply.json_at("items") == json.encode(copy items)
-}
 
 test "a retired puppet isn't booked, moved or filmed until it's restored" with scenarios {
   with_server(() => {
@@ -22,9 +17,11 @@ test "a retired puppet isn't booked, moved or filmed until it's restored" with s
     }
 
     expect cora.get("/shots/chase").contains("fox-1")
-    expect refuses_retired(ani.post(frames, frame(6)), ["fox-1"])
-    expect refuses_retired(cora.put("/shots/chase/dates", days(1, 1)), ["fox-1"])
-    expect refuses_retired(add_shot(cora, "sequel", days(366, 366), ["fox-1"]), ["fox-1"])
+    expect refuses_items(ani.post(frames, frame(6)), 409, "item_retired", ["fox-1"])
+    expect refuses_items(cora.put("/shots/chase/dates", days(1, 1)), 409, "item_retired", ["fox-1"])
+    expect refuses_items(add_shot(cora, "sequel", days(366, 366), ["fox-1"]), 409, "item_retired", [
+      "fox-1",
+    ])
 
     expect ani.post(frames, frame(6).replace("fox-1", "fox-2")).status() == 201
     expect sue.post("/shots/chase/approve", span(1, 6)).status() == 204
@@ -34,7 +31,7 @@ test "a retired puppet isn't booked, moved or filmed until it's restored" with s
     kill()
     start([])
     expect cora.get("/items?kind=puppet&character=fox").json_at("results.0.is_retired") == "true"
-    expect refuses_retired(ani.post(frames, frame(7)), ["fox-1"])
+    expect refuses_items(ani.post(frames, frame(7)), 409, "item_retired", ["fox-1"])
     expect cora.post("/items/fox-1/restore", "").json_at("is_retired") == "false"
     expect ani.post(frames, frame(7)).status() == 201
   })
@@ -72,16 +69,16 @@ test "a refusal lists each retired item that was asked for, and no other" with s
   with_server(() => {
     Crew { cora, ani, sue } = film_still_chase()
     for tag in ["forest", "fox-smile", "owl-1"] { _ = cora.post("/items/{tag}/retire", "") }
-    expect refuses_retired(ani.post(frames, frame(6)), ["forest", "fox-smile"])
+    expect refuses_items(ani.post(frames, frame(6)), 409, "item_retired", ["forest", "fox-smile"])
     _ = sue.post("/shots/chase/retakes", span(1, 1))
-    expect refuses_retired(ani.post("/shots/chase/retakes/1/frames", frame(1)), [
+    expect refuses_items(ani.post("/shots/chase/retakes/1/frames", frame(1)), 409, "item_retired", [
       "forest", "fox-smile",
     ])
 
     // The shot already has these items and these dates.
     again = cora.post("/shots/chase/items", `{"items":["owl-1","barn","forest","owl-1"]}`)
-    expect refuses_retired(again, ["forest", "owl-1"])
-    expect refuses_retired(cora.put("/shots/chase/dates", days(0, 0)), [
+    expect refuses_items(again, 409, "item_retired", ["forest", "owl-1"])
+    expect refuses_items(cora.put("/shots/chase/dates", days(0, 0)), 409, "item_retired", [
       "forest", "fox-smile", "owl-1",
     ])
   })
@@ -139,7 +136,11 @@ test "an item that's retired as it's booked and filmed is used only if that's th
     expect replies[0].status() == 200
     for (reply, path) in [(replies[1], "/shots/sequel"), (replies[2], "{frames}/6")] {
       is_saved = ani.get(path).status() == 200
-      expect if is_saved { reply.status() == 201 } else { refuses_retired(reply, ["fox-1"]) }
+      expect if is_saved {
+        reply.status() == 201
+      } else {
+        refuses_items(reply, 409, "item_retired", ["fox-1"])
+      }
     }
   })
 }

@@ -25,6 +25,15 @@ pub fn is_refused(reply: Reply, status: Int, code: Str) -> Bool {
   reply.status() == status and reply.text_at("error") == code
 }
 
+pub fn refuses_items(reply: Reply, status: Int, code: Str, items: [Text]) -> Bool {
+  is_refused(reply, status, code) and reply.json_at("items") == json.encode(copy items)
+}
+
+// Returns this field of each result on a page.
+pub fn listed(page: Reply, field: Str) -> List<Text> {
+  json.parse(page.body).at("results").list(f: it => it.at(field).text())
+}
+
 pub data Crew { cora: TestClient, ani: TestClient, sue: TestClient }
 
 // Hires a coordinator, an animator and a supervisor, and stocks two sets, two look-alike foxes and
@@ -69,10 +78,6 @@ pub fn add_shot(client: TestClient, name: Str, dates: Str, items: [Text]) -> Rep
   )
 }
 
-pub fn shots_found(client: TestClient, query: Str) -> List<Text> {
-  json.parse(client.get("/shots?{query}").body).at("results").list(f: it => it.at("name").text())
-}
-
 // A frame's body, in which the fox stands in the forest with its head at this angle.
 pub fn frame(number: Int, head: Int = 0) -> Text {
   fox = `{"puppet":"fox-1","face":"fox-smile","position":{"x":100.00,"y":-40.50,"z":0.00},`
@@ -80,6 +85,27 @@ pub fn frame(number: Int, head: Int = 0) -> Text {
     + "{head}"
     + `.00,"tail":-45.00}}`
   `{"number":` + "{number}" + `,"setup":{"set":"forest","characters":{"fox":` + fox + "}}}"
+}
+
+pub fn log_frames(animator: TestClient, path: Str, bodies: [Text]) {
+  for body in bodies { expect animator.post(path, body).status() == 201 }
+}
+
+pub fn setups_at(client: TestClient, path: Str) -> List<Text> {
+  json.parse(client.get(path).body).at("results").list(f: it => "{it.at("setup").json()}")
+}
+
+// The open retake of "chase" shows just this difference, both before and after approving it is
+// refused with the same.
+pub fn expect_mismatch(supervisor: TestClient, retake: Int, number: Int, difference: Str) {
+  path = "/shots/chase/retakes/{retake}"
+  shown = supervisor.get(path)
+  expect shown.int_at("differs_at") == number and shown.json_at("differences") == "[{difference}]"
+
+  refusal = supervisor.post("{path}/approve", "")
+  expect is_refused(refusal, 409, "continuity_mismatch")
+  expect refusal.int_at("frame") == number and refusal.json_at("differences") == "[{difference}]"
+  expect supervisor.get(path).body == shown.body
 }
 
 // Opens the studio, and schedules the shot "chase" for days 0 to 2. In each of its frames, the

@@ -1,7 +1,7 @@
 import tasks
 import server/scenarios
 import ./scenes {
-  add_shot, Crew, days, hire, is_refused, nth_day, open_studio, shots_found, with_server,
+  add_shot, Crew, days, hire, is_refused, listed, nth_day, open_studio, with_server,
 }
 
 test "an item can't be in two shots on one day, and the refusal says who has it" with scenarios {
@@ -122,14 +122,14 @@ test "a search for a day leaves out a canceled shot, which is still shown with i
     _ = cora.post("/items", `{"tag":"cave","kind":"set"}`)
     _ = add_shot(cora, "dawn", days(0, 0), ["cave"])
     today = "day={nth_day(0)}"
-    expect shots_found(ani, today) == ["chase", "dawn"]
+    expect listed(ani.get("/shots?{today}"), "name") == ["chase", "dawn"]
 
     expect cora.post("/shots/chase/cancel", "").status() == 200
-    expect shots_found(ani, today) == ["dawn"]
-    expect shots_found(ani, "{today}&limit=1") == ["dawn"]
-    expect shots_found(ani, "day={nth_day(-1)}").is_empty()
+    expect listed(ani.get("/shots?{today}"), "name") == ["dawn"]
+    expect listed(ani.get("/shots?{today}&limit=1"), "name") == ["dawn"]
+    expect listed(ani.get("/shots?day={nth_day(-1)}"), "name").is_empty()
 
-    expect shots_found(ani, "") == ["chase", "dawn"]
+    expect listed(ani.get("/shots"), "name") == ["chase", "dawn"]
     shown = ani.get("/shots/chase")
     expect shown.json_at("dates") == days(-3, 3) and shown.json_at("is_canceled") == "true"
   })

@@ -2,7 +2,7 @@ import json
 import tasks
 import server/scenarios { kill, start }
 import ./scenes {
-  add_shot, book, Crew, days, film_chase, frame, hire, is_refused, nth_day, open_studio,
+  add_shot, book, Crew, days, film_chase, frame, hire, is_refused, listed, nth_day, open_studio,
   with_server,
 }
 
@@ -131,8 +131,9 @@ test "the pages of free items are full and in order, whatever lies between them"
     search = "/items?kind=face&free_from={nth_day(1)}&free_to={nth_day(1)}&limit={limit}"
     var cursor = ""
     loop {
-      page = json.parse(cora.get("{search}&cursor={cursor}").body)
-      expect page.at("results").list(f: it => it.at("tag").text()) == free.first_items(limit)
+      reply = cora.get("{search}&cursor={cursor}")
+      expect listed(reply, "tag") == free.first_items(limit)
+      page = json.parse(reply.body)
       free.remove_range(0, min(limit, free.size))
       expect page.at("next").has_value() == not free.is_empty()
       cursor = page.at("next").opt_text() else break
