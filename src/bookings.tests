@@ -1,4 +1,3 @@
-// A test that names a case is that case of the ticket "Book items for days of their own".
 import json
 import tasks
 import server/scenarios { Reply, TestClient, kill, start }
@@ -40,7 +39,7 @@ fn has_clashes(reply: Reply, clashes: [Text]) -> Bool {
     and reply.json_at("clashes") == "[{clashes.join(",")}]"
 }
 
-test "a coordinator books items, and the shot's own stay as they were (case 1)" with scenarios {
+test "a coordinator books items, and the shot's own stay as they were" with scenarios {
   with_server(() => {
     Crew { cora, ani, sue } = film_before_nap()
     chase = copy ani.get("/shots/chase").body
@@ -63,7 +62,7 @@ test "a coordinator books items, and the shot's own stay as they were (case 1)" 
   })
 }
 
-test "a search of shots counts their bookings (case 1)" with scenarios {
+test "a search of shots counts their bookings" with scenarios {
   with_server(() => {
     Crew { cora, ani, .. } = film_before_nap()
     _ = book(cora, "chase", days(30, 31), ["fox-smile", "fox-1"])
@@ -99,7 +98,7 @@ test "each shot numbers its own bookings, and lists them in order" with scenario
   })
 }
 
-test "a clash names a shot once, with its earliest run that's in the way (case 2)" with scenarios {
+test "a clash names a shot once, with its earliest run that's in the way" with scenarios {
   with_server(() => {
     Crew { cora, .. } = film_before_nap()
     for dates in [days(32, 35), days(30, 33), days(30, 31)] {
@@ -118,7 +117,7 @@ test "a clash names a shot once, with its earliest run that's in the way (case 2
   })
 }
 
-test "a removed booking frees its items, and its number isn't used again (case 1)" with scenarios {
+test "a removed booking frees its items, and its number isn't used again" with scenarios {
   with_server(() => {
     Crew { cora, ani, sue } = film_before_nap()
     _ = book(cora, "chase", days(30, 31), ["fox-1", "fox-smile"])
@@ -146,7 +145,7 @@ test "a removed booking frees its items, and its number isn't used again (case 1
   })
 }
 
-test "a booking moves on its own, and ends when its shot is canceled (case 3)" with scenarios {
+test "a booking moves on its own, and ends when its shot is canceled" with scenarios {
   with_server(() => {
     Crew { cora, .. } = film_before_nap()
     with_nap = [clash("fox-1", "nap", days(4, 20))]
@@ -173,7 +172,7 @@ test "a booking moves on its own, and ends when its shot is canceled (case 3)" w
   })
 }
 
-test "a frame needs each of its items today, from any mix of runs (case 4)" with scenarios {
+test "a frame needs each of its items today, from any mix of runs" with scenarios {
   with_server(() => {
     Crew { cora, ani, .. } = film_before_nap()
     _ = cora.put("/shots/chase/dates", days(-9, -5))
@@ -193,8 +192,7 @@ fn book_retake(client: TestClient, retake: Int, day: Int) -> Reply {
   client.post("{retakes}/{retake}/book", `{"dates":` + days(day, day) + "}")
 }
 
-test "booking a retake takes the items of the frames that it would replace (case 5)"
-    with scenarios {
+test "booking a retake takes the items of the frames that it would replace" with scenarios {
   with_server(() => {
     Crew { cora, ani, sue } = film_before_nap()
     _ = book(cora, "chase", days(0, 0), ["fox-frown"])
@@ -247,8 +245,7 @@ test "only a coordinator books a retake, and only an open one whose items can be
   })
 }
 
-test "a booked item stays in the stock, and isn't booked again once it's retired (case 6)"
-    with scenarios {
+test "a booked item stays in the stock, and isn't booked again once it's retired" with scenarios {
   with_server(() => {
     Crew { cora, .. } = film_before_nap()
     _ = book(cora, "chase", days(30, 30), ["fox-2"])
@@ -287,8 +284,7 @@ fn free_foxes(client: TestClient, first: Int, last: Int) -> List<Text> {
   listed(client.get("{free_on(first, last)}&kind=puppet&character=fox"), "tag")
 }
 
-test "an item is free if it isn't retired, and no shot has it on any of the days (case 7)"
-    with scenarios {
+test "an item is free if it isn't retired, and no shot has it on any of the days" with scenarios {
   with_server(() => {
     Crew { cora, ani, .. } = film_before_nap()
     _ = book(cora, "chase", days(21, 21), ["fox-2"])
@@ -320,8 +316,7 @@ test "an item is free if it isn't retired, and no shot has it on any of the days
   })
 }
 
-test "of two bookings and two new shots at once, exactly one gets the item (case 8)"
-    with scenarios {
+test "of two bookings and two new shots at once, exactly one gets the item" with scenarios {
   with_server(() => {
     Crew { cora, .. } = film_before_nap()
     carl = hire("carl", "coordinator")

@@ -1,4 +1,3 @@
-// A test that names a case is that case of the ticket "Hold a pose for several frames".
 import tasks
 import server/scenarios { kill, move_clock, start, TestClient }
 import ./continuity { Hundredths }
@@ -39,7 +38,7 @@ fn ends_at(client: TestClient, last: Int) -> Bool {
     and client.get("{frames}/{last + 1}").status() == 404
 }
 
-test "held frames repeat the setup, with the hold's animator and time and no approval (case 1)"
+test "held frames repeat the setup, with the hold's animator and time and no approval"
     with scenarios {
   with_server(() => {
     Crew { ani, sue, .. } = film_walk()
@@ -75,7 +74,7 @@ test "held frames repeat the setup, with the hold's animator and time and no app
   })
 }
 
-test "a hold begins at the next frame, and has 1 to 240 (case 2)" with scenarios {
+test "a hold begins at the next frame, and has 1 to 240" with scenarios {
   with_server(() => {
     Crew { ani, .. } = film_walk()
     expect ani.post(hold, span(4, 4)).status() == 201
@@ -94,7 +93,6 @@ test "a hold begins at the next frame, and has 1 to 240 (case 2)" with scenarios
   })
 }
 
-// Case 8 of the ticket "Five faults".
 test "a hold that's too long is told the limit" with scenarios {
   with_server(() => {
     Crew { ani, sue, .. } = film_walk()
@@ -110,7 +108,7 @@ test "a hold that's too long is told the limit" with scenarios {
   })
 }
 
-test "a shot holds a retake's frame only once that's approved (case 3)" with scenarios {
+test "a shot holds a retake's frame only once that's approved" with scenarios {
   with_server(() => {
     Crew { ani, sue, .. } = film_walk()
     _ = sue.post(retakes, span(2, 3))
@@ -127,7 +125,7 @@ test "a shot holds a retake's frame only once that's approved (case 3)" with sce
   })
 }
 
-test "a retake holds its own latest frame (case 4)" with scenarios {
+test "a retake holds its own latest frame" with scenarios {
   with_server(() => {
     Crew { ani, sue, .. } = film_walk()
     _ = sue.post(retakes, span(1, 3))
@@ -144,7 +142,7 @@ test "a retake holds its own latest frame (case 4)" with scenarios {
   })
 }
 
-test "retaking one held frame leaves the rest alone (case 5)" with scenarios {
+test "retaking one held frame leaves the rest alone" with scenarios {
   with_server(() => {
     Crew { ani, sue, .. } = film_walk()
     expect ani.post(hold, span(4, 8)).status() == 201
@@ -164,8 +162,7 @@ test "retaking one held frame leaves the rest alone (case 5)" with scenarios {
   })
 }
 
-test "a hold is refused as a frame is, and then if there's nothing to hold (case 6)"
-    with scenarios {
+test "a hold is refused as a frame is, and then if there's nothing to hold" with scenarios {
   with_server(() => {
     Crew { cora, ani, sue } = film_walk()
     for other in [cora, sue] {

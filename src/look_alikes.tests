@@ -1,5 +1,4 @@
-// Retakes that take a look-alike, or the wrong set, out of a shot. A test that names a case is that
-// case of the ticket "Five faults".
+// Retakes that take a look-alike, or the wrong set, out of a shot.
 import json
 import server/scenarios { kill, start }
 import ./scenes {
@@ -45,7 +44,7 @@ fn puppet_differs(recorded: Str, logged: Str) -> Text {
     .finish()
 }
 
-test "a retake takes a look-alike, or the wrong set, out of a shot (case 1)" with scenarios {
+test "a retake takes a look-alike, or the wrong set, out of a shot" with scenarios {
   with_server(() => {
     slip: Shown = each(:fox_2, :barn)
     Crew { ani, sue, .. } = film([:fox_1, slip, :fox_1])
@@ -66,7 +65,7 @@ test "a retake takes a look-alike, or the wrong set, out of a shot (case 1)" wit
   })
 }
 
-test "a retake can't go back to its first puppet, after another or none (case 2)" with scenarios {
+test "a retake can't go back to its first puppet, after another or none" with scenarios {
   with_server(() => {
     Crew { ani, sue, .. } = film([:fox_1, :fox_2, :fox_2, :fox_2])
     _ = sue.post(retakes, span(1, 4))
@@ -81,7 +80,7 @@ test "a retake can't go back to its first puppet, after another or none (case 2)
   })
 }
 
-test "a retake can't bring in a look-alike, even from its first frame (case 3)" with scenarios {
+test "a retake can't bring in a look-alike, even from its first frame" with scenarios {
   with_server(() => {
     Crew { ani, sue, .. } = film([:fox_1, :fox_1, :fox_1])
     _ = sue.post(retakes, span(1, 3))
@@ -94,7 +93,7 @@ test "a retake can't bring in a look-alike, even from its first frame (case 3)" 
   })
 }
 
-test "a kept puppet isn't listed beside another set, and may itself be a look-alike (case 4)"
+test "a kept puppet isn't listed beside another set, and may itself be a look-alike"
     with scenarios {
   with_server(() => {
     Crew { ani, sue, .. } = film([:fox_1, :fox_2, :fox_1])

@@ -113,7 +113,6 @@ test "releasing an item frees just that one, and canceling frees them all for go
   })
 }
 
-// Case 5 of the ticket "Five faults".
 test "a search for a day leaves out a canceled shot, which is still shown with its dates"
     with scenarios {
   with_server(() => {

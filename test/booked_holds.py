@@ -47,7 +47,6 @@ def hold_in_a_retake(ani, sue, shot):
 
 
 def hold_what_every_booking_has(cora, ani, sue):
-    """Case 7 of the ticket "Five faults"."""
     shot = "/shots/booked"
     cora.expect(201, "POST", "/shots", {"name": "booked", "dates": TODAY, "items": ITEMS})
     log_frame_1(ani, shot)

@@ -36,7 +36,7 @@ def expect_free_faces(client, day, faces):
 
 
 def list_all_but_the_retired_face(cora):
-    """Case 6 of the ticket "Five faults". The shot "chase" has the one other face."""
+    """The shot "chase" has the one other face."""
     cora.expect(200, "POST", f"/items/{FACES[-1]}/retire")
     expect_free_faces(cora, TODAY, FACES[:-1])
     cora.expect(200, "POST", f"/items/{FACES[-1]}/restore")
