@@ -2,8 +2,8 @@ import json
 import tasks
 import server/scenarios { Reply, TestClient, kill, start }
 import ./scenes {
-  add_shot, book, Crew, days, frame, hire, is_refused, listed, log_frames, nth_day, open_studio,
-  refuses_items, span, with_server,
+  add_shot, book, Crew, days, film_owl_and_fox, frame, hire, is_refused, listed, log_frames,
+  nth_day, open_studio, refuses_items, span, with_server,
 }
 
 const bookings = "/shots/chase/bookings"
@@ -114,6 +114,21 @@ test "a clash names a shot once, with its earliest run that's in the way" with s
       clash("fox-1", "chase", days(32, 35)),
     ])
     expect cora.put("/shots/nap/dates", days(36, 40)).status() == 200
+  })
+}
+
+test "clashes are listed shot by shot, whether or not a shot has bookings" with scenarios {
+  with_server(() => {
+    Crew { cora, .. } = film_owl_and_fox(0)
+    _ = add_shot(cora, "dawn", days(10, 10), ["barn", "fox-1"])
+    _ = add_shot(cora, "dusk", days(12, 12), ["fox-1"])
+    _ = book(cora, "dusk", days(11, 13), ["fox-1", "fox-smile"])
+    expect has_clashes(add_shot(cora, "dream", days(10, 12), ["fox-1", "fox-smile", "barn"]), [
+      clash("barn", "dawn", days(10, 10)),
+      clash("fox-1", "dawn", days(10, 10)),
+      clash("fox-1", "dusk", days(11, 13)),
+      clash("fox-smile", "dusk", days(11, 13)),
+    ])
   })
 }
 

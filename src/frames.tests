@@ -1,6 +1,9 @@
 import tasks
 import server/scenarios { day, kill, move_clock, power_loss, start }
-import ./scenes { Crew, days, film_chase, frame, hire, is_refused, span, with_server }
+import ./scenes {
+  book, Crew, days, film_chase, film_owl_and_fox, frame, hire, is_refused, owl_and_fox,
+  refuses_items, span, with_server,
+}
 
 const frames = "/shots/chase/frames"
 
@@ -40,6 +43,19 @@ test "a frame can only use what its shot has reserved" with scenarios {
 
     _ = cora.post("/shots/chase/cancel", "")
     expect is_refused(ani.post(frames, frame(1)), 409, "shot_canceled")
+  })
+}
+
+test "the items that a shot lacks are listed in the frame's order" with scenarios {
+  with_server(() => {
+    Crew { cora, ani, .. } = film_owl_and_fox(0)
+    for item in ["fox-smile", "owl-1", "forest"] { _ = cora.delete("/shots/chase/items/{item}") }
+    refusal = ani.post(frames, owl_and_fox(1))
+    expect refuses_items(refusal, 409, "not_reserved", ["forest", "owl-1", "fox-smile"])
+
+    expect book(cora, "chase", days(0, 0), ["forest"]).status() == 201
+    again = ani.post(frames, owl_and_fox(1))
+    expect refuses_items(again, 409, "not_reserved", ["owl-1", "fox-smile"])
   })
 }
 

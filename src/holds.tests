@@ -2,8 +2,8 @@ import tasks
 import server/scenarios { kill, move_clock, start, TestClient }
 import ./continuity { Hundredths }
 import ./scenes {
-  add_shot, book, Crew, days, hire, is_refused, log_frames, open_studio, setups_at, span,
-  with_server,
+  add_shot, book, Crew, days, film_owl_and_fox, hire, is_refused, log_frames, open_studio,
+  setups_at, span, with_server,
 }
 
 const frames = "/shots/chase/frames"
@@ -105,6 +105,31 @@ test "a hold that's too long is told the limit" with scenarios {
 
     expect ani.post(hold, span(5, 4)).text_at("message") == "can't end before it begins"
     expect ani.post(hold, span(4, 243)).status() == 201
+  })
+}
+
+test "a hold's length is checked before the caller's role or the shot" with scenarios {
+  with_server(() => {
+    Crew { ani, sue, .. } = film_owl_and_fox(1)
+    for (client, shot, status, code) in [
+      (sue, "chase", 403, "wrong_role"),
+      (ani, "ghost", 404, "not_found"),
+    ] {
+      too_long = client.post("/shots/{shot}/hold", span(2, 242))
+      expect too_long.status() == 400 and too_long.text_at("message").contains("240 frames")
+      expect is_refused(client.post("/shots/{shot}/hold", span(2, 241)), status, code)
+    }
+  })
+}
+
+test "a hold that's sent again with its idempotency key is logged once" with scenarios {
+  with_server(() => {
+    Crew { ani, .. } = film_owl_and_fox(1)
+    with_key = ani.with_header("idempotency-key", "k")
+    (first, second) = (with_key.post(hold, span(2, 5)), with_key.post(hold, span(2, 5)))
+    expect first.status() == 201 and second.status() == 201 and second.body == first.body
+    expect ends_at(ani, 5)
+    expect is_refused(ani.post(hold, span(2, 5)), 409, "wrong_frame")
   })
 }
 

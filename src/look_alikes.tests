@@ -2,8 +2,8 @@
 import json
 import server/scenarios { kill, start }
 import ./scenes {
-  add_shot, Crew, days, expect_mismatch, frame, log_frames, open_studio, setups_at, span,
-  with_server,
+  add_shot, Crew, days, expect_mismatch, film_owl_and_fox, frame, log_frames, open_studio,
+  owl_and_fox, setups_at, span, with_server,
 }
 
 const frames = "/shots/chase/frames"
@@ -35,10 +35,10 @@ fn film(originals: [Shown]) -> Crew {
 
 fn setup_of(shown: Shown) -> Text { "{json.parse(frame_with(1, shown)).at("setup").json()}" }
 
-fn puppet_differs(recorded: Str, logged: Str) -> Text {
+fn puppet_differs(character: Str, recorded: Str, logged: Str) -> Text {
   json.object()
     .put("what", "puppet")
-    .put("character", "fox")
+    .put("character", character)
     .put("recorded", recorded)
     .put("logged", logged)
     .finish()
@@ -71,7 +71,7 @@ test "a retake can't go back to its first puppet, after another or none" with sc
     _ = sue.post(retakes, span(1, 4))
     for (retake, second) in [(1, Shown.fox_2), (2, :no_fox)] {
       log_frames(ani, "{retakes}/{retake}/frames", frames_from(1, [:fox_1, second, :fox_1, :fox_2]))
-      expect_mismatch(sue, retake, 3, puppet_differs("fox-2", "fox-1"))
+      expect_mismatch(sue, retake, 3, puppet_differs("fox", "fox-2", "fox-1"))
       _ = ani.post("{retakes}/{retake}/restart", "")
     }
 
@@ -85,11 +85,11 @@ test "a retake can't bring in a look-alike, even from its first frame" with scen
     Crew { ani, sue, .. } = film([:fox_1, :fox_1, :fox_1])
     _ = sue.post(retakes, span(1, 3))
     log_frames(ani, "{retakes}/1/frames", frames_from(1, [:fox_1, :fox_2, :fox_2]))
-    expect_mismatch(sue, 1, 2, puppet_differs("fox-1", "fox-2"))
+    expect_mismatch(sue, 1, 2, puppet_differs("fox", "fox-1", "fox-2"))
 
     _ = ani.post("{retakes}/1/restart", "")
     log_frames(ani, "{retakes}/2/frames", frames_from(1, [:fox_2, :fox_2, :fox_2]))
-    expect_mismatch(sue, 2, 1, puppet_differs("fox-1", "fox-2"))
+    expect_mismatch(sue, 2, 1, puppet_differs("fox", "fox-1", "fox-2"))
   })
 }
 
@@ -105,5 +105,18 @@ test "a kept puppet isn't listed beside another set, and may itself be a look-al
     _ = sue.post(retakes, span(2, 3))
     log_frames(ani, "{retakes}/2/frames", frames_from(2, [:fox_2, :fox_2]))
     expect sue.post("{retakes}/2/approve", "").status() == 200
+  })
+}
+
+test "a retake keeps each character's puppet separately" with scenarios {
+  with_server(() => {
+    Crew { ani, sue, .. } = film_owl_and_fox(1)
+    log_frames(ani, frames, [owl_and_fox(2, "owl-2", "fox-2"), owl_and_fox(3, "owl-2", "fox-2")])
+    _ = sue.post(retakes, span(1, 3))
+    log_frames(ani, "{retakes}/1/frames", [owl_and_fox(1), owl_and_fox(2, "owl-2")])
+    expect sue.get("{retakes}/1").json_at("differences") == "[]"
+
+    log_frames(ani, "{retakes}/1/frames", [owl_and_fox(3)])
+    expect_mismatch(sue, 1, 3, puppet_differs("owl", "owl-2", "owl-1"))
   })
 }

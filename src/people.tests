@@ -1,6 +1,6 @@
 import tasks
 import server/scenarios { anonymous, count_writes_containing, kill, start, wait }
-import ./scenes { admin, hire, is_refused, with_server, with_token }
+import ./scenes { admin, film_owl_and_fox, hire, is_refused, span, with_server, with_token }
 
 const sam = `{"name":"sam","role":"supervisor"}`
 
@@ -50,6 +50,20 @@ test "a token stops working once it's replaced or revoked" with scenarios {
     expect admin().get("/people").json_at("results")
       == `[{"name":"ani","role":"animator","has_token":false}]`
     expect admin().delete("/people/nobody/token").status() == 404
+  })
+}
+
+test "someone whose token is revoked keeps their name, and can be given another" with scenarios {
+  with_server(() => {
+    first = film_owl_and_fox(1).ani
+    expect admin().delete("/people/ani/token").status() == 204
+    namesake = admin().post("/people", `{"name":"ani","role":"animator"}`)
+    expect is_refused(namesake, 409, "name_taken")
+
+    second = with_token("ani", admin().post("/people/ani/token", "").text_at("token"))
+    held = second.post("/shots/chase/hold", span(2, 2))
+    expect held.status() == 201 and held.text_at("animator") == "ani"
+    expect first.get("/people").status() == 401
   })
 }
 

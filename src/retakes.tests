@@ -1,8 +1,8 @@
 import tasks
 import server/scenarios { kill, start, TestClient }
 import ./scenes {
-  Crew, expect_mismatch, film_chase, film_still_chase, frame, is_refused, log_frames, span,
-  with_server,
+  Crew, expect_mismatch, film_chase, film_owl_and_fox, film_still_chase, frame, is_refused,
+  log_frames, owl, owl_and_fox, span, with_server,
 }
 
 const retakes = "/shots/chase/retakes"
@@ -127,8 +127,6 @@ test "faces, positions, poses and who is present are free after a retake's first
     with scenarios {
   with_server(() => {
     Crew { ani, sue, .. } = film_still_chase()
-    owl = `"owl":{"puppet":"owl-1","face":"owl-blink","position":{"x":0,"y":0,"z":0},`
-      + `"facing":0,"pose":{"head":0}}`
     with_owl = frame(3, 90)
       .replace("fox-smile", "fox-frown")
       .replace("100.00", "500.00")
@@ -278,5 +276,22 @@ test "a canceled shot keeps its frames, but nothing more is retaken or approved"
     expect is_refused(sue.post("/shots/chase/approve", span(2, 2)), 409, "shot_canceled")
     expect is_refused(sue.post(retakes, span(2, 2)), 409, "shot_canceled")
     expect heads(sue, "/shots/chase/frames") == ["10.00", "20.00"]
+  })
+}
+
+test "a canceled shot's open retake is shown as it was, and can't be changed" with scenarios {
+  with_server(() => {
+    Crew { cora, ani, sue } = film_owl_and_fox(3)
+    _ = sue.post(retakes, span(1, 3))
+    log_frames(ani, "{retakes}/1/frames", [owl_and_fox(1, fox_puppet: "fox-2")])
+    before = sue.get("{retakes}/1")
+    expect before.text_at("status") == "open" and before.int_at("differs_at") == 1
+    expect before.json_at("must_match") == sue.get("/shots/chase/frames/1").json_at("setup")
+
+    expect cora.post("/shots/chase/cancel", "").status() == 200
+    for (route, body) in [("hold", span(2, 3)), ("restart", ""), ("cancel", "")] {
+      expect sue.get("{retakes}/1").body == before.body
+      expect is_refused(ani.post("{retakes}/1/{route}", body), 409, "shot_canceled")
+    }
   })
 }

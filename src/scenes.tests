@@ -87,6 +87,17 @@ pub fn frame(number: Int, head: Int = 0) -> Text {
   `{"number":` + "{number}" + `,"setup":{"set":"forest","characters":{"fox":` + fox + "}}}"
 }
 
+pub const owl = `"owl":{"puppet":"owl-1","face":"owl-blink","position":{"x":0,"y":0,"z":0},`
+  + `"facing":0,"pose":{"head":0}}`
+
+// A frame's body, which has the owl and then the fox.
+pub fn owl_and_fox(number: Int, owl_puppet: Str = "owl-1", fox_puppet: Str = "fox-1") -> Text {
+  frame(number)
+    .replace(`"characters":{`, `"characters":{` + owl + ",")
+    .replace("owl-1", owl_puppet)
+    .replace("fox-1", fox_puppet)
+}
+
 pub fn log_frames(animator: TestClient, path: Str, bodies: [Text]) {
   for body in bodies { expect animator.post(path, body).status() == 201 }
 }
@@ -132,6 +143,19 @@ pub fn film_still_chase() -> Crew {
     expect crew.ani.post("/shots/chase/frames", frame(number)).status() == 201
   }
 
+  crew
+}
+
+// Opens the studio, with two puppets and one face for each character. "chase" has the whole stock
+// from day -3 to day 3, and its frames have both characters.
+pub fn film_owl_and_fox(frame_count: Int) -> Crew {
+  crew = open_studio()
+  second_owl = `{"tag":"owl-2","kind":"puppet","character":"owl"}`
+  expect crew.cora.post("/items", second_owl).status() == 201
+  expect crew.cora.delete("/items/fox-frown").status() == 204
+  stock = listed(crew.cora.get("/items"), "tag")
+  expect add_shot(crew.cora, "chase", days(-3, 3), stock).status() == 201
+  log_frames(crew.ani, "/shots/chase/frames", List.filled_by(frame_count, i => owl_and_fox(i + 1)))
   crew
 }
 

@@ -1,7 +1,8 @@
 import tasks
 import server/scenarios
 import ./scenes {
-  add_shot, Crew, days, hire, is_refused, listed, nth_day, open_studio, with_server,
+  add_shot, Crew, days, film_owl_and_fox, hire, is_refused, listed, nth_day, open_studio,
+  refuses_items, with_server,
 }
 
 test "an item can't be in two shots on one day, and the refusal says who has it" with scenarios {
@@ -51,6 +52,14 @@ test "more items are reserved all together or not at all" with scenarios {
 
     expect cora.post("/shots/nap/items", `{"items":["fox-2","barn","fox-2"]}`).status() == 200
     expect ani.get("/shots/nap").json_at("items") == `["barn","fox-2"]`
+  })
+}
+
+test "unknown items are listed once each, in the order that they were asked for" with scenarios {
+  with_server(() => {
+    Crew { cora, .. } = film_owl_and_fox(0)
+    refusal = cora.post("/shots/chase/items", `{"items":["moon","barn","cave","moon"]}`)
+    expect refuses_items(refusal, 422, "unknown_items", ["moon", "cave"])
   })
 }
 

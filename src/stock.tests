@@ -2,8 +2,8 @@ import json
 import tasks
 import server/scenarios { kill, start }
 import ./scenes {
-  add_shot, book, Crew, days, film_chase, frame, hire, is_refused, listed, nth_day, open_studio,
-  with_server,
+  add_shot, book, Crew, days, film_chase, film_owl_and_fox, frame, hire, is_refused, listed,
+  nth_day, open_studio, with_server,
 }
 
 test "a character's look-alike puppets are separate items" with scenarios {
@@ -91,6 +91,23 @@ test "an item that's reserved and removed at once is only one of the two" with s
     is_reserved = statuses.0 == 201
     expect cora.get("/items").contains("barn") == is_reserved
     expect cora.get("/shots").contains("barn") == is_reserved
+  })
+}
+
+test "a search ignores dates that are all blank, or misnamed" with scenarios {
+  with_server(() => {
+    Crew { cora, ani, .. } = film_owl_and_fox(0)
+    expect cora.post("/items/fox-2/retire", "").status() == 200
+    _ = add_shot(cora, "dawn", days(10, 10), [])
+    expect cora.post("/shots/dawn/cancel", "").status() == 200
+
+    today = nth_day(0)
+    for query in ["free_from=&free_to=", "from={today}&to={today}"] {
+      expect listed(ani.get("/items?{query}"), "tag").size == 8
+    }
+
+    expect listed(ani.get("/items?free_from={today}&free_to={today}"), "tag").is_empty()
+    expect listed(ani.get("/shots?day="), "name") == ["chase", "dawn"]
   })
 }
 
