@@ -79,62 +79,6 @@ pub fn differences(recorded: Setup, logged: Setup) -> List<Difference> {
   found
 }
 
-// The set, and each character's puppet, that a retake has had in every one of its frames so far.
-pub data Kept { set: Tag? = none, puppets: Map<Tag, Tag> = Map() }
-
-pub fn Kept.of(first: Setup) -> Kept {
-  claim result.set == first.set
-  claim every character: Tag {
-    result.puppets.get(character) == first.characters.get(character)?.puppet
-  }
-
-  var puppets = Map<Tag, Tag>()
-  for character, figure in first.characters { puppets[character] = figure.puppet }
-  Kept { set: first.set, puppets }
-}
-
-// Drops whatever the retake's next frame doesn't have.
-pub fn Kept.narrow_to(edit self, next: Setup) {
-  claim @set == if old @set == next.set { old @set } else { none }
-  claim every character: Tag {
-    spec was = (old @puppets).get(character)
-    @puppets.get(character)
-      == if was == next.characters.get(character)?.puppet { was } else { none }
-  }
-
-  if @set != next.set { @set = none }
-  @puppets.retain((character, puppet) => {
-    next.characters.get(character) is some(figure) and figure.puppet == puppet
-  })
-}
-
-// Lists just the differences that can't be part of the action: another set, or another puppet for a
-// character who is in both. A change to one that's in `kept` isn't a difference.
-pub fn swaps(recorded: Setup, logged: Setup, kept: Kept) -> List<Difference> {
-  claim result.is_empty() == swaps_only_to(kept, recorded, logged)
-  claim lists_what_is_swapped(result, recorded, logged, kept)
-
-  var found = List<Difference>()
-  if recorded.set != logged.set and kept.set != logged.set {
-    found.push(:set(SetChange { recorded: recorded.set, logged: logged.set }))
-  }
-
-  for character, was in recorded.characters {
-    invariant every difference: Difference {
-      spec is_to_come = difference is :puppet(change) and _rest.has(change.character)
-      spec is_real = is_swap(recorded, logged, kept, difference)
-      times_listed(found, difference) == once_if(is_real and not is_to_come)
-    }
-
-    now = logged.characters.get(character) else continue
-    if was.puppet != now.puppet and kept.puppets.get(character) != now.puppet {
-      found.push(:puppet(Change { character, recorded: was.puppet, logged: now.puppet }))
-    }
-  }
-
-  found
-}
-
 fn figure_differences(character: Tag, was: Figure, now: Figure) -> List<Difference> {
   claim result.is_empty() == figures_match(was, now)
   claim every difference: Difference {
@@ -255,41 +199,12 @@ pub spec fn has_same_set_and_puppets(a: Setup, b: Setup) -> Bool {
   }
 }
 
-// The same, except where `b` has the set or the puppet that's in `kept`.
-pub spec fn swaps_only_to(kept: Kept, a: Setup, b: Setup) -> Bool {
-  (a.set == b.set or kept.set == b.set) and every character, one in a.characters {
-    if b.characters.get(character) is some(other) {
-      one.puppet == other.puppet or kept.puppets.get(character) == other.puppet
-    }
-  }
-}
-
 // ## What it means to say what differs
 
 // Each real difference is in the list once, and nothing else is in it.
 pub spec fn lists_what_differs(list: [Difference], recorded: Setup, logged: Setup) -> Bool {
   every difference: Difference {
     times_listed(list, difference) == once_if(setups_differ_by(recorded, logged, difference))
-  }
-}
-
-// The same, for just the changes to a set or a puppet that isn't in `kept`.
-pub spec fn lists_what_is_swapped(
-  list: [Difference],
-  recorded: Setup,
-  logged: Setup,
-  kept: Kept,
-) -> Bool {
-  every difference: Difference {
-    times_listed(list, difference) == once_if(is_swap(recorded, logged, kept, difference))
-  }
-}
-
-spec fn is_swap(a: Setup, b: Setup, kept: Kept, difference: Difference) -> Bool {
-  setups_differ_by(a, b, difference) and match difference {
-    :set(change) => kept.set != change.logged
-    :puppet(change) => kept.puppets.get(change.character) != change.logged
-    else => false
   }
 }
 

@@ -1,11 +1,11 @@
-// The routes for retaking part of a shot. frames.stet has those for a retake's frames.
+// The routes for retaking part of a shot. judging.stet decides whether a retake may be approved.
 import error
 import json { Json }
 import server/http { Request, Response, SignedIn }
 import server/verbs { Verbs }
 import ./access
 import ./continuity { Difference, Setup }
-import ./film { Approval, FrameNumber, original, Retake, RetakeNumber, Span, Status, TakeNumber }
+import ./film { Approval, FrameNumber, original, Retake, RetakeNumber, Span, Status }
 import ./pages { Page, Wanted }
 import ./refusals
 import ./state { cut_keeps_continuity, database, keeps_continuity, Mismatch, record_stays, State }
@@ -38,39 +38,16 @@ fn reply_for(state: State, name: Tag, retake: RetakeNumber) -> RetakeReply {
   Retake { span, status } = error.found(state.retakes.get((name, retake)))
   frames_logged = state.frames.count_under((name, retake))
   is_compared = status is :open and frames_logged > 0
-  mismatch = if is_compared { first_mismatch(state, name, retake, span) } else { none }
+  mismatch = if is_compared { state.first_mismatch(name, retake, span) } else { none }
   RetakeReply {
     retake,
     frames: span,
     status,
     frames_logged,
-    must_match: if status is :open { recorded_setup(state, name, span) } else { none },
+    must_match: if status is :open { state.recorded_setup(name, span) } else { none },
     differs_at: mismatch?.frame,
     differences: if is_compared { some(mismatch?.differences else []) } else { none },
   }
-}
-
-// The continuity that's recorded where a retake of this span begins.
-fn recorded_setup(state: State, name: Tag, span: Span) -> Setup {
-  state.frames.get((name, state.recorded_take(name, span.first), span.first))?.setup
-    else panic("a retake is only opened on frames that have been logged")
-}
-
-// Returns the earliest of the retake's frames that's at fault, with what differs in that one.
-fn first_mismatch(state: State, name: Tag, retake: RetakeNumber, span: Span) -> Mismatch? {
-  claim match result {
-    some(Mismatch { frame, differences }) => is_first_fault(state, name, retake, span, frame)
-      and lists_faults(differences, state, name, retake, span, frame)
-    none => has_no_fault(state, name, retake, span)
-  }
-
-  differences = state.frames.read((name, retake, span.first), logged => {
-    continuity.differences(recorded_setup(state, name, span), logged.setup)
-  }) else []
-
-  if not differences.is_empty() { return Mismatch { frame: span.first, differences } }
-
-  state.first_swap(name, retake, span)
 }
 
 fn list(_: SignedIn<Text>, request: Request, name: Tag, wanted: Wanted) -> Page<RetakeReply> {
@@ -111,10 +88,10 @@ fn approve_if_matching(
   // a frame is refused with the earliest, and nothing changes.
   claim if (old state).shots.row(name)?.is_canceled == false
       and (old state).open_span(name, retake) is some(span) {
-    if not has_no_fault(old state, name, retake, span) {
+    if not (old state).has_no_fault(name, retake, span) {
       succeeds
         and result.status == 409
-        and first_mismatch(old state, name, retake, span) is some(Mismatch { frame, differences })
+        and (old state).first_mismatch(name, retake, span) is some(Mismatch { frame, differences })
         and identical(result, refusals.continuity_mismatch(frame, differences))
         and identical(state, old state)
     } else if (old state).has_logged(name, retake, span) {
@@ -127,7 +104,7 @@ fn approve_if_matching(
   span = state.span_of_open_retake(name, retake)
 
   // A mismatch is reported before any missing frames, since filming those wouldn't mend it.
-  if first_mismatch(state, name, retake, span) is some(Mismatch { frame, differences }) {
+  if state.first_mismatch(name, retake, span) is some(Mismatch { frame, differences }) {
     return refusals.continuity_mismatch(frame, differences)
   }
 
@@ -179,65 +156,4 @@ fn add_retake(edit state: State, name: Tag, span: Span) -> Response {
   state.retakes.insert((name, retake), Retake { span, status: :open })
   proof record_stays(old state, state)
   http.json_of(201, reply_for(state, name, retake))
-}
-
-// ## What it means for a retake's frame to be at fault
-
-// The first frame has to match the recorded continuity in full. A later one only has to keep the
-// set and the puppets, of the frame that it would replace or of the retake so far.
-spec fn is_at_fault(
-  state: State,
-  name: Tag,
-  retake: RetakeNumber,
-  span: Span,
-  number: FrameNumber,
-) -> Bool {
-  if number != span.first { return state.has_swap_at(name, retake, span.first, number) }
-  logged = state.frames.row((name, retake, number)) else return false
-  not any take_number: TakeNumber {
-    state.is_recorded_take(name, take_number, number)
-      and state.frames.row((name, take_number, number)) is some(recorded)
-      and continuity.setups_match(recorded.setup, logged.setup)
-  }
-}
-
-spec fn has_no_fault(state: State, name: Tag, retake: RetakeNumber, span: Span) -> Bool {
-  every number: FrameNumber {
-    if span.first <= number <= span.last { not is_at_fault(state, name, retake, span, number) }
-  }
-}
-
-spec fn is_first_fault(
-  state: State,
-  name: Tag,
-  retake: RetakeNumber,
-  span: Span,
-  number: FrameNumber,
-) -> Bool {
-  span.first <= number <= span.last
-    and is_at_fault(state, name, retake, span, number)
-    and every earlier: FrameNumber {
-      if span.first <= earlier < number { not is_at_fault(state, name, retake, span, earlier) }
-    }
-}
-
-// The frame that it's compared with is quoted as `recorded`, and the retake's as `logged`.
-spec fn lists_faults(
-  list: [Difference],
-  state: State,
-  name: Tag,
-  retake: RetakeNumber,
-  span: Span,
-  number: FrameNumber,
-) -> Bool {
-  if number != span.first {
-    return state.lists_swaps(list, name, retake, span.first, number)
-  }
-
-  logged = state.frames.row((name, retake, number)) else return false
-  any take_number: TakeNumber {
-    state.is_recorded_take(name, take_number, number)
-      and state.frames.row((name, take_number, number)) is some(recorded)
-      and continuity.lists_what_differs(list, recorded.setup, logged.setup)
-  }
 }

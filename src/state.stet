@@ -1,12 +1,14 @@
 // The stored data, and the rules that every change to it has to follow.
-part rules, invariants, swaps
+part rules, invariants, judging
 
 import error
 import json { Json }
 import time { Date }
 import server/saved_state { Tx }
 import server/store
-import ./continuity { Difference, Kept, Setup }
+import ./continuity {
+  Change, Difference, once_if, SetChange, Setup, setups_differ_by, times_listed,
+}
 import ./film { Approvals, Frame, FrameNumber, original, Retake, RetakeNumber, Span, TakeNumber }
 import ./schedule {
   BookingKey, BookingNumber, Bookings, Dates, has_item, has_no_double_booking, has_no_stray_booking,
