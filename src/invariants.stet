@@ -108,7 +108,7 @@ spec fn frames_being_retaken_stay(before: State, after: State) -> Bool {
 
 // The harm that comparing a retake has to prevent: a frame of the film comes to show another set,
 // or a look-alike in a character's place. It may only change to one that its retake has kept.
-spec fn frames_keep_their_sets_and_puppets(before: State, after: State) -> Bool {
+spec fn frames_change_only_to_what_was_kept(before: State, after: State) -> Bool {
   every name: Tag, number: FrameNumber {
     if before.frame_in_use(name, number) is some(was)
         and after.frame_in_use(name, number) is some(now) {
@@ -125,7 +125,7 @@ spec fn frames_keep_their_sets_and_puppets(before: State, after: State) -> Bool 
 
 // The harm that this exception invites: the film jumps to another set or puppet where it didn't. So
 // one that's new to a frame is also in the film's frame before it.
-spec fn swaps_follow_the_frame_before(before: State, after: State) -> Bool {
+spec fn changes_follow_the_frame_before(before: State, after: State) -> Bool {
   every name: Tag, number: FrameNumber {
     if before.frame_in_use(name, number) is some(was)
         and after.frame_in_use(name, number) is some(now) {
@@ -249,8 +249,8 @@ proof fn record_after_cut(
 
 pub spec fn keeps_continuity(before: State, after: State) -> Bool {
   after.uses_the_recorded_sets_and_puppets()
-    and frames_keep_their_sets_and_puppets(before, after)
-    and swaps_follow_the_frame_before(before, after)
+    and frames_change_only_to_what_was_kept(before, after)
+    and changes_follow_the_frame_before(before, after)
     and retakes_never_creep(before, after)
 }
 
@@ -273,8 +273,8 @@ pub proof fn cut_keeps_continuity(
   require before.has_no_swap(name, retake, span.first, span.last)
 
   claim after.uses_the_recorded_sets_and_puppets()
-  claim frames_keep_their_sets_and_puppets(before, after)
-  claim swaps_follow_the_frame_before(before, after)
+  claim frames_change_only_to_what_was_kept(before, after)
+  claim changes_follow_the_frame_before(before, after)
   claim retakes_never_creep(before, after)
 
   record_after_cut(before, after, name, retake, span)

@@ -1,4 +1,8 @@
 // How a retake is judged, both by the routes and by the rules on the stored data.
+//
+// Its first frame has to match the recorded continuity, and no frame may have a swap. A swap is a
+// change of set or puppet that isn't allowed: the frame has another than the frame that it would
+// replace, and the retake hasn't kept that one from its first frame on.
 part of state
 
 pub data Mismatch { frame: FrameNumber, differences: List<Difference> }
@@ -26,7 +30,7 @@ pub fn State.recorded_setup(self, name: Tag, span: Span) -> Setup {
     else panic("a retake is only opened on frames that have been logged")
 }
 
-// Returns the earliest of the retake's later frames to have a swap that it may not, with its swaps.
+// Returns the earliest of the retake's later frames to have a swap, with its swaps.
 fn State.first_swap(self, name: Tag, retake: RetakeNumber, span: Span) -> Mismatch? {
   claim match result {
     some(Mismatch { frame, differences }) => span.first < frame <= span.last
@@ -36,12 +40,15 @@ fn State.first_swap(self, name: Tag, retake: RetakeNumber, span: Span) -> Mismat
     none => @has_no_swap(name, retake, span.first, span.last)
   }
 
-  var kept = @frames.read((name, retake, span.first), first => Kept.of(first.setup)) else Kept {}
+  var kept =
+    @frames.read((name, retake, span.first), first => Kept.of(first.setup)) else Kept.nothing()
   for number in span.first + 1..span.last + 1 {
     invariant @keeps_just(kept, name, retake, span.first, number - 1)
 
+    // To be kept is to be in every frame, so nothing is kept past one that's missing. The routes
+    // leave no gaps, but the claim above is about any stored frames.
     @frames.read((name, retake, number), logged => kept.narrow_to(logged.setup)) else {
-      kept = Kept {}
+      kept = Kept.nothing()
       continue
     }
 
@@ -51,6 +58,13 @@ fn State.first_swap(self, name: Tag, retake: RetakeNumber, span: Span) -> Mismat
   }
 
   none
+}
+
+// Unlike `first_mismatch`, this also compares the first frame with the one that it would replace.
+// Nothing counts as kept there, since a first frame would otherwise excuse its own swaps.
+fn State.is_without_swaps(self, name: Tag, retake: RetakeNumber, span: Span) -> Bool {
+  @swaps_at(name, retake, span.first, Kept.nothing()).is_empty()
+    and @first_swap(name, retake, span) is none
 }
 
 // Compares a retake's frame with the one that it would replace. A frame that hasn't been logged yet
@@ -64,7 +78,7 @@ fn State.swaps_at(
 ) -> List<Difference> {
   claim match @frames.row((name, retake, number)) {
     some(logged) => @frame_in_use(name, number) is some(replaced)
-      and result.is_empty() == swaps_only_to(kept, replaced.setup, logged.setup)
+      and result.is_empty() == changes_only_to(kept, replaced.setup, logged.setup)
       and lists_what_is_swapped(result, replaced.setup, logged.setup, kept)
     none => result.is_empty()
   }
@@ -80,7 +94,7 @@ fn State.swaps_at(
 // Lists just the differences that can't be part of the action: another set, or another puppet for a
 // character who is in both. A change to one that's in `kept` isn't a difference.
 fn swaps(recorded: Setup, logged: Setup, kept: Kept) -> List<Difference> {
-  claim result.is_empty() == swaps_only_to(kept, recorded, logged)
+  claim result.is_empty() == changes_only_to(kept, recorded, logged)
   claim lists_what_is_swapped(result, recorded, logged, kept)
 
   var found = List<Difference>()
@@ -105,7 +119,9 @@ fn swaps(recorded: Setup, logged: Setup, kept: Kept) -> List<Difference> {
 }
 
 // The set, and each character's puppet, that a retake has had in every one of its frames so far.
-data Kept { set: Tag? = none, puppets: Map<Tag, Tag> = Map() }
+data Kept { set: Tag?, puppets: Map<Tag, Tag> }
+
+fn Kept.nothing() -> Kept { Kept { set: none, puppets: Map() } }
 
 fn Kept.of(first: Setup) -> Kept {
   claim result.set == first.set
@@ -244,7 +260,7 @@ spec fn State.keeps_just(
     })
 }
 
-// ## What it may not swap
+// ## What a swap is
 
 // This frame has another set or puppet than the one that it would replace, and the retake hasn't
 // had that set or puppet in every frame up to it.
@@ -297,7 +313,7 @@ spec fn State.lists_swaps(
 }
 
 // The two have the same set and puppets, except where `b` has the one that's in `kept`.
-spec fn swaps_only_to(kept: Kept, a: Setup, b: Setup) -> Bool {
+spec fn changes_only_to(kept: Kept, a: Setup, b: Setup) -> Bool {
   (a.set == b.set or kept.set == b.set) and every character, one in a.characters {
     if b.characters.get(character) is some(other) {
       one.puppet == other.puppet or kept.puppets.get(character) == other.puppet

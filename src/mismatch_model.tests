@@ -338,11 +338,11 @@ test "a retake's later frames keep its own set and puppets, or those that they r
 // ## Mending a shot
 
 // These are the slips that a retake's later frames are judged by.
-type Swap = other_set | add_or_drop(Who) | look_alike(Who)
-type Swaps = List<Swap> where it.size <= 2
+type Mixup = other_set | add_or_drop(Who) | look_alike(Who)
+type Mixups = List<Mixup> where it.size <= 2
 
-fn ModelSetup.with_swaps(self, swaps: [Swap]) -> ModelSetup {
-  @after(swaps.map(swap => match swap {
+fn ModelSetup.with_mixups(self, mixups: [Mixup]) -> ModelSetup {
+  @after(mixups.map(mixup => match mixup {
     :other_set => Slip.other_set
     :add_or_drop(who) => :add_or_drop(who)
     :look_alike(who) => :look_alike(who)
@@ -353,27 +353,27 @@ fn ModelSetup.with_swaps(self, swaps: [Swap]) -> ModelSetup {
 type Source = frame_before | first_frame | replaced_frame
 
 type Start = Int where 1 <= it <= 2
-data Mending { first: Start, later: [(Source, Swap?); 3] }
+data Mending { first: Start, later: [(Source, Mixup?); 3] }
 type Mendings = List<Mending> where it.size <= 4
 
 test "whatever slips a shot has, and however they're retaken, a steady retake mends them all" (
-  slips: [Swaps; 5],
+  slips: [Mixups; 5],
   attempts: Mendings,
 ) with scenarios {
   set_time_limit(2m)
   with_server(() => {
-    var cut = slips.map(swaps => ModelSetup {}.with_swaps(swaps))
+    var cut = slips.map(mixups => ModelSetup {}.with_mixups(mixups))
     crew = film_duet(cut)
     for Mending { first, later } in attempts {
       var retaken: List<ModelSetup> = [cut[first - 1]]
-      for i, (source, swap) in later {
+      for i, (source, mixup) in later {
         setup = match source {
           :frame_before => retaken[i]
           :first_frame => retaken[0]
           :replaced_frame => cut[first + i]
         }
 
-        retaken.push(if swap is some(it) { setup.with_swaps([it]) } else { setup })
+        retaken.push(if mixup is some(it) { setup.with_mixups([it]) } else { setup })
       }
 
       _ = check_retake(crew, edit cut, first, retaken)

@@ -227,11 +227,10 @@ fn State.is_cut_in(self, name: Tag, retake: RetakeNumber, span: Span) -> Bool {
 }
 
 // Other rules say that only approving a retake replaces a frame.
-fn replacements_keep_sets_and_puppets(before: State, after: State) -> Bool {
+fn approved_retakes_have_no_swaps(before: State, after: State) -> Bool {
   after.retakes.all_changes(before.retakes, ((name, retake), _, new_retake) => {
     some(Retake { span, status: :approved }) = new_retake else return true
-    before.swaps_at(name, retake, span.first, Kept {}).is_empty()
-      and before.first_swap(name, retake, span) is none
+    before.is_without_swaps(name, retake, span)
   })
 }
 

@@ -429,12 +429,12 @@ pub State is saved_state.Stored {
     )
     proved require kept_whole
 
-    // A retake's first frame isn't compared with the one that it replaces, so this needs
-    // `is_valid`.
-    keeps_puppets = replacements_keep_sets_and_puppets(before, after)
+    // The route compares a first frame with the recorded one, and not with the one that it
+    // replaces. So the proof of this rule needs `is_valid`.
+    has_no_swaps = approved_retakes_have_no_swaps(before, after)
     tx.guard_rule(
       "a frame that's replaced keeps its set and its puppets, or takes those its retake has kept",
-      keeps_puppets,
+      has_no_swaps,
     )
 
     kept_in_retake = tx.keeps_rule(
@@ -469,10 +469,10 @@ pub State is saved_state.Stored {
 
     if not tx.skips_proof {
       proved require if before.is_valid() { after.is_valid() }
-      proved require if before.is_valid() { keeps_puppets }
+      proved require if before.is_valid() { has_no_swaps }
       proved require if before.is_valid() { frames_being_retaken_stay(before, after) }
-      proved require if before.is_valid() { frames_keep_their_sets_and_puppets(before, after) }
-      proved require if before.is_valid() { swaps_follow_the_frame_before(before, after) }
+      proved require if before.is_valid() { frames_change_only_to_what_was_kept(before, after) }
+      proved require if before.is_valid() { changes_follow_the_frame_before(before, after) }
       proved require if before.is_valid() { retakes_never_creep(before, after) }
       proved require if before.is_valid() { later_frames_become_the_record(before, after) }
       proved require new_frames_show_only_their_shots_items(before, after)

@@ -488,7 +488,7 @@ test "an approved retake is cut in whole" {
 const swap_rule =
   "a frame that's replaced keeps its set and its puppets, or takes those its retake has kept"
 
-test "a frame that's replaced keeps its set and its puppets" {
+test "a frame that's replaced can't take a set or a puppet that's new to its retake" {
   rule = swap_rule
   number: FrameNumber = each(3, 4)
   for (retaken, broken) in [
