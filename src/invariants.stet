@@ -16,7 +16,7 @@ pub proof fn new_studio_is_valid() { claim State {}.is_valid() }
 
 spec fn State.stocks_every_reserved_item(self) -> Bool {
   (every name: Tag, tag: Tag {
-    if @shots.row(name) is some(shot) and shot.items.has(tag) { @items.row(tag) is not none }
+    if @shots.row(name) is some(shot) and shot.own.items.has(tag) { @items.row(tag) is not none }
   })
     and (every key: BookingKey, tag: Tag {
       if @bookings.row(key) is some(booking) and booking.items.has(tag) {

@@ -22,7 +22,7 @@ fn only_coordinators_schedule(before: State, after: State, user_id: Str) -> Bool
 fn no_shots_clash(before: State, after: State) -> Bool {
   after.shots.all_changes(before.shots, (name, _, new_shot) => {
     shot = new_shot else return true
-    schedule.clashes(after.shots, after.bookings, name, shot.own_run()).is_empty()
+    schedule.clashes(after.shots, after.bookings, name, shot.own).is_empty()
   })
     and after.bookings.all_changes(before.bookings, ((name, _), _, new_booking) => {
       booking = new_booking else return true
@@ -79,7 +79,9 @@ fn only_active_shots_have_bookings(before: State, after: State) -> Bool {
 fn reserved_items_stay(before: State, after: State) -> Bool {
   after.shots.all_changes(before.shots, (_, old_shot, new_shot) => {
     shot = new_shot else return true
-    shot.items.all(tag => after.items.has(tag) or (old_shot is some(was) and was.items.has(tag)))
+    shot.own.items.all(
+      tag => after.items.has(tag) or (old_shot is some(was) and was.own.items.has(tag))
+    )
   })
     and after.bookings.all_changes(before.bookings, (_, _, new_booking) => {
       booking = new_booking else return true
@@ -134,8 +136,8 @@ fn frames_use_right_items(before: State, after: State) -> Bool {
 fn retired_items_stay_out_of_use(before: State, after: State) -> Bool {
   after.shots.all_changes(before.shots, (_, old_shot, new_shot) => {
     shot = new_shot else return true
-    shot.items.all(tag => {
-      (old_shot is some(was) and was.dates == shot.dates and was.items.has(tag))
+    shot.own.items.all(tag => {
+      (old_shot is some(was) and was.own.dates == shot.own.dates and was.own.items.has(tag))
         or not after.is_retired(tag)
     })
   })

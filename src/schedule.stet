@@ -22,13 +22,32 @@ pub spec fn Run.holds(self, item: Tag, day: Date) -> Bool {
 
 // A shot's own dates and items are one run, and each of its bookings is another.
 pub data Shot {
+  own: Run,
+  is_canceled: Bool = false,
+  bookings_made: BookingCount = 0,  // including those that have been removed
+} where not is_canceled or own.items.is_empty()
+
+pub Shot is store.Row {
+  version = 2
+  fn upgrade(take saved: ShotV1) -> Shot {
+    claim identical(result.own.items, (old saved).items) and result.own.dates == (old saved).dates
+    claim result.is_canceled == (old saved).is_canceled
+      and result.bookings_made == (old saved).bookings_made
+
+    ShotV1 { dates, items, is_canceled, bookings_made } = take saved
+    Shot { own: Run { dates, items }, is_canceled, bookings_made }
+  }
+}
+
+// This is how shots used to be saved. It's only read, so that older data still opens.
+data ShotV1 {
   dates: Dates,
   items: Set<Tag>,
   is_canceled: Bool = false,
-  bookings_made: BookingCount = 0,  // including those that have been removed
+  bookings_made: BookingCount = 0,
 } where not is_canceled or items.is_empty()
 
-pub fn Shot.own_run(self) -> Run { Run { dates: @dates, items: @items } }
+pub ShotV1 is store.Row
 
 pub type Shots = store.Table<Tag, Shot>
 
@@ -38,13 +57,9 @@ pub type BookingNumber = BookingCount where 1 <= it
 pub type BookingKey = (Tag, BookingNumber)
 pub type Bookings = store.Table<BookingKey, Run>
 
-pub spec fn Shot.holds(self, item: Tag, day: Date) -> Bool {
-  @items.has(item) and @dates.first <= day <= @dates.last
-}
-
 // The shot has the item on that day, however it came by it.
 pub spec fn Shot.has(self, name: Tag, bookings: Bookings, item: Tag, day: Date) -> Bool {
-  @holds(item, day) or any number: BookingNumber {
+  @own.holds(item, day) or any number: BookingNumber {
     bookings.row((name, number)) is some(booking) and booking.holds(item, day)
   }
 }
@@ -52,7 +67,7 @@ pub spec fn Shot.has(self, name: Tag, bookings: Bookings, item: Tag, day: Date) 
 // A canceled shot still shows its dates, but it has no days.
 pub spec fn Shot.has_day(self, name: Tag, bookings: Bookings, day: Date) -> Bool {
   not @is_canceled
-    and (@dates.first <= day <= @dates.last or any number: BookingNumber {
+    and (@own.dates.first <= day <= @own.dates.last or any number: BookingNumber {
       bookings.row((name, number)) is some(booking)
         and booking.dates.first <= day <= booking.dates.last
     })
@@ -101,17 +116,17 @@ fn held_by(name: Tag, shot: Shot, bookings: Bookings, wanted: Run) -> Map<Tag, D
   }
 
   var held = Map<Tag, Dates>()
-  note_run(edit held, shot.dates, shot.items, wanted)
+  note_run(edit held, shot.own, wanted)
   for row in bookings.all().under(name) {
     invariant every item: Tag {
       if held.get(item) is some(dates) { is_in_the_way(name, shot, bookings, wanted, item, dates) }
     }
 
-    invariant every item: Tag { is_noted(held, shot.dates, shot.items, wanted, item) }
+    invariant every item: Tag { is_noted(held, shot.own, wanted, item) }
     invariant every number: BookingNumber, item: Tag {
       if bookings.row((name, number)) is some(done)
           and _rest.rows_left().get((name, number)) is none {
-        is_noted(held, done.dates, done.items, wanted, item)
+        is_noted(held, done, wanted, item)
       }
     }
 
@@ -126,7 +141,7 @@ fn held_by(name: Tag, shot: Shot, bookings: Bookings, wanted: Run) -> Map<Tag, D
         }
       }
 
-      note_run(edit held, booking.dates, booking.items, wanted)
+      note_run(edit held, booking, wanted)
     })
   }
 
@@ -134,41 +149,31 @@ fn held_by(name: Tag, shot: Shot, bookings: Bookings, wanted: Run) -> Map<Tag, D
 }
 
 // Adds the wanted items that this run is in the way of, unless an earlier run already is.
-fn note_run(edit held: Map<Tag, Dates>, dates: Dates, items: Set<Tag>, wanted: Run) {
+fn note_run(edit held: Map<Tag, Dates>, run: Run, wanted: Run) {
   claim every item: Tag {
     spec was = (old held).get(item)
-    held.get(item) == if is_noted(old held, dates, items, wanted, item) { was } else { some(dates) }
+    held.get(item) == if is_noted(old held, run, wanted, item) { was } else { some(run.dates) }
   }
 
-  if not dates.overlaps(wanted.dates) { return }
-  shared = items.intersection(wanted.items)
+  if not run.dates.overlaps(wanted.dates) { return }
+  shared = run.items.intersection(wanted.items)
   for item in shared {
     invariant every tag: Tag {
       spec is_done = shared.has(tag) and not _rest.has(tag)
       spec was = (old held).get(tag)
       held.get(tag)
-        == if not is_done or is_noted(old held, dates, items, wanted, tag) {
-          was
-        } else {
-          some(dates)
-        }
+        == if not is_done or is_noted(old held, run, wanted, tag) { was } else { some(run.dates) }
     }
 
-    edit earliest = held.get_or_insert(item, dates)
-    if dates < earliest { earliest = dates }
+    edit earliest = held.get_or_insert(item, run.dates)
+    if run.dates < earliest { earliest = run.dates }
   }
 }
 
 // If this run keeps the item from being reserved, `held` has it with these dates or earlier ones.
-spec fn is_noted(
-  held: Map<Tag, Dates>,
-  dates: Dates,
-  items: Set<Tag>,
-  wanted: Run,
-  item: Tag,
-) -> Bool {
-  if dates.overlaps(wanted.dates) and items.has(item) and wanted.items.has(item) {
-    held.get(item) is some(earliest) and is_no_later(earliest, dates)
+spec fn is_noted(held: Map<Tag, Dates>, run: Run, wanted: Run, item: Tag) -> Bool {
+  if run.dates.overlaps(wanted.dates) and run.items.has(item) and wanted.items.has(item) {
+    held.get(item) is some(earliest) and is_no_later(earliest, run.dates)
   }
 }
 
@@ -208,7 +213,7 @@ pub fn remove_held(edit left: Set<Tag>, name: Tag, shot: Shot, bookings: Booking
       })
   }
 
-  if shot.dates.overlaps(dates) { remove_shared(edit left, shot.items) }
+  if shot.own.dates.overlaps(dates) { remove_shared(edit left, shot.own.items) }
   spec without_own = left
   for row in bookings.all().under(name) {
     invariant every item: Tag {
@@ -316,12 +321,12 @@ fn count_held(name: Tag, shot: Shot, bookings: Bookings, wanted: Run) -> Int {
     prove every number: BookingNumber { bookings.row((name, number)) is none }
     prove every item: Tag {
       has_when_wanted(name, shot, bookings, wanted, item)
-        == (wanted.holds(item, max(shot.dates.first, wanted.dates.first))
-          and shot.has(name, bookings, item, max(shot.dates.first, wanted.dates.first)))
+        == (wanted.holds(item, max(shot.own.dates.first, wanted.dates.first))
+          and shot.has(name, bookings, item, max(shot.own.dates.first, wanted.dates.first)))
     }
 
-    return if shot.dates.overlaps(wanted.dates) {
-      count_shared(shot.items, wanted.items)
+    return if shot.own.dates.overlaps(wanted.dates) {
+      count_shared(shot.own.items, wanted.items)
     } else {
       0
     }
@@ -376,7 +381,7 @@ spec fn is_in_the_way(
 ) -> Bool {
   day = max(dates.first, wanted.dates.first)
   wanted.holds(item, day)
-    and ((shot.dates == dates and shot.holds(item, day)) or any number: BookingNumber {
+    and ((shot.own.dates == dates and shot.own.holds(item, day)) or any number: BookingNumber {
       bookings.row((name, number)) is some(booking)
         and booking.dates == dates
         and booking.holds(item, day)

@@ -14,7 +14,7 @@ test "the search for clashes takes little memory, however many there are" {
   for i in 0..=rivals {
     dates = Dates { first: nth_day(i), last: nth_day(i) }
     rival = Tag("rival-{i}")
-    shots.insert(rival, Shot { dates, items })
+    shots.insert(rival, Shot { own: Run { dates, items } })
     if is_booked { bookings.insert((rival, 1), Run { dates, items }) }
   }
 
@@ -53,8 +53,7 @@ test "the clashes and their count are those of a calendar that's checked day by 
   var shots: Shots = store.Table(), bookings: Bookings = store.Table(), expected = List<Clash>()
   for i, rival in rivals {
     name = Tag("rival-{i}")
-    Run { dates, items } = rival.own.run()
-    shots.insert(name, Shot { dates, items })
+    shots.insert(name, Shot { own: rival.own.run() })
     for at, booked in rival.booked { bookings.insert((name, at + 1), booked.run()) }
 
     runs = rival.booked + [rival.own]

@@ -26,8 +26,8 @@ data ShotReply is Json { name: Tag, dates: Dates, items: List<Tag>, is_canceled:
 fn reply_for(name: Tag, shot: Shot) -> ShotReply {
   ShotReply {
     name,
-    dates: shot.dates,
-    items: shot.items.keys().sorted(),
+    dates: shot.own.dates,
+    items: shot.own.items.keys().sorted(),
     is_canceled: shot.is_canceled,
   }
 }
@@ -45,15 +45,12 @@ fn Search.finds(self, name: Tag, shot: Shot, bookings: Bookings) -> Bool {
   claim if @day is none and @item is none { result }
 
   if @day is not none and shot.is_canceled { return false }
-  @fits(shot.dates, shot.items)
-    or bookings.all()
-      .under(name)
-      .any(row => row.read(booking => @fits(booking.dates, booking.items)))
+  @fits(shot.own) or bookings.all().under(name).any(row => row.read(booking => @fits(booking)))
 }
 
-fn Search.fits(self, dates: Dates, items: Set<Tag>) -> Bool {
-  if @item is some(item) and not items.has(item) { return false }
-  if @day is some(day) { dates.has(day) } else { true }
+fn Search.fits(self, run: Run) -> Bool {
+  if @item is some(item) and not run.items.has(item) { return false }
+  if @day is some(day) { run.dates.has(day) } else { true }
 }
 
 fn list(_: SignedIn<Text>, request: Request, search: Search) -> Page<ShotReply> {
@@ -77,8 +74,8 @@ fn add(caller: SignedIn<Text>, request: Request, new: NewShot) -> Response {
       fail error.conflict("that name is taken", code: "name_taken")
     }
 
-    shot = Shot { dates: new.dates, items: Set.of(new.items) }
-    save(edit state, new.name, shot, shot.items, 201)
+    shot = Shot { own: Run { dates: new.dates, items: Set.of(new.items) } }
+    save(edit state, new.name, shot, shot.own.items, 201)
   })
 }
 
@@ -88,7 +85,7 @@ fn reserve(caller: SignedIn<Text>, request: Request, name: Tag, more: MoreItems)
   database.write(request, caller, (state, tx) => {
     access.permit(state, tx, :schedule)
     var shot = state.active_shot(name)
-    shot.items.extend(more.items)
+    shot.own.items.extend(more.items)
     save(edit state, name, shot, Set.of(more.items), 200)
   })
 }
@@ -97,7 +94,10 @@ fn release(caller: SignedIn<Text>, request: Request, name: Tag, item: Tag) -> Re
   database.write(request, caller, (state, tx) => {
     access.permit(state, tx, :schedule)
     var shot = state.active_shot(name)
-    if not shot.items.swap_remove(item) { fail error.not_found("the shot doesn't have that item") }
+    if not shot.own.items.swap_remove(item) {
+      fail error.not_found("the shot doesn't have that item")
+    }
+
     save(edit state, name, shot, Set(), 200)
   })
 }
@@ -105,15 +105,17 @@ fn release(caller: SignedIn<Text>, request: Request, name: Tag, item: Tag) -> Re
 fn reschedule(caller: SignedIn<Text>, request: Request, name: Tag, dates: Dates) -> Response {
   database.write(request, caller, (state, tx) => {
     access.permit(state, tx, :schedule)
-    shot = Shot { ..state.active_shot(name), dates }
-    save(edit state, name, shot, shot.items, 200)
+    var shot = state.active_shot(name)
+    shot.own.dates = dates
+    save(edit state, name, shot, shot.own.items, 200)
   })
 }
 
 fn cancel(caller: SignedIn<Text>, request: Request, name: Tag) -> Response {
   database.write(request, caller, (state, tx) => {
     access.permit(state, tx, :schedule)
-    canceled = Shot { ..state.active_shot(name), items: Set(), is_canceled: true }
+    shot = state.active_shot(name)
+    canceled = Shot { ..shot, own: Run { dates: shot.own.dates, items: Set() }, is_canceled: true }
     _ = state.bookings.remove_range(:under(name))
     save(edit state, name, canceled, Set(), 200)
   })
@@ -131,7 +133,7 @@ fn save(
 ) -> Response {
   // The rules on the data would allow a server that refused everything, or saved something else.
   claim succeeds
-  claim if can_reserve(old state, name, shot.own_run(), asked_for) {
+  claim if can_reserve(old state, name, shot.own, asked_for) {
     result.status == status
       and identical(state.shots.row(name), some(shot))
       and state.shots.differs_only_at((old state).shots, name)
@@ -139,7 +141,7 @@ fn save(
     result.status is 409 | 422 and identical(state, old state)
   }
 
-  if refusal_to_reserve(state, name, shot.own_run(), asked_for) is some(refusal) { return refusal }
+  if refusal_to_reserve(state, name, shot.own, asked_for) is some(refusal) { return refusal }
   state.shots.put(name, shot)
   http.json_of(status, reply_for(name, shot))
 }

@@ -99,12 +99,12 @@ pub fn State.role_of(self, user_id: Str) -> Role? {
 
 pub fn State.is_reserved(self, tag: Tag) -> Bool {
   claim result
-    == ((any name: Tag { @shots.row(name) is some(shot) and shot.items.has(tag) })
+    == ((any name: Tag { @shots.row(name) is some(shot) and shot.own.items.has(tag) })
       or any key: BookingKey {
         @bookings.row(key) is some(booking) and booking.items.has(tag)
       })
 
-  @shots.all().any(row => row.read(shot => shot.items.has(tag)))
+  @shots.all().any(row => row.read(shot => shot.own.items.has(tag)))
     or @bookings.all().any(row => row.read(booking => booking.items.has(tag)))
 }
 
@@ -113,7 +113,7 @@ pub fn State.is_scheduled(self, name: Tag, day: Date) -> Bool {
   claim result == (@shots.row(name) is some(shot) and shot.has_day(name, @bookings, day))
 
   @is_active(name)
-    and ((@shots.read(name, shot => shot.dates.has(day)) else false)
+    and ((@shots.read(name, shot => shot.own.dates.has(day)) else false)
       or @bookings.all().under(name).any(row => row.read(booking => booking.dates.has(day))))
 }
 

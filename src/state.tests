@@ -5,11 +5,11 @@ import ./film { Approval }
 import ./scenes { nth_day }
 import ./schedule { BookingNumber, Dates, Run, Shot }
 
-fn shot(first: Int, last: Int, items: [Tag]) -> Shot {
-  Shot { dates: Dates { first: nth_day(first), last: nth_day(last) }, items: Set.of(items) }
+fn booking(first: Int, last: Int, items: [Tag]) -> Run {
+  Run { dates: Dates { first: nth_day(first), last: nth_day(last) }, items: Set.of(items) }
 }
 
-fn booking(first: Int, last: Int, items: [Tag]) -> Run { shot(first, last, items).own_run() }
+fn shot(first: Int, last: Int, items: [Tag]) -> Shot { Shot { own: booking(first, last, items) } }
 
 fn frame(set: Tag = "forest", day: Int = 1) -> Frame {
   Frame {
@@ -144,7 +144,9 @@ test "a booking's number isn't used again" {
 }
 
 fn cancel_in_place(edit state: State, name: Tag) {
-  expect state.shots.update(name, it => { it = Shot { ..it, items: Set(), is_canceled: true } })
+  expect state.shots.update(name, it => {
+    it = Shot { ..it, own: Run { ..it.own, items: Set() }, is_canceled: true }
+  })
 }
 
 fn move_or_remove_booking(edit state: State, is_moved: Bool) {
@@ -169,7 +171,7 @@ test "a booking stays until it's itself moved or removed, or its shot is cancele
     expect broken_rule(before, "cora", state => {
       move_or_remove_booking(edit state, is_moved)
       match other_edit {
-        0 => expect state.shots.update("chase", it => { it.items.clear() })
+        0 => expect state.shots.update("chase", it => { it.own.items.clear() })
         1 => retire(edit state, "fox-1")
         2 => state.bookings.remove(("chase", 2))
         else => cancel_in_place(edit state, "nap")
