@@ -10,7 +10,7 @@ const max_frames = 10_000
 
 pub type FrameNumber = Int where 1 <= it <= max_frames
 
-// A run of frames, including both ends.
+// Consecutive frames, including both ends.
 pub data Span { first: FrameNumber, last: FrameNumber }
   where first <= last, "can't end before it begins"
 

@@ -81,11 +81,11 @@ test "whatever fails, an item goes to one shot, and a shot that was confirmed ke
     })
 
     expect retries.sorted() == [201, 409]
-    holders = cora.get("/shots?item=barn")
-    expect holders.int_at("results.size") == 1
+    found = cora.get("/shots?item=barn")
+    expect found.int_at("results.size") == 1
     for i, reply in replies {
       if reply.end is :status(201) or retries[i] == 201 {
-        expect holders.text_at("results.0.name") == "shot-{i}"
+        expect found.text_at("results.0.name") == "shot-{i}"
       }
     }
   })

@@ -9,14 +9,14 @@ fn expect_told(reply: Reply, words: Str) {
   expect reply.text_at("message").contains(words)
 }
 
-// What's wrong with a run of frames, if anything is.
+// What's wrong with a span of frames, if anything is.
 fn fault_in(first: Int, last: Int, is_hold: Bool) -> Text? {
   if not (1 <= first <= 10_000 and 1 <= last <= 10_000) { return "must be 1 to 10000" }
   if last < first { return "can't end before it begins" }
   if is_hold and last - first + 1 > 240 { "more than 240 frames" } else { none }
 }
 
-test "each route that takes a run of frames says what's wrong with one, at every edge"
+test "each route that takes a span of frames says what's wrong with one, at every edge"
     with scenarios {
   with_server(() => {
     Crew { ani, sue, .. } = film_chase(1)

@@ -16,7 +16,7 @@ fn Dates.overlaps(self, other: Dates) -> Bool { @first <= other.last and other.f
 // Some items, each for all of these dates.
 pub data Run { dates: Dates, items: Set<Tag> }
 
-pub spec fn Run.holds(self, item: Tag, day: Date) -> Bool {
+pub spec fn Run.has(self, item: Tag, day: Date) -> Bool {
   @items.has(item) and @dates.first <= day <= @dates.last
 }
 
@@ -59,8 +59,8 @@ pub type Bookings = store.Table<BookingKey, Run>
 
 // The shot has the item on that day, however it came by it.
 pub spec fn Shot.has(self, name: Tag, bookings: Bookings, item: Tag, day: Date) -> Bool {
-  @own.holds(item, day) or any number: BookingNumber {
-    bookings.row((name, number)) is some(booking) and booking.holds(item, day)
+  @own.has(item, day) or any number: BookingNumber {
+    bookings.row((name, number)) is some(booking) and booking.has(item, day)
   }
 }
 
@@ -94,17 +94,15 @@ pub spec fn has_no_double_booking(shots: Shots, bookings: Bookings) -> Bool {
 }
 
 // No other shot has any of the wanted items on any of the wanted days.
-pub spec fn is_free(shots: Shots, bookings: Bookings, name: Tag, wanted: Run) -> Bool {
-  every holder: Tag, item: Tag, day: Date {
-    if holder != name and wanted.holds(item, day) {
-      not has_item(shots, bookings, holder, item, day)
-    }
+pub spec fn has_no_clash(shots: Shots, bookings: Bookings, name: Tag, wanted: Run) -> Bool {
+  every rival: Tag, item: Tag, day: Date {
+    if rival != name and wanted.has(item, day) { not has_item(shots, bookings, rival, item, day) }
   }
 }
 
 // Returns the wanted items that this shot has on any of the wanted days, each with the dates of the
-// earliest run that holds it then.
-fn held_by(name: Tag, shot: Shot, bookings: Bookings, wanted: Run) -> Map<Tag, Dates> {
+// earliest run that has it then.
+fn items_in_the_way(name: Tag, shot: Shot, bookings: Bookings, wanted: Run) -> Map<Tag, Dates> {
   claim every item: Tag {
     result.has(item) == has_when_wanted(name, shot, bookings, wanted, item)
   }
@@ -115,18 +113,20 @@ fn held_by(name: Tag, shot: Shot, bookings: Bookings, wanted: Run) -> Map<Tag, D
     }
   }
 
-  var held = Map<Tag, Dates>()
-  note_run(edit held, shot.own, wanted)
+  var in_the_way = Map<Tag, Dates>()
+  note_run(edit in_the_way, shot.own, wanted)
   for row in bookings.all().under(name) {
     invariant every item: Tag {
-      if held.get(item) is some(dates) { is_in_the_way(name, shot, bookings, wanted, item, dates) }
+      if in_the_way.get(item) is some(dates) {
+        is_in_the_way(name, shot, bookings, wanted, item, dates)
+      }
     }
 
-    invariant every item: Tag { is_noted(held, shot.own, wanted, item) }
+    invariant every item: Tag { is_noted(in_the_way, shot.own, wanted, item) }
     invariant every number: BookingNumber, item: Tag {
       if bookings.row((name, number)) is some(done)
           and _rest.rows_left().get((name, number)) is none {
-        is_noted(held, done, wanted, item)
+        is_noted(in_the_way, done, wanted, item)
       }
     }
 
@@ -141,18 +141,19 @@ fn held_by(name: Tag, shot: Shot, bookings: Bookings, wanted: Run) -> Map<Tag, D
         }
       }
 
-      note_run(edit held, booking, wanted)
+      note_run(edit in_the_way, booking, wanted)
     })
   }
 
-  held
+  in_the_way
 }
 
 // Adds the wanted items that this run is in the way of, unless an earlier run already is.
-fn note_run(edit held: Map<Tag, Dates>, run: Run, wanted: Run) {
+fn note_run(edit in_the_way: Map<Tag, Dates>, run: Run, wanted: Run) {
   claim every item: Tag {
-    spec was = (old held).get(item)
-    held.get(item) == if is_noted(old held, run, wanted, item) { was } else { some(run.dates) }
+    spec was = (old in_the_way).get(item)
+    in_the_way.get(item)
+      == if is_noted(old in_the_way, run, wanted, item) { was } else { some(run.dates) }
   }
 
   if not run.dates.overlaps(wanted.dates) { return }
@@ -160,20 +161,25 @@ fn note_run(edit held: Map<Tag, Dates>, run: Run, wanted: Run) {
   for item in shared {
     invariant every tag: Tag {
       spec is_done = shared.has(tag) and not _rest.has(tag)
-      spec was = (old held).get(tag)
-      held.get(tag)
-        == if not is_done or is_noted(old held, run, wanted, tag) { was } else { some(run.dates) }
+      spec was = (old in_the_way).get(tag)
+      in_the_way.get(tag)
+        == if not is_done or is_noted(old in_the_way, run, wanted, tag) {
+          was
+        } else {
+          some(run.dates)
+        }
     }
 
-    edit earliest = held.get_or_insert(item, run.dates)
+    edit earliest = in_the_way.get_or_insert(item, run.dates)
     if run.dates < earliest { earliest = run.dates }
   }
 }
 
-// If this run keeps the item from being reserved, `held` has it with these dates or earlier ones.
-spec fn is_noted(held: Map<Tag, Dates>, run: Run, wanted: Run, item: Tag) -> Bool {
+// If this run keeps the item from being reserved, `in_the_way` has it with these dates or earlier
+// ones.
+spec fn is_noted(in_the_way: Map<Tag, Dates>, run: Run, wanted: Run, item: Tag) -> Bool {
   if run.dates.overlaps(wanted.dates) and run.items.has(item) and wanted.items.has(item) {
-    held.get(item) is some(earliest) and is_no_later(earliest, run.dates)
+    in_the_way.get(item) is some(earliest) and is_no_later(earliest, run.dates)
   }
 }
 
@@ -198,14 +204,14 @@ pub fn untaken(shots: Shots, bookings: Bookings, wanted: Run) -> Set<Tag> {
         })
     }
 
-    row.read(shot => remove_held(edit left, row.key(), shot, bookings, wanted.dates))
+    row.read(shot => remove_taken(edit left, row.key(), shot, bookings, wanted.dates))
   }
 
   left
 }
 
 // Removes the items that this shot has on any of these days.
-pub fn remove_held(edit left: Set<Tag>, name: Tag, shot: Shot, bookings: Bookings, dates: Dates) {
+pub fn remove_taken(edit left: Set<Tag>, name: Tag, shot: Shot, bookings: Bookings, dates: Dates) {
   claim every item: Tag {
     left.has(item)
       == ((old left).has(item) and not any day: Date {
@@ -253,10 +259,10 @@ pub fn clashes(shots: Shots, bookings: Bookings, name: Tag, wanted: Run) -> List
   claim result.size <= max_clashes_listed
 
   // Unless the list is full, every item that another shot has on one of these days is reported.
-  claim every holder: Tag, item: Tag, day: Date {
-    if result.size < max_clashes_listed and holder != name {
-      if has_item(shots, bookings, holder, item, day) and wanted.holds(item, day) {
-        any clash in result { clash.item == item and clash.shot == holder }
+  claim every rival: Tag, item: Tag, day: Date {
+    if result.size < max_clashes_listed and rival != name {
+      if has_item(shots, bookings, rival, item, day) and wanted.has(item, day) {
+        any clash in result { clash.item == item and clash.shot == rival }
       }
     }
   }
@@ -268,7 +274,7 @@ pub fn clashes(shots: Shots, bookings: Bookings, name: Tag, wanted: Run) -> List
       and is_earliest_run(clash.shot, other, bookings, wanted, clash.item, clash.dates)
   }
 
-  claim result.is_empty() == is_free(shots, bookings, name, wanted)
+  claim result.is_empty() == has_no_clash(shots, bookings, name, wanted)
 
   var found = List<Clash>()
   for row in shots.all() {
@@ -280,10 +286,10 @@ pub fn clashes(shots: Shots, bookings: Bookings, name: Tag, wanted: Run) -> List
       }
     }
 
-    holder = row.key()
-    if holder == name { continue }
-    held = row.read(other => held_by(holder, other, bookings, wanted))
-    more = held.map((item, dates) => Clash { item, shot: holder, dates })
+    rival = row.key()
+    if rival == name { continue }
+    in_the_way = row.read(other => items_in_the_way(rival, other, bookings, wanted))
+    more = in_the_way.map((item, dates) => Clash { item, shot: rival, dates })
     room = max_clashes_listed - found.size
     if more.size >= room { return found + more[..room] }
     found += more
@@ -299,29 +305,29 @@ pub fn count_clashes(shots: Shots, bookings: Bookings, name: Tag, wanted: Run) -
   var count = 0
   spec var left = shots.contents()
   for row in shots.all() {
-    invariant every holder: Tag { identical(left.get(holder), _rest.rows_left().get(holder)) }
+    invariant every rival: Tag { identical(left.get(rival), _rest.rows_left().get(rival)) }
     invariant count + clashing_pairs(left, bookings, name, wanted)
       == clashing_pairs(shots.contents(), bookings, name, wanted)
 
     proof pairs_without(left, row.key(), bookings, name, wanted)
     spec left = left.without(row.key())
     if row.key() == name { continue }
-    count += row.read(other => count_held(row.key(), other, bookings, wanted))
+    count += row.read(other => count_in_the_way(row.key(), other, bookings, wanted))
   }
 
   count
 }
 
 // With only one run, no item can be counted twice, so there's no need to collect them.
-fn count_held(name: Tag, shot: Shot, bookings: Bookings, wanted: Run) -> Int {
-  claim result == items_held(name, shot, bookings, wanted)
+fn count_in_the_way(name: Tag, shot: Shot, bookings: Bookings, wanted: Run) -> Int {
+  claim result == clashing_items(name, shot, bookings, wanted)
 
   if bookings.count_under(name) == 0 {
     // If the two runs share any day, they share the later of their first days.
     prove every number: BookingNumber { bookings.row((name, number)) is none }
     prove every item: Tag {
       has_when_wanted(name, shot, bookings, wanted, item)
-        == (wanted.holds(item, max(shot.own.dates.first, wanted.dates.first))
+        == (wanted.has(item, max(shot.own.dates.first, wanted.dates.first))
           and shot.has(name, bookings, item, max(shot.own.dates.first, wanted.dates.first)))
     }
 
@@ -332,13 +338,13 @@ fn count_held(name: Tag, shot: Shot, bookings: Bookings, wanted: Run) -> Int {
     }
   }
 
-  // Each of these holds all of the other's items, so they're the same size.
-  held = held_by(name, shot, bookings, wanted)
+  // Each of these has all of the other's items, so they're the same size.
+  in_the_way = items_in_the_way(name, shot, bookings, wanted)
   spec counted =
     wanted.items.keys().filter(item => has_when_wanted(name, shot, bookings, wanted, item))
-  proof pigeonhole(held.keys(), item => item, counted)
-  proof pigeonhole(counted, item => item, held.keys())
-  held.size
+  proof pigeonhole(in_the_way.keys(), item => item, counted)
+  proof pigeonhole(counted, item => item, in_the_way.keys())
+  in_the_way.size
 }
 
 // Visits only the smaller set.
@@ -365,11 +371,11 @@ proof fn shares_no_more(a: Set<Tag>, b: Set<Tag>) {
 
 spec fn has_when_wanted(name: Tag, shot: Shot, bookings: Bookings, wanted: Run, item: Tag) -> Bool {
   any day: Date {
-    wanted.holds(item, day) and shot.has(name, bookings, item, day)
+    wanted.has(item, day) and shot.has(name, bookings, item, day)
   }
 }
 
-// The shot has a run on these dates that holds the item, which is wanted on one of them. If two
+// The shot has a run on these dates that has the item, which is wanted on one of them. If two
 // runs share any day, they share the later of their first days.
 spec fn is_in_the_way(
   name: Tag,
@@ -380,11 +386,11 @@ spec fn is_in_the_way(
   dates: Dates,
 ) -> Bool {
   day = max(dates.first, wanted.dates.first)
-  wanted.holds(item, day)
-    and ((shot.own.dates == dates and shot.own.holds(item, day)) or any number: BookingNumber {
+  wanted.has(item, day)
+    and ((shot.own.dates == dates and shot.own.has(item, day)) or any number: BookingNumber {
       bookings.row((name, number)) is some(booking)
         and booking.dates == dates
-        and booking.holds(item, day)
+        and booking.has(item, day)
     })
 }
 
@@ -413,24 +419,24 @@ spec fn clashing_pairs(
   wanted: Run,
 ) -> Int {
   shots.entry_list().sum(entry => {
-    if entry.key == name { 0 } else { items_held(entry.key, entry.value, bookings, wanted) }
+    if entry.key == name { 0 } else { clashing_items(entry.key, entry.value, bookings, wanted) }
   })
 }
 
-spec fn items_held(name: Tag, shot: Shot, bookings: Bookings, wanted: Run) -> Int {
+spec fn clashing_items(name: Tag, shot: Shot, bookings: Bookings, wanted: Run) -> Int {
   wanted.items.keys().count(item => has_when_wanted(name, shot, bookings, wanted, item))
 }
 
 proof fn pairs_without(
   shots: SpecMap<Tag, Shot>,
-  holder: Tag,
+  rival: Tag,
   bookings: Bookings,
   name: Tag,
   wanted: Run,
 ) {
-  claim if shots.get(holder) is some(other) {
-    clashing_pairs(shots.without(holder), bookings, name, wanted)
+  claim if shots.get(rival) is some(other) {
+    clashing_pairs(shots.without(rival), bookings, name, wanted)
       == clashing_pairs(shots, bookings, name, wanted)
-        - if holder == name { 0 } else { items_held(holder, other, bookings, wanted) }
+        - if rival == name { 0 } else { clashing_items(rival, other, bookings, wanted) }
   }
 }

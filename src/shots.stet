@@ -171,5 +171,5 @@ pub fn refusal_to_reserve(state: State, name: Tag, wanted: Run, asked_for: Set<T
 pub spec fn can_reserve(state: State, name: Tag, wanted: Run, asked_for: Set<Tag>) -> Bool {
   (every item in wanted.items { state.items.row(item) is not none })
     and (every item in asked_for { state.items.row(item)?.is_retired != true })
-    and schedule.is_free(state.shots, state.bookings, name, wanted)
+    and schedule.has_no_clash(state.shots, state.bookings, name, wanted)
 }

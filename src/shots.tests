@@ -22,8 +22,8 @@ test "an item can't be in two shots on one day, and the refusal says who has it"
     expect add_shot(cora, "after", days(5, 5), ["fox-1"]).status() == 201
     expect add_shot(cora, "nap", days(2, 4), ["fox-2", "barn"]).status() == 201
     expect cora.get("/shots?item=fox-1").int_at("results.size") == 3
-    holders = cora.get("/shots?item=fox-1&day={nth_day(4)}")
-    expect holders.int_at("results.size") == 1 and holders.text_at("results.0.name") == "chase"
+    found = cora.get("/shots?item=fox-1&day={nth_day(4)}")
+    expect found.int_at("results.size") == 1 and found.text_at("results.0.name") == "chase"
   })
 }
 

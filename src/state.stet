@@ -126,7 +126,7 @@ pub fn State.unreserved_items(self, name: Tag, frame: Frame) -> List<Tag> {
   needed = frame.items()
   var missing = copy needed
   day = Dates { first: frame.day, last: frame.day }
-  _ = @shots.read(name, shot => schedule.remove_held(edit missing, name, shot, @bookings, day))
+  _ = @shots.read(name, shot => schedule.remove_taken(edit missing, name, shot, @bookings, day))
   needed.intersection(missing).keys()
 }
 
