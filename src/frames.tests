@@ -2,7 +2,7 @@ import tasks
 import server/scenarios { day, kill, move_clock, power_loss, start }
 import ./scenes {
   book, Crew, days, film_chase, film_owl_and_fox, frame, hire, is_refused, owl_and_fox,
-  refuses_items, span, with_server,
+  refuses_items, with_server,
 }
 
 const frames = "/shots/chase/frames"
@@ -116,26 +116,5 @@ test "when two animators log the same frame, the one who is told so has it" with
     expect statuses.sorted() == [201, 409]
     winner = animators[if statuses[0] == 201 { 0 } else { 1 }]
     expect winner.get("{frames}/1").text_at("animator") == winner.name
-  })
-}
-
-test "a supervisor approves frames that have been logged, all together or not at all"
-    with scenarios {
-  with_server(() => {
-    Crew { cora, ani, sue } = film_chase(3)
-    approve = "/shots/chase/approve"
-    for other in [cora, ani] {
-      expect is_refused(other.post(approve, span(1, 2)), 403, "wrong_role")
-    }
-
-    expect sue.post(approve, span(2, 1)).status() == 400
-    expect is_refused(sue.post(approve, span(1, 4)), 409, "not_logged")
-    expect not sue.get(frames).contains("approved_by")
-
-    expect sue.post(approve, span(2, 2)).status() == 204
-    expect hire("sam", "supervisor").post(approve, span(1, 2)).status() == 204
-    expect ani.get("{frames}/1").text_at("approved_by") == "sam"
-    expect ani.get("{frames}/2").text_at("approved_by") == "sue"
-    expect not ani.get("{frames}/3").contains("approved_by")
   })
 }

@@ -10,8 +10,10 @@ import server/config
 import server/http
 import server/saved_state
 import ./access
+import ./approvals
 import ./bookings
 import ./frames
+import ./holds
 import ./people
 import ./retakes
 import ./shots
@@ -24,6 +26,8 @@ fn add_routes(edit router: http.Router<Text>) {
   shots.add_routes(edit router)
   bookings.add_routes(edit router)
   frames.add_routes(edit router)
+  holds.add_routes(edit router)
+  approvals.add_routes(edit router)
   retakes.add_routes(edit router)
   router.health("/healthz", () => true)
 }
