@@ -1,11 +1,12 @@
 // The routes for holding a pose, which logs the same setup for several frames.
 import error
+import json { Json }
 import time { Date }
 import server/http { Request, Response, SignedIn }
 import server/verbs { Verbs }
 import ./access
 import ./continuity { Setup }
-import ./film { Frame, FrameNumber, original, RetakeNumber, Span, TakeNumber }
+import ./film { Frame, FrameNumber, original, RetakeNumber, TakeNumber }
 import ./filming { refusal_to_film, require_next, require_within, span_of_take, studio_day }
 import ./frame_reply { reply_for }
 import ./state { database, FrameKey, State }
@@ -19,10 +20,17 @@ pub fn add_routes(edit router: http.Router<Text>) {
   })
 }
 
-const longest_hold = 240
+// The frames to log, all with the setup of the one before them. Each is stored in full while other
+// changes wait, so a hold has a limit, which the time and memory above are sized for.
+// This isn't a narrowed `Span`, because a body of that kind is refused without its message.
+data Hold { first: FrameNumber, last: FrameNumber }
+  where first <= last, "can't end before it begins",
+    last - first + 1 <= 240, "a hold can't have more than 240 frames"
 
-fn hold_original(caller: SignedIn<Text>, request: Request, name: Tag, span: Span) -> Response {
-  hold_in_take(caller, request, name, original, span)
+Hold is Json
+
+fn hold_original(caller: SignedIn<Text>, request: Request, name: Tag, hold: Hold) -> Response {
+  hold_in_take(caller, request, name, original, hold)
 }
 
 fn hold_retake(
@@ -30,26 +38,22 @@ fn hold_retake(
   request: Request,
   name: Tag,
   retake: RetakeNumber,
-  span: Span,
+  hold: Hold,
 ) -> Response {
-  hold_in_take(caller, request, name, retake, span)
+  hold_in_take(caller, request, name, retake, hold)
 }
 
-// Logs the frames in `span`, all with the setup of the one before them.
 fn hold_in_take(
   caller: SignedIn<Text>,
   request: Request,
   name: Tag,
   take_number: TakeNumber,
-  span: Span,
+  hold: Hold,
 ) -> Response {
-  frame_count = span.last - span.first + 1
-  error.check(frame_count <= longest_hold, "a hold can't have more than {longest_hold} frames")
-
   database.write(request, caller, (state, tx) => {
     access.permit(state, tx, :log_frames)
     day = studio_day(tx.now)
-    log_held(edit state, name, take_number, span, tx.user_id, tx.now, day)
+    log_held(edit state, name, take_number, hold, tx.user_id, tx.now, day)
   })
 }
 
@@ -57,7 +61,7 @@ fn log_held(
   edit state: State,
   name: Tag,
   take_number: TakeNumber,
-  span: Span,
+  hold: Hold,
   animator: Text,
   now: Moment,
   day: Date,
@@ -65,8 +69,8 @@ fn log_held(
   // It logs all of these frames with exactly the setup that they repeat, and does nothing else. Or
   // it's refused, and changes nothing.
   claim if succeeds and result.status == 201 {
-    repeated_frame(old state, name, take_number, span.first) is some(Frame { setup, .. })
-      and only_adds(old state, state, name, take_number, span.first, span.last, Frame {
+    repeated_frame(old state, name, take_number, hold.first) is some(Frame { setup, .. })
+      and only_adds(old state, state, name, take_number, hold.first, hold.last, Frame {
         setup,
         animator,
         logged_at: now,
@@ -79,7 +83,7 @@ fn log_held(
   // It leaves no gap in the take.
   claim if succeeds and result.status == 201 {
     every previous: FrameNumber {
-      if span.first - 1 <= previous < span.last {
+      if hold.first - 1 <= previous < hold.last {
         state.frames.row((name, take_number, previous)) is not none
       }
     }
@@ -88,7 +92,7 @@ fn log_held(
   // The harms: a frame that no supervisor has seen passes as approved, or the film jumps in a hold.
   claim if (old state).is_valid() and succeeds and result.status == 201 {
     every number: FrameNumber {
-      if span.first <= number <= span.last {
+      if hold.first <= number <= hold.last {
         state.approvals.row((name, number))?.take_number != take_number
           and if take_number == original {
             FrameNumber.of(number - 1) is some(previous)
@@ -100,23 +104,23 @@ fn log_held(
     }
   }
 
-  require_next(state, name, take_number, span.first)
-  setup = setup_before(state, name, take_number, span.first)
+  require_next(state, name, take_number, hold.first)
+  setup = setup_before(state, name, take_number, hold.first)
     else fail error.conflict("there's no frame to hold yet", code: "not_logged")
-  require_within(span_of_take(state, name, take_number), span.last)
+  require_within(span_of_take(state, name, take_number), hold.last)
 
   // The setup is filmed again today, and its items may have been released or retired since.
   frame = Frame { setup, animator, logged_at: now, day }
   if refusal_to_film(state, name, frame) is some(refusal) { return refusal }
 
-  insert_copies(edit state, name, take_number, span, frame)
-  http.json_of(201, reply_for(state, name, take_number, span.last))
+  insert_copies(edit state, name, take_number, hold, frame)
+  http.json_of(201, reply_for(state, name, take_number, hold.last))
 }
 
-fn insert_copies(edit state: State, name: Tag, take_number: TakeNumber, span: Span, frame: Frame) {
-  claim only_adds(old state, state, name, take_number, span.first, span.last, frame)
+fn insert_copies(edit state: State, name: Tag, take_number: TakeNumber, hold: Hold, frame: Frame) {
+  claim only_adds(old state, state, name, take_number, hold.first, hold.last, frame)
 
-  for number in span.first..span.last + 1 {
+  for number in hold.first..hold.last + 1 {
     state.frames.insert((name, take_number, number), frame)
   }
 }
