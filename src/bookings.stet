@@ -6,8 +6,8 @@ import server/verbs { Verbs }
 import ./access
 import ./film { FrameNumber, RetakeNumber, Span }
 import ./pages { Page, Wanted }
+import ./reserving { can_reserve, refusal_to_reserve }
 import ./schedule { BookingNumber, Dates, Run, Shot }
-import ./shots { can_reserve, refusal_to_reserve }
 import ./state { database, State }
 import ./tags { Tag }
 

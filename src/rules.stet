@@ -266,11 +266,6 @@ fn only_active_shots_are_filmed(before: State, after: State) -> Bool {
     and after.approvals.all_changes(before.approvals, ((name, _), _, _) => after.is_active(name))
 }
 
-// `get` would copy the shot's items, for each of the thousands of frames that are approved at once.
-fn State.is_active(self, name: Tag) -> Bool {
-  @shots.read(name, shot => not shot.is_canceled) else false
-}
-
 fn filmed_shots_stay(before: State, after: State) -> Bool {
   after.shots.all_changes(before.shots, (name, _, new_shot) => {
     new_shot is not none or after.frames.count_under(name) == 0

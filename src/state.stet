@@ -108,6 +108,12 @@ pub fn State.is_reserved(self, tag: Tag) -> Bool {
     or @bookings.all().any(row => row.read(booking => booking.items.has(tag)))
 }
 
+// There's such a shot, and it isn't canceled.
+// `get` would copy the shot's items, for each of the thousands of frames that are approved at once.
+fn State.is_active(self, name: Tag) -> Bool {
+  @shots.read(name, shot => not shot.is_canceled) else false
+}
+
 // The shot isn't canceled, and the day is in its own dates or in those of one of its bookings.
 pub fn State.is_scheduled(self, name: Tag, day: Date) -> Bool {
   claim result == (@shots.row(name) is some(shot) and shot.has_day(name, @bookings, day))
@@ -117,7 +123,7 @@ pub fn State.is_scheduled(self, name: Tag, day: Date) -> Bool {
       or @bookings.all().under(name).any(row => row.read(booking => booking.dates.has(day))))
 }
 
-// Returns the frame's items that the shot doesn't have on the frame's day.
+// Returns the frame's items that the shot doesn't have on the frame's day, in the frame's order.
 pub fn State.unreserved_items(self, name: Tag, frame: Frame) -> List<Tag> {
   claim result.is_empty() == every item: Tag {
     if frame.shows(item) { has_item(@shots, @bookings, name, item, frame.day) }
@@ -127,6 +133,8 @@ pub fn State.unreserved_items(self, name: Tag, frame: Frame) -> List<Tag> {
   var missing = copy needed
   day = Dates { first: frame.day, last: frame.day }
   _ = @shots.read(name, shot => schedule.remove_taken(edit missing, name, shot, @bookings, day))
+
+  // Removing items from `missing` has shuffled the rest, so this puts them back in order.
   needed.intersection(missing).keys()
 }
 

@@ -6,8 +6,8 @@ import server/http { Request, Response, SignedIn }
 import server/verbs { Verbs }
 import ./access
 import ./pages { Page, PageSize }
+import ./reserving { can_reserve }
 import ./schedule { Dates, has_item, Run }
-import ./shots { can_reserve }
 import ./state { database, Item, Kind, State }
 import ./tags { Tag }
 
