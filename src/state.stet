@@ -52,19 +52,7 @@ pub FrameIndexes is store.Indexes<FrameKey, Frame> {
   fn add_keys(edit self, _key: FrameKey, frame: Frame) {
     claim every tag: Tag { @item.has(tag) == ((old @item).has(tag) or frame.shows(tag)) }
 
-    @item.add(frame.setup.set)
-    for _, figure in frame.setup.characters {
-      invariant every tag: Tag {
-        spec is_added = frame.setup.set == tag or any character, done in frame.setup.characters {
-          not _rest.has(character) and (done.puppet == tag or done.face == tag)
-        }
-
-        @item.has(tag) == ((old @item).has(tag) or is_added)
-      }
-
-      @item.add(figure.puppet)
-      @item.add(figure.face)
-    }
+    for tag in frame.items() { @item.add(tag) }
   }
 }
 
