@@ -1,5 +1,19 @@
-// What each of the rules in `State.rules` means. Each looks only at the rows that a change edited.
+// The rules that `State.rules` runs, in groups. Each group names its rules, and the functions below
+// it say what they mean. Those look only at the rows that a change edited.
 part of state
+
+// ## People
+
+fn enforce_people_rules(before: State, after: State, user_id: Str, edit tx: Tx) {
+  kept_by_admin = tx.keeps_rule(
+    "only the admin hands out tokens",
+    only_admin_changes_people(before, after, user_id),
+  )
+  proved require kept_by_admin
+
+  kept_people = tx.keeps_rule("a person keeps their name and role", people_stay(before, after))
+  proved require kept_people
+}
 
 fn only_admin_changes_people(before: State, after: State, user_id: Str) -> Bool {
   after.people.all_changes(before.people, (_, _, _) => user_id == admin_id)
@@ -10,6 +24,49 @@ fn people_stay(before: State, after: State) -> Bool {
     was = old_person else return true
     new_person?.role == was.role
   })
+}
+
+// ## The stock and the schedule
+
+fn enforce_schedule_rules(before: State, after: State, user_id: Str, edit tx: Tx) {
+  kept_by_coordinator = tx.keeps_rule(
+    "only a coordinator changes the stock or a shot",
+    only_coordinators_schedule(before, after, user_id),
+  )
+  proved require kept_by_coordinator
+
+  tx.guard_rule("no item is in two shots at once", no_shots_clash(before, after))
+  if not tx.skips_proof {
+    proved require if before.has_sound_schedule() { after.has_sound_schedule() }
+  }
+
+  kept_numbers =
+    tx.keeps_rule("a booking's number isn't used again", booking_numbers_are_new(before, after))
+  proved require kept_numbers
+
+  kept_bookings = tx.keeps_rule(
+    "a booking stays until it's itself moved or removed, or its shot is canceled",
+    bookings_stay(before, after),
+  )
+  proved require kept_bookings
+
+  kept_owner = tx.keeps_rule(
+    "only a shot that isn't canceled has bookings",
+    only_active_shots_have_bookings(before, after),
+  )
+  proved require kept_owner
+
+  kept_in_stock = tx.keeps_rule(
+    "a reserved item is in the stock, and stays the same object",
+    reserved_items_stay(before, after),
+  )
+  proved require kept_in_stock
+
+  kept_filmed = tx.keeps_rule(
+    "an item that's been filmed stays in the stock as the same object",
+    filmed_items_stay(before, after),
+  )
+  proved require kept_filmed
 }
 
 fn only_coordinators_schedule(before: State, after: State, user_id: Str) -> Bool {
@@ -100,6 +157,38 @@ fn filmed_items_stay(before: State, after: State) -> Bool {
   })
 }
 
+// ## Logging a frame
+
+fn enforce_logging_rules(before: State, after: State, user_id: Str, edit tx: Tx) {
+  kept_by_animator = tx.keeps_rule(
+    "only an animator logs a frame, under their own name",
+    only_animators_log(before, after, user_id),
+  )
+  proved require kept_by_animator
+
+  kept_frames = tx.keeps_rule(
+    "a logged frame never changes",
+    after.frames.all_old_rows(before.frames, _ => false),
+  )
+  proved require kept_frames
+
+  kept_reserved = tx.keeps_rule(
+    "a frame uses only what its shot has reserved for that day",
+    frames_use_reserved_items(before, after),
+  )
+  proved require kept_reserved
+
+  kept_kinds =
+    tx.keeps_rule("a frame uses each item as what it is", frames_use_right_items(before, after))
+  proved require kept_kinds
+
+  kept_retired = tx.keeps_rule(
+    "a retired item isn't newly reserved or filmed",
+    retired_items_stay_out_of_use(before, after),
+  )
+  proved require kept_retired
+}
+
 fn only_animators_log(before: State, after: State, user_id: Str) -> Bool {
   is_animator = before.role_of(user_id) == :animator
   after.frames.all_new_values(
@@ -149,6 +238,59 @@ fn retired_items_stay_out_of_use(before: State, after: State) -> Bool {
       frame = new_frame else return true
       after.retired_among(frame.items()).is_empty()
     })
+}
+
+// ## Retakes and approvals
+
+fn enforce_retake_rules(before: State, after: State, user_id: Str, edit tx: Tx) {
+  kept_by_supervisor = tx.keeps_rule(
+    "only a supervisor approves, and only a frame that's been logged",
+    only_supervisors_approve(before, after, user_id),
+  )
+  proved require kept_by_supervisor
+
+  kept_by_crew = tx.keeps_rule(
+    "only an animator or a supervisor opens or cancels a retake",
+    only_crew_plans_retakes(before, after, user_id),
+  )
+  proved require kept_by_crew
+
+  kept_logged = tx.keeps_rule(
+    "a retake is of frames that have been logged",
+    retakes_are_of_logged_frames(before, after),
+  )
+  proved require kept_logged
+
+  kept_retakes =
+    tx.keeps_rule("a retake keeps its frames, and is closed only once", retakes_stay(before, after))
+  proved require kept_retakes
+
+  kept_continuity = tx.keeps_rule(
+    "an approved retake begins with the recorded continuity",
+    approved_retakes_match(before, after),
+  )
+  proved require kept_continuity
+
+  kept_cut = tx.keeps_rule(
+    "a frame is replaced only by approving a retake of it",
+    only_retakes_replace_frames(before, after),
+  )
+  proved require kept_cut
+
+  kept_whole =
+    tx.keeps_rule("an approved retake is cut in whole", approved_retakes_are_cut_in(before, after))
+  proved require kept_whole
+
+  // The route compares a first frame with the recorded one, and not with the one that it
+  // replaces. So the proof of this rule needs `is_valid`.
+  has_no_swaps = approved_retakes_have_no_swaps(before, after)
+  tx.guard_rule(
+    "a frame that's replaced keeps its set and its puppets, or takes those its retake has kept",
+    has_no_swaps,
+  )
+  if not tx.skips_proof {
+    proved require if before.is_valid() { has_no_swaps }
+  }
 }
 
 fn only_supervisors_approve(before: State, after: State, user_id: Str) -> Bool {
@@ -236,6 +378,23 @@ fn approved_retakes_have_no_swaps(before: State, after: State) -> Bool {
   })
 }
 
+// ## Where a take's frames go
+
+fn enforce_frame_order_rules(before: State, after: State, edit tx: Tx) {
+  kept_in_retake = tx.keeps_rule(
+    "a retake's frame is logged while it's open, and within its span",
+    frames_fit_their_retakes(before, after),
+  )
+  proved require kept_in_retake
+
+  kept_order =
+    tx.keeps_rule("a take's frames are logged in order", frames_are_in_order(before, after))
+  proved require kept_order
+
+  kept_apart = tx.keeps_rule("no two open retakes share a frame", no_retakes_overlap(before, after))
+  proved require kept_apart
+}
+
 fn frames_fit_their_retakes(before: State, after: State) -> Bool {
   after.frames.all_changes(before.frames, ((name, take_number, number), _, _) => {
     retake = RetakeNumber.of(take_number) else return true
@@ -258,6 +417,26 @@ fn no_retakes_overlap(before: State, after: State) -> Bool {
     some(Retake { span, status: :open }) = new_retake else return true
     after.open_retakes_on(name, span).all(other => other == retake)
   })
+}
+
+// ## The end of a shot
+
+fn enforce_shot_ending_rules(before: State, after: State, edit tx: Tx) {
+  kept_canceled = tx.keeps_rule(
+    "canceling a shot is final",
+    after.shots.all_old_rows(before.shots, shot => not shot.is_canceled),
+  )
+  proved require kept_canceled
+
+  kept_active = tx.keeps_rule(
+    "nothing is logged, retaken or approved in a canceled shot",
+    only_active_shots_are_filmed(before, after),
+  )
+  proved require kept_active
+
+  kept_shots =
+    tx.keeps_rule("a shot that has frames is never removed", filmed_shots_stay(before, after))
+  proved require kept_shots
 }
 
 fn only_active_shots_are_filmed(before: State, after: State) -> Bool {

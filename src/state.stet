@@ -306,166 +306,21 @@ pub State is saved_state.Stored {
   // This runs after every change, whichever route made it. If a rule is broken, nothing is saved.
   fn rules(before: State, after: State, edit tx: Tx) {
     // A new table won't compile until it's listed here.
-    State { people: _, items: _, shots, bookings: _, frames, retakes: _, approvals: _ } = after
+    State { people: _, items: _, shots: _, bookings: _, frames: _, retakes: _, approvals: _ } =
+      after
     user_id = copy tx.user_id
 
-    kept_by_admin = tx.keeps_rule(
-      "only the admin hands out tokens",
-      only_admin_changes_people(before, after, user_id),
-    )
-    proved require kept_by_admin
+    enforce_people_rules(before, after, user_id, edit tx)
+    enforce_schedule_rules(before, after, user_id, edit tx)
+    enforce_logging_rules(before, after, user_id, edit tx)
+    enforce_retake_rules(before, after, user_id, edit tx)
+    enforce_frame_order_rules(before, after, edit tx)
+    enforce_shot_ending_rules(before, after, edit tx)
 
-    kept_people = tx.keeps_rule("a person keeps their name and role", people_stay(before, after))
-    proved require kept_people
-
-    kept_by_coordinator = tx.keeps_rule(
-      "only a coordinator changes the stock or a shot",
-      only_coordinators_schedule(before, after, user_id),
-    )
-    proved require kept_by_coordinator
-
-    tx.guard_rule("no item is in two shots at once", no_shots_clash(before, after))
-    if not tx.skips_proof {
-      proved require if before.has_sound_schedule() { after.has_sound_schedule() }
-    }
-
-    kept_numbers =
-      tx.keeps_rule("a booking's number isn't used again", booking_numbers_are_new(before, after))
-    proved require kept_numbers
-
-    kept_bookings = tx.keeps_rule(
-      "a booking stays until it's itself moved or removed, or its shot is canceled",
-      bookings_stay(before, after),
-    )
-    proved require kept_bookings
-
-    kept_owner = tx.keeps_rule(
-      "only a shot that isn't canceled has bookings",
-      only_active_shots_have_bookings(before, after),
-    )
-    proved require kept_owner
-
-    kept_in_stock = tx.keeps_rule(
-      "a reserved item is in the stock, and stays the same object",
-      reserved_items_stay(before, after),
-    )
-    proved require kept_in_stock
-
-    kept_filmed = tx.keeps_rule(
-      "an item that's been filmed stays in the stock as the same object",
-      filmed_items_stay(before, after),
-    )
-    proved require kept_filmed
-
-    kept_by_animator = tx.keeps_rule(
-      "only an animator logs a frame, under their own name",
-      only_animators_log(before, after, user_id),
-    )
-    proved require kept_by_animator
-
-    kept_frames =
-      tx.keeps_rule("a logged frame never changes", frames.all_old_rows(before.frames, _ => false))
-    proved require kept_frames
-
-    kept_reserved = tx.keeps_rule(
-      "a frame uses only what its shot has reserved for that day",
-      frames_use_reserved_items(before, after),
-    )
-    proved require kept_reserved
-
-    kept_kinds =
-      tx.keeps_rule("a frame uses each item as what it is", frames_use_right_items(before, after))
-    proved require kept_kinds
-
-    kept_retired = tx.keeps_rule(
-      "a retired item isn't newly reserved or filmed",
-      retired_items_stay_out_of_use(before, after),
-    )
-    proved require kept_retired
-
-    kept_by_supervisor = tx.keeps_rule(
-      "only a supervisor approves, and only a frame that's been logged",
-      only_supervisors_approve(before, after, user_id),
-    )
-    proved require kept_by_supervisor
-
-    kept_by_crew = tx.keeps_rule(
-      "only an animator or a supervisor opens or cancels a retake",
-      only_crew_plans_retakes(before, after, user_id),
-    )
-    proved require kept_by_crew
-
-    kept_logged = tx.keeps_rule(
-      "a retake is of frames that have been logged",
-      retakes_are_of_logged_frames(before, after),
-    )
-    proved require kept_logged
-
-    kept_retakes = tx.keeps_rule(
-      "a retake keeps its frames, and is closed only once",
-      retakes_stay(before, after),
-    )
-    proved require kept_retakes
-
-    kept_continuity = tx.keeps_rule(
-      "an approved retake begins with the recorded continuity",
-      approved_retakes_match(before, after),
-    )
-    proved require kept_continuity
-
-    kept_cut = tx.keeps_rule(
-      "a frame is replaced only by approving a retake of it",
-      only_retakes_replace_frames(before, after),
-    )
-    proved require kept_cut
-
-    kept_whole = tx.keeps_rule(
-      "an approved retake is cut in whole",
-      approved_retakes_are_cut_in(before, after),
-    )
-    proved require kept_whole
-
-    // The route compares a first frame with the recorded one, and not with the one that it
-    // replaces. So the proof of this rule needs `is_valid`.
-    has_no_swaps = approved_retakes_have_no_swaps(before, after)
-    tx.guard_rule(
-      "a frame that's replaced keeps its set and its puppets, or takes those its retake has kept",
-      has_no_swaps,
-    )
-
-    kept_in_retake = tx.keeps_rule(
-      "a retake's frame is logged while it's open, and within its span",
-      frames_fit_their_retakes(before, after),
-    )
-    proved require kept_in_retake
-
-    kept_order =
-      tx.keeps_rule("a take's frames are logged in order", frames_are_in_order(before, after))
-    proved require kept_order
-
-    kept_apart =
-      tx.keeps_rule("no two open retakes share a frame", no_retakes_overlap(before, after))
-    proved require kept_apart
-
-    kept_canceled = tx.keeps_rule(
-      "canceling a shot is final",
-      shots.all_old_rows(before.shots, shot => not shot.is_canceled),
-    )
-    proved require kept_canceled
-
-    kept_active = tx.keeps_rule(
-      "nothing is logged, retaken or approved in a canceled shot",
-      only_active_shots_are_filmed(before, after),
-    )
-    proved require kept_active
-
-    kept_shots =
-      tx.keeps_rule("a shot that has frames is never removed", filmed_shots_stay(before, after))
-    proved require kept_shots
-
+    // These never run, and invariants.stet says what they mean. They have to be here, since the
+    // groups' proofs are only passed on to the routes by a function that has some of its own.
     if not tx.skips_proof {
       proved require if before.is_valid() { after.is_valid() }
-      proved require if before.is_valid() { has_no_swaps }
       proved require if before.is_valid() { frames_being_retaken_stay(before, after) }
       proved require if before.is_valid() { frames_change_only_to_what_was_kept(before, after) }
       proved require if before.is_valid() { changes_follow_the_frame_before(before, after) }
