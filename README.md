@@ -276,9 +276,9 @@ lets the right people in, passes on what they asked for, and writes the function
 That's everything else, including signing in, what the routes read and reply, and that the other valid
 requests are accepted. The server is compared with plain models of reserving and booking, of filming
 with holds and several retakes under way, and of what a refusal lists. The tests also cover
-simultaneous requests, crashes and disk faults. test/run.py takes the longest shot, the largest setup,
+simultaneous requests, crashes and disk faults. test/largest_inputs.py takes the longest shot, the largest setup,
 the largest booking and millions of clashes through the built program, test/holds.py takes the longest
 holds of the largest setups, test/booked_holds.py times holds among 2,500 bookings, and
-test/free_items.py times the free list of 50,000 faces. Two scripts are run by hand. slow/run.py adds a
+test/free_items.py times the free list of 50,000 faces. Two scripts are run by hand. slow/refusals.py adds a
 look-alike in the longest retake's last frame, and thousands of retired items, and slow/mend.py retakes
 720 look-alikes out of the longest shot.

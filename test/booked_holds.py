@@ -1,13 +1,11 @@
 #!/usr/bin/env python3
-"""Times the longest holds in a shot with thousands of bookings. It's run as run.py is."""
+"""Times the longest holds in a shot with thousands of bookings."""
 import datetime
 import json
-import sys
 import time
 
-sys.dont_write_bytecode = True
-from holds import LONGEST_HOLD, crowd, stock_the_crowd
-from run import hire, start
+from harness import Studio
+from scenes import LONGEST_HOLD, compact_frame, crowd, stock_the_crowd
 
 BOOKINGS = 2_500
 SETUP = crowd(600, 1)
@@ -24,7 +22,7 @@ TODAY, NEXT_MONTH = days(-1, 2), days(31, 31)
 
 
 def log_frame_1(ani, take):
-    ani.expect(201, "POST", f"{take}/frames", json.dumps({"number": 1, "setup": SETUP}, separators=(",", ":")).encode())
+    ani.expect(201, "POST", f"{take}/frames", compact_frame(1, SETUP))
 
 
 def book(cora, shot, items, count):
@@ -80,11 +78,8 @@ def hold_what_only_the_last_booking_has(cora, ani, sue):
         cora.expect(200, "POST", f"{shot}/cancel")
 
 
-server = start()
-try:
-    cora, ani, sue = hire("cora", "coordinator"), hire("ani", "animator"), hire("sue", "supervisor")
+with Studio() as studio:
+    cora, ani, sue = studio.crew
     stock_the_crowd(cora)
     hold_what_only_the_last_booking_has(cora, ani, sue)
     hold_what_every_booking_has(cora, ani, sue)
-finally:
-    server.kill()

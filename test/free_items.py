@@ -1,12 +1,11 @@
 #!/usr/bin/env python3
-"""Pages through the free faces of a large stock on the built server. It's run as run.py is."""
+"""Pages through the free faces of a large stock on the built server."""
 import datetime
-import sys
 import time
 from concurrent.futures import ThreadPoolExecutor
 
-sys.dont_write_bytecode = True
-from run import Client, hire, schedule_chase, start
+from harness import Client, Studio
+from scenes import schedule_chase
 
 FACES = [f"face-{i:05}" for i in range(50_000)]
 TODAY = datetime.date.today()
@@ -26,11 +25,9 @@ def stock_the_faces(cora):
 
 def expect_free_faces(client, day, faces):
     """Following `next` lists just these, in full pages, and within 5 seconds in all."""
-    deadline, pages, cursor = time.monotonic() + 5, [], ""
-    while cursor is not None:
-        page = client.expect(200, "GET", f"/items?kind=face&free_from={day}&free_to={day}&cursor={cursor}")
-        pages.append([item["tag"] for item in page["results"]])
-        cursor = page["next"]
+    deadline, pages = time.monotonic() + 5, []
+    for page in client.pages(f"/items?kind=face&free_from={day}&free_to={day}"):
+        pages.append([item["tag"] for item in page])
         assert time.monotonic() < deadline, f"5 s only reached page {len(pages)} for {day}"
     assert pages == ([faces[at:at + PAGE] for at in range(0, len(faces), PAGE)] or [[]])
 
@@ -68,12 +65,9 @@ def list_around_each_kind_of_schedule(cora):
         expect_free_faces(cora, day, sorted(set(FACES) - set(taken)))
 
 
-server = start()
-try:
-    cora = hire("cora", "coordinator")
+with Studio() as studio:
+    cora, _, _ = studio.crew
     schedule_chase(cora)
     stock_the_faces(cora)
     list_around_each_kind_of_schedule(cora)
     list_all_but_the_retired_face(cora)
-finally:
-    server.kill()

@@ -1,50 +1,24 @@
 #!/usr/bin/env python3
-"""Takes the longest holds of the largest setups through the built server. It's run as run.py is."""
-import itertools
-import json
-import string
-import sys
-
-sys.dont_write_bytecode = True
-from run import ALWAYS, LARGEST_BODY, LONGEST_SHOT, Client, frame, hire, schedule_chase, start
-
-LONGEST_HOLD = 240
-
-# The shortest names come first, so that a body fits as many as it can.
-LETTERS = string.ascii_lowercase + string.digits + "-_"
-NAMES = ["".join(name) for size in (1, 2, 3) for name in itertools.product(LETTERS, repeat=size)]
-
-# Characters, and joints for each. These have the most joints, the most memory and the most items.
-CROWDS = [(1, 8_360), (232, 33), (728, 1)]
-
-
-def crowd(characters, joints):
-    still = {"position": {"x": 0, "y": 0, "z": 0}, "facing": 0, "pose": dict.fromkeys(NAMES[:joints], 1)}
-    figures = {NAMES[i]: {"puppet": NAMES[2 * i], "face": NAMES[2 * i + 1], **still} for i in range(characters)}
-    return {"set": "square", "characters": figures}
+"""Takes the longest holds of the largest setups through the built server."""
+from harness import Studio
+from scenes import (
+    ALWAYS, CROWDS, LARGEST_BODY, LONGEST_HOLD, LONGEST_SHOT, compact_frame, crowd, frame, hold_to_the_end,
+    schedule_chase, stock_the_crowd,
+)
 
 
 def hold_to_the_end_of_the_longest_shot(ani):
     ani.expect(201, "POST", "/shots/chase/frames", frame(1, {"head": 10}))
-    for first in range(2, LONGEST_SHOT, LONGEST_HOLD):
-        last = min(first + LONGEST_HOLD - 1, LONGEST_SHOT)
-        assert ani.expect(201, "POST", "/shots/chase/hold", {"first": first, "last": last})["number"] == last
+    hold_to_the_end(ani, "/shots/chase", 2)
     refusal = ani.expect(409, "POST", "/shots/chase/hold", {"first": LONGEST_SHOT, "last": LONGEST_SHOT})
     assert refusal["error"] == "no_more_frames"
-
-
-def stock_the_crowd(cora):
-    items = [{"tag": "square", "kind": "set"}]
-    for character, figure in crowd(*max(CROWDS))["characters"].items():
-        items += [{"tag": figure[kind], "kind": kind, "character": character} for kind in ("puppet", "face")]
-    return [cora.expect(201, "POST", "/items", item)["tag"] for item in items]
 
 
 def hold_and_retake_the_largest_setups(cora, ani, sue):
     items = stock_the_crowd(cora)
     for i, shape in enumerate(CROWDS):
         shot, setup = f"/shots/crowd-{i}", crowd(*shape)
-        body = json.dumps({"number": 1, "setup": setup}, separators=(",", ":")).encode()
+        body = compact_frame(1, setup)
         assert LARGEST_BODY - 300 < len(body) <= LARGEST_BODY, len(body)
 
         def film(take):
@@ -59,24 +33,13 @@ def hold_and_retake_the_largest_setups(cora, ani, sue):
         cora.expect(200, "POST", f"{shot}/cancel")
 
 
-def main():
-    server = start()
-    try:
-        cora, ani, sue = hire("cora", "coordinator"), hire("ani", "animator"), hire("sue", "supervisor")
-        schedule_chase(cora)
-        hold_to_the_end_of_the_longest_shot(ani)
-        hold_and_retake_the_largest_setups(cora, ani, sue)
+with Studio() as studio:
+    cora, ani, sue = studio.crew
+    schedule_chase(cora)
+    hold_to_the_end_of_the_longest_shot(ani)
+    hold_and_retake_the_largest_setups(cora, ani, sue)
 
-        # It's all really on the disk.
-        server.kill()
-        server.wait()
-        server = start()
-        for i, shape in enumerate(CROWDS):
-            last = Client(sue.token).expect(200, "GET", f"/shots/crowd-{i}/frames/{1 + LONGEST_HOLD}")
-            assert (last["retake"], last["setup"]) == (1, crowd(*shape))
-    finally:
-        server.kill()
-
-
-if __name__ == "__main__":
-    main()
+    studio.crash_and_restart()
+    for i, shape in enumerate(CROWDS):
+        last = sue.expect(200, "GET", f"/shots/crowd-{i}/frames/{1 + LONGEST_HOLD}")
+        assert (last["retake"], last["setup"]) == (1, crowd(*shape))

@@ -1,13 +1,14 @@
 #!/usr/bin/env python3
-"""Goes on from test/run.py's largest inputs to the refusals that take too long to set up there.
+"""Tries the largest refusals that take too long to set up in test/.
 
-Run it as that one is: in an empty folder, with the program's path in PROGRAM and a free port in PORT.
+Run it by hand, as test/harness.py says.
 """
 import pathlib
 import sys
 
 sys.path.insert(0, str(pathlib.Path(__file__).resolve().parent.parent / "test"))
-from run import LONGEST_SHOT, frame, hire, refuse_millions_of_clashes, retake_the_longest_shot, schedule_chase, start
+from harness import Studio
+from scenes import LONGEST_SHOT, frame, retake_the_longest_shot, schedule_chase, schedule_two_years_of_faces
 
 
 def refuse_a_look_alike_in_the_last_frame(cora, ani, sue):
@@ -22,7 +23,7 @@ def refuse_a_look_alike_in_the_last_frame(cora, ani, sue):
 
 
 def refuse_thousands_of_retired_faces(cora):
-    faces = cora.expect(200, "GET", "/shots/day-0")["items"]
+    faces = schedule_two_years_of_faces(cora)
     for tag in faces:
         cora.expect(200, "POST", f"/items/{tag}/retire")
 
@@ -36,13 +37,9 @@ def refuse_thousands_of_retired_faces(cora):
         assert (refusal["error"], refusal["items"]) == ("item_retired", faces)
 
 
-server = start()
-try:
-    cora, ani, sue = hire("cora", "coordinator"), hire("ani", "animator"), hire("sue", "supervisor")
+with Studio() as studio:
+    cora, ani, sue = studio.crew
     schedule_chase(cora)
     retake_the_longest_shot(ani, sue)
     refuse_a_look_alike_in_the_last_frame(cora, ani, sue)
-    refuse_millions_of_clashes(cora)
     refuse_thousands_of_retired_faces(cora)
-finally:
-    server.kill()
