@@ -166,26 +166,47 @@ To retry a write safely, send it with an `Idempotency-Key` header.
 
 ## Limits
 
-- A retake begins at the first frame that it replaces. Nothing compares its last frame with the one
-  that follows, so the supervisor has to judge that join.
+Some things are left to the crew's judgment.
+
+- A retake is compared where it begins, which is the first frame that it replaces. Nothing compares its
+  last frame with the one that follows, even a held one, so the supervisor has to judge that join.
 - The service can't tell a slip from a planned change of puppet or set. So a retake that begins on a
   look-alike may carry it on, and the supervisor judges that.
 - A character whom a retake brings into a frame may have any of its puppets, so one retake can take
   the fox out and the next put it back as a look-alike. The supervisor judges that.
-- Nobody may overrule a mismatch. If a retake would need a puppet that's broken for good, the shot is
-  filmed again as a new one.
 - A freed item may go to another shot on the same day. Both can then have frames of it from that day,
   and only the second still shows the reservation.
+- Retiring an item doesn't say which shots have it. Ask `GET /shots?item=` for those.
+- A search ignores dates that are all blank, or misnamed. So `GET /items?from=…&to=…` lists reserved
+  and retired items too.
+
+Some mistakes can't be undone.
+
+- A mistaken hold can't be taken back. No route removes a frame, and a retake replaces frames one for
+  one, so the only way to shorten a shot is to film it again as a new one.
+- A slip in a shot's frame 1 can't be corrected, since a retake there has to match it, and none can
+  begin earlier.
+- Nobody may overrule a mismatch. If a retake would need a puppet that's broken for good, the shot is
+  filmed again as a new one.
+- Any animator can cancel another's retake, and nothing records who did.
+
+The rest are for whoever runs the server.
+
+- The admin hands out all tokens. Nobody can sign up, or replace their own.
+- Stop the server before restoring its data from a copy. If the folder is swapped while it runs, a
+  change or two may still be confirmed, and won't be in the copy.
+- Data from an older build is upgraded as it's opened, and that build may then refuse it. Copy the data
+  folder first if you may want to go back.
 - A request's body has 64 KiB at most, which is roughly 80 characters of 40 joints, and a larger one
   gets 413. Replies give every number two decimal places, so a setup that only just fitted may need
   those zeros dropped before its `must_match` is sent back.
-- Each held frame is stored in full, and other changes wait while a hold is saved. Holding one puppet
-  for 240 frames takes about 10 ms. The largest setups take about 2 s and 250 MB, even in a shot with
-  thousands of bookings. A hold has 30 s, including its wait for other changes. One that runs out, as
-  it can behind twenty of the largest, gets 503 `unavailable`, and logs nothing.
+- Each held frame is stored in full, and stays in memory for good. Other changes wait while a hold is
+  saved. Holding one puppet for 240 frames takes about 10 ms. The largest setups take about 2 s and
+  250 MB, even in a shot with thousands of bookings. A hold has 30 s, including its wait for other
+  changes. One that runs out, as it can behind twenty of the largest, gets 503 `unavailable`, and logs
+  nothing.
 - Each page of free items goes through the shots and bookings. With 1,500 shots and 15,000 bookings, a
   page takes about 2 ms for one day, and 25 ms for dates that cover them all.
-- The admin hands out all tokens. Nobody can sign up, or replace their own.
 
 ## What's proved, and what's tested
 
