@@ -42,8 +42,8 @@ None.
 
 - Names of people, items, characters, joints and shots are 1 to 40 lower-case letters, digits,
   hyphens or underscores.
-- A body that's wrong, such as a booking with no items or a hold that's too long, gets 400 before the
-  caller's role or the shot is checked.
+- A wrong body for a booking or a hold, such as one with no items or too many frames, gets 400 before
+  the caller's role or the shot is checked.
 - A run's dates may be in the past. A request for several items, or a move, works in full or not at all.
 - Releasing an item, moving or removing a booking, or moving or canceling a shot frees its items at
   once, even partway through a day, unless another of the shot's runs has them.

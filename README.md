@@ -1,15 +1,78 @@
 # Puppet Shot Continuity
 
-An HTTP service for a stop-motion studio. Coordinators reserve puppets, sets and faces for a shot's
-dates or book them for other days, animators log each frame with its continuity, and supervisors
-approve frames. A retake isn't approved until it begins with the recorded continuity, and keeps each
-frame's set and puppets, or carries on those that it began with. NOTES.md has the finer rules.
+This is an HTTP service for a stop-motion studio, where several shots are filmed at once, a frame at a
+time, from one stock of puppets, sets and replacement faces. It does two jobs.
+
+- **It keeps an item from being in two shots at once.** Coordinators reserve items for a shot's dates,
+  and are refused if another shot has any of them on one of those days.
+- **It keeps a retake from making the film jump.** With each frame, an animator logs its *continuity*:
+  the set, and each character's puppet, face, position and pose. A *retake* films some of those frames
+  again. A supervisor can't approve it until it begins with the continuity that was recorded there, and
+  a refusal says what differs.
+
+## Trying it
+
+Paste this whole example into bash, in the project's folder. It needs `stet`, `python3` and curl 7.82 or
+later, and keeps its data in a temporary folder.
+
+```bash
+# Build and start the server, and wait until it answers.
+stet build
+export ADMIN_TOKEN=$(python3 -c 'import secrets; print(secrets.token_hex(24))')
+DEMO=$(mktemp -d)
+DATA=$DEMO/data tmp/main >"$DEMO/log" 2>&1 &
+SERVER=$!
+URL=http://127.0.0.1:${PORT:-8080}
+curl -fs --retry 30 --retry-delay 1 --retry-all-errors -o /dev/null "$URL/healthz" || cat "$DEMO/log"
+
+# The admin adds a coordinator, an animator and a supervisor, who each get a token.
+post() { curl -s -H "Authorization: Bearer $1" "$URL$2" --json "${3:-}"; echo; }
+hire() { post "$ADMIN_TOKEN" /people "$1" | sed 's/.*"token":"\([^"]*\)".*/\1/'; }
+CORA=$(hire '{"name": "cora", "role": "coordinator"}')
+ANI=$(hire '{"name": "ani", "role": "animator"}')
+SUE=$(hire '{"name": "sue", "role": "supervisor"}')
+
+# The coordinator stocks a set, two look-alike foxes and a face, and reserves them for a shot.
+post "$CORA" /items '{"tag": "forest", "kind": "set"}'
+post "$CORA" /items '{"tag": "fox-1", "kind": "puppet", "character": "fox"}'
+post "$CORA" /items '{"tag": "fox-2", "kind": "puppet", "character": "fox"}'
+post "$CORA" /items '{"tag": "fox-smile", "kind": "face", "character": "fox"}'
+post "$CORA" /shots '{"name": "chase", "dates": {"first": "2000-01-01", "last": "2099-12-31"},
+  "items": ["forest", "fox-1", "fox-2", "fox-smile"]}'
+
+# A second shot asks for fox-1 on one of those days, and is refused with already_reserved.
+post "$CORA" /shots '{"name": "nap", "dates": {"first": "2030-05-01", "last": "2030-05-01"},
+  "items": ["fox-1"]}'
+
+# The animator logs frame 1 with fox-1, and holds that pose up to frame 48.
+FRAME='{"number": 1, "setup": {"set": "forest", "characters": {"fox": {
+  "puppet": "fox-1", "face": "fox-smile", "position": {"x": 100, "y": -40.5, "z": 0},
+  "facing": 90, "pose": {"head": 10, "tail": -45}}}}}'
+post "$ANI" /shots/chase/frames "$FRAME"
+post "$ANI" /shots/chase/hold '{"first": 2, "last": 48}'
+
+# The supervisor asks for a retake of frame 1, and the animator films it with the wrong fox.
+post "$SUE" /shots/chase/retakes '{"first": 1, "last": 1}'
+post "$ANI" /shots/chase/retakes/1/frames "${FRAME/fox-1/fox-2}"
+
+# Approving it is refused with continuity_mismatch, and this difference:
+# {"what":"puppet","character":"fox","recorded":"fox-1","logged":"fox-2"}
+post "$SUE" /shots/chase/retakes/1/approve
+
+# The animator starts again with the right fox, and that retake is approved.
+post "$ANI" /shots/chase/retakes/1/restart
+post "$ANI" /shots/chase/retakes/2/frames "$FRAME"
+post "$SUE" /shots/chase/retakes/2/approve
+
+# Stop the server.
+kill "$SERVER"
+```
+
+The last reply is `{"retake":2,"frames":{"first":1,"last":1},"status":"approved","frames_logged":1}`.
 
 ## Running it
 
-    stet build
-    export ADMIN_TOKEN=$(python3 -c 'import secrets; print(secrets.token_hex(24))')
-    tmp/main &
+`stet build` writes the server to tmp/main, which takes its settings from the environment.
 
 | Environment variable | Meaning |
 |-|-|
@@ -20,38 +83,6 @@ frame's set and puppets, or carries on those that it began with. NOTES.md has th
 
 Each change is on the disk before its reply is sent. The data is also all kept in memory, where a
 frame of one puppet with 40 joints takes about 4 KB.
-
-## A retake that's refused
-
-```sh
-post() { curl -s -H "Authorization: Bearer $1" "127.0.0.1:8080$2" --json "${3:-}"; echo; }
-hire() { post "$ADMIN_TOKEN" /people "$1" | sed 's/.*"token":"\([^"]*\)".*/\1/'; }
-CORA=$(hire '{"name": "cora", "role": "coordinator"}')
-ANI=$(hire '{"name": "ani", "role": "animator"}')
-SUE=$(hire '{"name": "sue", "role": "supervisor"}')
-
-post $CORA /items '{"tag": "forest", "kind": "set"}'
-post $CORA /items '{"tag": "fox-1", "kind": "puppet", "character": "fox"}'
-post $CORA /items '{"tag": "fox-2", "kind": "puppet", "character": "fox"}'
-post $CORA /items '{"tag": "fox-smile", "kind": "face", "character": "fox"}'
-post $CORA /shots '{"name": "chase", "dates": {"first": "2027-01-01", "last": "2099-12-31"},
-  "items": ["forest", "fox-1", "fox-2", "fox-smile"]}'
-
-FRAME='{"number": 1, "setup": {"set": "forest", "characters": {"fox": {
-  "puppet": "fox-1", "face": "fox-smile", "position": {"x": 100, "y": -40.5, "z": 0},
-  "facing": 90, "pose": {"head": 10, "tail": -45}}}}}'
-post $ANI /shots/chase/frames "$FRAME"
-
-post $SUE /shots/chase/retakes '{"first": 1, "last": 1}'
-post $ANI /shots/chase/retakes/1/frames "$(echo "$FRAME" | sed s/fox-1/fox-2/)"
-post $SUE /shots/chase/retakes/1/approve
-# 409 {"error":"continuity_mismatch","message":"…","frame":1,
-#      "differences":[{"what":"puppet","character":"fox","recorded":"fox-1","logged":"fox-2"}]}
-
-post $ANI /shots/chase/retakes/1/restart
-post $ANI /shots/chase/retakes/2/frames "$FRAME"
-post $SUE /shots/chase/retakes/2/approve
-```
 
 ## Continuity
 
@@ -87,17 +118,13 @@ In a shot, each has the setup of the frame before the hold, with approved retake
 retake, each has that of the retake's own latest frame. They're ordinary frames, with the hold's
 animator and time, and none starts out approved.
 
-```sh
-post $ANI /shots/chase/hold '{"first": 2, "last": 48}'
-```
-
 A longer hold gets 400. With no frame to repeat, a hold gets 409 `not_logged`, and past its retake's
 last frame it gets 409 `no_more_frames`. It's also refused whenever logging that setup would be, so the
 shot has to have the items today, and none may be retired. A hold that's refused logs nothing.
 
 ## Bookings
 
-A booking gives a shot some items for a run of days, inside or outside its own dates, and is shown as
+A booking gives a shot some items for some days, inside or outside its own dates, and is shown as
 `{booking, items, dates}`. Each shot numbers its bookings from 1, and never uses a number again. They
 may overlap each other. Moving the shot, reserving for it and releasing from it leave them alone, and
 canceling it removes them.
@@ -108,14 +135,8 @@ those. A frame gets `not_scheduled` on a day outside them all, and otherwise `no
 items that the shot lacks that day.
 
 Making or moving a booking is refused as reserving is: with `unknown_items`, then `already_reserved`,
-then `item_retired`. A refusal uses no number.
-
-```sh
-post $CORA /shots/chase/bookings '{"items": ["fox-1"], "dates": {"first": "2100-01-04", "last": "2100-01-05"}}'
-curl -s -H "Authorization: Bearer $ANI" \
-  '127.0.0.1:8080/items?kind=puppet&character=fox&free_from=2100-01-05&free_to=2100-01-09'
-# {"results":[{"tag":"fox-2","kind":"puppet","character":"fox","is_retired":false}],"next":null}
-```
+then `item_retired`. A refusal uses no number. To find a fox that can be booked, ask for
+`/items?kind=puppet&character=fox&free_from=2100-01-05&free_to=2100-01-09`.
 
 ## Broken items
 
@@ -130,11 +151,11 @@ bookings can be removed, and frames that use it can still be approved.
 Send `Authorization: Bearer TOKEN`. Anyone who is signed in may use every GET, and `/healthz` needs
 no token. A list is `{"results", "next"}`, and takes `?limit=` and `?cursor=`, which is the last
 page's `next`. An error is `{"error", "message"}`, with the clashes, items or differences at fault.
-To retry a write safely, send it with an `Idempotency-Key` header.
+To retry a write safely, send it with an `Idempotency-Key` header. NOTES.md has the finer rules.
 
 | Route | Who | What it does |
 |-|-|-|
-| `GET /people` | | |
+| `GET /people` | | Lists everyone, with their roles |
 | `POST /people` | admin | Adds `{name, role}`, and shows their token once |
 | `POST`, `DELETE /people/:name/token` | admin | Replaces or revokes their token |
 | `GET /items?kind=&character=&free_from=&free_to=` | | With both dates, lists only items that aren't retired, and that no shot has on any of those days |
@@ -157,7 +178,7 @@ To retry a write safely, send it with an `Idempotency-Key` header.
 | `GET /shots/:name/retakes`, `…/retakes/:retake` | | An open one shows what it `must_match`, and any `differences`, with `differs_at` |
 | `POST /shots/:name/retakes` | animator, supervisor | Opens a retake of the frames `{first, last}` |
 | `POST …/retakes/:retake/book` | coordinator | Books every item in the frames that an open retake would replace, for `{dates}` |
-| `GET …/retakes/:retake/frames` | | |
+| `GET …/retakes/:retake/frames` | | Lists the retake's own frames |
 | `POST …/retakes/:retake/frames` | animator | Logs the retake's next `{number, setup}` |
 | `POST …/retakes/:retake/hold` | animator | Logs the retake's frames `{first, last}`, each with the setup of its latest |
 | `POST …/retakes/:retake/approve` | supervisor | Cuts the retake in, or says what differs |
@@ -210,96 +231,51 @@ The rest are for whoever runs the server.
 
 ## What's proved, and what's tested
 
+**Both main promises are proved,** for every change that any route can make. No item is in two shots on
+one day, and no retake is approved unless it begins with the recorded continuity. So are the rules on
+who may change what, and that a logged frame is never lost. **Signing in, and what the routes read and
+reply, are only tested.**
+
 The proofs trust the store library to run changes one at a time, and to save each in full or not at
-all. They leave out the server's limits, so a request that's proved to be accepted can still be refused
-for lack of time, memory or disk space.
+all. A request that's proved to be accepted can still be refused for lack of time, memory or disk space.
 
-### Proved for every change that any route can make
+These are also proved of every change, and checked again before it's saved:
 
-These rules are also checked before each change is saved.
+- A reserved, booked or filmed item stays in the stock, with its kind and character. A retired one is
+  never newly reserved, booked or filmed.
+- A booking keeps its items, and its number is never used again. Unless its shot is canceled, moving or
+  removing it changes nothing else.
+- Frames are logged in order, with items that the shot has on the day that's saved with them, each used
+  as what it is. Working out that day is only tested.
+- A logged frame never changes, and only approving a retake puts another in its place.
+- A retake is of logged frames that no other open retake has. It only gains frames while it's open and
+  within its span, is cut in whole, and is never reopened.
+- Canceling a shot is final. It then has no bookings, and nothing more is logged, retaken or approved.
+- A person keeps their name and role, and each kind of change is made only by the roles that may.
 
-- No item is in two shots on one day, by their own items or by bookings. One that's freed partway
-  through a day can go to another shot, so both may have frames of it from that day.
-- A booking's items never change. Unless its shot is canceled, a change that moves or removes a
-  booking touches nothing else. That removing takes the one that was named is only tested.
-- A booking's number is never used again, and a canceled shot has no bookings.
-- A reserved or booked item is in the stock, and keeps its kind and character while a shot has it.
-- An item that's in a logged frame is never removed, and keeps its kind and character, so its tag
-  can't be given out again.
-- When a frame is logged, its shot has its set, puppets and faces on the day that's saved with it,
-  and each is in the stock as a set, or as that character's puppet or face. Working out that day from
-  the clock and the time zone is only tested.
-- While an item is retired, no shot comes to have it on a day that it didn't, no booking is made or
-  moved with it, and no frame is logged with it.
-- Frames are logged in order. A retake only gains frames while it's open, and within its span.
-- A retake is of frames that have been logged, and no two open retakes share a frame.
-- A retake is approved only if its first frame matches the recorded continuity, as both are defined
-  above. All of its frames are then cut in, and it's never reopened.
-- A logged frame is never changed or removed, nor is its shot removed, and only approving a retake
-  puts another frame in its place.
-- Canceling a shot is final, and nothing more is logged, retaken or approved in it.
-- A person keeps their name and role.
-- Only the admin changes people and tokens, only coordinators change the stock, shots and bookings,
-  only animators log frames, only supervisors approve, and only animators and supervisors open or
-  cancel retakes. Telling who is calling is only tested.
+In a studio that began empty and that only this program has changed, it's also proved that a retake
+changes a frame's set or puppet only to one that it has kept, which is then in the frame before too.
+What an open retake has to match stays the same. Once it's approved, its later frames become the
+recorded continuity, and its first doesn't. No frame loses its shot or its retake.
 
-The next five are proved of a studio that began empty and was only changed by this program. Only the
-first of them is also checked before each change is saved.
+Each of the following is proved of one function. That its route passes on the request and the answer is
+only tested.
 
-- A frame that's replaced keeps its set, and the puppet of each character who stays in it, except that
-  a later frame may change to one that its retake has kept. One who is taken out by one retake can
-  come back as a look-alike in the next.
-- If a frame's set or a character's puppet does change, the frame before it in the film has the new
-  one too.
-- Approving a retake doesn't change the recorded continuity at its first frame. Each of its later
-  frames becomes the recorded continuity for that frame.
-- While a retake is open, the frames that it covers aren't replaced or approved, and what it
-  `must_match` stays the same.
-- Every frame still has its shot, and its retake if it's from one. Every approval has its frame.
+| Job | What's proved | What's only tested |
+|-|-|-|
+| Reserving and booking | It's saved as asked if its items are in the stock and no other shot has them then, and none that's asked for is retired. Otherwise nothing changes | Which refusal comes first |
+| Listing clashes | Each is real and has the earliest dates, all are found up to 1,000, and the count is exact | That none is listed twice |
+| Booking for a retake | The items that are gathered are exactly those in the given frames | That those are the retake's frames |
+| Searching | A shot fits a search for a day exactly when it has that day, and any given item on it. Items are free exactly when a new shot could reserve them | Listing just those, the other filters and paging |
+| Holding a pose | It logs all of its frames with exactly the repeated setup, or changes nothing. In a studio as above, none starts out approved | That a valid hold is accepted, and its time. The limit of 240 is checked on every request |
+| Approving a retake | In a shot that isn't canceled, a complete open retake with no frame at fault is approved. One with such a frame is refused with the earliest, listing each of its differences, as defined above, once and nothing else | The list's order, and showing it in an open retake |
+| Listing people | A person's entry doesn't depend on which token they have | That no other reply gives a token away |
 
-### Proved of single functions
+The tests compare the server with plain models of reserving, of filming and of what a refusal lists.
+They also cover simultaneous requests, crashes and disk faults. The scripts in test/ take the largest
+inputs through the built program, and time long holds and the list of free items. To run all of that:
 
-Each of these is proved of one function, and not of the whole route. So it's only tested that the route
-lets the right people in, passes on what they asked for, and writes the function's answer into its reply.
+    stet prove --thorough
+    stet test --thorough --scripts
 
-- **Reserving and booking.** A shot, a new booking or a moved one is saved as given if its items are
-  in the stock and free on its days, and none that's asked for is retired. Otherwise it's refused,
-  and nothing changes. A new booking gets its shot's next number. Which refusal comes first is only
-  tested.
-- **Clashes.** Every clash that's found is real, and has the dates of the earliest run that's in the
-  way. All of them are found, up to 1,000. The count is exactly the number of pairs of a wanted item
-  and another shot that has it on a wanted day. That no clash is listed twice is only tested.
-- **Booking for a retake.** The items that are gathered are exactly those in the given frames, as the
-  shot now stands. That those are the retake's frames, and that the items are then booked, is only
-  tested.
-- **Searching for a day.** A shot fits the search exactly when it has that day, by its own dates or a
-  booking, and has the item on that day if one is given. A canceled shot never fits. Listing the shots
-  that fit, paging, and searching for just an item are only tested.
-- **What's free.** Items are found to be free for some days exactly when a new shot could reserve
-  them for those days. Listing just those items, the other filters and paging are only tested.
-- **Holding a pose.** A hold either logs all of its frames and does nothing else, or is refused and
-  changes nothing. Each has exactly the setup of the frame that it repeats. In a studio that only this
-  program has changed, none starts out approved. That a valid hold is accepted, which refusal comes
-  first, the limit of 240 and the frames' time are only tested.
-- **Approving a retake.** In a shot that isn't canceled, an open retake is approved if it has all of
-  its frames, the first matches the recorded continuity, and the later ones change no set or
-  puppet except to one that the retake has kept. If a frame fails that, it's refused with the earliest
-  such frame and that frame's differences, and nothing changes.
-- **What differs.** The list has each real difference once, and nothing else. For a later frame, those
-  are just the changes to a set or a puppet that the retake hasn't kept. `recorded` is from the frame
-  that the retake's is compared with, and `logged` is from the retake's. The list's order, and showing
-  it in an open retake, are only tested.
-- **Tokens.** A person's entry, as `GET /people` lists it, doesn't depend on which token they have.
-  That no reply gives away a token, except to the admin who issues it, is only tested.
-
-### Only tested
-
-That's everything else, including signing in, what the routes read and reply, and that the other valid
-requests are accepted. The server is compared with plain models of reserving and booking, of filming
-with holds and several retakes under way, and of what a refusal lists. The tests also cover
-simultaneous requests, crashes and disk faults. test/largest_inputs.py takes the longest shot, the largest setup,
-the largest booking and millions of clashes through the built program, test/holds.py takes the longest
-holds of the largest setups, test/booked_holds.py times holds among 2,500 bookings, and
-test/free_items.py times the free list of 50,000 faces. Two scripts are run by hand. slow/refusals.py adds a
-look-alike in the longest retake's last frame, and thousands of retired items, and slow/mend.py retakes
-720 look-alikes out of the longest shot.
+The two scripts in slow/ try still larger cases, and are run by hand, as test/harness.py says.
